@@ -1,0 +1,112 @@
+// The material that stands on one point of the floor, and what a cut does to it.
+import ./space { Position, Span }
+
+pub type Material = waste | protected
+
+// An unbroken interval of one material.
+pub data Solid { low: Position, high: Position, material: Material } where low < high
+
+// A number of cells, and how many of those are protected.
+pub data Volume { cells: Int = 0, protected: Int = 0 }
+
+pub fn Volume.add(edit self, other: Volume) {
+  @cells += other.cells
+  @protected += other.protected
+}
+
+// The volume of this many cells of the material.
+fn Material.volume(self, cells: Int) -> Volume {
+  Volume { cells, protected: if self is :protected { cells } else { 0 } }
+}
+
+pub type Column { pub readonly solids: List<Solid> = [] }
+  // The solids go upward and don't overlap, so no cell is counted twice.
+  claim is_stacked(@solids)
+
+spec fn is_stacked(solids: [Solid]) -> Bool {
+  every i in 0..solids.size {
+    every j in i + 1..solids.size { solids[i].high <= solids[j].low }
+  }
+}
+
+spec fn holds(solids: [Solid], z: Int, material: Material) -> Bool {
+  any solid in solids { solid.low <= z < solid.high and solid.material == material }
+}
+
+spec fn cells_in(solids: [Solid]) -> Int { solids.sum(solid => solid.high - solid.low) }
+
+spec fn protected_in(solids: [Solid]) -> Int {
+  solids.sum(solid => if solid.material is :protected { solid.high - solid.low } else { 0 })
+}
+
+// Whether the cell at height `z` is made of this material.
+pub spec fn Column.has(self, z: Int, material: Material) -> Bool { holds(@solids, z, material) }
+
+pub spec fn Column.cells(self) -> Int { cells_in(@solids) }
+
+pub spec fn Column.protected_cells(self) -> Int { protected_in(@solids) }
+
+pub fn Column.new() -> Column { Column {} }
+
+// The height just above the highest material, or 0 if there's none.
+pub fn Column.top(self) -> Position {
+  claim every solid in @solids { solid.high <= result }
+
+  @solids.last()?.high else 0
+}
+
+// Adds a solid above all the others.
+pub fn Column.stack(edit self, solid: Solid) {
+  require @top() <= solid.low
+
+  @solids.push(solid)
+}
+
+pub fn Column.volume(self) -> Volume {
+  claim result.cells == @cells() and result.protected == @protected_cells()
+
+  var volume = Volume {}
+  for solid in @solids { volume.add(solid.material.volume(solid.high - solid.low)) }
+  volume
+}
+
+// Removes the material in `span`, and returns how much there was.
+pub fn Column.cut(edit self, span: Span) -> Volume {
+  // The cells in the span go, the others stay as they were, and none appears.
+  claim every z: Int {
+    every material: Material {
+      @has(z, material) == ((old self).has(z, material) and not span.has(z))
+    }
+  }
+
+  // What's reported is exactly what the column lost.
+  claim result.cells + @cells() == (old self).cells()
+  claim result.protected + @protected_cells() == (old self).protected_cells()
+
+  var removed = Volume {}
+  var at = @solids.partition_point(solid => solid.high <= span.low)
+  if @solids.get(at) is some(solid) and solid.low < span.low {
+    @solids[at].high = span.low
+    at += 1
+    if span.high < solid.high {
+      @solids.insert(at, Solid { ..solid, low: span.high })
+      return solid.material.volume(span.length())
+    }
+
+    removed = solid.material.volume(solid.high - span.low)
+  }
+
+  var end = at
+  while @solids.get(end) is some(solid) and solid.high <= span.high {
+    removed.add(solid.material.volume(solid.high - solid.low))
+    end += 1
+  }
+
+  @solids.remove_range(at, end)
+  if @solids.get(at) is some(solid) and solid.low < span.high {
+    @solids[at].low = span.high
+    removed.add(solid.material.volume(span.high - solid.low))
+  }
+
+  removed
+}
