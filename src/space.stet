@@ -13,3 +13,18 @@ pub data Span { low: Position, high: Position } where low < high
 pub fn Span.length(self) -> Int { @high - @low }
 
 pub spec fn Span.has(self, cell: Int) -> Bool { @low <= cell < @high }
+
+pub fn Span.overlaps(self, other: Span) -> Bool { @low < other.high and other.low < @high }
+
+// The cells from `low` to `high` that a block can have, or none if there aren't any.
+pub fn span_between(low: Int, high: Int) -> Span? {
+  (from, to) = (max(low, 0), min(high, max_length))
+  if from < to { Span { low: from, high: to } } else { none }
+}
+
+// A box of cells.
+pub data Bounds { x: Span, y: Span, z: Span }
+
+pub fn Bounds.overlaps(self, other: Bounds) -> Bool {
+  @x.overlaps(other.x) and @y.overlaps(other.y) and @z.overlaps(other.z)
+}

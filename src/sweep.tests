@@ -1,0 +1,98 @@
+import random
+import ./model
+
+fn point(x: Coordinate, y: Coordinate, z: Coordinate) -> Point { Point { x, y, z } }
+
+fn span_of(move: Move, x: Position, y: Position) -> Span? { (try Sweep.of(move)).span_at(x, y) }
+
+fn is_cut(move: Move, x: Position, y: Position, z: Int) -> Bool {
+  span_of(move, x, y) is some(span) and span.low <= z < span.high
+}
+
+fn random_move(edit rng: random.Rng, low: Int, high: Int, max_tool: Int) -> Move {
+  tool = Tool { diameter: 1 + rng.below(max_tool), length: 1 + rng.below(max_tool) }
+  at = List.filled_by(6, _ => low + rng.below(high - low + 1))
+  Move { tool, from: point(at[0], at[1], at[2]), to: point(at[3], at[4], at[5]) }
+}
+
+const cutter = Tool { diameter: 4, length: 3 }
+
+test "a level move cuts a slot as wide as the tool, with round ends" {
+  move = Move { tool: cutter, from: point(3, 3, 5), to: point(7, 3, 5) }
+  rows = List.filled_by(6, y => {
+    List.filled_by(10, x => if is_cut(move, x, y, 5) { "#" } else { "." }).join("")
+  })
+
+  expect rows
+    == ["..........", "..######..", ".########.", ".########.", "..######..", ".........."]
+  expect span_of(move, 5, 3) == Span { low: 5, high: 8 }
+}
+
+test "a plunge cuts from its lowest tip to its highest top" {
+  move = Move { tool: cutter, from: point(3, 3, 9), to: point(3, 3, 2) }
+  expect span_of(move, 3, 3) == Span { low: 2, high: 12 }
+  expect span_of(move, 1, 1) is none
+}
+
+test "a move cuts the cells that the model says, and no others" (seed: u64) {
+  var rng = random.new(seed)
+  move = random_move(edit rng, -2, 9, 6)
+  for x in 0..10 {
+    for y in 0..10 {
+      for z in 0..10 { expect is_cut(move, x, y, z) == model.reaches(move, x, y, z) }
+    }
+  }
+}
+
+// Compares the cells on both sides of each end of the span.
+fn check_column(move: Move, x: Position, y: Position) {
+  heights: List<Int> = if span_of(move, x, y) is some(span) {
+    [span.low - 1, span.low, span.high - 1, span.high]
+  } else {
+    [move.from.z, move.to.z, (move.from.z + move.to.z) / 2]
+  }
+
+  for z in heights {
+    if 0 <= z < max_length { expect is_cut(move, x, y, z) == model.reaches(move, x, y, z) }
+  }
+}
+
+test "long moves of large tools are exact too" (seed: u64) {
+  var rng = random.new(seed)
+  move = random_move(edit rng, -max_length, max_length, max_length)
+  for _ in 0..50 {
+    check_column(move, rng.below(max_length), rng.below(max_length))
+  }
+}
+
+test "the most extreme moves don't overflow" {
+  (near, far) = (-max_length, max_length)
+  move = Move {
+    tool: Tool { diameter: each(1, max_length), length: each(1, max_length) },
+    from: point(near, each(near, far), near),
+    to: point(each(near, near + 1, far), far, far),
+  }
+
+  for x in [0, max_length - 1] {
+    for y in [0, max_length - 1] { check_column(move, x, y) }
+  }
+}
+
+fn cube(x: Position, y: Position, z: Position) -> Bounds {
+  Bounds {
+    x: Span { low: x, high: x + 10 },
+    y: Span { low: y, high: y + 10 },
+    z: Span { low: z, high: z + 10 },
+  }
+}
+
+test "a diagonal move skips what's beside it, beyond it, above it and below it" {
+  move = Move { tool: cutter, from: point(0, 0, 20), to: point(100, 100, 20) }
+  sweep = Sweep.of(move) else panic("the move is in range")
+  expect sweep.may_touch(cube(50, 50, 15))
+  for missed in [cube(70, 50, 15), cube(50, 70, 15), cube(110, 110, 15)] {
+    expect not sweep.may_touch(missed)
+  }
+
+  expect not sweep.may_touch(cube(50, 50, 10)) and not sweep.may_touch(cube(50, 50, 23))
+}
