@@ -48,18 +48,36 @@ pub spec fn Column.protected_cells(self) -> Int { protected_in(@solids) }
 
 pub fn Column.new() -> Column { Column {} }
 
-// The height just above the highest material, or 0 if there's none.
-pub fn Column.top(self) -> Position {
-  claim every solid in @solids { solid.high <= result }
+// The heights from the lowest material to the highest, or none if there's no material.
+pub fn Column.extent(self) -> Span? {
+  claim every z: Int {
+    every material: Material {
+      if @has(z, material) { result is some(span) and span.has(z) }
+    }
+  }
 
-  @solids.last()?.high else 0
+  Span { low: (try @solids.first()).low, high: (try @solids.last()).high }
 }
 
-// Adds a solid above all the others.
+// The height just above the highest material, or 0 if there's none.
+pub fn Column.top(self) -> Position { @solids.last()?.high else 0 }
+
+// Adds a solid above all the others, and joins it to one of the same material that it rests on.
 pub fn Column.stack(edit self, solid: Solid) {
   require @top() <= solid.low
 
-  @solids.push(solid)
+  if edit @solids.last() is some(last)
+      and last.high == solid.low
+      and last.material == solid.material {
+    last.high = solid.high
+  } else {
+    @solids.push(solid)
+  }
+}
+
+// Fills the column from its top up to `height`, unless it's that high already.
+pub fn Column.fill_to(edit self, height: Position, material: Material) {
+  if @top() < height { @stack(Solid { low: @top(), high: height, material }) }
 }
 
 pub fn Column.volume(self) -> Volume {

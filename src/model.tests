@@ -1,5 +1,8 @@
 // A slow and obvious model of the rules, for tests. It shares no code with the engine.
-import ./sweep { Move }
+import random
+import ./column { Column, Volume }
+import ./space { Bounds, Position, Span }
+import ./sweep { Move, Point, Tool }
 
 data Fraction { top: i128, bottom: i128 }
 
@@ -38,4 +41,91 @@ pub fn reaches(move: Move, x: Int, y: Int, z: Int) -> Bool {
   moment = if first.is_below(nearest) { last } else { first }
   (gap_x, gap_y) = (moment.bottom * px - moment.top * dx, moment.bottom * py - moment.top * dy)
   gap_x * gap_x + gap_y * gap_y <= radius * radius * moment.bottom * moment.bottom
+}
+
+pub type Cell = air | waste | protected
+
+// A block as a list of all its cells.
+pub data Block { width: Int, depth: Int, height: Int, cells: List<Cell> }
+
+pub fn Block.new(width: Int, depth: Int, height: Int, protected: [Bounds]) -> Block {
+  var block = Block { width, depth, height, cells: List.filled(width * depth * height, Cell.waste) }
+  for box in protected {
+    for x in box.x.low..min(box.x.high, width) {
+      for y in box.y.low..min(box.y.high, depth) {
+        for z in box.z.low..min(box.z.high, height) {
+          block.cells[block.index(x, y, z)] = :protected
+        }
+      }
+    }
+  }
+
+  block
+}
+
+fn Block.index(self, x: Int, y: Int, z: Int) -> Int { (y * @width + x) * @height + z }
+
+pub fn Block.remaining(self) -> Int { @cells.count(cell => cell != :air) }
+
+pub fn Block.cut(edit self, move: Move) -> Volume {
+  var removed = Volume {}
+  for x in 0..@width {
+    for y in 0..@depth {
+      for z in 0..@height {
+        at = @index(x, y, z)
+        if @cells[at] != :air and reaches(move, x, y, z) {
+          removed.cells += 1
+          if @cells[at] == :protected { removed.protected += 1 }
+          @cells[at] = :air
+        }
+      }
+    }
+  }
+
+  removed
+}
+
+pub fn Block.agrees_with(self, x: Int, y: Int, column: Column) -> Bool {
+  var cells = List.filled(@height, Cell.air)
+  for solid in column.solids {
+    cells[solid.low..solid.high].fill(if solid.material is :waste { :waste } else { :protected })
+  }
+
+  cells == @cells[@index(x, y, 0)..@index(x, y, @height)]
+}
+
+pub fn box(
+  x0: Position,
+  y0: Position,
+  z0: Position,
+  x1: Position,
+  y1: Position,
+  z1: Position,
+) -> Bounds {
+  Bounds {
+    x: Span { low: x0, high: x1 },
+    y: Span { low: y0, high: y1 },
+    z: Span { low: z0, high: z1 },
+  }
+}
+
+pub fn random_box(edit rng: random.Rng, within: Bounds) -> Bounds {
+  spans = [within.x, within.y, within.z].map(span => {
+    (a, b) = (span.low + rng.below(span.length()), span.low + rng.below(span.length()))
+    Span { low: min(a, b), high: max(a, b) + 1 }
+  })
+
+  Bounds { x: spans[0], y: spans[1], z: spans[2] }
+}
+
+// Half of the moves are level.
+pub fn random_move(edit rng: random.Rng, low: Int, high: Int, max_tool: Int) -> Move {
+  tool = Tool { diameter: 1 + rng.below(max_tool), length: 1 + rng.below(max_tool) }
+  at = List.filled_by(6, _ => low + rng.below(high - low + 1))
+  from = Point { x: at[0], y: at[1], z: at[2] }
+  Move {
+    tool,
+    from,
+    to: Point { x: at[3], y: at[4], z: if rng.below(2) == 0 { from.z } else { at[5] } },
+  }
 }

@@ -16,6 +16,15 @@ pub spec fn Span.has(self, cell: Int) -> Bool { @low <= cell < @high }
 
 pub fn Span.overlaps(self, other: Span) -> Bool { @low < other.high and other.low < @high }
 
+pub fn Span.intersection(self, other: Span) -> Span? {
+  span_between(max(@low, other.low), min(@high, other.high))
+}
+
+// The smallest span that covers both.
+pub fn Span.union(self, other: Span) -> Span {
+  Span { low: min(@low, other.low), high: max(@high, other.high) }
+}
+
 // The cells from `low` to `high` that a block can have, or none if there aren't any.
 pub fn span_between(low: Int, high: Int) -> Span? {
   (from, to) = (max(low, 0), min(high, max_length))
@@ -28,3 +37,20 @@ pub data Bounds { x: Span, y: Span, z: Span }
 pub fn Bounds.overlaps(self, other: Bounds) -> Bool {
   @x.overlaps(other.x) and @y.overlaps(other.y) and @z.overlaps(other.z)
 }
+
+pub fn Bounds.intersection(self, other: Bounds) -> Bounds? {
+  Bounds {
+    x: try @x.intersection(other.x),
+    y: try @y.intersection(other.y),
+    z: try @z.intersection(other.z),
+  }
+}
+
+// A rectangle of the floor.
+pub data Area { x: Span, y: Span }
+
+pub fn Area.points(self) -> Int { @x.length() * @y.length() }
+
+pub fn Bounds.area(self) -> Area { Area { x: @x, y: @y } }
+
+pub fn Area.with_heights(self, z: Span) -> Bounds { Bounds { x: @x, y: @y, z } }

@@ -9,12 +9,6 @@ fn is_cut(move: Move, x: Position, y: Position, z: Int) -> Bool {
   span_of(move, x, y) is some(span) and span.low <= z < span.high
 }
 
-fn random_move(edit rng: random.Rng, low: Int, high: Int, max_tool: Int) -> Move {
-  tool = Tool { diameter: 1 + rng.below(max_tool), length: 1 + rng.below(max_tool) }
-  at = List.filled_by(6, _ => low + rng.below(high - low + 1))
-  Move { tool, from: point(at[0], at[1], at[2]), to: point(at[3], at[4], at[5]) }
-}
-
 const cutter = Tool { diameter: 4, length: 3 }
 
 test "a level move cuts a slot as wide as the tool, with round ends" {
@@ -36,7 +30,7 @@ test "a plunge cuts from its lowest tip to its highest top" {
 
 test "a move cuts the cells that the model says, and no others" (seed: u64) {
   var rng = random.new(seed)
-  move = random_move(edit rng, -2, 9, 6)
+  move = model.random_move(edit rng, -2, 9, 6)
   for x in 0..10 {
     for y in 0..10 {
       for z in 0..10 { expect is_cut(move, x, y, z) == model.reaches(move, x, y, z) }
@@ -59,7 +53,7 @@ fn check_column(move: Move, x: Position, y: Position) {
 
 test "long moves of large tools are exact too" (seed: u64) {
   var rng = random.new(seed)
-  move = random_move(edit rng, -max_length, max_length, max_length)
+  move = model.random_move(edit rng, -max_length, max_length, max_length)
   for _ in 0..50 {
     check_column(move, rng.below(max_length), rng.below(max_length))
   }

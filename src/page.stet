@@ -1,0 +1,129 @@
+// The columns of one rectangle of the floor, as they're held in memory to be cut.
+import ./column { Column, Material, Volume }
+import ./space { Area, Bounds, Position, Span }
+import ./sweep { Sweep }
+
+pub type Page { pub readonly area: Area, pub readonly rows: List<List<Column>> }
+  claim @rows.size == @area.y.length() and every row in @rows { row.size == @area.x.length() }
+
+spec fn cells_in(row: [Column]) -> Int { row.sum(column => column.cells()) }
+
+spec fn protected_in(row: [Column]) -> Int { row.sum(column => column.protected_cells()) }
+
+spec fn Page.cells(self) -> Int { @rows.sum(row => cells_in(row)) }
+
+spec fn Page.protected_cells(self) -> Int { @rows.sum(row => protected_in(row)) }
+
+// Whether `after` is `before` without the cells of `span`.
+spec fn is_cut_by(before: Column, after: Column, span: Span?) -> Bool {
+  every z: Int {
+    every material: Material {
+      after.has(z, material) == (before.has(z, material) and not (span is some(cut) and cut.has(z)))
+    }
+  }
+}
+
+// Returns a part of the block as it is before any cut. The protected boxes may overlap.
+pub fn Page.uncut(block: Bounds, protected: [Bounds]) -> Page {
+  area = block.area()
+  var rows = List.filled(area.y.length(), List.filled(area.x.length(), Column.new()))
+  for box in protected.filter_map(box => box.intersection(block)).sorted_by(box => box.z.low) {
+    for y in box.y.low..box.y.high {
+      for x in box.x.low..box.x.high {
+        edit column = rows[y - area.y.low][x - area.x.low]
+        column.fill_to(box.z.low, :waste)
+        column.fill_to(box.z.high, :protected)
+      }
+    }
+  }
+
+  for edit row in rows {
+    for edit column in row { column.fill_to(block.z.high, :waste) }
+  }
+
+  Page { area, rows }
+}
+
+pub fn Page.column(self, x: Position, y: Position) -> read Column {
+  @rows[y - @area.y.low][x - @area.x.low]
+}
+
+pub fn Page.volume(self) -> Volume {
+  claim result.cells == @cells() and result.protected == @protected_cells()
+
+  var volume = Volume {}
+  for row in @rows {
+    for column in row { volume.add(column.volume()) }
+  }
+
+  volume
+}
+
+// Returns a box around all of the page's material, or none if it has none.
+pub fn Page.bounds(self) -> Bounds? {
+  claim if result is some(bounds) { bounds.area() == @area }
+  claim every row in @rows {
+    every column in row {
+      every z: Int {
+        every material: Material {
+          if column.has(z, material) { result is some(bounds) and bounds.z.has(z) }
+        }
+      }
+    }
+  }
+
+  var heights: Span? = none
+  for row in @rows {
+    for column in row {
+      if column.extent() is some(extent) { heights = extent.union(heights else extent) }
+    }
+  }
+
+  @area.with_heights(try heights)
+}
+
+// Removes the material that the tool passes through, and returns how much there was.
+pub fn Page.cut(edit self, sweep: Sweep) -> Volume {
+  // The cells in the tool's way go, the others stay as they were, and none appears.
+  claim @area == old @area
+  claim every j, row in @rows {
+    every i, column in row {
+      is_cut_by((old @rows)[j][i], column, sweep.span_at(@area.x.low + i, @area.y.low + j))
+    }
+  }
+
+  // What's reported is exactly what the page lost.
+  claim result.cells + @cells() == (old self).cells()
+  claim result.protected + @protected_cells() == (old self).protected_cells()
+
+  var removed = Volume {}
+  ys = @area.y.intersection(sweep.bounds.y) else return removed
+  for y in ys.low..ys.high {
+    removed.add(cut_row(edit @rows[y - @area.y.low], @area.x, y, sweep))
+  }
+
+  removed
+}
+
+fn cut_row(edit row: List<Column>, row_xs: Span, y: Position, sweep: Sweep) -> Volume {
+  require row.size == row_xs.length()
+  claim row.size == old row.size
+  claim every i, column in row {
+    is_cut_by((old row)[i], column, sweep.span_at(row_xs.low + i, y))
+  }
+
+  claim result.cells + cells_in(row) == cells_in(old row)
+  claim result.protected + protected_in(row) == protected_in(old row)
+
+  var removed = Volume {}
+  xs = row_xs.intersection(sweep.bounds.x) else return removed
+  for x in xs.low..xs.high {
+    edit column = row[x - row_xs.low]
+
+    // Most columns under a tool have been cut down already, and this is cheaper than the geometry.
+    if column.top() <= sweep.bounds.z.low { continue }
+    if sweep.span_at(x, y) is some(span) { removed.add(column.cut(span)) }
+  }
+
+  removed
+}
