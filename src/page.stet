@@ -10,9 +10,9 @@ spec fn cells_in(row: [Column]) -> Int { row.sum(column => column.cells()) }
 
 spec fn protected_in(row: [Column]) -> Int { row.sum(column => column.protected_cells()) }
 
-spec fn Page.cells(self) -> Int { @rows.sum(row => cells_in(row)) }
+pub spec fn Page.cells(self) -> Int { @rows.sum(row => cells_in(row)) }
 
-spec fn Page.protected_cells(self) -> Int { @rows.sum(row => protected_in(row)) }
+pub spec fn Page.protected_cells(self) -> Int { @rows.sum(row => protected_in(row)) }
 
 // Whether `after` is `before` without the cells of `span`.
 spec fn is_cut_by(before: Column, after: Column, span: Span?) -> Bool {
@@ -21,6 +21,12 @@ spec fn is_cut_by(before: Column, after: Column, span: Span?) -> Bool {
       after.has(z, material) == (before.has(z, material) and not (span is some(cut) and cut.has(z)))
     }
   }
+}
+
+pub fn Page.new(area: Area, take rows: List<List<Column>>) -> Page {
+  require rows.size == area.y.length() and rows.all(row => row.size == area.x.length())
+
+  Page { area, rows }
 }
 
 // Returns a part of the block as it is before any cut. The protected boxes may overlap.
@@ -126,4 +132,20 @@ fn cut_row(edit row: List<Column>, row_xs: Span, y: Position, sweep: Sweep) -> V
   }
 
   removed
+}
+
+pub fn Page.halves(take self) -> (Page, Page) {
+  require @area.points() > 1
+  claim result.0.cells() + result.1.cells() == (old self).cells()
+
+  (first, second) = @area.halves()
+  var rows = take @rows
+  var second_rows = List<List<Column>>()
+  if first.x == second.x {
+    second_rows = rows.split_off(first.y.length())
+  } else {
+    for edit row in rows { second_rows.push(row.split_off(first.x.length())) }
+  }
+
+  (Page { area: first, rows }, Page { area: second, rows: second_rows })
 }

@@ -25,6 +25,13 @@ pub fn Span.union(self, other: Span) -> Span {
   Span { low: min(@low, other.low), high: max(@high, other.high) }
 }
 
+fn Span.halves(self) -> (Span, Span) {
+  require @length() > 1
+
+  middle = @low + @length() / 2
+  (Span { low: @low, high: middle }, Span { low: middle, high: @high })
+}
+
 // The cells from `low` to `high` that a block can have, or none if there aren't any.
 pub fn span_between(low: Int, high: Int) -> Span? {
   (from, to) = (max(low, 0), min(high, max_length))
@@ -54,3 +61,16 @@ pub fn Area.points(self) -> Int { @x.length() * @y.length() }
 pub fn Bounds.area(self) -> Area { Area { x: @x, y: @y } }
 
 pub fn Area.with_heights(self, z: Span) -> Bounds { Bounds { x: @x, y: @y, z } }
+
+// Divides the area across its longer side.
+pub fn Area.halves(self) -> (Area, Area) {
+  require @points() > 1
+
+  if @x.length() > @y.length() {
+    (left, right) = @x.halves()
+    (Area { x: left, y: @y }, Area { x: right, y: @y })
+  } else {
+    (front, back) = @y.halves()
+    (Area { x: @x, y: front }, Area { x: @x, y: back })
+  }
+}
