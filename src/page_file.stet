@@ -1,0 +1,92 @@
+// The file of pages, which is an array of slots of one size. Nothing that the log refers to is ever
+// written over, so the last logged model survives whatever happens to a later write.
+import io
+import xxh
+import ./damage { Damaged }
+
+// A slot has to hold a few entries of the index, and many pages have to fit in memory at once.
+pub type PageSize = Int where 256 <= it <= 1 << 20
+
+// Where some bytes are stored. They take one slot, unless they're too large and can't be split.
+// The checksum is kept here and not in the slot, so that it also catches a write that was lost.
+pub data Address { slots: List<u32>, size: Size, checksum: u64 }
+
+// Which slots may be written.
+pub type Slots {
+  is_taken: List<Bool> = [],
+  released: List<u32> = [],  // These stay taken until the log no longer refers to them.
+  search_from: Size = 0,
+}
+
+spec fn Slots.has(self, slot: Int) -> Bool { 0 <= slot < @is_taken.size and @is_taken[slot] }
+
+pub fn Slots.new() -> Slots { Slots {} }
+
+// Marks the slots of a page that's already stored.
+pub fn Slots.reserve(edit self, address: Address) {
+  for slot in address.slots {
+    @is_taken.grow_to(Int(slot) + 1, false)
+    if @is_taken[slot] { fail Damaged { problem: "two pages share slot {slot}" } }
+    @is_taken[slot] = true
+  }
+}
+
+fn Slots.allocate(edit self) -> u32 {
+  // A slot that's taken is never handed out.
+  claim not (old self).has(result)
+  claim every slot: Int { @has(slot) == ((old self).has(slot) or slot == result) }
+
+  var slot = @search_from
+  while slot < @is_taken.size and @is_taken[slot] { slot += 1 }
+  @is_taken.grow_to(slot + 1, false)
+  @is_taken[slot] = true
+  @search_from = slot + 1
+  u32(slot)
+}
+
+// Notes that a page has been replaced.
+pub fn Slots.release(edit self, address: Address) {
+  claim every slot: Int { @has(slot) == (old self).has(slot) }
+
+  @released.extend(address.slots)
+}
+
+// Frees the released slots. Call it only once their replacements are durably logged.
+pub fn Slots.recycle(edit self) {
+  for slot in replace(edit @released, []) {
+    @is_taken[slot] = false
+    @search_from = min(@search_from, Int(slot))
+  }
+}
+
+pub data PageFile { file: io.File, page_size: PageSize }
+
+pub fn PageFile.read(self, address: Address) -> List<u8> {
+  var bytes = List<u8>()
+  for slot in address.slots {
+    size = min(@page_size, address.size - bytes.size)
+    piece = @file.read_exact(Int(slot) * @page_size, size)
+      else fail Damaged { problem: "the file of pages ends before slot {slot} does" }
+
+    bytes.append(piece)
+  }
+
+  if xxh.xxh64(bytes) != address.checksum { fail address.damaged("has the wrong checksum") }
+  bytes
+}
+
+// The bytes aren't durable until the file is synced.
+pub fn PageFile.write(self, bytes: [u8], edit slots: Slots) -> Address {
+  var used = List<u32>()
+  for piece in bytes.chunks(@page_size) {
+    slot = slots.allocate()
+    @file.write_at(Int(slot) * @page_size, piece)
+    used.push(slot)
+  }
+
+  Address { slots: used, size: bytes.size, checksum: xxh.xxh64(bytes) }
+}
+
+pub fn Address.damaged(self, problem: Str) -> Damaged {
+  Damaged { problem: "the page at slot {@slots.map(slot => "{slot}").join("+")} {problem}" }
+}
