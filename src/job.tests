@@ -1,0 +1,36 @@
+fn moves_in(text: Str) -> List<Move> {
+  var parser = Parser.new(), moves = List<Move>()
+  for line in text.lines() {
+    if parser.read(line) is some(move) { moves.push(move) }
+  }
+
+  moves
+}
+
+fn problem_in(text: Str) -> Text {
+  _ = moves_in(text) catch e { return "{e.line}: {e.problem}" }
+  "none"
+}
+
+test "each move starts where the tool was left or placed" {
+  (a, b, c) = (Point { x: -1, y: 2, z: 3 }, Point { x: 4, y: 5, z: 6 }, Point { x: 7, y: 8, z: 9 })
+  (first, second) = (Tool { diameter: 2, length: 5 }, Tool { diameter: 3, length: 1 })
+  expect moves_in(
+    "tool 2 5\nplace -1 2 3\nmove 4 5 6\ntool 3 1\nmove 7 8 9\nplace 4 5 6\nmove 4 5 6"
+  )
+    == [
+      Move { tool: first, from: a, to: b },
+      Move { tool: second, from: b, to: c },
+      Move { tool: second, from: b, to: b },
+    ]
+}
+
+test problem_in {
+  "# nothing\n"             => "none"
+  "G1 1"                    => "1: expected 'tool', 'place' or 'move'"
+  "tool 0 1"                => "1: 0 isn't between 1 and 1000000"
+  "place 1 2"               => "1: expected 'place X Y Z'"
+  "place 1 2 -1000001"      => "1: -1000001 isn't between -1000000 and 1000000"
+  "place 0 0 0\nmove 1 1 1" => "2: a 'tool' has to come before the first move"
+  "tool 1 1\nmove 1 1 1"    => "2: a 'place' has to come before the first move"
+}
