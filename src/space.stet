@@ -14,6 +14,8 @@ pub fn Span.length(self) -> Int { @high - @low }
 
 pub spec fn Span.has(self, cell: Int) -> Bool { @low <= cell < @high }
 
+spec fn Span.encloses(self, other: Span) -> Bool { @low <= other.low and other.high <= @high }
+
 pub fn Span.overlaps(self, other: Span) -> Bool { @low < other.high and other.low < @high }
 
 pub fn Span.intersection(self, other: Span) -> Span? {
@@ -53,10 +55,21 @@ pub fn Bounds.intersection(self, other: Bounds) -> Bounds? {
   }
 }
 
+// The smallest box that covers both.
+pub fn Bounds.union(self, other: Bounds) -> Bounds {
+  Bounds { x: @x.union(other.x), y: @y.union(other.y), z: @z.union(other.z) }
+}
+
+pub spec fn Bounds.encloses(self, other: Bounds) -> Bool {
+  @x.encloses(other.x) and @y.encloses(other.y) and @z.encloses(other.z)
+}
+
 // A rectangle of the floor.
 pub data Area { x: Span, y: Span }
 
 pub fn Area.points(self) -> Int { @x.length() * @y.length() }
+
+pub fn Area.has(self, x: Int, y: Int) -> Bool { @x.low <= x < @x.high and @y.low <= y < @y.high }
 
 pub fn Bounds.area(self) -> Area { Area { x: @x, y: @y } }
 

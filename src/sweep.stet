@@ -79,10 +79,7 @@ pub fn Sweep.span_at(self, x: Position, y: Position) -> Span? {
       and span.high <= @bounds.z.high
   }
 
-  if not (@bounds.x.low <= x < @bounds.x.high and @bounds.y.low <= y < @bounds.y.high) {
-    return none
-  }
-
+  if not @bounds.area().has(x, y) { return none }
   across = @across(x, y)
   if across.abs() > @max_across { return none }
 

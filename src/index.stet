@@ -1,0 +1,123 @@
+// The tree that says which page holds which part of the floor. Its branches are pages too, so it
+// needn't fit in memory. A part of the floor that has no entry has no material left.
+import bytes { Bytes }
+import ./column { Column }
+import ./packing
+import ./page { Page }
+import ./page_file { Address, PageFile, Slots }
+import ./space { Area, Bounds, Position }
+import ./stock { Stock }
+
+// `bounds` encloses all of the entry's material, and `cells` is how much of it there is.
+pub data Entry { bounds: Bounds, cells: Int, content: Content }
+
+// Nothing is stored for a part of the block that's uncut, however large it is.
+pub type Content = uncut | leaf(Address) | branch(Address)
+
+data Branch { entries: List<Entry> }
+
+Branch is Bytes { is_saved = true }
+
+// About how many parts an uncut entry is divided into.
+const fan_out = 32
+
+pub fn Entry.uncut(bounds: Bounds) -> Entry {
+  Entry { bounds, cells: bounds.area().points() * bounds.z.length(), content: :uncut }
+}
+
+pub fn Entry.address(self) -> Address? {
+  match @content {
+    :uncut => none
+    :leaf(address) | :branch(address) => address
+  }
+}
+
+// Returns the entries below this one, or none if it's a single page. A page covers no more points
+// than it has bytes, since equal columns take no room in the file but do in memory.
+pub fn Entry.children(self, pages: PageFile) -> List<Entry>? {
+  match @content {
+    :leaf(_) => none
+    :branch(address) => {
+      branch = bytes.try_decode<Branch>(pages.read(address))
+        else fail address.damaged("isn't a branch of the index")
+
+      branch.entries
+    }
+    :uncut => {
+      area = @bounds.area()
+      if area.points() <= pages.page_size { return none }
+
+      // The sizes are counted up from a page's, so that the branches over pages are full ones.
+      var max_points: Int = pages.page_size
+      while max_points * fan_out < area.points() { max_points *= fan_out }
+      divide(area, max_points).map(part => Entry.uncut(part.with_heights(@bounds.z)))
+    }
+  }
+}
+
+fn divide(area: Area, max_points: Int) -> List<Area> {
+  if area.points() <= max_points { return [area] }
+  (first, second) = area.halves()
+  divide(first, max_points) + divide(second, max_points)
+}
+
+// Reads the bytes that `to_page` needs. The two are apart so that pages can be unpacked on all
+// cores.
+pub fn Entry.read(self, pages: PageFile) -> List<u8> {
+  if @address() is some(address) { pages.read(address) } else { [] }
+}
+
+// Returns the page of an entry that has no children.
+pub fn Entry.to_page(self, stored: [u8], protected: [Bounds]) -> Page {
+  address = @address() else return Page.uncut(@bounds, protected)
+  packing.unpack(stored, @bounds.area()) else fail address.damaged("isn't a page of columns")
+}
+
+// Returns a box around all the entries.
+pub fn enclosing(entries: [Entry]) -> Bounds {
+  require not entries.is_empty()
+  claim every entry in entries { result.encloses(entry.bounds) }
+
+  var bounds = entries[0].bounds
+  for entry in entries { bounds = bounds.union(entry.bounds) }
+  bounds
+}
+
+// Stores entries in as many branches as they need, and returns the entries for those. A lone entry
+// needs no branch. Three or fewer are never split, so there are always fewer branches than entries.
+pub fn store(entries: [Entry], pages: PageFile, edit slots: Slots) -> List<Entry> {
+  if entries.size <= 1 { return entries }
+  encoded = bytes.encode(Branch { entries })
+  if encoded.size > pages.page_size and entries.size > 3 {
+    half = entries.size / 2
+    return store(entries[..half], pages, edit slots) + store(entries[half..], pages, edit slots)
+  }
+
+  address = pages.write(encoded, edit slots)
+  cells = entries.sum(entry => entry.cells)
+  [Entry { bounds: enclosing(entries), cells, content: :branch(address) }]
+}
+
+// Stores entries under one root, which is none if there aren't any.
+pub fn store_root(take entries: List<Entry>, pages: PageFile, edit slots: Slots) -> Entry? {
+  while entries.size > 1 { entries = store(entries, pages, edit slots) }
+  entries.pop()
+}
+
+// Marks the slots of this entry and of all that's below it.
+pub fn Entry.reserve_slots(self, pages: PageFile, edit slots: Slots) {
+  address = @address() else return
+  slots.reserve(address)
+  for child in @children(pages) else [] { child.reserve_slots(pages, edit slots) }
+}
+
+// Returns none if no page below this entry covers the point. The bounds of branches may overlap.
+pub fn Entry.find_column(self, x: Position, y: Position, pages: PageFile, stock: Stock) -> Column? {
+  if not @bounds.area().has(x, y) { return none }
+  children = @children(pages) else return @to_page(@read(pages), stock.protected).column(x, y)
+  for child in children {
+    if child.find_column(x, y, pages, stock) is some(column) { return column }
+  }
+
+  none
+}
