@@ -1,0 +1,103 @@
+import io
+import random
+import system { Disk, FakeDisk }
+import ./column { Column }
+import ./model
+import ./stock { Stock }
+import ./sweep { Point, Tool }
+
+with Fs, Disk, FileInfo, FileControl = FakeDisk.new()
+
+// A model with small pages, so that they overflow often.
+type Bench { stock: Stock, root: Entry?, pages: PageFile, slots: Slots }
+
+fn Bench.new(block: Bounds, protected: [Bounds] = []) -> Bench {
+  pages = PageFile { file: io.open_to_write("pages"), page_size: 256 }
+  Bench { stock: Stock { block, protected }, root: Entry.uncut(block), pages, slots: Slots.new() }
+}
+
+fn Bench.run(edit self, moves: [Move]) -> List<Volume> {
+  outcome = cut(@root, moves, @stock.protected, @pages, edit @slots)
+  @root = outcome.root
+  @slots.recycle()
+  outcome.credits
+}
+
+fn Bench.column(self, x: Int, y: Int) -> Column {
+  root = @root else return Column.new()
+  root.find_column(x, y, @pages, @stock) else Column.new()
+}
+
+fn level(diameter: Int, length: Int, x0: Int, y0: Int, x1: Int, y1: Int, z: Int) -> Move {
+  Move {
+    tool: Tool { diameter, length },
+    from: Point { x: x0, y: y0, z },
+    to: Point { x: x1, y: y1, z },
+  }
+}
+
+test "batches of any size give each move the model's credit" (seed: u64) {
+  var rng = random.new(seed)
+  (width, depth, height) = (1 + rng.below(30), 1 + rng.below(30), 1 + rng.below(16))
+  bounds = model.box(0, 0, 0, width, depth, height)
+  protected = List.filled_by(rng.below(4), _ => model.random_box(edit rng, bounds))
+  moves = List.filled_by(rng.below(24), _ => model.random_move(edit rng, -2, 24, 9))
+  var bench = Bench.new(bounds, protected), block = model.Block.new(width, depth, height, protected)
+  for batch in moves.chunks(1 + rng.below(24)) {
+    expect bench.run(batch) == batch.map(move => block.cut(move))
+    expect (bench.root?.cells else 0) == block.remaining()
+  }
+
+  for _ in 0..40 {
+    (x, y) = (rng.below(width), rng.below(depth))
+    expect block.agrees_with(x, y, bench.column(x, y))
+  }
+}
+
+test "where moves cross, the first gets the credit" {
+  (across, down) = (level(2, 9, -5, 10, 45, 10, 0), level(2, 9, 20, -5, 20, 45, 0))
+  var bench = Bench.new(model.box(0, 0, 0, 40, 30, 1))
+  expect bench.run([down, across, down]).map(volume => volume.cells) == [60, 76, 0]
+}
+
+test "a page splits down to one column, which may outgrow a slot" {
+  var bench = Bench.new(model.box(0, 0, 0, 2, 2, 1000))
+  _ = bench.run(List.filled_by(500, at => level(9, 1, 0, 0, 0, 0, 2 * at)))
+  root = bench.root else panic("half is left")
+  expect root.cells == 2000 and root.content is :branch(_)
+  expect bench.column(1, 1).solids.size == 500
+
+  expect bench.run([level(9, 1000, 0, 0, 0, 0, 0)]) == [Volume { cells: 2000 }]
+  expect bench.root is none
+  expect bench.run([level(9, 1000, 0, 0, 0, 0, 0)]) == [Volume {}]
+}
+
+test "moves above the material read no page, and moves that cut nothing write none" {
+  var bench = Bench.new(model.box(0, 0, 0, 64, 64, 20))
+  _ = bench.run([level(200, 20, 0, 0, 64, 64, 10), level(4, 20, 0, 30, 64, 30, 5)])
+  (reads, writes) = (Disk.read_at.calls.size, Disk.write_at.calls.size)
+  _ = bench.run([level(200, 20, 0, 0, 64, 64, 10)])
+  expect Disk.read_at.calls.size == reads
+
+  _ = bench.run([level(4, 20, 0, 30, 64, 30, 5)])
+  expect Disk.read_at.calls.size > reads and Disk.write_at.calls.size == writes
+}
+
+test "a batch reads each page once, however many moves touch it" {
+  var bench = Bench.new(model.box(0, 0, 0, 16, 16, 50))
+  _ = bench.run([level(40, 1, 8, 8, 8, 8, 49)])
+  (reads, writes) = (Disk.read_at.calls.size, Disk.write_at.calls.size)
+  _ = bench.run(List.filled_by(40, at => level(40, 1, 8, 8, 8, 8, 48 - at)))
+  expect (Disk.read_at.calls.size, Disk.write_at.calls.size) == (reads + 1, writes + 1)
+}
+
+test "the file stops growing when the same pages are cut again and again" {
+  var bench = Bench.new(model.box(0, 0, 0, 64, 64, 100))
+  var sizes = List<Int>()
+  for z in reverse 50..100 {
+    _ = bench.run([level(200, 1, 0, 0, 64, 64, z)])
+    sizes.push(bench.pages.file.size().ceil_div(256))
+  }
+
+  expect sizes[49] == sizes[5]
+}
