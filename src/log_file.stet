@@ -56,7 +56,7 @@ fn has_frame_after(file: io.File, at: Size) -> Bool {
 pub fn create(path: Path, record: [u8]) { io.save_new(path, frame(record, 0)) }
 
 // Passes on each record, and finds the log's end. Another run may be adding to it.
-pub fn LogFile.open(take file: io.File, visit: fn([u8])) -> LogFile {
+pub fn LogFile.open<E>(take file: io.File, visit: fn([u8]) fails E) -> LogFile {
   file.lock(shared: true)
   var last_start = 0, end = 0
   while read_record(file, end) is some(record) {
