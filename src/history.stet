@@ -12,11 +12,19 @@ import ./stock { Stock }
 pub data Setup { stock: Stock, page_size: PageSize }
 
 // The state after the job's first `moves` moves.
-pub data Progress { moves: Size = 0, removed: Volume = Volume {}, root: Entry? }
+pub data Progress {
+  moves: Size = 0,
+  job_hash: u64 = 0,  // The hash of those moves.
+  removed: Volume = Volume {},
+  root: Entry?,
+}
 
 pub fn Progress.remaining(self) -> Int { @root?.cells else 0 }
 
-type Record = created(Setup)
+// What one move removed, and the line of the job that it was on.
+pub data Credit { line: Int, cells: Int, protected: Int }
+
+type Record = created(Setup) | batch(Progress, List<Credit>)
 
 Record is Bytes { is_saved = true }
 
@@ -34,8 +42,32 @@ pub fn History.open(take file: io.File) -> History {
   var state: (Setup, Progress)? = none
   log = LogFile.open(file, record => match decode(record) {
     :created(setup) => state = (setup, Progress { root: Entry.uncut(setup.stock.block) })
+    :batch(progress, _) => if edit state is some(started) { started.1 = progress }
   })
 
   (setup, progress) = state else fail Damaged { problem: "the log doesn't describe a block" }
   History { setup, progress, log }
 }
+
+// Call this before the first `record`, and before writing any page.
+pub fn History.recover(self) { @log.recover() }
+
+// Logs a batch, whose pages have to be durable already.
+pub fn History.record(edit self, credits: [Credit], job_hash: u64, root: Entry?) {
+  claim if succeeds { LogFile.append returned _ }
+
+  var progress = Progress { ..@progress, moves: @progress.moves + credits.size, job_hash, root }
+  for credit in credits {
+    progress.removed.add(Volume { cells: credit.cells, protected: credit.protected })
+  }
+
+  // The two sides are counted separately: one by the cuts, and the other from what the pages hold.
+  if progress.removed.cells + progress.remaining() != @setup.stock.cells() {
+    panic("the removed and remaining volumes don't add up to the original")
+  }
+
+  @log.append(bytes.encode(Record.batch(progress, credits)))
+  @progress = progress
+}
+
+pub fn History.seal(edit self) { @log.seal() }

@@ -1,15 +1,15 @@
 // Job files, which are read a line at a time, since they may be too long to hold.
+import io
+import xxh
 import ./space { max_length }
 import ./statement { Statement }
 import ./sweep { Move, Point, Tool }
 
 // What the lines so far have set up.
-pub type Parser { pub readonly line: Int = 0, tool: Tool? = none, position: Point? = none }
-
-pub fn Parser.new() -> Parser { Parser {} }
+type Parser { line: Int = 0, tool: Tool? = none, position: Point? = none }
 
 // Reads the next line, and returns its move if it has one.
-pub fn Parser.read(edit self, text: [u8]) -> Move? {
+fn Parser.read(edit self, text: [u8]) -> Move? {
   @line += 1
   statement = try Statement.parse(text, @line)
   match statement.word {
@@ -34,4 +34,38 @@ pub fn Parser.read(edit self, text: [u8]) -> Move? {
 fn point_of(statement: Statement) -> Point {
   statement.check("X Y Z", -max_length, max_length)
   Point { x: statement.numbers[0], y: statement.numbers[1], z: statement.numbers[2] }
+}
+
+// `hash` covers the `moves` moves that have been read, and not their comments or spacing.
+pub type Job {
+  reader: io.Reader,
+  parser: Parser = Parser {},
+  pub readonly moves: Size = 0,
+  pub readonly hash: u64 = 0,
+}
+
+pub fn Job.open(path: Path) -> Job { Job { reader: io.reader(path) } }
+
+// The line of the last move that was read.
+pub fn Job.line(self) -> Int { @parser.line }
+
+pub fn Job.next_move(edit self) -> Move? {
+  while @reader.read_line() is some(text) {
+    move = @parser.read(text) else continue
+    @moves += 1
+    @hash = hash_of(move, seed: @hash)
+    return move
+  }
+
+  none
+}
+
+fn hash_of(move: Move, seed: u64) -> u64 {
+  (tool, from, to) = (move.tool, move.from, move.to)
+  var bytes = [u8(0); 32]
+  for at, number in [tool.diameter, tool.length, from.x, from.y, from.z, to.x, to.y, to.z] {
+    bytes.store_le32(4 * at, u32.wrap(number))
+  }
+
+  xxh.xxh64(bytes, seed)
 }

@@ -1,5 +1,5 @@
 fn moves_in(text: Str) -> List<Move> {
-  var parser = Parser.new(), moves = List<Move>()
+  var parser = Parser {}, moves = List<Move>()
   for line in text.lines() {
     if parser.read(line) is some(move) { moves.push(move) }
   }

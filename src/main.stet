@@ -3,7 +3,7 @@ import cli
 import io
 import system
 import ./damage { Damaged }
-import ./history { Progress, Setup }
+import ./history { History, Setup }
 import ./page_file { PageSize }
 import ./space { Position }
 import ./statement { BadLine }
@@ -13,6 +13,7 @@ import ./workpiece { Refusal, Workpiece }
 // Checks a cutting job against a model of the workpiece, which is kept in a folder.
 type Command =
   | new(folder: cli.File, stock: cli.File, NewOptions)  // make an uncut workpiece
+  | cut(folder: cli.File, job: cli.File, CutOptions)    // run a job, or resume it
   | status(folder: cli.File)                            // print the totals so far
   | column(folder: cli.File, x: Position, y: Position)  // print the material above one point
 
@@ -20,15 +21,25 @@ data NewOptions {
   page_size: PageSize = 4096,  // the size of a page in bytes
 }
 
+data CutOptions {
+  batch: BatchSize = 4096,  // how many moves to cut and log at a time
+  through: Size?,           // stop after this move
+}
+
+type BatchSize = Int where it >= 1
+
 Command is cli.Cli
 NewOptions is cli.Cli
+CutOptions is cli.Cli
 
+const exit_cut_protected: u8 = 1
 const exit_refused: u8 = 2
 const exit_damaged: u8 = 3
 
-fn print_status(stock: Stock, progress: Progress) {
+fn print_status(history: History) {
+  progress = history.progress
   Console.print("moves {progress.moves}")
-  Console.print("original {stock.cells()}")
+  Console.print("original {history.setup.stock.cells()}")
   Console.print("removed {progress.removed.cells}")
   Console.print("remaining {progress.remaining()}")
   Console.print("protected-removed {progress.removed.protected}")
@@ -40,10 +51,12 @@ fn run(command: Command) -> u8 {
       stock = Stock.parse(io.reader(stock_file.path()).read_all())
       workpiece.create(folder.path(), Setup { stock, page_size: options.page_size })
     }
-    :status(folder) => {
-      history = workpiece.read_history(folder.path())
-      print_status(history.setup.stock, history.progress)
+    :cut(folder, job, options) => {
+      history = workpiece.cut(folder.path(), job.path(), options.batch, options.through)
+      print_status(history)
+      if history.progress.removed.protected > 0 { return exit_cut_protected }
     }
+    :status(folder) => print_status(workpiece.read_history(folder.path()))
     :column(folder, x, y) => for solid in Workpiece.open(folder.path()).column(x, y).solids {
       Console.print("{solid.low} {solid.high} {solid.material.name}")
     }

@@ -3,8 +3,20 @@ import server/scenarios { CommandResult, check_all_or_nothing, run_command, writ
 
 const stock_file = "block 40 30 10\nprotect 10 10 0 30 20 4\n"
 
+// A slot of 4 x 40 x 4 cells, an undercut of 6 x 30 x 2 that crosses it, and a move in the air.
+const job_file = """
+  tool 4 20
+  place -5 15 6
+  move 45 15 6
+  tool 6 2
+  place 20 -5 5
+  move 20 35 5
+  move 20 35 30
+
+  """
+
 fn with_files(scene: fn()) {
-  scenarios.run(main, autostart: false, files: [("stock", stock_file)], scene)
+  scenarios.run(main, autostart: false, files: [("stock", stock_file), ("job", job_file)], scene)
 }
 
 // Starts with an uncut workpiece in the folder w.
@@ -46,4 +58,56 @@ test "mistakes are refused" with scenarios {
 
 test "whatever fails, a workpiece is made whole or not at all" with scenarios {
   with_files(() => check_all_or_nothing("new w stock", reads: ["status w", "column w 10 10"]))
+}
+
+test "a job is cut once, however often it's run" with scenarios {
+  with_workpiece(() => {
+    done = CommandResult { stdout: status(3, 976, 0) }
+    expect run_command("cut w job --batch {each(1, 2, 100)}") == done
+    expect run_command("cut w job") == done
+    expect run_command("status w") == done
+    expect run_command("column w 20 10").stdout == "0 4 protected\n4 5 waste\n7 10 waste\n"
+  })
+}
+
+test "a job stops at a chosen move, and goes on from there" with scenarios {
+  with_workpiece(() => {
+    expect run_command("cut w job --through 0").stdout == status(0, 0, 0)
+    expect run_command("cut w job --through 1").stdout == status(1, 640, 0)
+    expect run_command("cut w job --through 0").stdout == status(1, 640, 0)
+    expect run_command("cut w job --through 9").stdout == status(3, 976, 0)
+  })
+}
+
+test "a cut into protected material gives exit code 1, from then on" with scenarios {
+  with_workpiece(() => {
+    write_file("job", "tool 2 20\nplace 10 10 20\nmove 10 10 3")
+    for _ in 0..2 {
+      expect run_command("cut w job") == CommandResult { exit_code: 1, stdout: status(1, 28, 1) }
+    }
+  })
+}
+
+test "only the job that was begun can be resumed, though its comments may change" with scenarios {
+  with_workpiece(() => {
+    _ = run_command("cut w job --through 2")
+    for other in [job_file.replace("45", "46"), job_file.replace("6 2", "6 3"), "tool 1 1"] {
+      write_file("other", other)
+      expect run_command("cut w other")
+        == refusal("the job doesn't begin with the moves that have been cut already")
+    }
+
+    write_file("other", "# The same moves\n{job_file}")
+    expect run_command("cut w other") == CommandResult { stdout: status(3, 976, 0) }
+  })
+}
+
+test "a job stops just before a bad line, and resumes once it's mended" with scenarios {
+  with_workpiece(() => {
+    write_file("bad", job_file.replace("tool 6 2", "tool 6"))
+    expect run_command("cut w bad --batch {each(1, 100)}")
+      == refusal("line 4: expected 'tool DIAMETER LENGTH'")
+    expect run_command("status w").stdout == status(1, 640, 0)
+    expect run_command("cut w job").stdout == status(3, 976, 0)
+  })
 }

@@ -1,16 +1,20 @@
 // A workpiece is a folder with a log and a file of pages. A job holds the folder's lock, and
 // whoever reads pages shares it, since a job reuses their slots.
 import io
+import ./batch
 import ./column { Column }
-import ./history { History, Setup }
-import ./page_file { PageFile }
+import ./history { Credit, History, Setup }
+import ./job { Job }
+import ./page_file { PageFile, Slots }
 import ./space { Position }
+import ./sweep { Move }
 
 pub table Refusal | message: Str {
   missing         | "there's no workpiece in that folder"
   exists          | "that folder already has a workpiece"
   busy            | "the workpiece is busy with another command"
   outside_floor   | "that point is outside the block"
+  other_job       | "the job doesn't begin with the moves that have been cut already"
 }
 
 fn log_path(folder: Path) -> Path { "{folder}/block.log" }
@@ -56,4 +60,85 @@ pub fn Workpiece.column(self, x: Position, y: Position) -> Column {
   if not stock.block.area().has(x, y) { fail Refusal.outside_floor }
   root = @history.progress.root else return Column.new()
   root.find_column(x, y, @pages, stock) else Column.new()
+}
+
+// A workpiece that's open for cutting. After a failure it has to be opened again.
+type Cutter { history: History, pages: PageFile, slots: Slots, lock: io.Lock }
+
+fn Cutter.open(folder: Path) -> Cutter {
+  check_exists(folder)
+  lock = lock_folder(folder, shared: false)
+  history = History.open(io.open_to_write(log_path(folder), create: false))
+  history.recover()
+  file = io.open_to_write(pages_path(folder), create: false)
+  pages = PageFile { file, page_size: history.setup.page_size }
+
+  // Free slots aren't recorded. They're all that the logged index doesn't reach, so whatever an
+  // unfinished batch wrote is free again.
+  var slots = Slots.new()
+  if history.progress.root is some(root) { root.reserve_slots(pages, edit slots) }
+  Cutter { history, pages, slots, lock }
+}
+
+// Moves that have been read and not yet cut, with the line of each.
+type Pending { moves: List<Move> = [], lines: List<Int> = [] }
+
+fn Cutter.commit(edit self, pending: Pending, job_hash: u64) {
+  // A batch is logged only once its pages are on the disk, and the slots of the pages that it
+  // replaced are reused only once it's logged.
+  claim before History.record(_, _, _, _) {
+    batch.cut returned _ and after batch.cut(_, _, _, _, _) returned _ { io.File.sync returned _ }
+  }
+
+  claim before Slots.recycle(_) { History.record returned _ }
+
+  if pending.moves.is_empty() { return }
+  protected = @history.setup.stock.protected
+  outcome = batch.cut(@history.progress.root, pending.moves, protected, @pages, edit @slots)
+  @pages.file.sync()
+  credits = List.filled_by(pending.moves.size, at => {
+    Credit {
+      line: pending.lines[at],
+      cells: outcome.credits[at].cells,
+      protected: outcome.credits[at].protected,
+    }
+  })
+
+  @history.record(credits, job_hash, outcome.root)
+  @slots.recycle()
+}
+
+// Cuts the moves of the job that haven't been cut yet, up to move number `through`. If a line can't
+// be read, the moves before it are cut first, so that the result doesn't depend on the batch size.
+pub fn cut(folder: Path, job_file: Path, batch_size: Int, through: Size?) -> History {
+  require batch_size >= 1
+
+  var job = Job.open(job_file), cutter = Cutter.open(folder)
+  while job.moves < cutter.history.progress.moves {
+    _ = job.next_move() else fail Refusal.other_job
+  }
+
+  if job.hash != cutter.history.progress.job_hash { fail Refusal.other_job }
+
+  var pending = Pending {}
+  while through is not some(last) or job.moves < last {
+    move = (job.next_move() catch e {
+      cutter.finish(pending, job.hash)
+      fail e
+    }) else break
+
+    pending.moves.push(move)
+    pending.lines.push(job.line())
+    if pending.moves.size == batch_size {
+      cutter.commit(replace(edit pending, Pending {}), job.hash)
+    }
+  }
+
+  cutter.finish(pending, job.hash)
+  take cutter.history
+}
+
+fn Cutter.finish(edit self, pending: Pending, job_hash: u64) {
+  @commit(pending, job_hash)
+  @history.seal()
 }
