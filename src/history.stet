@@ -24,6 +24,8 @@ pub fn Progress.remaining(self) -> Int { @root?.cells else 0 }
 // What one move removed, and the line of the job that it was on.
 pub data Credit { line: Int, cells: Int, protected: Int }
 
+pub fn Credit.volume(self) -> Volume { Volume { cells: @cells, protected: @protected } }
+
 type Record = created(Setup) | batch(Progress, List<Credit>)
 
 Record is Bytes { is_saved = true }
@@ -49,6 +51,17 @@ pub fn History.open(take file: io.File) -> History {
   History { setup, progress, log }
 }
 
+// Passes on each move's number, from 1, and its credit.
+pub fn History.each_credit(self, visit: fn(Int, Credit)) {
+  var number = 0
+  @log.each_record(record => if decode(record) is :batch(_, credits) {
+    for credit in credits {
+      number += 1
+      visit(number, credit)
+    }
+  })
+}
+
 // Call this before the first `record`, and before writing any page.
 pub fn History.recover(self) { @log.recover() }
 
@@ -57,9 +70,7 @@ pub fn History.record(edit self, credits: [Credit], job_hash: u64, root: Entry?)
   claim if succeeds { LogFile.append returned _ }
 
   var progress = Progress { ..@progress, moves: @progress.moves + credits.size, job_hash, root }
-  for credit in credits {
-    progress.removed.add(Volume { cells: credit.cells, protected: credit.protected })
-  }
+  for credit in credits { progress.removed.add(credit.volume()) }
 
   // The two sides are counted separately: one by the cuts, and the other from what the pages hold.
   if progress.removed.cells + progress.remaining() != @setup.stock.cells() {

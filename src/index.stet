@@ -121,3 +121,21 @@ pub fn Entry.find_column(self, x: Position, y: Position, pages: PageFile, stock:
 
   none
 }
+
+// Reads all that's below this entry, and checks that each entry's bounds and volume are true.
+pub fn Entry.verify(self, pages: PageFile) {
+  address = @address() else return
+  var bounds: Bounds? = none, cells = 0
+  if @children(pages) is some(children) {
+    for child in children { child.verify(pages) }
+    if not children.is_empty() { bounds = enclosing(children) }
+    cells = children.sum(child => child.cells)
+  } else {
+    page = @to_page(@read(pages), [])
+    (bounds, cells) = (page.bounds(), page.volume().cells)
+  }
+
+  if bounds != @bounds or cells != @cells {
+    fail address.damaged("isn't what the index says it is")
+  }
+}

@@ -1,5 +1,6 @@
 import io
 import system { FakeDisk }
+import ./damage { Damaged }
 import ./model
 
 with Fs, Disk, FileInfo, FileControl = FakeDisk.new()
@@ -46,4 +47,19 @@ test "a column of the largest block is found without storing anything" {
   root = Entry.uncut(block)
   expect root.find_column(999_999, 4, new_file(), stock)?.volume().protected == 7
   expect root.find_column(999_999, 5, new_file(), stock)?.volume().protected == 0
+}
+
+test "verifying finds an entry whose bounds or volume are wrong" {
+  pages = new_file()
+  var slots = Slots.new()
+  (bounds, too_low) = (model.box(0, 0, 0, 2, 2, 3), model.box(0, 0, 0, 2, 2, 2))
+  address = pages.write(packing.pack(Page.uncut(bounds, []), 256)[0].bytes, edit slots)
+  leaf = Entry { bounds, cells: 12, content: :leaf(address) }
+  beside = Entry.uncut(model.box(2, 0, 0, 4, 2, 3))
+  root = store([leaf, beside], pages, edit slots)[0]
+  expect root.verify(pages) succeeds
+  expect Entry { ..root, cells: 23 }.verify(pages) fails Damaged { .. }
+  for wrong in [Entry { ..leaf, cells: 11 }, Entry { ..leaf, bounds: too_low }] {
+    expect store([wrong, beside], pages, edit slots)[0].verify(pages) fails Damaged { .. }
+  }
 }

@@ -15,6 +15,8 @@ type Command =
   | new(folder: cli.File, stock: cli.File, NewOptions)  // make an uncut workpiece
   | cut(folder: cli.File, job: cli.File, CutOptions)    // run a job, or resume it
   | status(folder: cli.File)                            // print the totals so far
+  | report(folder: cli.File, ReportOptions)             // print what each move removed
+  | verify(folder: cli.File)                            // read every page, and recount the totals
   | column(folder: cli.File, x: Position, y: Position)  // print the material above one point
 
 data NewOptions {
@@ -26,11 +28,16 @@ data CutOptions {
   through: Size?,           // stop after this move
 }
 
+data ReportOptions {
+  protected: Bool,  // list only the moves that cut protected material
+}
+
 type BatchSize = Int where it >= 1
 
 Command is cli.Cli
 NewOptions is cli.Cli
 CutOptions is cli.Cli
+ReportOptions is cli.Cli
 
 const exit_cut_protected: u8 = 1
 const exit_refused: u8 = 2
@@ -45,6 +52,14 @@ fn print_status(history: History) {
   Console.print("protected-removed {progress.removed.protected}")
 }
 
+fn print_report(history: History, options: ReportOptions) {
+  history.each_credit((number, credit) => if credit.protected > 0 or not options.protected {
+    Console.print(
+      "move {number} line {credit.line} removed {credit.cells} protected {credit.protected}"
+    )
+  })
+}
+
 fn run(command: Command) -> u8 {
   match command {
     :new(folder, stock_file, options) => {
@@ -57,6 +72,11 @@ fn run(command: Command) -> u8 {
       if history.progress.removed.protected > 0 { return exit_cut_protected }
     }
     :status(folder) => print_status(workpiece.read_history(folder.path()))
+    :report(folder, options) => print_report(workpiece.read_history(folder.path()), options)
+    :verify(folder) => {
+      Workpiece.open(folder.path()).verify()
+      Console.print("ok")
+    }
     :column(folder, x, y) => for solid in Workpiece.open(folder.path()).column(x, y).solids {
       Console.print("{solid.low} {solid.high} {solid.material.name}")
     }

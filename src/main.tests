@@ -1,5 +1,7 @@
 // These tests run the real main on a simulated machine.
-import server/scenarios { CommandResult, check_all_or_nothing, run_command, write_file }
+import server/scenarios {
+  CommandResult, check_all_or_nothing, read_file_bytes, run_command, write_file,
+}
 
 const stock_file = "block 40 30 10\nprotect 10 10 0 30 20 4\n"
 
@@ -109,5 +111,51 @@ test "a job stops just before a bad line, and resumes once it's mended" with sce
       == refusal("line 4: expected 'tool DIAMETER LENGTH'")
     expect run_command("status w").stdout == status(1, 640, 0)
     expect run_command("cut w job").stdout == status(3, 976, 0)
+  })
+}
+
+test "the report credits each move, and can list just those that cut protected material"
+    with scenarios {
+  with_workpiece(() => {
+    write_file("job", "{job_file}place 11 11 3\nmove 11 11 3\n")
+    _ = run_command("cut w job --batch {each(1, 3, 100)}")
+    gouge = "move 4 line 9 removed 64 protected 15\n"
+    expect run_command("report w").stdout
+      == "move 1 line 3 removed 640 protected 0\nmove 2 line 6 removed 336 protected 0\n"
+        + "move 3 line 7 removed 0 protected 0\n{gouge}"
+    expect run_command("report w --protected") == CommandResult { stdout: gouge }
+    expect run_command("verify w") == CommandResult { stdout: "ok\n" }
+  })
+}
+
+fn flip_bit(path: Str, at: Int) {
+  var bytes = read_file_bytes(path) else panic("the file is missing")
+  bytes[at] ^= 1
+  write_file(path, bytes)
+}
+
+test "a damaged page is reported, and never cut" with scenarios {
+  with_workpiece(() => {
+    _ = run_command("cut w job")
+    flip_bit("w/block.pages", 1)
+    write_file("job", "{job_file}tool 100 100\nmove 20 15 0\n")
+    for command in ["verify w", "cut w job"] {
+      expect run_command(command) == CommandResult {
+        exit_code: 3,
+        stderr: "block: the workpiece is damaged: the page at slot 0 has the wrong checksum\n",
+      }
+    }
+
+    expect run_command("status w").stdout == status(3, 976, 0)
+  })
+}
+
+test "damage to a finished job's last record doesn't bring material back" with scenarios {
+  with_workpiece(() => {
+    _ = run_command("cut w job")
+    flip_bit("w/block.log", (read_file_bytes("w/block.log") else []).size - 40)
+    for command in ["status w", "report w", "verify w", "column w 0 0", "cut w job"] {
+      expect run_command(command) is CommandResult { exit_code: 3, stdout: "", .. }
+    }
   })
 }

@@ -2,7 +2,8 @@
 // whoever reads pages shares it, since a job reuses their slots.
 import io
 import ./batch
-import ./column { Column }
+import ./column { Column, Volume }
+import ./damage { Damaged }
 import ./history { Credit, History, Setup }
 import ./job { Job }
 import ./page_file { PageFile, Slots }
@@ -60,6 +61,30 @@ pub fn Workpiece.column(self, x: Position, y: Position) -> Column {
   if not stock.block.area().has(x, y) { fail Refusal.outside_floor }
   root = @history.progress.root else return Column.new()
   root.find_column(x, y, @pages, stock) else Column.new()
+}
+
+// Recounts the material in every page and the credit of every move.
+pub fn Workpiece.verify(self) {
+  progress = @history.progress
+  if progress.root is some(root) {
+    var slots = Slots.new()
+    root.reserve_slots(@pages, edit slots)  // This fails if two pages share a slot.
+    root.verify(@pages)
+  }
+
+  var moves = 0, removed = Volume {}
+  @history.each_credit((number, credit) => {
+    moves = number
+    removed.add(credit.volume())
+  })
+
+  if moves != progress.moves or removed != progress.removed {
+    fail Damaged { problem: "the moves in the log don't add up to its totals" }
+  }
+
+  if removed.cells + progress.remaining() != @history.setup.stock.cells() {
+    fail Damaged { problem: "the removed and remaining volumes don't add up to the original" }
+  }
 }
 
 // A workpiece that's open for cutting. After a failure it has to be opened again.
