@@ -1,7 +1,6 @@
 // What a workpiece's log says: how the block began, and how far its job has come. A batch takes
 // effect at the moment that its record is logged.
 import bytes { Bytes }
-import io
 import ./column { Volume }
 import ./damage { Damaged }
 import ./index { Entry }
@@ -40,9 +39,9 @@ fn decode(record: [u8]) -> Record {
   bytes.try_decode<Record>(record) else fail Damaged { problem: "the log has an unknown record" }
 }
 
-pub fn History.open(take file: io.File) -> History {
+pub fn History.open(path: Path) -> History {
   var state: (Setup, Progress)? = none
-  log = LogFile.open(file, record => match decode(record) {
+  log = LogFile.open(path, record => match decode(record) {
     :created(setup) => state = (setup, Progress { root: Entry.uncut(setup.stock.block) })
     :batch(progress, _) => if edit state is some(started) { started.1 = progress }
   })
@@ -63,7 +62,7 @@ pub fn History.each_credit(self, visit: fn(Int, Credit)) {
 }
 
 // Call this before the first `record`, and before writing any page.
-pub fn History.recover(self) { @log.recover() }
+pub fn History.recover(edit self) { @log.recover() }
 
 // Logs a batch, whose pages have to be durable already.
 pub fn History.record(edit self, credits: [Credit], job_hash: u64, root: Entry?) {

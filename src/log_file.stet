@@ -11,8 +11,8 @@ import ./damage { Damaged }
 const header_size = 16
 const checksum_size = 8
 
-// `end` is where the last whole frame ends, and `last_start` is where it starts.
-pub type LogFile { file: io.File, last_start: Size, end: Size }
+// `end` is where the last whole frame ends.
+pub type LogFile { path: Path, file: io.File, end: Size, is_sealed: Bool }
 
 fn checksum(bytes: [u8], at: Size) -> u64 { xxh.xxh64(bytes, u64(at)) }
 
@@ -37,9 +37,9 @@ fn read_record(file: io.File, at: Size) -> List<u8>? {
   if stored == checksum(record, at) { record } else { none }
 }
 
-fn has_frame_after(file: io.File, at: Size) -> Bool {
+// Whether a frame starts after `at`, in the file's first `size` bytes.
+fn has_frame_after(file: io.File, at: Size, size: Size) -> Bool {
   window = 1 << 16
-  size = file.size()
   for start in at + 1..size by window {
     bytes =
       file.read_exact(start, min(window + header_size, size - start)) else fail file.error(:changed)
@@ -55,23 +55,28 @@ fn has_frame_after(file: io.File, at: Size) -> Bool {
 // Makes a log that has one record. It appears whole or not at all.
 pub fn create(path: Path, record: [u8]) { io.save_new(path, frame(record, 0)) }
 
-// Passes on each record, and finds the log's end. Another run may be adding to it.
-pub fn LogFile.open<E>(take file: io.File, visit: fn([u8]) fails E) -> LogFile {
-  file.lock(shared: true)
-  var last_start = 0, end = 0
-  while read_record(file, end) is some(record) {
-    if not record.is_empty() { visit(record) }
-    (last_start, end) = (end, end + frame_size(record.size))
+// Passes on each record, and finds the log's end. What another run adds meanwhile is left out.
+pub fn LogFile.open<E>(path: Path, visit: fn([u8]) fails E) -> LogFile {
+  file = io.open(path)
+  size = file.size()
+  var end = 0, is_sealed = false
+  while end < size and read_record(file, end) is some(record) {
+    is_sealed = record.is_empty()
+    if not is_sealed { visit(record) }
+    end += frame_size(record.size)
   }
 
-  if end == 0 or has_frame_after(file, end) { fail unreadable(end) }
-  file.unlock()
-  LogFile { file, last_start, end }
+  if end == 0 or has_frame_after(file, end, size) { fail unreadable(end) }
+
+  // The writer may not have synced its last record, and what's shown mustn't be undone by a power
+  // cut.
+  if not is_sealed { file.sync() }
+  LogFile { path, file, end, is_sealed }
 }
 
 fn unreadable(at: Int) -> Damaged { Damaged { problem: "the log is unreadable at byte {at}" } }
 
-// Goes through the records again. It takes no lock, so a slow reader doesn't hold up a job.
+// Goes through the same records again.
 pub fn LogFile.each_record<E>(self, visit: fn([u8]) fails E) {
   var at = 0
   while at < @end {
@@ -81,34 +86,35 @@ pub fn LogFile.each_record<E>(self, visit: fn([u8]) fails E) {
   }
 }
 
-// Drops a torn end, and makes the last frame durable, which a writer has to do before it builds on
-// it. The frame is written again because a sync that failed in an earlier run may have left it
-// readable but not on the disk, and another sync wouldn't mend that.
-pub fn LogFile.recover(self) {
-  claim if succeeds { io.File.sync returned _ }
+// Readies the log for appending, by replacing it with a durable copy that has no torn end. A sync
+// that failed in an earlier run may have left a record readable but not on the disk, and neither
+// syncing nor writing it again would mend that. Readers keep the old file, so they need no lock.
+pub fn LogFile.recover(edit self) {
+  claim if succeeds { io.save_with returned _ }
 
-  record = read_record(@file, @last_start) else fail unreadable(@last_start)
-  @file.lock()
-  @file.resize(@end)
-  @file.write_at(@last_start, frame(record, @last_start))
-  @file.sync()
-  @file.unlock()
+  io.save_with(@path, add => @file.read_with(max_bytes: @end, piece => add(piece)))
+  @file = io.open_to_write(@path, create: false)
 }
 
 // The record is durable when this returns.
 pub fn LogFile.append(edit self, record: [u8]) {
   claim if succeeds {
-    after io.File.write_at(_, _, _) returned _ { io.File.sync returned _ }
+    io.File.write_at returned _
+      and after io.File.write_at(_, _, _) returned _ { io.File.sync returned _ }
   }
 
-  @file.lock()
   @file.write_at(@end, frame(record, @end))
-  @file.sync()
-  @file.unlock()
-  (@last_start, @end) = (@end, @end + frame_size(record.size))
+  @file.sync() catch e {
+    // Readers mustn't see a record that may never reach the disk. This handle is of no more use.
+    _ = io.open_to_write(@path, create: false).resize(@end) catch _ {}
+    fail e
+  }
+
+  @end += frame_size(record.size)
+  @is_sealed = record.is_empty()
 }
 
 // After this, damage to the last record is reported, and doesn't pass for a torn write.
 pub fn LogFile.seal(edit self) {
-  if @end - @last_start > frame_size(0) { @append([]) }
+  if not @is_sealed { @append([]) }
 }

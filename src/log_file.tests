@@ -3,14 +3,14 @@ import system { FakeDisk }
 with Fs, Disk, FileInfo, FileControl = FakeDisk.new()
 
 fn open_to_add() -> LogFile {
-  log = LogFile.open(io.open_to_write("log", create: false), _ => {})
+  var log = LogFile.open("log", _ => {})
   log.recover()
   log
 }
 
 fn records() -> List<Text> {
   var seen = List<Text>(), seen_again = List<Text>()
-  log = LogFile.open(io.open("log"), record => seen.push(record.utf8_lossy()))
+  log = LogFile.open("log", record => seen.push(record.utf8_lossy()))
   log.each_record(record => seen_again.push(record.utf8_lossy()))
   expect seen_again == seen
   seen

@@ -1,6 +1,7 @@
 // These tests run the real main on a simulated machine.
 import server/scenarios {
-  CommandResult, check_all_or_nothing, read_file_bytes, run_command, write_file,
+  CommandResult, check_all_or_nothing, check_concurrent, power_loss, read_file_bytes, run_command,
+  write_file,
 }
 
 const stock_file = "block 40 30 10\nprotect 10 10 0 30 20 4\n"
@@ -157,5 +158,77 @@ test "damage to a finished job's last record doesn't bring material back" with s
     for command in ["status w", "report w", "verify w", "column w 0 0", "cut w job"] {
       expect run_command(command) is CommandResult { exit_code: 3, stdout: "", .. }
     }
+  })
+}
+
+const reads: List<Text> = ["status w", "report w", "verify w", "column w 20 15"]
+
+test "whatever fails, a batch is cut whole or not at all" with scenarios {
+  with_workpiece(() => {
+    _ = run_command("cut w job --through 1")
+    check_all_or_nothing("cut w job", reads: reads)
+  })
+}
+
+// Each move cuts the same pages again, so later batches reuse the slots of earlier ones.
+const layers_job = """
+  tool 30 20
+  place 20 15 10
+  move 20 15 9
+  move 22 15 8
+  move 18 15 7
+  move 20 17 6
+  move 20 13 5
+  """
+
+fn state_of(folder: Str) -> List<CommandResult> {
+  ["status {folder}", "report {folder}", "verify {folder}", "column {folder} 20 15"].map(
+    command => { run_command(command) }
+  )
+}
+
+fn moves_done(folder: Str) -> Int {
+  run_command("status {folder}").stdout.words().get(1)?.to_int() else panic("status failed")
+}
+
+test "whatever fails, the model is as some move left it, and the job resumes there" with scenarios {
+  with_workpiece(() => {
+    write_file("job", layers_job)
+    _ = run_command("new unharmed stock")
+    simulate(() => { _ = run_command("cut w job --batch 2") })
+
+    _ = run_command("cut unharmed job --through {moves_done("w")}")
+    expect state_of("w") == state_of("unharmed")
+
+    expect run_command("cut w job --batch 1") == run_command("cut unharmed job")
+    power_loss()
+    expect state_of("w") == state_of("unharmed")
+    expect moves_done("w") == 5 and run_command("verify w").stdout == "ok\n"
+  })
+}
+
+table Concurrent | arguments: Str {
+  cut            | "cut w job"
+  cut_part       | "cut w job --through 2"
+  report         | "report w"
+  verify         | "verify w"
+  column         | "column w 20 15"
+}
+
+test "a command beside a job acts as if it ran before or after it" (
+  other: Concurrent,
+  is_paused: Bool,
+) with scenarios {
+  with_workpiece(() => {
+    _ = run_command("cut w job --through 1")
+    (first, second) = if is_paused { (other, Concurrent.cut) } else { (Concurrent.cut, other) }
+    check_concurrent(first.arguments, second.arguments, reads: reads, busy: ["is busy"])
+  })
+}
+
+test "of two commands that make a workpiece in one folder, one wins" with scenarios {
+  with_files(() => {
+    write_file("other", "block 5 5 5")
+    check_concurrent("new w stock", "new w other", reads: ["status w"])
   })
 }

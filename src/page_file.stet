@@ -75,16 +75,27 @@ pub fn PageFile.read(self, address: Address) -> List<u8> {
   bytes
 }
 
-// The bytes aren't durable until the file is synced.
+// Fills whole slots, so that the disk needn't read what was there. The bytes aren't durable until
+// the file is synced.
 pub fn PageFile.write(self, bytes: [u8], edit slots: Slots) -> Address {
   var used = List<u32>()
   for piece in bytes.chunks(@page_size) {
     slot = slots.allocate()
-    @file.write_at(Int(slot) * @page_size, piece)
+    var padded = copy piece
+    padded.grow_to(@page_size, 0)
+    @file.write_at(Int(slot) * @page_size, padded)
     used.push(slot)
   }
 
   Address { slots: used, size: bytes.size, checksum: xxh.xxh64(bytes) }
+}
+
+// Cuts off the free slots at the end, which a writer has to do before it uses them. If a sync
+// failed in an earlier run, space that the file gained then may lose whatever is written to it.
+pub fn PageFile.trim(self, slots: Slots) {
+  last = slots.is_taken.find_last_where(is_taken => is_taken) else -1
+  size = (last + 1) * @page_size
+  if @file.size() > size { @file.resize(size) }
 }
 
 pub fn Address.damaged(self, problem: Str) -> Damaged {

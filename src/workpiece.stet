@@ -42,7 +42,7 @@ pub fn create(folder: Path, setup: Setup) {
 // Reads just the log, which is safe while a job runs.
 pub fn read_history(folder: Path) -> History {
   check_exists(folder)
-  History.open(io.open(log_path(folder)))
+  History.open(log_path(folder))
 }
 
 // A workpiece that's open for reading.
@@ -51,7 +51,7 @@ pub type Workpiece { history: History, pages: PageFile, lock: io.Lock }
 pub fn Workpiece.open(folder: Path) -> Workpiece {
   check_exists(folder)
   lock = lock_folder(folder, shared: true)
-  history = History.open(io.open(log_path(folder)))
+  history = History.open(log_path(folder))
   pages = PageFile { file: io.open(pages_path(folder)), page_size: history.setup.page_size }
   Workpiece { history, pages, lock }
 }
@@ -93,7 +93,7 @@ type Cutter { history: History, pages: PageFile, slots: Slots, lock: io.Lock }
 fn Cutter.open(folder: Path) -> Cutter {
   check_exists(folder)
   lock = lock_folder(folder, shared: false)
-  history = History.open(io.open_to_write(log_path(folder), create: false))
+  var history = History.open(log_path(folder))
   history.recover()
   file = io.open_to_write(pages_path(folder), create: false)
   pages = PageFile { file, page_size: history.setup.page_size }
@@ -102,6 +102,7 @@ fn Cutter.open(folder: Path) -> Cutter {
   // unfinished batch wrote is free again.
   var slots = Slots.new()
   if history.progress.root is some(root) { root.reserve_slots(pages, edit slots) }
+  pages.trim(slots)
   Cutter { history, pages, slots, lock }
 }
 
