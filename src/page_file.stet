@@ -5,7 +5,7 @@ import xxh
 import ./damage { Damaged }
 
 // A slot has to hold a few entries of the index, and many pages have to fit in memory at once.
-pub type PageSize = Int where 256 <= it <= 1 << 20
+pub type PageSize = Int where 256 <= it <= 1 << 16
 
 // Where some bytes are stored. They take one slot, unless they're too large and can't be split.
 // The checksum is kept here and not in the slot, so that it also catches a write that was lost.

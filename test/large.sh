@@ -1,0 +1,45 @@
+#!/bin/sh
+# Runs the largest block, the tallest column and a long job through the built program.
+set -eu
+
+expect_line() {
+  grep -qxF -- "$2" "$1" || { echo "expected '$2' in $1, but got: $(tail "$1")"; exit 1; }
+}
+
+# A cut along the diagonal of the largest block takes the top two cells of each column on it.
+echo 'block 1000000 1000000 1000000' > stock
+printf 'tool 1 1000000\nplace -1000000 -1000000 999998\nmove 1000000 1000000 999998\n' > job
+"$PROGRAM" new wide stock
+"$PROGRAM" cut wide job > out
+expect_line out 'remaining 999999999998000000'
+"$PROGRAM" column wide 999999 999999 > out
+expect_line out '0 999998 waste'
+"$PROGRAM" verify wide > out
+
+# Half a million moves divide one column into as many intervals as it can have.
+echo 'block 1 1 1000000' > stock
+awk 'BEGIN {
+  print "tool 2 1"
+  for (z = 1; z < 1000000; z += 2) print "place 0 0", z "\nmove 0 0", z
+}' > job
+"$PROGRAM" new tall stock --page-size 256
+"$PROGRAM" cut tall job > out
+expect_line out 'removed 500000'
+[ "$("$PROGRAM" column tall 0 0 | wc -l)" -eq 500000 ]
+"$PROGRAM" report tall > out
+expect_line out 'move 500000 line 1000001 removed 1 protected 0'
+"$PROGRAM" verify tall > out
+
+# One move faces a block that has a protected post under every hundredth point.
+awk 'BEGIN {
+  print "block 4000 4000 100"
+  for (x = 0; x < 4000; x += 10) for (y = 0; y < 4000; y += 10) print "protect", x, y, 0, x + 1, y + 1, 91
+}' > stock
+printf 'tool 1000000 1000000\nplace 0 0 90\nmove 0 0 90\n' > job
+"$PROGRAM" new posts stock --page-size 65536
+code=0
+"$PROGRAM" cut posts job > out || code=$?
+[ "$code" = 1 ]
+expect_line out 'removed 160000000'
+expect_line out 'protected-removed 160000'
+"$PROGRAM" verify posts > out
