@@ -43,6 +43,9 @@ pub fn cut(
 
 // Returns none if the bounds prove that every step misses.
 fn Work.within(self, bounds: Bounds) -> Work? {
+  // No step that may touch the bounds is dropped, and the steps keep their order.
+  claim (result?.steps else []) == @steps.filter(step => step.sweep.may_touch(bounds))
+
   steps = @steps.filter(step => step.sweep.may_touch(bounds))
   if steps.is_empty() { return none }
   Work { steps, protected: @protected.filter(box => box.overlaps(bounds)) }
