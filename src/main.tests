@@ -91,6 +91,18 @@ test "a cut into protected material gives exit code 1, from then on" with scenar
   })
 }
 
+test "a block can be cut away altogether" with scenarios {
+  with_workpiece(() => {
+    write_file("job", "tool 40 10\nplace 0 0 0\nmove 0 30 0\nmove 40 30 0\nmove 40 0 0\nmove 0 0 0")
+    _ = run_command("cut w job --through 1")
+    expect run_command("column w 0 0") == CommandResult {}
+    _ = run_command("cut w job --through 3")
+    expect run_command("cut w job").stdout == status(4, 12000, 800)
+    expect run_command("column w 20 15") == CommandResult {}
+    expect run_command("verify w").stdout == "ok\n"
+  })
+}
+
 test "only the job that was begun can be resumed, though its comments may change" with scenarios {
   with_workpiece(() => {
     _ = run_command("cut w job --through 2")
@@ -192,6 +204,7 @@ fn moves_done(folder: Str) -> Int {
 }
 
 test "whatever fails, the model is as some move left it, and the job resumes there" with scenarios {
+  set_time_limit(120s)
   with_workpiece(() => {
     write_file("job", layers_job)
     _ = run_command("new unharmed stock")

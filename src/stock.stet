@@ -2,13 +2,15 @@
 import ./space { Bounds, Span, max_length }
 import ./statement { BadLine, Statement }
 
+const byte_order_mark = "\u{feff}"
+
 pub data Stock { block: Bounds, protected: List<Bounds> }
 
 pub fn Stock.cells(self) -> Int { @block.area().points() * @block.z.length() }
 
 pub fn Stock.parse(text: [u8]) -> Stock {
   var stock: Stock? = none, line = 0
-  for line_text in text.split('\n') {
+  for line_text in (text.strip_prefix(byte_order_mark) else text).split('\n') {
     line += 1
     statement = Statement.parse(line_text, line) else continue
     if edit stock is some(started) {

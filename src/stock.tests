@@ -6,7 +6,8 @@ fn problem_in(text: Str) -> Text {
 }
 
 test "a stock file has a block and its protected boxes" {
-  stock = Stock.parse("# A bracket\r\nblock 10 8 6\r\n\n\tprotect 1 2 0  10 8 3  # its base")
+  stock =
+    Stock.parse("\u{feff}# A bracket\r\nblock 10 8 6\r\n\n\tprotect 1 2 0  10 8 3  # its base")
   expect stock
     == Stock { block: model.box(0, 0, 0, 10, 8, 6), protected: [model.box(1, 2, 0, 10, 8, 3)] }
   expect stock.cells() == 480
