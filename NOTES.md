@@ -13,4 +13,17 @@
 4. A page is skipped only when its bounds prove that the tool misses all its material.
 5. Every cut into protected material is reported, against the move that made it.
 6. After a kill or a power cut, the model is exactly as some move left it, and the job resumes with the next. No move is lost or counted twice.
-7. A damaged file is reported, and never read as material.
+7. Damaged bytes are never read as material.
+
+## Other rules
+- A workpiece has one job. To go on to another, add its moves to the end of the job file. A job that doesn't begin with the moves that have been cut is refused, though its comments and spacing may change.
+- A report gives the line that a move was on when it was cut.
+- A job with a bad line is cut up to that line, and resumes there once the line is mended.
+- `--through` never undoes a move. If the job is already past that move, nothing is cut.
+- A center that's exactly on the tool's surface is cut. So along an axis, a tool with an odd diameter cuts one cell wider than that.
+- `tool` and `place` cut nothing. A move cuts at both of its ends, even if they're the same point.
+- Protected boxes may overlap, and a cell counts once. A box that's empty or reaches outside the block is refused.
+- While a job runs, `cut`, `column` and `verify` are refused as busy, and so is `cut` while either of the other two runs.
+- Pages are never merged, and a page with no material is dropped. The file of pages also keeps the slots that its largest batch replaced, so it can be about twice the model's size.
+- Each `cut` begins by copying the log, which is about 10 bytes a move plus the stock, and 100 more for each batch.
+- Two kinds of damage to the log look like a crash: losing its end, and damage to the last record of a job that was killed. The workpiece then goes back to the last whole record, and any page that has been reused since is reported as damaged.
