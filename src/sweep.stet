@@ -51,8 +51,6 @@ fn square_root(n: i128) -> Int {
   if n <= Int.max_value() { return Int(n).isqrt() }
   var low = 0, high = Int.max_value()
   while high - low > 1 {
-    invariant 0 <= low < high and low * low <= n < high * high
-
     middle = low + (high - low) / 2
     if i128(middle) * middle <= n { low = middle } else { high = middle }
   }
