@@ -23,7 +23,5 @@
 - A center that's exactly on the tool's surface is cut. So along an axis, a tool with an odd diameter cuts one cell wider than that.
 - `tool` and `place` cut nothing. A move cuts at both of its ends, even if they're the same point.
 - Protected boxes may overlap, and a cell counts once. A box that's empty or reaches outside the block is refused.
-- While a job runs, `cut`, `column` and `verify` are refused as busy, and so is `cut` while either of the other two runs.
+- While a job runs, `new`, `cut`, `column` and `verify` are refused as busy, and so is `cut` while any of those runs.
 - Pages are never merged, and a page with no material is dropped. The file of pages also keeps the slots that its largest batch replaced, so it can be about twice the model's size.
-- Each `cut` begins by copying the log, which is about 10 bytes a move plus the stock, and 100 more for each batch.
-- Two kinds of damage to the log look like a crash: losing its end, and damage to the last record of a job that was killed. The workpiece then goes back to the last whole record, and any page that has been reused since is reported as damaged.

@@ -52,7 +52,7 @@ Coordinates are whole numbers that name grid lines, with the block's corner at 0
 - **Pages** (`page`, `packing`) hold a rectangle of columns, with equal neighbors stored once. One that overflows is halved. A single column that overflows takes several slots. Uncut parts of the block aren't stored.
 - **The index** (`index`) is a tree whose branches are pages too. Each entry has a box around its material.
 - **A batch** (`batch`) is handed down the tree, and each entry gets the moves that may touch its box. So a page is read and written at most once per batch, and takes its moves in order. Pages are cut on all cores.
-- **The log** (`history`, `log_file`) has a record for each batch, with the new root and each move's credit. Changed pages go to free slots of `block.pages` and are synced first, so the record is what commits them.
+- **The log** (`history`, `log_file`) has a record for each batch, with the new root and each move's credit. Changed pages go to free slots of `block.pages`, and the record to `block.log`. Once both are synced, replacing `block.log.end`, which says where the log ends, commits the batch.
 
 Memory holds a batch, the protected boxes, a byte for each slot and the pages being cut. An unpacked page takes about 24 bytes for each interval of each column. On four cores, 500,000 finishing moves over 20,000 × 20,000 columns took 39 s and 13 MB, and left 1.1 GB of pages. Another job left 6.2 GB, and took 19 MB.
 

@@ -31,17 +31,18 @@ Record is Bytes { is_saved = true }
 
 pub type History { pub readonly setup: Setup, pub readonly progress: Progress, log: LogFile }
 
-pub fn create(path: Path, setup: Setup) {
-  log_file.create(path, bytes.encode(Record.created(setup)))
+pub fn create(folder: Path, setup: Setup) {
+  log_file.create(folder, bytes.encode(Record.created(setup)))
 }
 
 fn decode(record: [u8]) -> Record {
   bytes.try_decode<Record>(record) else fail Damaged { problem: "the log has an unknown record" }
 }
 
-pub fn History.open(path: Path) -> History {
+pub fn History.open(folder: Path) -> History {
   var state: (Setup, Progress)? = none
-  log = LogFile.open(path, record => match decode(record) {
+  log = LogFile.open(folder)
+  log.each_record(record => match decode(record) {
     :created(setup) => state = (setup, Progress { root: Entry.uncut(setup.stock.block) })
     :batch(progress, _) => if edit state is some(started) { started.1 = progress }
   })
@@ -79,5 +80,3 @@ pub fn History.record(edit self, credits: [Credit], job_hash: u64, root: Entry?)
   @log.append(bytes.encode(Record.batch(progress, credits)))
   @progress = progress
 }
-
-pub fn History.seal(edit self) { @log.seal() }

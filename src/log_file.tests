@@ -3,55 +3,54 @@ import system { FakeDisk }
 with Fs, Disk, FileInfo, FileControl = FakeDisk.new()
 
 fn open_to_add() -> LogFile {
-  var log = LogFile.open("log", _ => {})
+  var log = LogFile.open(".")
   log.recover()
   log
 }
 
 fn records() -> List<Text> {
-  var seen = List<Text>(), seen_again = List<Text>()
-  log = LogFile.open("log", record => seen.push(record.utf8_lossy()))
-  log.each_record(record => seen_again.push(record.utf8_lossy()))
-  expect seen_again == seen
+  var seen = List<Text>()
+  LogFile.open(".").each_record(record => seen.push(record.utf8_lossy()))
   seen
 }
 
 fn log_of_two() -> LogFile {
-  create("log", "one")
+  create(".", "one")
   var log = open_to_add()
   log.append("two")
   log
 }
 
-test "records come back in order, and seals don't show" {
+test "records come back in order" {
   var log = log_of_two()
-  log.seal()
-  log.seal()
-  expect io.read("log").size == 2 * frame_size(3) + frame_size(0)
   log.append("three")
   expect records() == ["one", "two", "three"]
 }
 
-test "a torn last record is dropped, and the log goes on from there" {
-  log_of_two().file.resize(frame_size(3) + each(0..frame_size(3)))
-  expect records() == ["one"]
+test "an unfinished write is dropped, even a whole one, and the log goes on from there" {
+  first = log_of_two()
+  first.file.add(frame("three", first.end)[..each(0..frame_size(5) + 1)])
+  expect records() == ["one", "two"]
   var log = open_to_add()
-  log.append("2")
-  expect records() == ["one", "2"]
+  log.append("3")
+  expect records() == ["one", "two", "3"]
 }
 
-test "a changed byte in any record of a sealed log is damage" {
-  var log = log_of_two()
-  log.seal()
-  at = each(0..2 * frame_size(3))
-  log.file.write_at(at, [io.read("log")[at] ^ 1])
+fn flip_bit(path: Path, at: Int) { io.open_to_write(path).write_at(at, [io.read(path)[at] ^ 1]) }
+
+test "a changed byte in any record is damage" {
+  _ = log_of_two()
+  flip_bit("block.log", each(0..2 * frame_size(3)))
   expect records() fails Damaged { .. }
 }
 
-test "damage to a long record is found too" {
-  var log = log_of_two()
-  log.append(List.filled(each((1 << 16) - 30, (1 << 16) - 23, 100_000), u8(7)))
-  log.seal()
-  log.file.write_at(2 * frame_size(3), [0xff, 0xff, 0xff])
-  expect records() fails Damaged { problem: "the log is unreadable at byte 54" }
+test "a changed byte in the end is damage" {
+  _ = log_of_two()
+  flip_bit("block.log.end", each(0..frame_size(number_size)))
+  expect records() fails Damaged { problem: "the log's end is unreadable" }
+}
+
+test "a log that was cut short is damaged, even between records" {
+  log_of_two().file.resize(frame_size(3) + each(0..frame_size(3)))
+  expect records() fails Damaged { problem: "the log is unreadable at byte 19" }
 }

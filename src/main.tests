@@ -242,6 +242,6 @@ test "a command beside a job acts as if it ran before or after it" (
 test "of two commands that make a workpiece in one folder, one wins" with scenarios {
   with_files(() => {
     write_file("other", "block 5 5 5")
-    check_concurrent("new w stock", "new w other", reads: ["status w"])
+    check_concurrent("new w stock", "new w other", reads: ["status w"], busy: ["is busy"])
   })
 }

@@ -6,6 +6,7 @@ import ./column { Column, Volume }
 import ./damage { Damaged }
 import ./history { Credit, History, Setup }
 import ./job { Job }
+import ./log_file
 import ./page_file { PageFile, Slots }
 import ./space { Position }
 import ./sweep { Move }
@@ -18,8 +19,6 @@ pub table Refusal | message: Str {
   other_job       | "the job doesn't begin with the moves that have been cut already"
 }
 
-fn log_path(folder: Path) -> Path { "{folder}/block.log" }
-
 fn pages_path(folder: Path) -> Path { "{folder}/block.pages" }
 
 fn lock_folder(folder: Path, shared: Bool) -> io.Lock {
@@ -27,22 +26,22 @@ fn lock_folder(folder: Path, shared: Bool) -> io.Lock {
 }
 
 fn check_exists(folder: Path) {
-  if not io.exists(log_path(folder)) { fail Refusal.missing }
+  if not log_file.exists(folder) { fail Refusal.missing }
 }
 
 // The log comes last, since it's what makes the folder a workpiece.
 pub fn create(folder: Path, setup: Setup) {
   io.make_folders(folder)
+  _lock = lock_folder(folder, shared: false)
+  if log_file.exists(folder) { fail Refusal.exists }
   _ = io.open_to_write(pages_path(folder))
-  history.create(log_path(folder), setup) catch io.Error { reason: :exists, .. } {
-    fail Refusal.exists
-  }
+  history.create(folder, setup)
 }
 
 // Reads just the log, which is safe while a job runs.
 pub fn read_history(folder: Path) -> History {
   check_exists(folder)
-  History.open(log_path(folder))
+  History.open(folder)
 }
 
 // A workpiece that's open for reading.
@@ -51,7 +50,7 @@ pub type Workpiece { history: History, pages: PageFile, lock: io.Lock }
 pub fn Workpiece.open(folder: Path) -> Workpiece {
   check_exists(folder)
   lock = lock_folder(folder, shared: true)
-  history = History.open(log_path(folder))
+  history = History.open(folder)
   pages = PageFile { file: io.open(pages_path(folder)), page_size: history.setup.page_size }
   Workpiece { history, pages, lock }
 }
@@ -93,7 +92,7 @@ type Cutter { history: History, pages: PageFile, slots: Slots, lock: io.Lock }
 fn Cutter.open(folder: Path) -> Cutter {
   check_exists(folder)
   lock = lock_folder(folder, shared: false)
-  var history = History.open(log_path(folder))
+  var history = History.open(folder)
   history.recover()
   file = io.open_to_write(pages_path(folder), create: false)
   pages = PageFile { file, page_size: history.setup.page_size }
@@ -149,7 +148,7 @@ pub fn cut(folder: Path, job_file: Path, batch_size: Int, through: Size?) -> His
   var pending = Pending {}
   while through is not some(last) or job.moves < last {
     move = (job.next_move() catch e {
-      cutter.finish(pending, job.hash)
+      cutter.commit(pending, job.hash)
       fail e
     }) else break
 
@@ -160,11 +159,6 @@ pub fn cut(folder: Path, job_file: Path, batch_size: Int, through: Size?) -> His
     }
   }
 
-  cutter.finish(pending, job.hash)
+  cutter.commit(pending, job.hash)
   take cutter.history
-}
-
-fn Cutter.finish(edit self, pending: Pending, job_hash: u64) {
-  @commit(pending, job_hash)
-  @history.seal()
 }
