@@ -60,12 +60,19 @@ pub fn Job.next_move(edit self) -> Move? {
   none
 }
 
-fn hash_of(move: Move, seed: u64) -> u64 {
+fn hash_of(move: Move, seed: u64) -> u64 { xxh.xxh64(bytes_of(move), seed) }
+
+// Moves that differ in any way give the hash different bytes.
+pub proof fn nothing_is_left_out(a: Move, b: Move) {
+  claim if bytes_of(a) == bytes_of(b) { a == b }
+}
+
+fn bytes_of(move: Move) -> [u8; 32] {
   (tool, from, to) = (move.tool, move.from, move.to)
   var bytes = [u8(0); 32]
   for at, number in [tool.diameter, tool.length, from.x, from.y, from.z, to.x, to.y, to.z] {
     bytes.store_le32(4 * at, u32.wrap(number))
   }
 
-  xxh.xxh64(bytes, seed)
+  bytes
 }

@@ -1,3 +1,7 @@
+import system { FakeDisk }
+
+with Fs, Disk, FileInfo, FileControl = FakeDisk.new()
+
 fn moves_in(text: Str) -> List<Move> {
   var parser = Parser {}, moves = List<Move>()
   for line in text.lines() {
@@ -33,4 +37,34 @@ test problem_in {
   "place 1 2 -1000001"      => "1: -1000001 isn't between -1000000 and 1000000"
   "place 0 0 0\nmove 1 1 1" => "2: a 'tool' has to come before the first move"
   "tool 1 1\nmove 1 1 1"    => "2: a 'place' has to come before the first move"
+}
+
+fn hash_in(text: Str) -> u64 {
+  io.save("job", text)
+  var job = Job.open("job")
+  while job.next_move() is not none {}
+  job.hash
+}
+
+// Two moves that share no line, so that each number belongs to just one of them.
+fn two_moves(n: [Int]) -> Text {
+  n.chunks(8)
+    .map(m => {
+      "tool {m[0]} {m[1]}\nplace {m[2]} {m[3]} {m[4]}\nmove {m[5]} {m[6]} {m[7]}\n"
+    })
+    .join("")
+}
+
+test "the hash changes with every number of every move, and with their order" {
+  numbers = List.filled_by(16, at => at + 1)
+  var changed = copy numbers
+  changed[each(0..16)] += each(1, 256, 65_536)
+  expect hash_in(two_moves(changed)) != hash_in(two_moves(numbers))
+  expect hash_in(two_moves(numbers[8..] + numbers[..8])) != hash_in(two_moves(numbers))
+}
+
+// Logs hold the hash, so a change to it would stop every unfinished job from being resumed.
+test "the hash is the one that earlier builds logged" {
+  expect hash_in("tool 4 20\nplace -5 15 6\nmove 45 15 6\nmove 1000000 -1000000 7")
+    == 17444269245059061054
 }

@@ -117,6 +117,24 @@ test "only the job that was begun can be resumed, though its comments may change
   })
 }
 
+test "a job whose start or depth of cut has changed is refused, and nothing is cut" with scenarios {
+  with_workpiece(() => {
+    _ = run_command("cut w job --through 2")
+    (line, changed) = each(
+      ("place -5 15 6", "place -4 15 6"),
+      ("place -5 15 6", "place -5 14 6"),
+      ("place 20 -5 5", "place 20 -5 4"),
+      ("move 45 15 6", "move 45 15 5"),
+      ("move 20 35 5", "move 20 35 4"),
+    )
+
+    write_file("other", job_file.replace(line, changed))
+    expect run_command("cut w other")
+      == refusal("the job doesn't begin with the moves that have been cut already")
+    expect run_command("status w").stdout == status(2, 976, 0)
+  })
+}
+
 test "a job stops just before a bad line, and resumes once it's mended" with scenarios {
   with_workpiece(() => {
     write_file("bad", job_file.replace("tool 6 2", "tool 6"))
