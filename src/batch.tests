@@ -54,6 +54,25 @@ test "batches of any size give each move the model's credit" (seed: u64) {
   }
 }
 
+// The slots that the next pages would go to.
+fn free_slots(take slots: Slots, count: Int) -> List<u32> {
+  scratch = PageFile { file: io.open_to_write("scratch"), page_size: 256 }
+  scratch.write(List.filled(256 * count, u8(0)), edit slots).slots
+}
+
+test "after each batch, the slots that are taken are just those that the index reaches" (
+  seed: u64,
+) {
+  var rng = random.new(seed), bench = Bench.new(model.box(0, 0, 0, 30, 30, 8))
+  for _ in 0..5 {
+    _ = bench.run(List.filled_by(3, _ => model.random_move(edit rng, -2, 24, 20)))
+    var reached = Slots.new()
+    if bench.root is some(root) { root.reserve_slots(bench.pages, edit reached) }
+    count = bench.pages.file.size() / 256 + 1
+    expect free_slots(bench.slots, count) == free_slots(reached, count)
+  }
+}
+
 test "where moves cross, the first gets the credit" {
   (across, down) = (level(2, 9, -5, 10, 45, 10, 0), level(2, 9, 20, -5, 20, 45, 0))
   var bench = Bench.new(model.box(0, 0, 0, 40, 30, 1))

@@ -159,6 +159,21 @@ test "the report credits each move, and can list just those that cut protected m
   })
 }
 
+test "the file of pages stops growing when batch after batch cuts the same pages" with scenarios {
+  with_files(() => {
+    write_file("stock", "block 64 64 100")
+    layers = List.filled_by(40, depth => "move 32 32 {99 - depth}\n")
+    write_file("job", "tool 200 200\nplace 32 32 100\n{layers.join("")}")
+    sizes = [("short", 4), ("long", 40)].map(((folder, moves)) => {
+      _ = run_command("new {folder} stock --page-size 256")
+      expect run_command("cut {folder} job --batch 1 --through {moves}").exit_code == 0
+      read_file_bytes("{folder}/block.pages")?.size else panic("the file is missing")
+    })
+
+    expect sizes[1] == sizes[0]
+  })
+}
+
 fn flip_bit(path: Str, at: Int) {
   var bytes = read_file_bytes(path) else panic("the file is missing")
   bytes[at] ^= 1

@@ -117,6 +117,9 @@ fn Cutter.commit(edit self, pending: Pending, job_hash: u64) {
 
   claim before Slots.recycle(_) { History.record returned _ }
 
+  // No batch is left unlogged, and none keeps the slots that it replaced.
+  claim if succeeds and not pending.moves.is_empty() { Slots.recycle returned _ }
+
   if pending.moves.is_empty() { return }
   protected = @history.setup.stock.protected
   outcome = batch.cut(@history.progress.root, pending.moves, protected, @pages, edit @slots)
