@@ -67,7 +67,25 @@ pub fn History.recover(edit self) { @log.recover() }
 
 // Logs a batch, whose pages have to be durable already.
 pub fn History.record(edit self, credits: [Credit], job_hash: u64, root: Entry?) {
+  spec was = old @progress
+  spec cells = was.removed.cells + credits.sum(credit => credit.cells)
+  spec protected = was.removed.protected + credits.sum(credit => credit.protected)
   claim if succeeds { LogFile.append returned _ }
+
+  // Nothing is logged unless the removed and remaining volumes add up to the original.
+  claim before LogFile.append(_, _) { cells + (root?.cells else 0) == (old @setup).stock.cells() }
+
+  // What's logged is these credits, and totals that count each of them once.
+  claim if succeeds {
+    @progress.moves == was.moves + credits.size
+      and @progress.removed.cells == cells
+      and @progress.removed.protected == protected
+      and @progress.job_hash == job_hash
+      and @progress.root == root
+      and every LogFile.append(_, record) returned _done {
+        record == bytes.encode(Record.batch(@progress, credits))
+      }
+  }
 
   var progress = Progress { ..@progress, moves: @progress.moves + credits.size, job_hash, root }
   for credit in credits { progress.removed.add(credit.volume()) }

@@ -1,0 +1,81 @@
+import sim
+import system { FakeDisk }
+import tasks
+import ./model
+import ./workpiece { Workpiece }
+
+with Fs, Disk, FileInfo, FileControl = FakeDisk.new()
+
+// Makes a workpiece of 2 x 2 x 10 cells in the folder w.
+fn create_workpiece() {
+  stock = Stock { block: model.box(0, 0, 0, 2, 2, 10), protected: [] }
+  workpiece.create("w", Setup { stock, page_size: 256 })
+}
+
+fn open_to_add() -> History {
+  var history = History.open("w")
+  history.recover()
+  history
+}
+
+// What's left of that block once its top 8 cells are gone.
+fn rest() -> Entry { Entry.uncut(model.box(0, 0, 0, 2, 2, 8)) }
+
+fn two_credits() -> List<Credit> {
+  [Credit { line: 3, cells: 5, protected: 1 }, Credit { line: 4, cells: 3, protected: 0 }]
+}
+
+fn true_progress() -> Progress {
+  Progress { moves: 2, job_hash: 7, removed: Volume { cells: 8, protected: 1 }, root: rest() }
+}
+
+test "a batch reads back as it was logged" {
+  create_workpiece()
+  var history = open_to_add()
+  history.record(two_credits(), 7, rest())
+  expect History.open("w").progress == true_progress()
+
+  var seen = List<(Int, Credit)>()
+  History.open("w").each_credit((number, credit) => seen.push((number, credit)))
+  expect seen == [(1, two_credits()[0]), (2, two_credits()[1])]
+}
+
+test "a batch whose volumes don't add up to the original panics, and isn't logged" {
+  sim.allow_panics(1)
+  create_workpiece()
+  root = each(some(Entry { ..rest(), cells: 31 }), some(Entry { ..rest(), cells: 33 }), none)
+  expect tasks.isolated(() => {
+    var history = open_to_add()
+    history.record(two_credits(), 7, root)
+  }) fails tasks.StopReport { .. }
+
+  expect History.open("w").progress.moves == 0
+}
+
+// Verifies a workpiece whose log has a batch with a good checksum, but that nothing has checked.
+fn problem_with(progress: Progress) -> Text {
+  create_workpiece()
+  var history = open_to_add()
+  history.log.append(bytes.encode(Record.batch(progress, two_credits())))
+  Workpiece.open("w").verify() catch Damaged(damage) { return damage.problem }
+  "none"
+}
+
+test "verifying accepts totals that are true" { expect problem_with(true_progress()) == "none" }
+
+test "verifying finds totals that aren't those of the moves" {
+  progress = each(
+    Progress { ..true_progress(), moves: 1 },
+    Progress { ..true_progress(), moves: 3 },
+    Progress { ..true_progress(), removed: Volume { cells: 9, protected: 1 } },
+    Progress { ..true_progress(), removed: Volume { cells: 8, protected: 0 } },
+  )
+
+  expect problem_with(progress) == "the moves in the log don't add up to its totals"
+}
+
+test "verifying finds material that's lost or gained" {
+  root = each(some(Entry.uncut(model.box(0, 0, 0, 2, 2, each(7, 9)))), none)
+  expect problem_with(Progress { ..true_progress(), root })
+    == "the removed and remaining volumes don't add up to the original"
+}
