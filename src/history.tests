@@ -1,7 +1,11 @@
+import io
 import sim
 import system { FakeDisk }
 import tasks
 import ./model
+import ./packing
+import ./page { Page }
+import ./page_file { PageFile, Slots }
 import ./workpiece { Workpiece }
 
 with Fs, Disk, FileInfo, FileControl = FakeDisk.new()
@@ -78,4 +82,25 @@ test "verifying finds material that's lost or gained" {
   root = each(some(Entry.uncut(model.box(0, 0, 0, 2, 2, each(7, 9)))), none)
   expect problem_with(Progress { ..true_progress(), root })
     == "the removed and remaining volumes don't add up to the original"
+}
+
+test "verifying finds an uncut part whose volume isn't that of its box" {
+  root = Entry { ..rest(), bounds: model.box(0, 0, 0, 2, 2, each(7, 9)) }
+  expect problem_with(Progress { ..true_progress(), root })
+    == "an uncut part of the block isn't what the index says it is"
+}
+
+test "verifying finds a page that the index counts twice" {
+  create_workpiece()
+  pages = PageFile { file: io.open_to_write("w/block.pages"), page_size: 256 }
+  var slots = Slots.new(), history = open_to_add()
+  part = packing.pack(Page.uncut(model.box(0, 0, 0, 2, 1, 8), []), 256)[0]
+  leaf = Entry {
+    bounds: part.bounds,
+    cells: 16,
+    content: :leaf(pages.write(part.bytes, edit slots)),
+  }
+
+  history.record(two_credits(), 7, index.store_root([leaf, leaf], pages, edit slots))
+  expect Workpiece.open("w").verify() fails Damaged { problem: "two pages share slot 0" }
 }

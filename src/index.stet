@@ -2,6 +2,7 @@
 // needn't fit in memory. A part of the floor that has no entry has no material left.
 import bytes { Bytes }
 import ./column { Column }
+import ./damage { Damaged }
 import ./packing
 import ./page { Page }
 import ./page_file { Address, PageFile, Slots }
@@ -124,7 +125,11 @@ pub fn Entry.find_column(self, x: Position, y: Position, pages: PageFile, stock:
 
 // Reads all that's below this entry, and checks that each entry's bounds and volume are true.
 pub fn Entry.verify(self, pages: PageFile) {
-  address = @address() else return
+  address = @address() else {
+    if self == Entry.uncut(@bounds) { return }
+    fail Damaged { problem: "an uncut part of the block isn't what the index says it is" }
+  }
+
   var bounds: Bounds? = none, cells = 0
   if @children(pages) is some(children) {
     for child in children { child.verify(pages) }

@@ -1,6 +1,5 @@
 import io
 import system { FakeDisk }
-import ./damage { Damaged }
 import ./model
 
 with Fs, Disk, FileInfo, FileControl = FakeDisk.new()
