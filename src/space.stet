@@ -1,4 +1,4 @@
-// Positions and shapes on the grid. Coordinates name grid lines, and the cell (x, y, z) is the unit
+// Positions and shapes on the grid. Coordinates name grid lines, and the cell (cell) is the unit
 // cube from there to (x + 1, y + 1, z + 1).
 
 // The largest round limit at which a block's volume fits in an Int.
@@ -40,8 +40,19 @@ pub fn span_between(low: Int, high: Int) -> Span? {
   if from < to { Span { low: from, high: to } } else { none }
 }
 
+pub spec data Cell { x: Int, y: Int, z: Int }
+
+// Whether any block can have this cell.
+pub spec fn Cell.is_in_space(self) -> Bool {
+  0 <= @x < max_length and 0 <= @y < max_length and 0 <= @z < max_length
+}
+
 // A box of cells.
 pub data Bounds { x: Span, y: Span, z: Span }
+
+pub spec fn Bounds.has(self, cell: Cell) -> Bool {
+  @x.has(cell.x) and @y.has(cell.y) and @z.has(cell.z)
+}
 
 pub fn Bounds.overlaps(self, other: Bounds) -> Bool {
   @x.overlaps(other.x) and @y.overlaps(other.y) and @z.overlaps(other.z)

@@ -1,6 +1,8 @@
 // The cells that a tool passes through on one move. A cell is cut if its center is inside the tool,
 // or on its surface, at any moment. All of the arithmetic is exact.
-import ./space { Bounds, Position, Span, max_length, span_between }
+part proofs/geometry
+
+import ./space { Bounds, Cell, Position, Span, max_length, span_between }
 
 // The tool may be outside the block, on any side.
 pub type Coordinate = Int where -max_length <= it <= max_length
@@ -14,8 +16,46 @@ pub data Tool { diameter: Length, length: Length }
 
 pub data Move { tool: Tool, from: Point, to: Point }
 
+// A moment of a move, `done / whole` of the way from its start to its end.
+spec data Instant { done: Int, whole: Int }
+
+// The center of a cell and the end of a move, both measured from the move's start. `x`, `y` and `z`
+// are in half cells, and the rest in cells.
+spec data Approach { x: Int, y: Int, z: Int, dx: Int, dy: Int, dz: Int, tool: Tool }
+
+spec fn Move.approach(self, cell: Cell) -> Approach {
+  Approach {
+    x: 2 * (cell.x - @from.x) + 1,
+    y: 2 * (cell.y - @from.y) + 1,
+    z: 2 * (cell.z - @from.z) + 1,
+    dx: @to.x - @from.x,
+    dy: @to.y - @from.y,
+    dz: @to.z - @from.z,
+    tool: @tool,
+  }
+}
+
+// Whether the center is in the tool at this moment. Lengths are multiplied by `at.whole`.
+spec fn Approach.is_inside(self, at: Instant) -> Bool {
+  x = at.whole * @x - 2 * at.done * @dx
+  y = at.whole * @y - 2 * at.done * @dy
+  z = at.whole * @z - 2 * at.done * @dz
+  radius = at.whole * @tool.diameter
+  0 <= at.done <= at.whole
+    and at.whole > 0
+    and x * x + y * y <= radius * radius
+    and 0 <= z <= 2 * at.whole * @tool.length
+}
+
+// What it means for a move to cut a cell. This is the rule that the code is proved against.
+pub spec fn Move.reaches(self, cell: Cell) -> Bool {
+  opaque
+  any at: Instant { @approach(cell).is_inside(at) }
+}
+
 // A move, with what's the same for every column worked out once.
 pub type Sweep {
+  pub readonly move: ProofOnly<Move>,
   tool: Tool,
   start: Point,  // The lower end, since the direction makes no difference to what's cut.
   dx: Offset,
@@ -24,11 +64,31 @@ pub type Sweep {
   max_across: Int,  // The largest `across` of a column that the tool reaches.
   pub readonly bounds: Bounds,
 }
+  claim @tool == @move.tool and @start == @move.upward().from
+  claim @move.upward().to is Point { x, y, z }
+    and @dx == x - @start.x
+    and @dy == y - @start.y
+    and @rise == z - @start.z
   claim 0 <= @max_across
   claim @max_across * @max_across <= (@dx * @dx + @dy * @dy) * (@tool.diameter * @tool.diameter)
+  claim (@dx * @dx + @dy * @dy) * (@tool.diameter * @tool.diameter) < square(@max_across + 1)
+  claim @bounds.z.low == max(@start.z, 0)
+  claim @bounds.z.high == min(@start.z + @rise + @tool.length, max_length)
+
+  // The bounds enclose all that the tool reaches.
+  claim every cell: Cell {
+    if cell.is_in_space() and @move.reaches(cell) { @bounds.has(cell) }
+  }
 
 // Returns none if the move is outside every possible block.
 pub fn Sweep.of(move: Move) -> Sweep? {
+  claim if result is some(sweep) {
+    sweep.move == move
+  } else {
+    every cell: Cell { not (cell.is_in_space() and move.reaches(cell)) }
+  }
+
+  proof stays_near(move)
   (start, end) = if move.from.z <= move.to.z { (move.from, move.to) } else { (move.to, move.from) }
   (dx, dy) = (end.x - start.x, end.y - start.y)
   diameter = move.tool.diameter
@@ -40,7 +100,16 @@ pub fn Sweep.of(move: Move) -> Sweep? {
   }
 
   max_across = square_root(i128(dx * dx + dy * dy) * (diameter * diameter))
-  Sweep { tool: move.tool, start, dx, dy, rise: end.z - start.z, max_across, bounds }
+  Sweep {
+    move: proof_only(move),
+    tool: move.tool,
+    start,
+    dx,
+    dy,
+    rise: end.z - start.z,
+    max_across,
+    bounds,
+  }
 }
 
 // Rounds down.
@@ -69,6 +138,13 @@ fn Sweep.across(self, x: Int, y: Int) -> Int {
 
 // The cells that the tool passes through above one point of the floor.
 pub fn Sweep.span_at(self, x: Position, y: Position) -> Span? {
+  claim every z: Int {
+    cell = Cell { x, y, z }
+    (result is some(span) and span.has(z)) == (cell.is_in_space() and @move.reaches(cell))
+  } by {
+    sweep_reaches(self, Cell { x, y, z })
+  }
+
   claim if result is some(span) {
     @bounds.x.has(x)
       and @bounds.y.has(y)
@@ -103,11 +179,23 @@ fn Sweep.is_within_radius(self, px: Int, py: Int) -> Bool {
 // are compared with the centers of cells. Those comparisons are between the root and whole numbers,
 // so rounding the root down doesn't change them.
 fn Sweep.heights_on_ramp(self, along: Int, across: Int, run_squared: Int) -> (Int, Int) {
+  spec ramp = Ramp { along, across, run_squared, rise: @rise, tool: @tool }
+  proved require run_squared > 0
+  claim every z: Int {
+    (result.0 <= z < result.1) == ramp.spans(2 * (z - @start.z) + 1)
+  }
+
   chord = i128(run_squared) * (@tool.diameter * @tool.diameter) - i128(across) * across
   spread = square_root(chord * (@rise * @rise))
   middle = i128(along) * @rise + run_squared
   low = (middle - spread - 1).floor_div(2 * run_squared)
   high = (middle + spread).floor_div(2 * run_squared)
+  prove every z: Int {
+    (low <= z - @start.z < high + @tool.length) == ramp.spans(2 * (z - @start.z) + 1)
+  } by {
+    rounding_is_exact(ramp, z - @start.z, spread)
+  }
+
   (@start.z + Int(low), @start.z + Int(high) + @tool.length)
 }
 
@@ -115,6 +203,12 @@ fn Sweep.heights_on_ramp(self, along: Int, across: Int, run_squared: Int) -> (In
 // whether all of `bounds` is on one side of the path, so that a long diagonal move doesn't touch
 // every page of its box.
 pub fn Sweep.may_touch(self, bounds: Bounds) -> Bool {
+  claim if not result {
+    every cell: Cell { not (bounds.has(cell) and @move.reaches(cell)) }
+  } by {
+    reached_is_beside(self)
+  }
+
   claim if not result {
     every x in bounds.x.low..bounds.x.high {
       every y in bounds.y.low..bounds.y.high {
