@@ -42,6 +42,15 @@ spec fn protected_in(solids: [Solid]) -> Int {
 // Whether the cell at height `z` is made of this material.
 pub spec fn Column.has(self, z: Int, material: Material) -> Bool { holds(@solids, z, material) }
 
+// The material of the cell at height `z`, or none if it's air.
+pub spec fn Column.at(self, z: Int) -> Material? {
+  opaque
+
+  claim if result is not none { 0 <= z < @top() }
+
+  if @has(z, :protected) { :protected } else if @has(z, :waste) { :waste } else { none }
+}
+
 pub spec fn Column.cells(self) -> Int { cells_in(@solids) }
 
 pub spec fn Column.protected_cells(self) -> Int { protected_in(@solids) }
@@ -65,6 +74,10 @@ pub fn Column.top(self) -> Position { @solids.last()?.high else 0 }
 // Adds a solid above all the others, and joins it to one of the same material that it rests on.
 pub fn Column.stack(edit self, solid: Solid) {
   require @top() <= solid.low
+  claim @top() == solid.high
+  claim every z: Int {
+    @at(z) == if solid.low <= z < solid.high { some(solid.material) } else { (old self).at(z) }
+  }
 
   if edit @solids.last() is some(last)
       and last.high == solid.low
@@ -77,6 +90,11 @@ pub fn Column.stack(edit self, solid: Solid) {
 
 // Fills the column from its top up to `height`, unless it's that high already.
 pub fn Column.fill_to(edit self, height: Position, material: Material) {
+  claim @top() == max((old self).top(), height)
+  claim every z: Int {
+    @at(z) == if (old self).top() <= z < height { some(material) } else { (old self).at(z) }
+  }
+
   if @top() < height { @stack(Solid { low: @top(), high: height, material }) }
 }
 
@@ -95,6 +113,10 @@ pub fn Column.cut(edit self, span: Span) -> Volume {
     every material: Material {
       @has(z, material) == ((old self).has(z, material) and not span.has(z))
     }
+  }
+
+  claim every z: Int {
+    @at(z) == if span.has(z) { none } else { (old self).at(z) }
   }
 
   // What's reported is exactly what the column lost.

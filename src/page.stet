@@ -1,7 +1,7 @@
 // The columns of one rectangle of the floor, as they're held in memory to be cut.
 import ./column { Column, Material, Volume }
-import ./space { Area, Bounds, Position, Span }
-import ./sweep { Sweep }
+import ./space { Area, Bounds, Cell, Position, Span, max_length }
+import ./sweep { Move, Sweep }
 
 pub type Page { pub readonly area: Area, pub readonly rows: List<List<Column>> }
   claim @rows.size == @area.y.length() and every row in @rows { row.size == @area.x.length() }
@@ -14,12 +14,16 @@ pub spec fn Page.cells(self) -> Int { @rows.sum(row => cells_in(row)) }
 
 pub spec fn Page.protected_cells(self) -> Int { @rows.sum(row => protected_in(row)) }
 
-// Whether `after` is `before` without the cells of `span`.
-spec fn is_cut_by(before: Column, after: Column, span: Span?) -> Bool {
+// The material of a cell, or none if it's air or isn't in this page.
+pub spec fn Page.at(self, cell: Cell) -> Material? {
+  if not @area.covers(cell) { return none }
+  @rows[cell.y - @area.y.low][cell.x - @area.x.low].at(cell.z)
+}
+
+// Whether `after` is `before` without the cells that the move reaches above this point.
+spec fn is_cut_by(before: Column, after: Column, move: Move, x: Int, y: Int) -> Bool {
   every z: Int {
-    every material: Material {
-      after.has(z, material) == (before.has(z, material) and not (span is some(cut) and cut.has(z)))
-    }
+    after.at(z) == if move.reaches(Cell { x, y, z }) { none } else { before.at(z) }
   }
 }
 
@@ -67,6 +71,10 @@ pub fn Page.volume(self) -> Volume {
 
 // Returns a box around all of the page's material, or none if it has none.
 pub fn Page.bounds(self) -> Bounds? {
+  claim every cell: Cell {
+    if @at(cell) is not none { result is some(bounds) and bounds.has(cell) }
+  }
+
   claim if result is some(bounds) { bounds.area() == @area }
   claim every row in @rows {
     every column in row {
@@ -92,10 +100,8 @@ pub fn Page.bounds(self) -> Bounds? {
 pub fn Page.cut(edit self, sweep: Sweep) -> Volume {
   // The cells in the tool's way go, the others stay as they were, and none appears.
   claim @area == old @area
-  claim every j, row in @rows {
-    every i, column in row {
-      is_cut_by((old @rows)[j][i], column, sweep.span_at(@area.x.low + i, @area.y.low + j))
-    }
+  claim every cell: Cell {
+    @at(cell) == if sweep.move.reaches(cell) { none } else { (old self).at(cell) }
   }
 
   // What's reported is exactly what the page lost.
@@ -105,6 +111,16 @@ pub fn Page.cut(edit self, sweep: Sweep) -> Volume {
   var removed = Volume {}
   ys = @area.y.intersection(sweep.bounds.y) else return removed
   for y in ys.low..ys.high {
+    invariant every j, row in @rows {
+      if ys.low <= @area.y.low + j < y {
+        every i, column in row {
+          is_cut_by((old @rows)[j][i], column, sweep.move, @area.x.low + i, @area.y.low + j)
+        }
+      } else {
+        row == (old @rows)[j]
+      }
+    }
+
     removed.add(cut_row(edit @rows[y - @area.y.low], @area.x, y, sweep))
   }
 
@@ -113,9 +129,10 @@ pub fn Page.cut(edit self, sweep: Sweep) -> Volume {
 
 fn cut_row(edit row: List<Column>, row_xs: Span, y: Position, sweep: Sweep) -> Volume {
   require row.size == row_xs.length()
+  proved require y < max_length
   claim row.size == old row.size
   claim every i, column in row {
-    is_cut_by((old row)[i], column, sweep.span_at(row_xs.low + i, y))
+    is_cut_by((old row)[i], column, sweep.move, row_xs.low + i, y)
   }
 
   claim result.cells + cells_in(row) == cells_in(old row)
@@ -124,6 +141,14 @@ fn cut_row(edit row: List<Column>, row_xs: Span, y: Position, sweep: Sweep) -> V
   var removed = Volume {}
   xs = row_xs.intersection(sweep.bounds.x) else return removed
   for x in xs.low..xs.high {
+    invariant every i, column in row {
+      if xs.low <= row_xs.low + i < x {
+        is_cut_by((old row)[i], column, sweep.move, row_xs.low + i, y)
+      } else {
+        column == (old row)[i]
+      }
+    }
+
     edit column = row[x - row_xs.low]
 
     // Most columns under a tool have been cut down already, and this is cheaper than the geometry.
@@ -138,13 +163,28 @@ pub fn Page.halves(take self) -> (Page, Page) {
   require @area.points() > 1
   claim result.0.cells() + result.1.cells() == (old self).cells()
 
+  // Each column goes to just one half, where it keeps its place and its materials.
+  claim every cell: Cell {
+    Int(result.0.area.covers(cell)) + Int(result.1.area.covers(cell))
+        == Int((old @area).covers(cell))
+      and (result.0.at(cell) else result.1.at(cell)) == (old self).at(cell)
+  }
+
   (first, second) = @area.halves()
   var rows = take @rows
   var second_rows = List<List<Column>>()
   if first.x == second.x {
     second_rows = rows.split_off(first.y.length())
   } else {
-    for edit row in rows { second_rows.push(row.split_off(first.x.length())) }
+    for j, edit row in rows {
+      invariant second_rows.size == j
+      invariant every k in 0..j {
+        rows[k] == (old @rows)[k][..first.x.length()]
+          and second_rows[k] == (old @rows)[k][first.x.length()..]
+      }
+
+      second_rows.push(row.split_off(first.x.length()))
+    }
   }
 
   (Page { area: first, rows }, Page { area: second, rows: second_rows })

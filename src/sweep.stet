@@ -209,14 +209,6 @@ pub fn Sweep.may_touch(self, bounds: Bounds) -> Bool {
     reached_is_beside(self)
   }
 
-  claim if not result {
-    every x in bounds.x.low..bounds.x.high {
-      every y in bounds.y.low..bounds.y.high {
-        if @span_at(x, y) is some(span) { not span.overlaps(bounds.z) }
-      }
-    }
-  }
-
   if not @bounds.overlaps(bounds) { return false }
   (x_of_least, x_of_most) = ends(bounds.x, is_rising: @dy >= 0)
   (y_of_least, y_of_most) = ends(bounds.y, is_rising: @dx <= 0)
