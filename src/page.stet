@@ -1,10 +1,16 @@
 // The columns of one rectangle of the floor, as they're held in memory to be cut.
+part proofs/marking
+
 import ./column { Column, Material, Volume }
 import ./space { Area, Bounds, Cell, Position, Span, max_length }
 import ./sweep { Move, Sweep }
 
 pub type Page { pub readonly area: Area, pub readonly rows: List<List<Column>> }
-  claim @rows.size == @area.y.length() and every row in @rows { row.size == @area.x.length() }
+  claim fills(@rows, @area)
+
+spec fn fills(rows: [List<Column>], area: Area) -> Bool {
+  rows.size == area.y.length() and every row in rows { row.size == area.x.length() }
+}
 
 spec fn cells_in(row: [Column]) -> Int { row.sum(column => column.cells()) }
 
@@ -33,25 +39,83 @@ pub fn Page.new(area: Area, take rows: List<List<Column>>) -> Page {
   Page { area, rows }
 }
 
+// The material of a cell in a part of the block that hasn't been cut.
+pub spec fn uncut_at(block: Bounds, protected: [Bounds], cell: Cell) -> Material? {
+  if not block.has(cell) { return none }
+  if protected.any(box => box.has(cell)) { :protected } else { :waste }
+}
+
 // Returns a part of the block as it is before any cut. The protected boxes may overlap.
 pub fn Page.uncut(block: Bounds, protected: [Bounds]) -> Page {
+  claim result.area == block.area()
+  claim if block.z.low == 0 {
+    every cell: Cell { result.at(cell) == uncut_at(block, protected, cell) }
+  }
+
   area = block.area()
   var rows = List.filled(area.y.length(), List.filled(area.x.length(), Column.new()))
-  for box in protected.filter_map(box => box.intersection(block)).sorted_by(box => box.z.low) {
-    for y in box.y.low..box.y.high {
-      for x in box.x.low..box.x.high {
-        edit column = rows[y - area.y.low][x - area.x.low]
-        column.fill_to(box.z.low, :waste)
-        column.fill_to(box.z.high, :protected)
-      }
+  boxes = parts_inside(block, protected)
+  for done, box in boxes {
+    invariant are_marked(rows, area, boxes[..done])
+
+    spec before = rows
+    mark(edit rows, area, box)
+    proof rows_mark_one_more(before, rows, area, boxes[..done + 1])
+  }
+
+  spec marked = rows
+  fill(edit rows, block.z.high)
+  proof rows_are_uncut(marked, rows, block, boxes)
+  Page { area, rows }
+}
+
+// The parts of the boxes that are inside the block, in the order of their bottoms.
+fn parts_inside(block: Bounds, boxes: [Bounds]) -> List<Bounds> {
+  claim every part in result { block.encloses(part) }
+  claim every k in 0..result.size {
+    every i in 0..k { result[i].z.low <= result[k].z.low }
+  }
+
+  claim every cell: Cell {
+    uncut_at(block, result, cell) == uncut_at(block, boxes, cell)
+  }
+
+  boxes.filter_map(box => box.intersection(block)).sorted_by(box => box.z.low)
+}
+
+// Builds the columns under a box up to its top, with waste below it.
+fn mark(edit rows: List<List<Column>>, area: Area, box: Bounds) {
+  proved require fills(rows, area), area.x.encloses(box.x), area.y.encloses(box.y)
+  claim are_raised(old rows, rows, area, box, box.x.low, box.y.high)
+
+  for y in box.y.low..box.y.high {
+    invariant are_raised(old rows, rows, area, box, box.x.low, y)
+
+    for x in box.x.low..box.x.high {
+      invariant are_raised(old rows, rows, area, box, x, y)
+
+      edit column = rows[y - area.y.low][x - area.x.low]
+      column.fill_to(box.z.low, :waste)
+      column.fill_to(box.z.high, :protected)
     }
   }
+}
 
-  for edit row in rows {
-    for edit column in row { column.fill_to(block.z.high, :waste) }
+fn fill(edit rows: List<List<Column>>, height: Position) {
+  claim rows.size == old rows.size
+  claim every j, row in rows { is_row_filled((old rows)[j], row, height) }
+
+  for edit row in rows { fill_row(edit row, height) }
+}
+
+fn fill_row(edit row: List<Column>, height: Position) {
+  claim is_row_filled(old row, row, height)
+
+  for done, edit column in row {
+    invariant every i in 0..done { is_filled((old row)[i], row[i], height) }
+
+    column.fill_to(height, :waste)
   }
-
-  Page { area, rows }
 }
 
 pub fn Page.column(self, x: Position, y: Position) -> read Column {

@@ -14,7 +14,7 @@ pub fn Span.length(self) -> Int { @high - @low }
 
 pub spec fn Span.has(self, cell: Int) -> Bool { @low <= cell < @high }
 
-spec fn Span.encloses(self, other: Span) -> Bool { @low <= other.low and other.high <= @high }
+pub spec fn Span.encloses(self, other: Span) -> Bool { @low <= other.low and other.high <= @high }
 
 pub fn Span.overlaps(self, other: Span) -> Bool { @low < other.high and other.low < @high }
 
