@@ -22,6 +22,12 @@ fn Material.volume(self, cells: Int) -> Volume {
 pub type Column { pub readonly solids: List<Solid> = [] }
   // The solids go upward and don't overlap, so no cell is counted twice.
   claim is_stacked(@solids)
+  // No solid rests on another of its material, so the same cells always make the same solids.
+  claim every i in 1..@solids.size { not joins(@solids[i - 1], @solids[i]) }
+
+pub spec fn joins(lower: Solid, upper: Solid) -> Bool {
+  lower.high == upper.low and lower.material == upper.material
+}
 
 spec fn is_stacked(solids: [Solid]) -> Bool {
   every i in 0..solids.size {
@@ -75,6 +81,10 @@ pub fn Column.top(self) -> Position { @solids.last()?.high else 0 }
 pub fn Column.stack(edit self, solid: Solid) {
   require @top() <= solid.low
   claim @top() == solid.high
+  claim if not ((old @solids).last() is some(last) and joins(last, solid)) {
+    @solids == old @solids + [solid]
+  }
+
   claim every z: Int {
     @at(z) == if solid.low <= z < solid.high { some(solid.material) } else { (old self).at(z) }
   }
