@@ -6,10 +6,27 @@ part proofs/round_trip
 import leb128
 import ./column { Column, Material, Solid }
 import ./page { Page }
-import ./space { Area, Bounds, Position, max_length }
+import ./space { Area, Bounds, Cell, Position, max_length }
 
 // A page that's ready to be stored.
-pub data Packed { bounds: Bounds, cells: Int, bytes: List<u8> }
+pub type Packed {
+  pub readonly bounds: Bounds,
+  pub readonly cells: Int,
+  pub readonly bytes: List<u8>,
+  pub readonly page: ProofOnly<Page>,
+}
+  claim is_packed(@page, @bytes, @bounds.area()) and @cells == @page.cells()
+  claim every cell: Cell {
+    if @page.at(cell) is not none { @bounds.has(cell) }
+  }
+
+// The bytes of a part unpack to its page.
+pub proof fn reads_back(part: Packed) { claim unpack(part.bytes, part.bounds.area()) == part.page }
+
+// How many of the parts hold this cell of this material.
+pub spec fn copies_in(parts: [Packed], cell: Cell, material: Material) -> Int {
+  parts.count(part => part.page.at(cell) == material)
+}
 
 // Packs a page, and splits it until each part fits in `page_size` bytes. A single column can't be
 // split, so it may be larger. Parts with no material are left out.
@@ -17,20 +34,33 @@ pub fn pack(take page: Page, page_size: Int) -> List<Packed> {
   // Splitting neither loses material nor adds any.
   claim result.sum(part => part.cells) == (old page).cells()
 
+  // Each cell is in just one part, in its place and of its material, and the parts have no others.
+  claim every cell: Cell {
+    every material: Material {
+      copies_in(result, cell, material) == Int((old page).at(cell) == material)
+    }
+  }
+
+  // The parts don't overlap, or reach outside the page.
+  claim every cell: Cell {
+    result.count(part => part.bounds.area().covers(cell)) <= Int((old page).area.covers(cell))
+  }
+
+  claim every part in result {
+    part.bytes.size <= page_size or part.bounds.area().points() == 1
+  }
+
   cells = page.volume().cells
   if cells == 0 { return [] }
   bytes = encode(page)
   if bytes.size <= page_size or page.area.points() == 1 {
     bounds = page.bounds() else panic("a page with material has bounds")
-    return [Packed { bounds, cells, bytes }]
+    return [Packed { bounds, cells, bytes, page: proof_only(page) }]
   }
 
   (first, second) = page.halves()
   pack(first, page_size) + pack(second, page_size)
 }
-
-// A page unpacks to just what was packed.
-pub proof fn reads_back(page: Page) { claim unpack(encode(page), page.area) == page }
 
 fn encode(page: Page) -> List<u8> {
   claim result == page_bytes(page)

@@ -124,6 +124,9 @@ pub fn Page.column(self, x: Position, y: Position) -> read Column {
 
 pub fn Page.volume(self) -> Volume {
   claim result.cells == @cells() and result.protected == @protected_cells()
+  claim if result.cells == 0 {
+    every cell: Cell { @at(cell) is none }
+  }
 
   var volume = Volume {}
   for row in @rows {
