@@ -1,13 +1,15 @@
 // Cuts a batch of moves. The moves are handed down the index, so that each page is read and written
 // at most once, and gets just the moves that may touch it. A column is in one page, and a page
 // takes its moves in the job's order, so each cell goes to the first move that reaches it.
+part proofs/credit
+
 import parallel
-import ./column { Volume }
+import ./column { Material, Volume }
 import ./index { Entry }
 import ./packing { Packed }
 import ./page { Page }
 import ./page_file { PageFile, Slots }
-import ./space { Bounds }
+import ./space { Bounds, Cell, all_cells }
 import ./sweep { Move, Sweep }
 
 // The model after a batch, and what each of its moves removed.
@@ -15,6 +17,16 @@ pub data Outcome { root: Entry?, credits: List<Volume> }
 
 // A move, and its place in the batch.
 data Step { number: Size, sweep: Sweep }
+
+// The position of the first step that reaches a cell.
+spec fn first_step(steps: [read Step], cell: Cell) -> Int? {
+  steps.find_where(step => step.sweep.move.reaches(cell))
+}
+
+// How many of a page's cells of this material the step at `at` is the first to reach.
+spec fn share_of(page: Page, steps: [read Step], at: Int, material: Material) -> Int {
+  all_cells().count(cell => page.at(cell) == material and first_step(steps, cell) == at)
+}
 
 // The steps and the protected boxes that matter to one part of the block.
 type Work { steps: List<read Step>, protected: List<Bounds> }
@@ -111,8 +123,45 @@ fn cut_page(take page: Page, steps: [read Step], page_size: Int) -> (List<Volume
     removed.sum(volume => volume.cells) + parts.sum(part => part.cells) == (old page).cells()
   }
 
+  // Each step gets just the cells that it's the first to reach, of each material.
+  claim if result is some((removed, _)) { removed.size == steps.size }
+  claim every at in 0..steps.size {
+    every material: Material {
+      (if result is some((removed, _)) { removed[at].of(material) } else { 0 })
+        == share_of(old page, steps, at, material)
+    }
+  }
+
+  // The cells that no step reaches are left, and no others.
+  claim every cell: Cell {
+    every material: Material {
+      is_left = (old page).at(cell) == material and first_step(steps, cell) is none
+      if result is some((_, parts)) {
+        packing.copies_in(parts, cell, material) == Int(is_left)
+      } else {
+        is_left == ((old page).at(cell) == material)
+      }
+    }
+  }
+
   var removed = List<Volume>()
-  for step in steps { removed.push(page.cut(step.sweep)) }
+  for done, step in steps {
+    invariant is_cut_through(old page, page, steps, done)
+    invariant removed.size == done and every at in 0..done {
+      every material: Material {
+        removed[at].of(material) == share_of(old page, steps, at, material)
+      }
+    }
+
+    spec before = page
+    removed.push(page.cut(step.sweep))
+    proof cuts_one_more(old page, before, page, steps, done)
+  }
+
+  proof if every volume in removed { volume.cells == 0 } {
+    nothing_is_reached(old page, steps, removed)
+  }
+
   if removed.all(volume => volume.cells == 0) { return none }
   (removed, packing.pack(page, page_size))
 }

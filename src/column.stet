@@ -1,5 +1,7 @@
 // The material that stands on one point of the floor, and what a cut does to it.
-import ./space { Position, Span }
+part proofs/heights
+
+import ./space { Position, Span, max_length }
 
 pub type Material = waste | protected
 
@@ -8,6 +10,11 @@ pub data Solid { low: Position, high: Position, material: Material } where low <
 
 // A number of cells, and how many of those are protected.
 pub data Volume { cells: Int = 0, protected: Int = 0 }
+
+// How many of the cells are of this material.
+pub spec fn Volume.of(self, material: Material) -> Int {
+  if material is :protected { @protected } else { @cells - @protected }
+}
 
 pub fn Volume.add(edit self, other: Volume) {
   @cells += other.cells

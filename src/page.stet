@@ -1,8 +1,8 @@
 // The columns of one rectangle of the floor, as they're held in memory to be cut.
-part proofs/marking
+part proofs/counting, proofs/marking
 
 import ./column { Column, Material, Volume }
-import ./space { Area, Bounds, Cell, Position, Span, max_length }
+import ./space { Area, Bounds, Cell, Position, Span, all_cells, max_length }
 import ./sweep { Move, Sweep }
 
 pub type Page { pub readonly area: Area, pub readonly rows: List<List<Column>> }
@@ -22,6 +22,10 @@ pub spec fn Page.protected_cells(self) -> Int { @rows.sum(row => protected_in(ro
 
 // The material of a cell, or none if it's air or isn't in this page.
 pub spec fn Page.at(self, cell: Cell) -> Material? {
+  opaque
+
+  claim if result is not none { @area.covers(cell) and cell.is_in_space() }
+
   if not @area.covers(cell) { return none }
   @rows[cell.y - @area.y.low][cell.x - @area.x.low].at(cell.z)
 }
@@ -174,6 +178,12 @@ pub fn Page.cut(edit self, sweep: Sweep) -> Volume {
   // What's reported is exactly what the page lost.
   claim result.cells + @cells() == (old self).cells()
   claim result.protected + @protected_cells() == (old self).protected_cells()
+  claim every material: Material {
+    result.of(material)
+      == all_cells().count(cell => (old self).at(cell) == material and sweep.move.reaches(cell))
+  } by {
+    counts_loss(old self, self, sweep.move, material)
+  }
 
   var removed = Volume {}
   ys = @area.y.intersection(sweep.bounds.y) else return removed

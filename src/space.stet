@@ -1,5 +1,6 @@
-// Positions and shapes on the grid. Coordinates name grid lines, and the cell (cell) is the unit
+// Positions and shapes on the grid. Coordinates name grid lines, and the cell (x, y, z) is the unit
 // cube from there to (x + 1, y + 1, z + 1).
+part proofs/all_cells
 
 // The largest round limit at which a block's volume fits in an Int.
 pub const max_length = 1_000_000
@@ -45,6 +46,20 @@ pub spec data Cell { x: Int, y: Int, z: Int }
 // Whether any block can have this cell.
 pub spec fn Cell.is_in_space(self) -> Bool {
   0 <= @x < max_length and 0 <= @y < max_length and 0 <= @z < max_length
+}
+
+// All the cells that any block can have, so that a claim can count them.
+pub spec fn all_cells() -> [Cell] {
+  opaque
+  range_list(0, max_length).flat_map(y => cells_of_row(y))
+}
+
+spec fn cells_of_row(y: Int) -> [Cell] {
+  range_list(0, max_length).flat_map(x => cells_above(x, y))
+}
+
+spec fn cells_above(x: Int, y: Int) -> [Cell] {
+  range_list(0, max_length).map(z => Cell { x, y, z })
 }
 
 // A box of cells.
