@@ -1,13 +1,13 @@
 // Cuts a batch of moves. The moves are handed down the index, so that each page is read and written
 // at most once, and gets just the moves that may touch it. A column is in one page, and a page
 // takes its moves in the job's order, so each cell goes to the first move that reaches it.
-part proofs/credit
+part proofs/credit, proofs/walk
 
 import parallel
 import ./column { Material, Volume }
-import ./index { Entry }
+import ./index { Contents, Entry }
 import ./packing { Packed }
-import ./page { Page }
+import ./page { Page, uncut_at }
 import ./page_file { PageFile, Slots }
 import ./space { Bounds, Cell, all_cells }
 import ./sweep { Move, Sweep }
@@ -17,6 +17,10 @@ pub data Outcome { root: Entry?, credits: List<Volume> }
 
 // A move, and its place in the batch.
 data Step { number: Size, sweep: Sweep }
+
+spec fn first_move(moves: [Move], cell: Cell) -> Int? {
+  moves.find_where(move => move.reaches(cell))
+}
 
 // The position of the first step that reaches a cell.
 spec fn first_step(steps: [read Step], cell: Cell) -> Int? {
@@ -39,32 +43,75 @@ pub fn cut(
   pages: PageFile,
   edit slots: Slots,
 ) -> Outcome {
-  var steps = List<Step>()
-  for number, move in moves {
-    if Sweep.of(move) is some(sweep) { steps.push(Step { number, sweep }) }
+  // Each move gets just the cells that it's the first to reach, whichever pages they're in.
+  claim if succeeds { result.credits.size == moves.size }
+  claim every contents: Contents {
+    if succeeds and contents.protected == protected and contents.were_read() {
+      every number, credit in result.credits {
+        every material: Material {
+          credit.of(material) == all_cells().sum(cell => {
+            if root is some(entry) and first_move(moves, cell) == number {
+              contents.copies(entry, cell, material)
+            } else {
+              0
+            }
+          })
+        }
+      }
+    }
   }
 
+  steps = steps_of(moves)
   var work = Work { steps: [], protected }
   for step in steps { work.steps.push(step) }
+  prove work.steps == steps
 
   var credits = List.filled(moves.size, Volume {})
   entry = root else return Outcome { root, credits }
   entries = cut_entries([entry], work, pages, edit slots, edit credits)
+  proof due_to_moves(entry, work.steps, moves)
   Outcome { root: index.store_root(entries, pages, edit slots), credits }
+}
+
+// Leaves out the moves that are outside every possible block.
+fn steps_of(moves: [Move]) -> List<Step> {
+  claim every cell: Cell {
+    if cell.is_in_space() { first_number(result, cell) == first_move(moves, cell) }
+  }
+
+  var steps = List<Step>()
+  for number, move in moves {
+    invariant every cell: Cell {
+      if cell.is_in_space() {
+        first_number(steps, cell) == first_move(moves[..number], cell)
+      }
+    }
+
+    if Sweep.of(move) is some(sweep) { steps.push(Step { number, sweep }) }
+  }
+
+  steps
 }
 
 // Returns none if the bounds prove that every step misses.
 fn Work.within(self, bounds: Bounds) -> Work? {
   // No step that may touch the bounds is dropped, and the steps keep their order.
   claim (result?.steps else []) == @steps.filter(step => step.sweep.may_touch(bounds))
+  claim @agrees_within(result, bounds)
 
   steps = @steps.filter(step => step.sweep.may_touch(bounds))
+  prove every cell: Cell {
+    if bounds.has(cell) { first_number(steps, cell) == first_number(@steps, cell) }
+  } by {
+    filter_keeps_first(@steps, step => step.sweep.may_touch(bounds), cell)
+  }
+
   if steps.is_empty() { return none }
   Work { steps, protected: @protected.filter(box => box.overlaps(bounds)) }
 }
 
 // A page that has been read, and is waiting for a core. `at` is its place among its siblings.
-type PageTask { at: Size, stored: List<u8>, work: Work }
+type PageTask { at: Size, entry: read Entry, stored: List<u8>, work: Work }
 
 // Returns what replaces the entries. Those that lose nothing are returned as they are.
 fn cut_entries(
@@ -74,31 +121,106 @@ fn cut_entries(
   edit slots: Slots,
   edit credits: [Volume],
 ) -> List<Entry> {
+  claim credits.size == old credits.size
+  claim every contents: Contents {
+    if succeeds and contents.were_read() and work.suits(contents, entries) {
+      is_credited(contents, old credits, credits, entries, work.steps, [])
+    }
+  }
+
   var replacements = List.filled<List<Entry>?>(entries.size, none), tasks = List<PageTask>()
   for at, entry in entries {
-    local = work.within(entry.bounds) else continue
+    invariant credits.size == old credits.size
+    invariant every contents: Contents {
+      if contents.were_read() and work.suits(contents, entries) {
+        is_credited(contents, old credits, credits, entries[..at], work.steps, tasks)
+      }
+    }
+
+    local = work.within(entry.bounds) else {
+      proof skips(old credits, credits, entries[..at + 1], work, tasks)
+      continue
+    }
+
     if entry.children(pages) is some(children) {
+      spec before = credits
       after = cut_entries(children, local, pages, edit slots, edit credits)
+      proof narrows(entry, work, local, children)
+      proof descends(old credits, before, credits, entries[..at + 1], work, local, children, tasks)
       if after != children { replacements[at] = index.store(after, pages, edit slots) }
     } else {
-      tasks.push(PageTask { at, stored: entry.read(pages), work: local })
+      tasks.push(PageTask { at, entry, stored: entry.read(pages), work: local })
+      proof defers(old credits, credits, entries[..at + 1], work, tasks)
+    }
+  }
+
+  spec before = credits
+  cut_pages(tasks, pages, edit slots, edit credits, edit replacements)
+  proof settles(old credits, before, credits, entries, work.steps, tasks)
+  replace_entries(entries, replacements, edit slots)
+}
+
+// Cuts the pages on all cores, and stores those that change.
+fn cut_pages(
+  tasks: [PageTask],
+  pages: PageFile,
+  edit slots: Slots,
+  edit credits: [Volume],
+  edit replacements: [List<Entry>?],
+) {
+  claim credits.size == old credits.size
+  claim every contents: Contents {
+    if succeeds and tasks.all(task => task.is_sound(contents)) {
+      is_paid(contents, old credits, credits, tasks)
     }
   }
 
   page_size = pages.page_size
-  results = parallel.map(tasks, task => task.run(entries[task.at], page_size))
+  results = parallel.map(tasks, task => task.run(page_size))
+  prove every k, task in tasks { task.is_shared_out(results[k]) }
   for number, task in tasks {
-    (removed, parts) = results[number] else continue
-    for at, step in task.work.steps { credits[step.number].add(removed[at]) }
-    replacements[task.at] = parts.map(part => {
-      Entry {
-        bounds: part.bounds,
-        cells: part.cells,
-        content: :leaf(pages.write(part.bytes, edit slots)),
+    invariant credits.size == old credits.size
+    invariant every contents: Contents {
+      if tasks.all(each => each.is_sound(contents)) {
+        is_paid(contents, old credits, credits, tasks[..number])
       }
-    })
-  }
+    }
 
+    spec before = credits
+    if results[number] is some((removed, parts)) {
+      add_credits(edit credits, task.work.steps, removed)
+      replacements[task.at] = parts.map(part => store_page(part, pages, edit slots))
+    }
+
+    proof pays(old credits, before, credits, tasks[..number + 1], results[number])
+  }
+}
+
+fn add_credits(edit credits: [Volume], steps: [read Step], removed: [Volume]) {
+  claim is_added(old credits, credits, steps, removed)
+
+  for at, step in steps {
+    invariant is_added(old credits, credits, steps[..at], removed)
+
+    spec before = credits
+    credits[step.number].add(removed[at])
+    proof adds_one_more(old credits, before, credits, steps[..at + 1], removed)
+  }
+}
+
+fn store_page(part: Packed, pages: PageFile, edit slots: Slots) -> Entry {
+  Entry {
+    bounds: part.bounds,
+    cells: part.cells,
+    content: :leaf(pages.write(part.bytes, edit slots)),
+  }
+}
+
+fn replace_entries(
+  entries: [Entry],
+  replacements: [List<Entry>?],
+  edit slots: Slots,
+) -> List<Entry> {
   var after = List<Entry>()
   for at, entry in entries {
     if replacements[at] is some(replacement) {
@@ -112,12 +234,21 @@ fn cut_entries(
   after
 }
 
-// Returns what each step removed and the pages that are left, or none if nothing was removed.
-fn PageTask.run(self, entry: Entry, page_size: Int) -> (List<Volume>, List<Packed>)? {
-  cut_page(entry.to_page(@stored, @work.protected), @work.steps, page_size)
+// What each step removed from a page, and the pages that are left.
+type PageCut = (List<Volume>, List<Packed>)
+
+// Returns none if nothing was removed.
+fn PageTask.run(self, page_size: Int) -> PageCut? {
+  claim if succeeds { @is_shared_out(result) }
+
+  page = @entry.to_page(@stored, @work.protected)
+  spec original = page
+  outcome = cut_page(page, @work.steps, page_size)
+  proof shares_out(self, original, outcome)
+  outcome
 }
 
-fn cut_page(take page: Page, steps: [read Step], page_size: Int) -> (List<Volume>, List<Packed>)? {
+fn cut_page(take page: Page, steps: [read Step], page_size: Int) -> PageCut? {
   // What the steps are credited with and what's stored add up to what the page held.
   claim if result is some((removed, parts)) {
     removed.sum(volume => volume.cells) + parts.sum(part => part.cells) == (old page).cells()

@@ -1,12 +1,12 @@
 // The tree that says which page holds which part of the floor. Its branches are pages too, so it
 // needn't fit in memory. A part of the floor that has no entry has no material left.
 import bytes { Bytes }
-import ./column { Column }
+import ./column { Column, Material }
 import ./damage { Damaged }
 import ./packing
-import ./page { Page }
+import ./page { Page, uncut_at }
 import ./page_file { Address, PageFile, Slots }
-import ./space { Area, Bounds, Position }
+import ./space { Area, Bounds, Cell, Position }
 import ./stock { Stock }
 
 // `bounds` encloses all of the entry's material, and `cells` is how much of it there is.
@@ -18,6 +18,69 @@ pub type Content = uncut | leaf(Address) | branch(Address)
 data Branch { entries: List<Entry> }
 
 Branch is Bytes { is_saved = true }
+
+// What the entries of an index stand for. A proof can't see what's on the disk, so claims about the
+// index are made for all contents that agree with what was read.
+pub spec data Contents { protected: List<Bounds>, stored: List<(Entry, Cell, Material)> }
+
+// How many times the entry holds this cell of this material. In a sound index, that's once at most.
+pub spec fn Contents.copies(self, entry: Entry, cell: Cell, material: Material) -> Int {
+  opaque
+
+  claim result >= 0
+  claim entry.bounds.has(cell) or result == 0
+
+  if entry.content is :uncut {
+    return Int(uncut_at(entry.bounds, @protected, cell) == material)
+  }
+
+  if entry.bounds.has(cell) { @stored.count_of((entry, cell, material)) } else { 0 }
+}
+
+pub spec fn Contents.copies_in(self, entries: [Entry], cell: Cell, material: Material) -> Int {
+  entries.sum(entry => @copies(entry, cell, material))
+}
+
+// Whether the entry stands for all that's in its children.
+pub spec fn Contents.is_branch(self, entry: Entry, children: [Entry]) -> Bool {
+  children.all(child => entry.bounds.encloses(child.bounds)) and every cell: Cell {
+    every material: Material {
+      @copies(entry, cell, material) == @copies_in(children, cell, material)
+    }
+  }
+}
+
+// Whether the entry stands for just this page, which then has no material outside the entry's
+// bounds.
+pub spec fn Contents.is_page(self, entry: Entry, page: Page) -> Bool {
+  every cell: Cell {
+    every material: Material {
+      @copies(entry, cell, material) == Int(page.at(cell) == material)
+    }
+  }
+}
+
+// Whether these are the bytes of the entry's page. An uncut part has none, and stands on the floor.
+pub spec fn Contents.is_stored_as(self, entry: Entry, stored: [u8]) -> Bool {
+  if entry.content is :uncut { return entry.bounds.z.low == 0 }
+  any page: Page {
+    packing.is_packed(page, stored, entry.bounds.area()) and @is_page(entry, page)
+  }
+}
+
+// Whether these boxes protect the same cells inside the bounds.
+pub spec fn Contents.is_protected_by(self, boxes: [Bounds], bounds: Bounds) -> Bool {
+  every cell: Cell {
+    uncut_at(bounds, boxes, cell) == uncut_at(bounds, @protected, cell)
+  }
+}
+
+// Whether each branch and page that has been read so far is what these contents say.
+pub spec fn Contents.were_read(self) -> Bool {
+  (every Entry.children(entry, _) returned found {
+    if found is some(children) { @is_branch(entry, children) }
+  }) and every Entry.read(entry, _) returned stored { @is_stored_as(entry, stored) }
+}
 
 // About how many parts an uncut entry is divided into.
 const fan_out = 32
@@ -70,6 +133,14 @@ pub fn Entry.read(self, pages: PageFile) -> List<u8> {
 
 // Returns the page of an entry that has no children.
 pub fn Entry.to_page(self, stored: [u8], protected: [Bounds]) -> Page {
+  claim every contents: Contents {
+    if succeeds
+        and contents.is_stored_as(self, stored)
+        and contents.is_protected_by(protected, @bounds) {
+      contents.is_page(self, result)
+    }
+  }
+
   address = @address() else return Page.uncut(@bounds, protected)
   packing.unpack(stored, @bounds.area()) else fail address.damaged("isn't a page of columns")
 }

@@ -124,7 +124,7 @@ spec fn is_next(bytes: [u8], at: Int, part: [u8]) -> Bool {
   0 <= at <= bytes.size and bytes[at..].starts_with(part)
 }
 
-spec fn is_packed(page: Page, bytes: [u8], area: Area) -> Bool {
+pub spec fn is_packed(page: Page, bytes: [u8], area: Area) -> Bool {
   page.area == area and bytes == page_bytes(page)
 }
 

@@ -1,0 +1,439 @@
+// Why handing steps down the index doesn't change their credits.
+part of batch
+
+// The number of the first step that reaches a cell.
+spec fn first_number(steps: [read Step], cell: Cell) -> Int? {
+  steps[try first_step(steps, cell)].number
+}
+
+// How many of an entry's cells of this material belong to the move with this number.
+spec fn due(
+  contents: Contents,
+  entry: Entry,
+  steps: [read Step],
+  number: Int,
+  material: Material,
+) -> Int {
+  opaque
+  all_cells().sum(cell => {
+    if first_number(steps, cell) == number { contents.copies(entry, cell, material) } else { 0 }
+  })
+}
+
+spec fn PageTask.due(self, contents: Contents, number: Int, material: Material) -> Int {
+  due(contents, @entry, @work.steps, number, material)
+}
+
+spec fn PageTask.is_sound(self, contents: Contents) -> Bool {
+  opaque
+  contents.is_stored_as(@entry, @stored)
+    and contents.is_protected_by(@work.protected, @entry.bounds)
+}
+
+spec fn Work.suits(self, contents: Contents, entries: [Entry]) -> Bool {
+  every entry in entries { contents.is_protected_by(@protected, entry.bounds) }
+}
+
+// Whether it makes no difference inside the bounds to use `local` in place of this work.
+spec fn Work.agrees_within(self, local: Work?, bounds: Bounds) -> Bool {
+  opaque
+  every cell: Cell {
+    if bounds.has(cell) {
+      first_number(local?.steps else [], cell) == first_number(@steps, cell)
+        and if local is some(work) {
+          uncut_at(bounds, work.protected, cell) == uncut_at(bounds, @protected, cell)
+        }
+    }
+  }
+}
+
+// Whether the credits have gained all that's due from the entries, but for the waiting tasks' part.
+spec fn is_credited(
+  contents: Contents,
+  before: [Volume],
+  after: [Volume],
+  entries: [Entry],
+  steps: [read Step],
+  waiting: [PageTask],
+) -> Bool {
+  opaque
+
+  claim if after == before and entries.is_empty() and waiting.is_empty() { result }
+
+  after.size == before.size
+    and waiting.all(task => task.is_sound(contents))
+    and every number in 0..after.size {
+      every material: Material {
+        after[number].of(material) + waiting.sum(task => task.due(contents, number, material))
+          == before[number].of(material)
+            + entries.sum(entry => due(contents, entry, steps, number, material))
+      }
+    }
+}
+
+// Whether the credits have gained all that's due from the tasks.
+spec fn is_paid(contents: Contents, before: [Volume], after: [Volume], tasks: [PageTask]) -> Bool {
+  after.size == before.size and every number in 0..after.size {
+    every material: Material {
+      after[number].of(material)
+        == before[number].of(material) + tasks.sum(task => task.due(contents, number, material))
+    }
+  }
+}
+
+// What the steps that have this number removed.
+spec fn total_for(steps: [read Step], removed: [Volume], number: Int, material: Material) -> Int {
+  last = steps.last() else return 0
+  total_for(steps[..steps.size - 1], removed, number, material)
+    + if last.number == number and removed.get(steps.size - 1) is some(volume) {
+      volume.of(material)
+    } else {
+      0
+    }
+}
+
+spec fn is_added(before: [Volume], after: [Volume], steps: [read Step], removed: [Volume]) -> Bool {
+  after.size == before.size and every number in 0..after.size {
+    every material: Material {
+      after[number].of(material)
+        == before[number].of(material) + total_for(steps, removed, number, material)
+    }
+  }
+}
+
+spec fn removed_by(outcome: PageCut?) -> [Volume] {
+  if outcome is some((removed, _)) { removed } else { [] }
+}
+
+spec fn PageTask.is_shared_out(self, outcome: PageCut?) -> Bool {
+  opaque
+  every contents: Contents {
+    if @is_sound(contents) {
+      every number: Int {
+        every material: Material {
+          total_for(@work.steps, removed_by(outcome), number, material)
+            == @due(contents, number, material)
+        }
+      }
+    }
+  }
+}
+
+proof fn due_to_moves(entry: Entry, steps: [read Step], moves: [Move]) {
+  require every cell: Cell {
+    if cell.is_in_space() { first_number(steps, cell) == first_move(moves, cell) }
+  }
+
+  claim every contents: Contents {
+    every number: Int {
+      every material: Material {
+        due(contents, entry, steps, number, material) == all_cells().sum(cell => {
+          if first_move(moves, cell) == number { contents.copies(entry, cell, material) } else { 0 }
+        })
+      }
+    }
+  } by {
+    unfold due(contents, entry, steps, number, material)
+  }
+}
+
+proof fn filter_keeps_first(steps: [read Step], keep: fn(Step) -> Bool, cell: Cell) {
+  claim if every step in steps { keep(step) or not step.sweep.move.reaches(cell) } {
+    first_number(steps.filter(keep), cell) == first_number(steps, cell)
+  }
+
+  if steps.size > 0 { filter_keeps_first(steps[..steps.size - 1], keep, cell) }
+}
+
+proof fn adds_one_more(
+  start: [Volume],
+  before: [Volume],
+  after: [Volume],
+  steps: [read Step],
+  removed: [Volume],
+) {
+  spec (at, number) = (steps.size - 1, steps[steps.size - 1].number)
+
+  require 0 <= at < removed.size, number < before.size, after.size == before.size
+  require is_added(start, before, steps[..at], removed)
+  require every other in 0..after.size { other == number or after[other] == before[other] }
+  require after[number].cells == before[number].cells + removed[at].cells
+  require after[number].protected == before[number].protected + removed[at].protected
+
+  claim is_added(start, after, steps, removed)
+}
+
+// The shares of the first `done` steps, added up for those that have one number.
+proof fn shares_add_up(
+  page: Page,
+  steps: [read Step],
+  removed: [Volume],
+  done: Int,
+  number: Int,
+  material: Material,
+) {
+  require 0 <= done <= steps.size
+  require every at in 0..steps.size {
+    (removed.get(at)?.of(material) else 0) == share_of(page, steps, at, material)
+  }
+
+  decreases done
+  claim total_for(steps[..done], removed, number, material) == all_cells().count(cell => {
+    page.at(cell) == material
+      and first_step(steps, cell) is some(at)
+      and at < done
+      and steps[at].number == number
+  })
+
+  if done > 0 {
+    shares_add_up(page, steps, removed, done - 1, number, material)
+  }
+}
+
+proof fn page_is_due(
+  contents: Contents,
+  task: PageTask,
+  page: Page,
+  removed: [Volume],
+  number: Int,
+  material: Material,
+) {
+  spec steps = task.work.steps
+
+  require contents.is_page(task.entry, page)
+  require every at in 0..steps.size {
+    (removed.get(at)?.of(material) else 0) == share_of(page, steps, at, material)
+  }
+
+  claim total_for(steps, removed, number, material) == task.due(contents, number, material)
+
+  shares_add_up(page, steps, removed, steps.size, number, material)
+  unfold due(contents, task.entry, steps, number, material)
+}
+
+proof fn shares_out(task: PageTask, page: Page, outcome: PageCut?) {
+  spec steps = task.work.steps
+
+  require every contents: Contents {
+    if task.is_sound(contents) { contents.is_page(task.entry, page) }
+  }
+
+  require every at in 0..steps.size {
+    every material: Material {
+      (removed_by(outcome).get(at)?.of(material) else 0) == share_of(page, steps, at, material)
+    }
+  }
+
+  claim task.is_shared_out(outcome)
+
+  unfold task.is_shared_out(outcome)
+  prove every contents: Contents {
+    every number: Int {
+      every material: Material {
+        if task.is_sound(contents) {
+          total_for(steps, removed_by(outcome), number, material)
+            == task.due(contents, number, material)
+        }
+      }
+    }
+  } by {
+    page_is_due(contents, task, page, removed_by(outcome), number, material)
+  }
+}
+
+proof fn pays(
+  start: [Volume],
+  before: [Volume],
+  after: [Volume],
+  tasks: [PageTask],
+  outcome: PageCut?,
+) {
+  spec (done, task) = (tasks[..tasks.size - 1], tasks[tasks.size - 1])
+
+  require tasks.size > 0, task.is_shared_out(outcome)
+  require if outcome is some((removed, _)) {
+    is_added(before, after, task.work.steps, removed)
+  } else {
+    after == before
+  }
+
+  claim every contents: Contents {
+    if task.is_sound(contents) and is_paid(contents, start, before, done) {
+      is_paid(contents, start, after, tasks)
+    }
+  }
+
+  unfold task.is_shared_out(outcome)
+  prove every number: Int {
+    every material: Material { total_for(task.work.steps, [], number, material) == 0 }
+  }
+}
+
+proof fn due_within(contents: Contents, entry: Entry, work: Work, local: Work?) {
+  require work.agrees_within(local, entry.bounds)
+  claim every number: Int {
+    every material: Material {
+      due(contents, entry, work.steps, number, material)
+        == if local is some(some_work) {
+          due(contents, entry, some_work.steps, number, material)
+        } else {
+          0
+        }
+    }
+  } by {
+    unfold work.agrees_within(local, entry.bounds)
+    unfold due(contents, entry, work.steps, number, material)
+    if local is some(some_work) {
+      unfold due(contents, entry, some_work.steps, number, material)
+    }
+  }
+}
+
+proof fn due_from_children(
+  contents: Contents,
+  entry: Entry,
+  children: [Entry],
+  steps: [read Step],
+  number: Int,
+  material: Material,
+) {
+  require contents.is_branch(entry, children)
+  claim due(contents, entry, steps, number, material)
+    == children.sum(child => due(contents, child, steps, number, material))
+
+  unfold due(contents, entry, steps, number, material)
+  due_adds_up(contents, children, steps, number, material)
+}
+
+proof fn due_adds_up(
+  contents: Contents,
+  entries: [Entry],
+  steps: [read Step],
+  number: Int,
+  material: Material,
+) {
+  claim entries.sum(entry => due(contents, entry, steps, number, material))
+    == all_cells().sum(cell => {
+      if first_number(steps, cell) == number {
+        contents.copies_in(entries, cell, material)
+      } else {
+        0
+      }
+    })
+
+  if entries.last() is some(last) {
+    due_adds_up(contents, entries[..entries.size - 1], steps, number, material)
+    unfold due(contents, last, steps, number, material)
+  }
+}
+
+// Each of the rest is one way for `cut_entries` to deal with the last of the entries so far.
+
+proof fn skips(start: [Volume], now: [Volume], entries: [Entry], work: Work, tasks: [PageTask]) {
+  spec (done, entry) = (entries[..entries.size - 1], entries[entries.size - 1])
+
+  require entries.size > 0, work.agrees_within(none, entry.bounds)
+
+  claim every contents: Contents {
+    if is_credited(contents, start, now, done, work.steps, tasks) {
+      is_credited(contents, start, now, entries, work.steps, tasks)
+    }
+  } by {
+    unfold is_credited(contents, start, now, done, work.steps, tasks)
+    unfold is_credited(contents, start, now, entries, work.steps, tasks)
+    due_within(contents, entry, work, none)
+  }
+}
+
+proof fn narrows(entry: Entry, work: Work, local: Work, children: [Entry]) {
+  require work.agrees_within(local, entry.bounds)
+  claim every contents: Contents {
+    if contents.is_protected_by(work.protected, entry.bounds)
+        and contents.is_branch(entry, children) {
+      local.suits(contents, children)
+    }
+  }
+
+  unfold work.agrees_within(local, entry.bounds)
+}
+
+proof fn descends(
+  start: [Volume],
+  before: [Volume],
+  after: [Volume],
+  entries: [Entry],
+  work: Work,
+  local: Work,
+  children: [Entry],
+  tasks: [PageTask],
+) {
+  spec (done, entry) = (entries[..entries.size - 1], entries[entries.size - 1])
+
+  require entries.size > 0, work.agrees_within(local, entry.bounds)
+
+  claim every contents: Contents {
+    if contents.is_branch(entry, children)
+        and is_credited(contents, start, before, done, work.steps, tasks)
+        and is_credited(contents, before, after, children, local.steps, []) {
+      is_credited(contents, start, after, entries, work.steps, tasks)
+    }
+  } by {
+    unfold is_credited(contents, start, before, done, work.steps, tasks)
+    unfold is_credited(contents, before, after, children, local.steps, [])
+    unfold is_credited(contents, start, after, entries, work.steps, tasks)
+    due_within(contents, entry, work, local)
+    prove every number: Int {
+      every material: Material {
+        due(contents, entry, local.steps, number, material)
+          == children.sum(child => due(contents, child, local.steps, number, material))
+      }
+    } by {
+      due_from_children(contents, entry, children, local.steps, number, material)
+    }
+  }
+}
+
+proof fn defers(start: [Volume], now: [Volume], entries: [Entry], work: Work, tasks: [PageTask]) {
+  spec (done, entry) = (entries[..entries.size - 1], entries[entries.size - 1])
+  spec (waiting, task) = (tasks[..tasks.size - 1], tasks[tasks.size - 1])
+
+  require entries.size > 0, tasks.size > 0, task.entry == entry
+  require work.agrees_within(task.work, entry.bounds)
+
+  claim every contents: Contents {
+    if contents.is_stored_as(entry, task.stored)
+        and contents.is_protected_by(work.protected, entry.bounds)
+        and is_credited(contents, start, now, done, work.steps, waiting) {
+      is_credited(contents, start, now, entries, work.steps, tasks)
+    }
+  } by {
+    unfold is_credited(contents, start, now, done, work.steps, waiting)
+    unfold is_credited(contents, start, now, entries, work.steps, tasks)
+    prove task.is_sound(contents) by {
+      unfold task.is_sound(contents)
+      unfold work.agrees_within(task.work, entry.bounds)
+    }
+
+    due_within(contents, entry, work, task.work)
+  }
+}
+
+proof fn settles(
+  start: [Volume],
+  before: [Volume],
+  after: [Volume],
+  entries: [Entry],
+  steps: [read Step],
+  tasks: [PageTask],
+) {
+  claim every contents: Contents {
+    if is_credited(contents, start, before, entries, steps, tasks)
+        and (is_paid(contents, before, after, tasks)
+          or not tasks.all(task => task.is_sound(contents))) {
+      is_credited(contents, start, after, entries, steps, [])
+    }
+  } by {
+    unfold is_credited(contents, start, before, entries, steps, tasks)
+    unfold is_credited(contents, start, after, entries, steps, [])
+  }
+}
