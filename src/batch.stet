@@ -189,7 +189,7 @@ fn cut_pages(
     spec before = credits
     if results[number] is some((removed, parts)) {
       add_credits(edit credits, task.work.steps, removed)
-      replacements[task.at] = parts.map(part => store_page(part, pages, edit slots))
+      replacements[task.at] = index.store_pages(parts, pages, edit slots)
     }
 
     proof pays(old credits, before, credits, tasks[..number + 1], results[number])
@@ -205,14 +205,6 @@ fn add_credits(edit credits: [Volume], steps: [read Step], removed: [Volume]) {
     spec before = credits
     credits[step.number].add(removed[at])
     proof adds_one_more(old credits, before, credits, steps[..at + 1], removed)
-  }
-}
-
-fn store_page(part: Packed, pages: PageFile, edit slots: Slots) -> Entry {
-  Entry {
-    bounds: part.bounds,
-    cells: part.cells,
-    content: :leaf(pages.write(part.bytes, edit slots)),
   }
 }
 

@@ -3,7 +3,7 @@
 import bytes { Bytes }
 import ./column { Column, Material }
 import ./damage { Damaged }
-import ./packing
+import ./packing { Packed }
 import ./page { Page, uncut_at }
 import ./page_file { Address, PageFile, Slots }
 import ./space { Area, Bounds, Cell, Position }
@@ -82,6 +82,30 @@ pub spec fn Contents.were_read(self) -> Bool {
   }) and every Entry.read(entry, _) returned stored { @is_stored_as(entry, stored) }
 }
 
+// The same, of each branch and page that has been written so far.
+pub spec fn Contents.were_written(self) -> Bool {
+  (every store_branch(children, _, _) returned found {
+    if found is some(entry) { @is_branch(entry, children) }
+  }) and every store_page(part, _, _) returned entry { @is_page(entry, part.page) }
+}
+
+// Whether the two lists of entries hold the same material.
+pub spec fn Contents.are_alike(self, first: [Entry], second: [Entry]) -> Bool {
+  every cell: Cell {
+    every material: Material {
+      @copies_in(first, cell, material) == @copies_in(second, cell, material)
+    }
+  }
+}
+
+pub spec fn Contents.are_parts(self, entries: [Entry], parts: [Packed]) -> Bool {
+  every cell: Cell {
+    every material: Material {
+      @copies_in(entries, cell, material) == packing.copies_in(parts, cell, material)
+    }
+  }
+}
+
 // About how many parts an uncut entry is divided into.
 const fan_out = 32
 
@@ -99,6 +123,13 @@ pub fn Entry.address(self) -> Address? {
 // Returns the entries below this one, or none if it's a single page. A page covers no more points
 // than it has bytes, since equal columns take no room in the file but do in memory.
 pub fn Entry.children(self, pages: PageFile) -> List<Entry>? {
+  // Each cell of an uncut part is in just one of the parts that it's divided into.
+  claim every contents: Contents {
+    if succeeds and @content is :uncut and result is some(children) {
+      contents.is_branch(self, children)
+    }
+  }
+
   match @content {
     :leaf(_) => none
     :branch(address) => {
@@ -114,15 +145,26 @@ pub fn Entry.children(self, pages: PageFile) -> List<Entry>? {
       // The sizes are counted up from a page's, so that the branches over pages are full ones.
       var max_points: Int = pages.page_size
       while max_points * fan_out < area.points() { max_points *= fan_out }
-      divide(area, max_points).map(part => Entry.uncut(part.with_heights(@bounds.z)))
+      divide(@bounds, max_points)
     }
   }
 }
 
-fn divide(area: Area, max_points: Int) -> List<Area> {
-  if area.points() <= max_points { return [area] }
-  (first, second) = area.halves()
-  divide(first, max_points) + divide(second, max_points)
+fn divide(bounds: Bounds, max_points: Int) -> List<Entry> {
+  claim every part in result { bounds.encloses(part.bounds) and part.bounds.z == bounds.z }
+  claim every contents: Contents {
+    every cell: Cell {
+      every material: Material {
+        contents.copies_in(result, cell, material)
+          == Int(uncut_at(bounds, contents.protected, cell) == material)
+      }
+    }
+  }
+
+  if bounds.area().points() <= max_points { return [Entry.uncut(bounds)] }
+  (first, second) = bounds.area().halves()
+  divide(first.with_heights(bounds.z), max_points)
+    + divide(second.with_heights(bounds.z), max_points)
 }
 
 // Reads the bytes that `to_page` needs. The two are apart so that pages can be unpacked on all
@@ -155,24 +197,87 @@ pub fn enclosing(entries: [Entry]) -> Bounds {
   bounds
 }
 
-// Stores entries in as many branches as they need, and returns the entries for those. A lone entry
-// needs no branch. Three or fewer are never split, so there are always fewer branches than entries.
-pub fn store(entries: [Entry], pages: PageFile, edit slots: Slots) -> List<Entry> {
-  if entries.size <= 1 { return entries }
-  encoded = bytes.encode(Branch { entries })
-  if encoded.size > pages.page_size and entries.size > 3 {
-    half = entries.size / 2
-    return store(entries[..half], pages, edit slots) + store(entries[half..], pages, edit slots)
+// Returns an entry for each part.
+pub fn store_pages(parts: [Packed], pages: PageFile, edit slots: Slots) -> List<Entry> {
+  claim every contents: Contents {
+    if succeeds and contents.were_written() { contents.are_parts(result, parts) }
   }
 
+  var entries = List<Entry>()
+  for done, part in parts {
+    invariant every contents: Contents {
+      if contents.were_written() { contents.are_parts(entries, parts[..done]) }
+    }
+
+    entries.push(store_page(part, pages, edit slots))
+  }
+
+  entries
+}
+
+fn store_page(part: Packed, pages: PageFile, edit slots: Slots) -> Entry {
+  claim if succeeds {
+    any PageFile.write(_, written, _) returned address {
+      written == part.bytes
+        and result == Entry { bounds: part.bounds, cells: part.cells, content: :leaf(address) }
+    }
+  }
+
+  address = pages.write(part.bytes, edit slots)
+  Entry { bounds: part.bounds, cells: part.cells, content: :leaf(address) }
+}
+
+// Stores entries in as many branches as they need, and returns the entries for those. A lone entry
+// needs no branch.
+pub fn store(entries: [Entry], pages: PageFile, edit slots: Slots) -> List<Entry> {
+  claim if succeeds {
+    result.sum(entry => entry.cells) == entries.sum(entry => entry.cells)
+  }
+
+  claim every contents: Contents {
+    if succeeds and contents.were_written() { contents.are_alike(result, entries) }
+  }
+
+  if entries.size <= 1 { return entries }
+  if store_branch(entries, pages, edit slots) is some(branch) { return [branch] }
+  half = entries.size / 2
+  store(entries[..half], pages, edit slots) + store(entries[half..], pages, edit slots)
+}
+
+// Returns none if the entries have to be split. Three or fewer never are, so there are always fewer
+// branches than entries.
+fn store_branch(entries: [Entry], pages: PageFile, edit slots: Slots) -> Entry? {
+  claim if succeeds and result is some(branch) {
+    branch.cells == entries.sum(entry => entry.cells)
+      and entries.all(entry => branch.bounds.encloses(entry.bounds))
+      and any PageFile.write(_, written, _) returned address {
+        branch.content == :branch(address) and bytes.try_decode<Branch>(written)?.entries == entries
+      }
+  }
+
+  encoded = bytes.encode(Branch { entries })
+  if encoded.size > pages.page_size and entries.size > 3 { return none }
   address = pages.write(encoded, edit slots)
   cells = entries.sum(entry => entry.cells)
-  [Entry { bounds: enclosing(entries), cells, content: :branch(address) }]
+  Entry { bounds: enclosing(entries), cells, content: :branch(address) }
 }
 
 // Stores entries under one root, which is none if there aren't any.
 pub fn store_root(take entries: List<Entry>, pages: PageFile, edit slots: Slots) -> Entry? {
-  while entries.size > 1 { entries = store(entries, pages, edit slots) }
+  claim every contents: Contents {
+    if succeeds and contents.were_written() {
+      contents.are_alike(if result is some(root) { [root] } else { [] }, old entries)
+    }
+  }
+
+  while entries.size > 1 {
+    invariant every contents: Contents {
+      if contents.were_written() { contents.are_alike(entries, old entries) }
+    }
+
+    entries = store(entries, pages, edit slots)
+  }
+
   entries.pop()
 }
 
