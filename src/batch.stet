@@ -1,7 +1,7 @@
 // Cuts a batch of moves. The moves are handed down the index, so that each page is read and written
 // at most once, and gets just the moves that may touch it. A column is in one page, and a page
 // takes its moves in the job's order, so each cell goes to the first move that reaches it.
-part proofs/credit, proofs/walk
+part proofs/credit, proofs/remains, proofs/walk
 
 import parallel
 import ./column { Material, Volume }
@@ -50,12 +50,31 @@ pub fn cut(
       every number, credit in result.credits {
         every material: Material {
           credit.of(material) == all_cells().sum(cell => {
-            if root is some(entry) and first_move(moves, cell) == number {
-              contents.copies(entry, cell, material)
+            if first_move(moves, cell) == number {
+              contents.copies_under(root, cell, material)
             } else {
               0
             }
           })
+        }
+      }
+    }
+  }
+
+  // The new root has the cells that no move reaches, as they were, and no others.
+  claim every contents: Contents {
+    if succeeds
+        and contents.protected == protected
+        and contents.were_read()
+        and contents.were_written() {
+      every cell: Cell {
+        every material: Material {
+          contents.copies_under(result.root, cell, material)
+            == if first_move(moves, cell) is none {
+              contents.copies_under(root, cell, material)
+            } else {
+              0
+            }
         }
       }
     }
@@ -128,6 +147,15 @@ fn cut_entries(
     }
   }
 
+  claim every contents: Contents {
+    if succeeds
+        and contents.were_read()
+        and contents.were_written()
+        and work.suits(contents, entries) {
+      is_left(contents, entries, work.steps, result)
+    }
+  }
+
   var replacements = List.filled<List<Entry>?>(entries.size, none), tasks = List<PageTask>()
   for at, entry in entries {
     invariant credits.size == old credits.size
@@ -137,7 +165,15 @@ fn cut_entries(
       }
     }
 
+    invariant is_planned(entries, at, work, tasks, replacements)
+    invariant every contents: Contents {
+      if contents.were_read() and contents.were_written() and work.suits(contents, entries) {
+        are_replaced(contents, entries, at, work.steps, tasks, replacements)
+      }
+    }
+
     local = work.within(entry.bounds) else {
+      proof skipped_is_left(entry, work)
       proof skips(old credits, credits, entries[..at + 1], work, tasks)
       continue
     }
@@ -148,15 +184,17 @@ fn cut_entries(
       proof narrows(entry, work, local, children)
       proof descends(old credits, before, credits, entries[..at + 1], work, local, children, tasks)
       if after != children { replacements[at] = index.store(after, pages, edit slots) }
+      proof branch_is_left(entry, work, local, children, after, replacements[at])
     } else {
       tasks.push(PageTask { at, entry, stored: entry.read(pages), work: local })
       proof defers(old credits, credits, entries[..at + 1], work, tasks)
     }
   }
 
-  spec before = credits
+  spec (before, planned) = (credits, replacements)
   cut_pages(tasks, pages, edit slots, edit credits, edit replacements)
   proof settles(old credits, before, credits, entries, work.steps, tasks)
+  proof all_are_left(entries, work, tasks, planned, replacements)
   replace_entries(entries, replacements, edit slots)
 }
 
@@ -168,6 +206,12 @@ fn cut_pages(
   edit credits: [Volume],
   edit replacements: [List<Entry>?],
 ) {
+  proved require are_pending(tasks, replacements)
+  claim if succeeds { keeps_others(tasks, old replacements, replacements) }
+  claim every contents: Contents {
+    if succeeds and contents.were_written() { are_done(contents, tasks, replacements) }
+  }
+
   claim credits.size == old credits.size
   claim every contents: Contents {
     if succeeds and tasks.all(task => task.is_sound(contents)) {
@@ -177,7 +221,7 @@ fn cut_pages(
 
   page_size = pages.page_size
   results = parallel.map(tasks, task => task.run(page_size))
-  prove every k, task in tasks { task.is_shared_out(results[k]) }
+  prove every k, task in tasks { task.is_shared_out(results[k]) and task.leaves(results[k]) }
   for number, task in tasks {
     invariant credits.size == old credits.size
     invariant every contents: Contents {
@@ -186,12 +230,18 @@ fn cut_pages(
       }
     }
 
+    invariant keeps_others(tasks[..number], old replacements, replacements)
+    invariant every contents: Contents {
+      if contents.were_written() { are_done(contents, tasks[..number], replacements) }
+    }
+
     spec before = credits
     if results[number] is some((removed, parts)) {
       add_credits(edit credits, task.work.steps, removed)
       replacements[task.at] = index.store_pages(parts, pages, edit slots)
     }
 
+    proof page_is_left(task, results[number], replacements[task.at])
     proof pays(old credits, before, credits, tasks[..number + 1], results[number])
   }
 }
@@ -213,8 +263,12 @@ fn replace_entries(
   replacements: [List<Entry>?],
   edit slots: Slots,
 ) -> List<Entry> {
+  claim result == replaced(entries, replacements)
+
   var after = List<Entry>()
   for at, entry in entries {
+    invariant after == replaced(entries[..at], replacements)
+
     if replacements[at] is some(replacement) {
       if entry.address() is some(address) { slots.release(address) }
       after.extend(replacement)
@@ -231,7 +285,7 @@ type PageCut = (List<Volume>, List<Packed>)
 
 // Returns none if nothing was removed.
 fn PageTask.run(self, page_size: Int) -> PageCut? {
-  claim if succeeds { @is_shared_out(result) }
+  claim if succeeds { @is_shared_out(result) and @leaves(result) }
 
   page = @entry.to_page(@stored, @work.protected)
   spec original = page
@@ -258,11 +312,11 @@ fn cut_page(take page: Page, steps: [read Step], page_size: Int) -> PageCut? {
   // The cells that no step reaches are left, and no others.
   claim every cell: Cell {
     every material: Material {
-      is_left = (old page).at(cell) == material and first_step(steps, cell) is none
+      stays = (old page).at(cell) == material and first_step(steps, cell) is none
       if result is some((_, parts)) {
-        packing.copies_in(parts, cell, material) == Int(is_left)
+        packing.copies_in(parts, cell, material) == Int(stays)
       } else {
-        is_left == ((old page).at(cell) == material)
+        stays == ((old page).at(cell) == material)
       }
     }
   }

@@ -46,6 +46,9 @@ test "batches of any size give each move the model's credit" (seed: u64) {
   for batch in moves.chunks(1 + rng.below(24)) {
     expect bench.run(batch) == batch.map(move => block.cut(move))
     expect (bench.root?.cells else 0) == block.remaining()
+
+    // The proofs about a batch take it that the index it starts from is true.
+    if bench.root is some(root) { expect root.verify(bench.pages) succeeds }
   }
 
   for _ in 0..40 {

@@ -41,6 +41,10 @@ pub spec fn Contents.copies_in(self, entries: [Entry], cell: Cell, material: Mat
   entries.sum(entry => @copies(entry, cell, material))
 }
 
+pub spec fn Contents.copies_under(self, root: Entry?, cell: Cell, material: Material) -> Int {
+  if root is some(entry) { @copies(entry, cell, material) } else { 0 }
+}
+
 // Whether the entry stands for all that's in its children.
 pub spec fn Contents.is_branch(self, entry: Entry, children: [Entry]) -> Bool {
   children.all(child => entry.bounds.encloses(child.bounds)) and every cell: Cell {

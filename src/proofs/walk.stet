@@ -58,6 +58,7 @@ spec fn is_credited(
 ) -> Bool {
   opaque
 
+  claim if result { waiting.all(task => task.is_sound(contents)) }
   claim if after == before and entries.is_empty() and waiting.is_empty() { result }
 
   after.size == before.size
@@ -128,7 +129,11 @@ proof fn due_to_moves(entry: Entry, steps: [read Step], moves: [Move]) {
     every number: Int {
       every material: Material {
         due(contents, entry, steps, number, material) == all_cells().sum(cell => {
-          if first_move(moves, cell) == number { contents.copies(entry, cell, material) } else { 0 }
+          if first_move(moves, cell) == number {
+            contents.copies_under(entry, cell, material)
+          } else {
+            0
+          }
         })
       }
     }
