@@ -117,6 +117,23 @@ fn Cutter.commit(edit self, pending: Pending, job_hash: u64) {
 
   claim before Slots.recycle(_) { History.record returned _ }
 
+  // The batch starts from the logged model, and what's logged is its outcome, move by move.
+  claim before batch.cut(root, moves, boxes, _, _) {
+    root == (old @history).progress.root
+      and moves == pending.moves
+      and boxes == (old @history).setup.stock.protected
+  }
+
+  claim before History.record(_, logged, hash, root) {
+    last batch.cut returned done
+      and root == done.root
+      and hash == job_hash
+      and logged.size == done.credits.size
+      and every at, credit in logged {
+        credit.volume() == done.credits[at] and pending.lines.get(at) == credit.line
+      }
+  }
+
   // No batch is left unlogged, and none keeps the slots that it replaced.
   claim if succeeds and not pending.moves.is_empty() { Slots.recycle returned _ }
 
