@@ -48,6 +48,17 @@ test "a column of the largest block is found without storing anything" {
   expect root.find_column(999_999, 5, new_file(), stock)?.volume().protected == 0
 }
 
+test "a column is found under the second of two branches whose bounds overlap" {
+  pages = new_file()
+  var slots = Slots.new()
+  posts = List.filled_by(4, x => Entry.uncut(model.box(x, 0, 0, x + 1, 1, x + 1)))
+  even = store([posts[0], posts[2]], pages, edit slots)
+  odd = store([posts[1], posts[3]], pages, edit slots)
+  root = store(even + odd, pages, edit slots)[0]
+  stock = Stock { block: root.bounds, protected: [] }
+  for x in 0..4 { expect root.find_column(x, 0, pages, stock)?.top() == x + 1 }
+}
+
 test "verifying finds an entry whose bounds or volume are wrong" {
   pages = new_file()
   var slots = Slots.new()

@@ -54,3 +54,10 @@ test "a log that was cut short is damaged, even between records" {
   log_of_two().file.resize(frame_size(3) + each(0..frame_size(3)))
   expect records() fails Damaged { problem: "the log is unreadable at byte 19" }
 }
+
+test "whole records that have changed places are damage" {
+  log = log_of_two()
+  (bytes, size) = (io.read("block.log"), frame_size(3))
+  log.file.write_at(0, concat([bytes[size..], bytes[..size]]))
+  expect records() fails Damaged { problem: "the log is unreadable at byte 0" }
+}

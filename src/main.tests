@@ -88,6 +88,8 @@ test "a cut into protected material gives exit code 1, from then on" with scenar
     for _ in 0..2 {
       expect run_command("cut w job") == CommandResult { exit_code: 1, stdout: status(1, 28, 1) }
     }
+
+    expect run_command("report w --protected").stdout == "move 1 line 3 removed 28 protected 1\n"
   })
 }
 

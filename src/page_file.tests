@@ -44,3 +44,13 @@ test "a file that was cut short is damaged" {
   pages.file.resize(4)
   expect pages.read(address) fails Damaged { .. }
 }
+
+test "a changed byte in any slot of a page is damage" {
+  pages = new_file()
+  var slots = Slots.new()
+  address = pages.write([7; 600], edit slots)
+  pages.file.write_at(each(0, 255, 256, 512, 599), [6])
+  expect pages.read(address) fails Damaged {
+    problem: "the page at slot 0+1+2 has the wrong checksum",
+  }
+}

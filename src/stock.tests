@@ -24,4 +24,7 @@ test problem_in {
   "block 2 2 2\nblock 2 2 2"           => "2: expected 'protect X0 Y0 Z0 X1 Y1 Z1'"
   "block 2 2 2\nprotect 0 1 0 1 1 1"   => "2: the box is empty, since 1 isn't below 1"
   "block 2 2 2\n\nprotect 0 0 0 1 1 3" => "3: the box reaches outside the block"
+  "block 2 9 9\nprotect 0 0 0 3 1 1"   => "2: the box reaches outside the block"
+  "block 9 2 9\nprotect 0 0 0 1 3 1"   => "2: the box reaches outside the block"
+  "block 9 9 2\nprotect 0 0 0 1 1 3"   => "2: the box reaches outside the block"
 }
