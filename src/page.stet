@@ -142,10 +142,6 @@ pub fn Page.volume(self) -> Volume {
 
 // Returns a box around all of the page's material, or none if it has none.
 pub fn Page.bounds(self) -> Bounds? {
-  claim every cell: Cell {
-    if @at(cell) is not none { result is some(bounds) and bounds.has(cell) }
-  }
-
   claim if result is some(bounds) { bounds.area() == @area }
   claim every row in @rows {
     every column in row {
@@ -155,6 +151,10 @@ pub fn Page.bounds(self) -> Bounds? {
         }
       }
     }
+  }
+
+  claim every cell: Cell {
+    if @at(cell) is not none { result is some(bounds) and bounds.has(cell) }
   }
 
   var heights: Span? = none
