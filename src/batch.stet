@@ -121,8 +121,6 @@ fn Work.within(self, bounds: Bounds) -> Work? {
   steps = @steps.filter(step => step.sweep.may_touch(bounds))
   prove every cell: Cell {
     if bounds.has(cell) { first_number(steps, cell) == first_number(@steps, cell) }
-  } by {
-    filter_keeps_first(@steps, step => step.sweep.may_touch(bounds), cell)
   }
 
   if steps.is_empty() { return none }
@@ -158,7 +156,6 @@ fn cut_entries(
 
   var replacements = List.filled<List<Entry>?>(entries.size, none), tasks = List<PageTask>()
   for at, entry in entries {
-    invariant credits.size == old credits.size
     invariant every contents: Contents {
       if contents.were_read() and work.suits(contents, entries) {
         is_credited(contents, old credits, credits, entries[..at], work.steps, tasks)
@@ -221,9 +218,8 @@ fn cut_pages(
 
   page_size = pages.page_size
   results = parallel.map(tasks, task => task.run(page_size))
-  prove every k, task in tasks { task.is_shared_out(results[k]) and task.leaves(results[k]) }
   for number, task in tasks {
-    invariant credits.size == old credits.size
+    // The credits have gained the shares of the tasks so far.
     invariant every contents: Contents {
       if tasks.all(each => each.is_sound(contents)) {
         is_paid(contents, old credits, credits, tasks[..number])
@@ -249,13 +245,7 @@ fn cut_pages(
 fn add_credits(edit credits: [Volume], steps: [read Step], removed: [Volume]) {
   claim is_added(old credits, credits, steps, removed)
 
-  for at, step in steps {
-    invariant is_added(old credits, credits, steps[..at], removed)
-
-    spec before = credits
-    credits[step.number].add(removed[at])
-    proof adds_one_more(old credits, before, credits, steps[..at + 1], removed)
-  }
+  for at, step in steps { credits[step.number].add(removed[at]) }
 }
 
 fn replace_entries(
@@ -267,8 +257,6 @@ fn replace_entries(
 
   var after = List<Entry>()
   for at, entry in entries {
-    invariant after == replaced(entries[..at], replacements)
-
     if replacements[at] is some(replacement) {
       if entry.address() is some(address) { slots.release(address) }
       after.extend(replacement)
@@ -323,6 +311,7 @@ fn cut_page(take page: Page, steps: [read Step], page_size: Int) -> PageCut? {
 
   var removed = List<Volume>()
   for done, step in steps {
+    // Each step finds the page without the cells that earlier steps reach, so it can't get those.
     invariant is_cut_through(old page, page, steps, done)
     invariant removed.size == done and every at in 0..done {
       every material: Material {

@@ -72,9 +72,6 @@ fn encode(page: Page) -> List<u8> {
     invariant done == j * page.area.x.length() and is_writing(columns, done, bytes, run, count)
 
     for i, column in row {
-      invariant done == j * page.area.x.length() + i
-        and is_writing(columns, done, bytes, run, count)
-
       proof is_in_order(page, j, i)
       proof writes_column(columns, done, bytes, run, count)
       if column.solids != run {
@@ -118,7 +115,6 @@ pub fn unpack(bytes: [u8], area: Area) -> Page? {
 
   var rows = List<List<Column>>(), reader = Reader { bytes, area }
   for j in 0..area.y.length() {
-    invariant reader.bytes == bytes and reader.area == area and rows.size == j
     invariant every page: Page {
       if is_packed(page, bytes, area) { reader.is_at(page, j, 0) and rows == page.rows[..j] }
     }
@@ -128,8 +124,6 @@ pub fn unpack(bytes: [u8], area: Area) -> Page? {
 
   prove every page: Page {
     if reader.is_at(page, area.y.length(), 0) { reader.count == 0 and reader.at == bytes.size }
-  } by {
-    reads_to_end(reader, page)
   }
 
   if reader.count == 0 and reader.at == bytes.size { Page.new(area, rows) } else { none }
@@ -148,7 +142,6 @@ fn Reader.read_row(edit self, j: ProofOnly<Int>) -> List<Column>? {
   var row = List<Column>()
   row.reserve(@area.x.length())
   for i in 0..@area.x.length() {
-    invariant @bytes == old @bytes and @area == old @area
     invariant every page: Page {
       if (old self).is_at(page, j, 0) { @is_at(page, j, i) and row == page.rows[j][..i] }
     }
@@ -164,7 +157,6 @@ fn Reader.read_row(edit self, j: ProofOnly<Int>) -> List<Column>? {
     prove every page: Page {
       if before.is_at(page, j, i) { @is_at(page, j, i + 1) and @run == page.rows[j][i] }
     } by {
-      next_run(before, page, j, i)
       reads_column(before, self, page, j, i)
     }
   }
@@ -183,8 +175,6 @@ fn Reader.start_run(edit self) -> Bool {
           and @at == old @at + run_bytes(count, stored.solids).size
       }
     }
-  } by {
-    splits(@bytes, old @at, number_bytes(count), column_bytes(stored.solids))
   }
 
   @count = read_number(@bytes, edit @at, 1, @area.points()) else return false
@@ -210,7 +200,6 @@ fn read_column(bytes: [u8], edit at: Int) -> Column? {
           ))
   } by {
     has_few_solids(stored)
-    splits(bytes, at, number_bytes(stored.solids.size), solids_from(stored.solids, 0))
   }
 
   var column = Column.new()
@@ -242,8 +231,6 @@ fn read_solid(bytes: [u8], edit at: Int, top: Position) -> Solid? {
     if top <= stored.low and is_next(bytes, old at, solid_bytes(stored, top)) {
       result == stored and at == old at + solid_bytes(stored, top).size
     }
-  } by {
-    splits(bytes, old at, number_bytes(stored.low - top), number_bytes(code_of(stored)))
   }
 
   low = top + try read_number(bytes, edit at, 0, max_length - top)

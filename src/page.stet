@@ -62,9 +62,7 @@ pub fn Page.uncut(block: Bounds, protected: [Bounds]) -> Page {
   for done, box in boxes {
     invariant are_marked(rows, area, boxes[..done])
 
-    spec before = rows
     mark(edit rows, area, box)
-    proof rows_mark_one_more(before, rows, area, boxes[..done + 1])
   }
 
   spec marked = rows
@@ -93,8 +91,6 @@ fn mark(edit rows: List<List<Column>>, area: Area, box: Bounds) {
   claim are_raised(old rows, rows, area, box, box.x.low, box.y.high)
 
   for y in box.y.low..box.y.high {
-    invariant are_raised(old rows, rows, area, box, box.x.low, y)
-
     for x in box.x.low..box.x.high {
       invariant are_raised(old rows, rows, area, box, x, y)
 
@@ -115,11 +111,7 @@ fn fill(edit rows: List<List<Column>>, height: Position) {
 fn fill_row(edit row: List<Column>, height: Position) {
   claim is_row_filled(old row, row, height)
 
-  for done, edit column in row {
-    invariant every i in 0..done { is_filled((old row)[i], row[i], height) }
-
-    column.fill_to(height, :waste)
-  }
+  for edit column in row { column.fill_to(height, :waste) }
 }
 
 pub fn Page.column(self, x: Position, y: Position) -> read Column {
@@ -188,16 +180,6 @@ pub fn Page.cut(edit self, sweep: Sweep) -> Volume {
   var removed = Volume {}
   ys = @area.y.intersection(sweep.bounds.y) else return removed
   for y in ys.low..ys.high {
-    invariant every j, row in @rows {
-      if ys.low <= @area.y.low + j < y {
-        every i, column in row {
-          is_cut_by((old @rows)[j][i], column, sweep.move, @area.x.low + i, @area.y.low + j)
-        }
-      } else {
-        row == (old @rows)[j]
-      }
-    }
-
     removed.add(cut_row(edit @rows[y - @area.y.low], @area.x, y, sweep))
   }
 

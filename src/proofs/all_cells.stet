@@ -10,7 +10,6 @@ pub proof fn counts_by_column(test: fn(Cell) -> Bool, in_row: fn(Int) -> Int) {
 
   claim all_cells().count(test) == line.sum(in_row)
 
-  unfold all_cells()
   prove every y in line { cells_of_row(y).count(test) == in_row(y) } by { counts_row(test, y) }
   counts_by_part(line, y => cells_of_row(y), test, in_row)
 }
@@ -31,17 +30,7 @@ proof fn counts_row(test: fn(Cell) -> Bool, y: Int) {
   spec line = range_list(0, max_length)
   claim cells_of_row(y).count(test) == line.sum(x => line.count(z => test(Cell { x, y, z })))
 
-  prove every x in line {
-    cells_above(x, y).count(test) == line.count(z => test(Cell { x, y, z }))
-  } by {
-    counts_mapped(line, z => Cell { x, y, z }, test)
-  }
-
   counts_by_part(line, x => cells_above(x, y), test, x => line.count(z => test(Cell { x, y, z })))
-}
-
-proof fn counts_mapped(line: [Int], cell_at: fn(Int) -> Cell, test: fn(Cell) -> Bool) {
-  claim line.map(cell_at).count(test) == line.count(at => test(cell_at(at)))
 }
 
 proof fn counts_by_part(

@@ -102,6 +102,7 @@ proof fn counts_loss(before: Page, after: Page, move: Move, material: Material) 
   claim before.amount(material) - after.amount(material)
     == all_cells().count(cell => before.at(cell) == material and move.reaches(cell))
 
+  // Both volumes are counts of cells, and those differ just where the move reaches.
   before.counts_cells(material)
   after.counts_cells(material)
 }

@@ -44,10 +44,6 @@ proof fn nothing_is_reached(page: Page, steps: [read Step], removed: [Volume]) {
     if page.at(cell) is some(material) and first_step(steps, cell) is some(at) {
       space.is_listed(cell)
       prove share_of(page, steps, at, material) == 0
-      count_range(
-        all_cells(),
-        other => page.at(other) == material and first_step(steps, other) == at,
-      )
     }
   }
 }

@@ -74,7 +74,6 @@ proof fn distance_splits(a: Approach, done: Int, whole: Int) {
     == square(whole * a.along() - 2 * done * a.run_squared()) + square(whole * a.across())
   prove a.run_squared() * square(whole * a.tool.diameter)
     == whole * whole * a.chord() + square(whole * a.across())
-  factor_cancels(distance, square(whole * a.tool.diameter), a.run_squared())
 }
 
 // A column that's behind the start only gets further from the tool.
@@ -87,8 +86,6 @@ proof fn start_is_nearest(a: Approach, done: Int, whole: Int) {
       + 4 * (done * whole * -a.along())
       + 4 * (done * done * a.run_squared())
 
-  mul_nonnegative(done * whole, -a.along())
-  mul_nonnegative(done * done, a.run_squared())
   factor_cancels(square(a.x) + square(a.y), square(a.tool.diameter), whole * whole)
 }
 
@@ -121,11 +118,7 @@ proof fn under_is_on_path(a: Approach, done: Int, whole: Int) {
   }
 
   if a.along() <= 0 { start_is_nearest(a, done, whole) }
-  if a.along() > 2 * a.run_squared() {
-    prove a.reversed().along() == 2 * a.run_squared() - a.along()
-    prove a.reversed().is_under(whole - done, whole)
-    start_is_nearest(a.reversed(), whole - done, whole)
-  }
+  if a.along() > 2 * a.run_squared() { start_is_nearest(a.reversed(), whole - done, whole) }
 }
 
 proof fn scaled_within_root(n: Int, ahead: Int, rise: Int, chord: Int, whole: Int) {
@@ -135,7 +128,6 @@ proof fn scaled_within_root(n: Int, ahead: Int, rise: Int, chord: Int, whole: In
   if n > 0 {
     square_grows(whole * n, rise * ahead)
     mul_monotonic(ahead * ahead, whole * whole * chord, rise * rise)
-    factor_cancels(n * n, chord * (rise * rise), whole * whole)
   }
 }
 
@@ -144,18 +136,13 @@ proof fn inside_passes(a: Approach, at: Instant) {
   claim a.passes()
 
   (done, whole, run_squared) = (at.done, at.whole, a.run_squared())
-  unfold a.ramp().spans(a.z)
   under_is_on_path(a, done, whole)
-  mul_nonnegative(done, a.dz)
   mul_monotonic(done, whole, a.dz)
-  factor_cancels(0, a.z, whole)
   factor_cancels(a.z, 2 * (a.dz + a.tool.length), whole)
   if run_squared > 0 {
     distance_splits(a, done, whole)
     ahead = whole * a.along() - 2 * done * run_squared
     top = a.z - 2 * a.tool.length
-    mul_monotonic(2 * done * a.dz, whole * a.z, run_squared)
-    mul_monotonic(whole * top, 2 * done * a.dz, run_squared)
     scaled_within_root(a.along() * a.dz - run_squared * a.z, ahead, a.dz, a.chord(), whole)
     scaled_within_root(run_squared * top - a.along() * a.dz, -ahead, a.dz, a.chord(), whole)
   } else {
@@ -186,10 +173,7 @@ proof fn nearest_is_under(a: Approach) {
   require a.is_on_path()
   claim a.is_under(a.nearest().done, a.nearest().whole)
 
-  if 0 < a.along() <= 2 * a.run_squared() {
-    distance_splits(a, a.along(), 2 * a.run_squared())
-    mul_nonnegative(square(2 * a.run_squared()), a.chord())
-  }
+  if 0 < a.along() <= 2 * a.run_squared() { distance_splits(a, a.along(), 2 * a.run_squared()) }
 }
 
 // The column is under the tool when its bottom has risen by `height` half cells.
@@ -198,8 +182,8 @@ proof fn under_at_height(a: Approach, height: Int, gap: Int) {
   require gap == (a.along() * a.dz - a.run_squared() * height).abs()
   claim a.is_under(height, 2 * a.dz)
 
-  mul_nonnegative(a.chord(), a.dz * a.dz)
   prove gap * gap == square(a.along() * a.dz - a.run_squared() * height)
+
   if a.run_squared() > 0 {
     distance_splits(a, height, 2 * a.dz)
   } else {
@@ -216,19 +200,13 @@ proof fn passing_is_inside(a: Approach) {
   nearest_is_under(a)
   (done, whole, run_squared) = (a.nearest().done, a.nearest().whole, a.run_squared())
   top = a.z - 2 * a.tool.length
-  prove run_squared >= 0
-  mul_nonnegative(a.chord(), a.dz * a.dz)
   mul_monotonic(done, whole, a.dz)
   mul_nonnegative(done, a.dz)
   if whole * a.z < 2 * done * a.dz {
-    factor_cancels(2 * a.dz, a.z, whole)
     prove 0 <= a.z < 2 * a.dz and done > 0
     prove a.along() * a.dz - run_squared * a.z >= 0
     under_at_height(a, a.z, a.along() * a.dz - run_squared * a.z)
-    prove a.is_inside(Instant { done: a.z, whole: 2 * a.dz })
   } else if whole * top > 2 * done * a.dz {
-    factor_cancels(top, 0, whole)
-    prove 0 < top <= 2 * a.dz and done < whole
     prove run_squared * top - a.along() * a.dz >= 0
     under_at_height(a, top, run_squared * top - a.along() * a.dz)
     prove a.is_inside(Instant { done: top, whole: 2 * a.dz })
@@ -245,11 +223,9 @@ proof fn reaches_if_passes(move: Move, cell: Cell) {
 
   (given, up) = (move.approach(cell), move.upward().approach(cell))
   prove given == up or (given == up.reversed() and up == given.reversed())
-  unfold move.reaches(cell)
   if up.passes() {
     passing_is_inside(up)
     reversing_keeps_cell(up, up.best())
-    prove move.reaches(cell)
   } else {
     prove every at: Instant { not given.is_inside(at) } by {
       back = Instant { ..at, done: at.whole - at.done }
@@ -267,10 +243,7 @@ proof fn axis_stays_near(center: Int, distance: Int, diameter: Int, at: Instant)
   claim 2 * min(distance, 0) - diameter <= center <= 2 * max(distance, 0) + diameter
 
   square_grows(at.whole * center - 2 * at.done * distance, at.whole * diameter)
-  mul_monotonic(at.done, at.whole, distance.abs())
-  mul_nonnegative(at.done, distance.abs())
   factor_cancels(2 * min(distance, 0) - diameter, center, at.whole)
-  factor_cancels(center, 2 * max(distance, 0) + diameter, at.whole)
 }
 
 spec fn is_near(cell: Int, from: Int, to: Int, diameter: Int) -> Bool {
@@ -296,9 +269,6 @@ proof fn stays_near(move: Move) {
 proof fn root_can_be_rounded(n: Int, limit: Int, root: Int) {
   require 0 <= root, root * root <= limit < (root + 1) * (root + 1)
   claim is_within_root(n, limit) == (n <= root)
-
-  square_grows(n, root)
-  if n > root { square_grows(root + 1, n) }
 }
 
 proof fn quotient_is_below(n: Int, divisor: Int, limit: Int) {
@@ -317,11 +287,9 @@ proof fn rounding_is_exact(ramp: Ramp, z: Int, root: Int) {
       <= z
       < (middle + root).floor_div(divisor) + ramp.tool.length)
 
-  unfold ramp.spans(2 * z + 1)
   root_can_be_rounded(middle - divisor * (z + 1), limit, root)
   root_can_be_rounded(divisor * (z + 1 - ramp.tool.length) - middle, limit, root)
   quotient_is_below(middle - root - 1, divisor, z + 1)
-  quotient_is_below(middle + root, divisor, z + 1 - ramp.tool.length)
 }
 
 // Whether a column is no further to the side of the path than the tool's radius.
@@ -334,13 +302,6 @@ spec fn Sweep.is_beside(self, x: Int, y: Int) -> Bool {
 proof fn without_ramp(a: Approach) {
   claim if (a.dz == 0 or a.run_squared() == 0) and 0 <= a.z <= 2 * (a.dz + a.tool.length) {
     a.ramp().spans(a.z)
-  }
-
-  unfold a.ramp().spans(a.z)
-  if a.run_squared() == 0 { prove a.dx == 0 and a.dy == 0 }
-  if a.dz == 0 and 0 <= a.z <= 2 * a.tool.length {
-    mul_nonnegative(a.run_squared(), a.z)
-    mul_nonnegative(a.run_squared(), 2 * a.tool.length - a.z)
   }
 }
 
@@ -364,11 +325,6 @@ proof fn sweep_reaches(sweep: Sweep, cell: Cell) {
   reaches_if_passes(sweep.move, cell)
   root_can_be_rounded(across.abs(), run_squared * square(tool.diameter), sweep.max_across)
   prove (a.chord() >= 0) == sweep.is_beside(cell.x, cell.y)
-  prove a.is_on_path()
-    == (sweep.is_beside(cell.x, cell.y)
-      and (along > 0 or square(px) + square(py) <= square(tool.diameter))
-      and (along <= 2 * run_squared
-        or square(px - 2 * dx) + square(py - 2 * dy) <= square(tool.diameter)))
   without_ramp(a)
 }
 

@@ -9,8 +9,6 @@ pub proof fn Column.counts_cells(self, material: Material) {
   claim @amount(material) == range_list(0, max_length).count(z => @at(z) == material)
 
   solids_count(@solids, material)
-  prove every z: Int { (@at(z) == material) == holds(@solids, z, material) } by { unfold @at(z) }
-  count_same(range_list(0, max_length), z => @at(z) == material, z => holds(@solids, z, material))
 }
 
 proof fn solids_count(solids: [Solid], material: Material) {
@@ -26,11 +24,6 @@ proof fn solids_count(solids: [Solid], material: Material) {
     below = solids[..solids.size - 1]
     solids_count(below, material)
     span_count(last.low, last.high, max_length)
-    prove every z: Int {
-      Int(holds(solids, z, material))
-        == Int(holds(below, z, material))
-          + Int(last.material == material and last.low <= z < last.high)
-    }
   }
 }
 

@@ -30,26 +30,6 @@ spec fn is_filled(before: Column, after: Column, height: Int) -> Bool {
   }
 }
 
-proof fn marks_one_more(before: Column, after: Column, boxes: [Bounds], x: Int, y: Int) {
-  require boxes.size > 0
-  require every box in boxes { box.z.low <= boxes[boxes.size - 1].z.low }
-  require is_marked(before, boxes[..boxes.size - 1], x, y)
-  require is_raised(before, after, boxes[boxes.size - 1], x, y)
-  claim is_marked(after, boxes, x, y)
-}
-
-proof fn is_uncut_once_filled(
-  marked: Column,
-  filled: Column,
-  block: Bounds,
-  boxes: [Bounds],
-  cell: Cell,
-) {
-  require block.z.low == 0, block.area().covers(cell), every box in boxes { block.encloses(box) }
-  require is_marked(marked, boxes, cell.x, cell.y), is_filled(marked, filled, block.z.high)
-  claim filled.at(cell.z) == uncut_at(block, boxes, cell)
-}
-
 spec fn are_marked(rows: [List<Column>], area: Area, boxes: [Bounds]) -> Bool {
   fills(rows, area) and every j, row in rows {
     every i, column in row { is_marked(column, boxes, area.x.low + i, area.y.low + j) }
@@ -80,27 +60,6 @@ spec fn is_row_filled(before: [Column], row: [Column], height: Int) -> Bool {
   row.size == before.size and every i, column in row { is_filled(before[i], column, height) }
 }
 
-proof fn rows_mark_one_more(
-  before: [List<Column>],
-  rows: [List<Column>],
-  area: Area,
-  boxes: [Bounds],
-) {
-  spec last = boxes[boxes.size - 1]
-
-  require boxes.size > 0, every box in boxes { box.z.low <= last.z.low }
-  require are_marked(before, area, boxes[..boxes.size - 1])
-  require are_raised(before, rows, area, last, last.x.low, last.y.high)
-
-  claim are_marked(rows, area, boxes)
-
-  prove every j in 0..rows.size {
-    every i in 0..area.x.length() { is_marked(rows[j][i], boxes, area.x.low + i, area.y.low + j) }
-  } by {
-    marks_one_more(before[j][i], rows[j][i], boxes, area.x.low + i, area.y.low + j)
-  }
-}
-
 proof fn rows_are_uncut(
   marked: [List<Column>],
   rows: [List<Column>],
@@ -114,8 +73,5 @@ proof fn rows_are_uncut(
     if block.z.low == 0 and block.area().covers(cell) {
       rows[cell.y - block.y.low][cell.x - block.x.low].at(cell.z) == uncut_at(block, boxes, cell)
     }
-  } by {
-    (j, i) = (cell.y - block.y.low, cell.x - block.x.low)
-    is_uncut_once_filled(marked[j][i], rows[j][i], block, boxes, cell)
   }
 }

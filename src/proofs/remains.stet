@@ -119,10 +119,6 @@ proof fn page_is_left(task: PageTask, outcome: PageCut?, replacement: List<Entry
         }) {
       is_replaced(contents, task.entry, task.work.steps, replacement)
     }
-  } by {
-    unfold task.leaves(outcome)
-    unfold is_replaced(contents, task.entry, task.work.steps, replacement)
-    unfold is_left(contents, [task.entry], task.work.steps, replacement else [task.entry])
   }
 }
 
@@ -136,21 +132,11 @@ proof fn left_within(
   require work.agrees_within(local, entry.bounds)
   claim is_replaced(contents, entry, work.steps, replacement)
     == is_replaced(contents, entry, local?.steps else [], replacement)
-
-  unfold work.agrees_within(local, entry.bounds)
-  unfold is_replaced(contents, entry, work.steps, replacement)
-  unfold is_replaced(contents, entry, local?.steps else [], replacement)
-  unfold is_left(contents, [entry], work.steps, replacement else [entry])
-  unfold is_left(contents, [entry], local?.steps else [], replacement else [entry])
 }
 
 proof fn skipped_is_left(entry: Entry, work: Work) {
   require work.agrees_within(none, entry.bounds)
-  claim every contents: Contents { is_replaced(contents, entry, work.steps, none) } by {
-    left_within(contents, entry, work, none, none)
-    unfold is_replaced(contents, entry, [], none)
-    unfold is_left(contents, [entry], [], [entry])
-  }
+  claim every contents: Contents { is_replaced(contents, entry, work.steps, none) }
 }
 
 proof fn branch_is_left(
@@ -168,11 +154,6 @@ proof fn branch_is_left(
         and contents.are_alike(replacement else after, after) {
       is_replaced(contents, entry, work.steps, replacement)
     }
-  } by {
-    left_within(contents, entry, work, local, replacement)
-    unfold is_replaced(contents, entry, local.steps, replacement)
-    unfold is_left(contents, children, local.steps, after)
-    unfold is_left(contents, [entry], local.steps, replacement else [entry])
   }
 }
 
@@ -190,8 +171,6 @@ proof fn joins_replacements(
   if entries.last() is some(last) {
     (others, replacement) = (entries[..entries.size - 1], replacements[entries.size - 1])
     joins_replacements(contents, others, steps, replacements)
-    unfold is_left(contents, others, steps, replaced(others, replacements))
-    unfold is_replaced(contents, last, steps, replacement)
     unfold is_left(contents, [last], steps, replacement else [last])
   }
 }

@@ -103,20 +103,11 @@ proof fn writes_column(columns: [Column], done: Int, bytes: [u8], run: [Solid], 
   } else {
     is_writing(columns, done + 1, bytes + run_bytes(count, run), columns[done].solids, 1)
   }
-
-  if columns[done].solids != run {
-    prove run_end(columns, done - count) == done
-    unfold runs_from(columns, done - count)
-  }
 }
 
 proof fn writes_last_run(columns: [Column], bytes: [u8], run: [Solid], count: Int) {
   require is_writing(columns, columns.size, bytes, run, count)
   claim bytes + run_bytes(count, run) == runs_from(columns, 0)
-
-  prove run_end(columns, columns.size - count) == columns.size
-
-  unfold runs_from(columns, columns.size - count) 2
 }
 
 spec fn is_next(bytes: [u8], at: Int, part: [u8]) -> Bool {
@@ -126,11 +117,6 @@ spec fn is_next(bytes: [u8], at: Int, part: [u8]) -> Bool {
 
 pub spec fn is_packed(page: Page, bytes: [u8], area: Area) -> Bool {
   page.area == area and bytes == page_bytes(page)
-}
-
-proof fn splits(bytes: [u8], at: Int, first: [u8], second: [u8]) {
-  claim is_next(bytes, at, first + second)
-    == (is_next(bytes, at, first) and is_next(bytes, at + first.size, second))
 }
 
 proof fn has_few_solids(column: Column) {
@@ -154,11 +140,6 @@ spec fn is_solid_next(bytes: [u8], at: Int, stored: Column, done: Int) -> Bool {
 
 proof fn next_solid(bytes: [u8], at: Int, stored: Column, done: Int) {
   claim is_solid_next(bytes, at, stored, done)
-
-  if 0 <= done < stored.solids.size {
-    first = solid_bytes(stored.solids[done], top_below(stored.solids, done))
-    splits(bytes, at, first, solids_from(stored.solids, done + 1))
-  }
 }
 
 // Whether the reader is in this page's bytes, just before column `i` of row `j`.
@@ -184,10 +165,7 @@ proof fn next_run(reader: Reader, page: Page, j: Int, i: Int) {
       and is_next(reader.bytes, reader.at, run_bytes(run_at(page, j, i), page.rows[j][i].solids))
   }
 
-  if reader.is_at(page, j, i) {
-    is_in_order(page, j, i)
-    unfold runs_from(columns_of(page), j * page.area.x.length() + i)
-  }
+  if reader.is_at(page, j, i) { is_in_order(page, j, i) }
 }
 
 proof fn reads_column(before: Reader, after: Reader, page: Page, j: Int, i: Int) {
@@ -204,12 +182,4 @@ proof fn reads_column(before: Reader, after: Reader, page: Page, j: Int, i: Int)
   claim after.is_at(page, j, i + 1) and after.run == page.rows[j][i]
 
   is_in_order(page, j, i)
-  unfold runs_from(columns_of(page), j * page.area.x.length() + i)
-}
-
-proof fn reads_to_end(reader: Reader, page: Page) {
-  require reader.is_at(page, reader.area.y.length(), 0)
-  claim reader.count == 0 and reader.at == reader.bytes.size
-
-  unfold runs_from(columns_of(page), columns_of(page).size)
 }

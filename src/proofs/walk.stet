@@ -142,32 +142,6 @@ proof fn due_to_moves(entry: Entry, steps: [read Step], moves: [Move]) {
   }
 }
 
-proof fn filter_keeps_first(steps: [read Step], keep: fn(Step) -> Bool, cell: Cell) {
-  claim if every step in steps { keep(step) or not step.sweep.move.reaches(cell) } {
-    first_number(steps.filter(keep), cell) == first_number(steps, cell)
-  }
-
-  if steps.size > 0 { filter_keeps_first(steps[..steps.size - 1], keep, cell) }
-}
-
-proof fn adds_one_more(
-  start: [Volume],
-  before: [Volume],
-  after: [Volume],
-  steps: [read Step],
-  removed: [Volume],
-) {
-  spec (at, number) = (steps.size - 1, steps[steps.size - 1].number)
-
-  require 0 <= at < removed.size, number < before.size, after.size == before.size
-  require is_added(start, before, steps[..at], removed)
-  require every other in 0..after.size { other == number or after[other] == before[other] }
-  require after[number].cells == before[number].cells + removed[at].cells
-  require after[number].protected == before[number].protected + removed[at].protected
-
-  claim is_added(start, after, steps, removed)
-}
-
 // The shares of the first `done` steps, added up for those that have one number.
 proof fn shares_add_up(
   page: Page,
@@ -213,7 +187,6 @@ proof fn page_is_due(
   claim total_for(steps, removed, number, material) == task.due(contents, number, material)
 
   shares_add_up(page, steps, removed, steps.size, number, material)
-  unfold due(contents, task.entry, steps, number, material)
 }
 
 proof fn shares_out(task: PageTask, page: Page, outcome: PageCut?) {
@@ -231,7 +204,6 @@ proof fn shares_out(task: PageTask, page: Page, outcome: PageCut?) {
 
   claim task.is_shared_out(outcome)
 
-  unfold task.is_shared_out(outcome)
   prove every contents: Contents {
     every number: Int {
       every material: Material {
@@ -306,7 +278,6 @@ proof fn due_from_children(
   claim due(contents, entry, steps, number, material)
     == children.sum(child => due(contents, child, steps, number, material))
 
-  unfold due(contents, entry, steps, number, material)
   due_adds_up(contents, children, steps, number, material)
 }
 
@@ -344,8 +315,6 @@ proof fn skips(start: [Volume], now: [Volume], entries: [Entry], work: Work, tas
       is_credited(contents, start, now, entries, work.steps, tasks)
     }
   } by {
-    unfold is_credited(contents, start, now, done, work.steps, tasks)
-    unfold is_credited(contents, start, now, entries, work.steps, tasks)
     due_within(contents, entry, work, none)
   }
 }
@@ -358,8 +327,6 @@ proof fn narrows(entry: Entry, work: Work, local: Work, children: [Entry]) {
       local.suits(contents, children)
     }
   }
-
-  unfold work.agrees_within(local, entry.bounds)
 }
 
 proof fn descends(
@@ -437,8 +404,5 @@ proof fn settles(
           or not tasks.all(task => task.is_sound(contents))) {
       is_credited(contents, start, after, entries, steps, [])
     }
-  } by {
-    unfold is_credited(contents, start, before, entries, steps, tasks)
-    unfold is_credited(contents, start, after, entries, steps, [])
   }
 }
