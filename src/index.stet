@@ -1,5 +1,7 @@
 // The tree that says which page holds which part of the floor. Its branches are pages too, so it
 // needn't fit in memory. A part of the floor that has no entry has no material left.
+part contents
+
 import bytes { Bytes }
 import ./column { Column, Material }
 import ./damage { Damaged }
@@ -18,97 +20,6 @@ pub type Content = uncut | leaf(Address) | branch(Address)
 data Branch { entries: List<Entry> }
 
 Branch is Bytes { is_saved = true }
-
-// What the entries of an index stand for. A proof can't see what's on the disk, so claims about the
-// index are made for all contents that agree with what was read.
-pub spec data Contents { protected: List<Bounds>, stored: List<(Entry, Cell, Material)> }
-
-// How many times the entry holds this cell of this material. In a sound index, that's once at most.
-pub spec fn Contents.copies(self, entry: Entry, cell: Cell, material: Material) -> Int {
-  opaque
-
-  claim result >= 0
-  claim entry.bounds.has(cell) or result == 0
-
-  if entry.content is :uncut {
-    return Int(uncut_at(entry.bounds, @protected, cell) == material)
-  }
-
-  if entry.bounds.has(cell) { @stored.count_of((entry, cell, material)) } else { 0 }
-}
-
-pub spec fn Contents.copies_in(self, entries: [Entry], cell: Cell, material: Material) -> Int {
-  entries.sum(entry => @copies(entry, cell, material))
-}
-
-pub spec fn Contents.copies_under(self, root: Entry?, cell: Cell, material: Material) -> Int {
-  if root is some(entry) { @copies(entry, cell, material) } else { 0 }
-}
-
-// Whether the entry stands for all that's in its children.
-pub spec fn Contents.is_branch(self, entry: Entry, children: [Entry]) -> Bool {
-  children.all(child => entry.bounds.encloses(child.bounds)) and every cell: Cell {
-    every material: Material {
-      @copies(entry, cell, material) == @copies_in(children, cell, material)
-    }
-  }
-}
-
-// Whether the entry stands for just this page, which then has no material outside the entry's
-// bounds.
-pub spec fn Contents.is_page(self, entry: Entry, page: Page) -> Bool {
-  every cell: Cell {
-    every material: Material {
-      @copies(entry, cell, material) == Int(page.at(cell) == material)
-    }
-  }
-}
-
-// Whether these are the bytes of the entry's page. An uncut part has none, and stands on the floor.
-pub spec fn Contents.is_stored_as(self, entry: Entry, stored: [u8]) -> Bool {
-  if entry.content is :uncut { return entry.bounds.z.low == 0 }
-  any page: Page {
-    packing.is_packed(page, stored, entry.bounds.area()) and @is_page(entry, page)
-  }
-}
-
-// Whether these boxes protect the same cells inside the bounds.
-pub spec fn Contents.is_protected_by(self, boxes: [Bounds], bounds: Bounds) -> Bool {
-  every cell: Cell {
-    uncut_at(bounds, boxes, cell) == uncut_at(bounds, @protected, cell)
-  }
-}
-
-// Whether each branch and page that has been read so far is what these contents say.
-pub spec fn Contents.were_read(self) -> Bool {
-  (every Entry.children(entry, _) returned found {
-    if found is some(children) { @is_branch(entry, children) }
-  }) and every Entry.read(entry, _) returned stored { @is_stored_as(entry, stored) }
-}
-
-// The same, of each branch and page that has been written so far.
-pub spec fn Contents.were_written(self) -> Bool {
-  (every store_branch(children, _, _) returned found {
-    if found is some(entry) { @is_branch(entry, children) }
-  }) and every store_page(part, _, _) returned entry { @is_page(entry, part.page) }
-}
-
-// Whether the two lists of entries hold the same material.
-pub spec fn Contents.are_alike(self, first: [Entry], second: [Entry]) -> Bool {
-  every cell: Cell {
-    every material: Material {
-      @copies_in(first, cell, material) == @copies_in(second, cell, material)
-    }
-  }
-}
-
-pub spec fn Contents.are_parts(self, entries: [Entry], parts: [Packed]) -> Bool {
-  every cell: Cell {
-    every material: Material {
-      @copies_in(entries, cell, material) == packing.copies_in(parts, cell, material)
-    }
-  }
-}
 
 // About how many parts an uncut entry is divided into.
 const fan_out = 32
@@ -131,6 +42,13 @@ pub fn Entry.children(self, pages: PageFile) -> List<Entry>? {
   claim every contents: Contents {
     if succeeds and @content is :uncut and result is some(children) {
       contents.is_branch(self, children)
+    }
+  }
+
+  // A branch's children are all those that were stored at its address.
+  claim if succeeds and @content is :branch(address) {
+    any PageFile.read(_, from) returned stored {
+      from == address and result is not none and result == bytes.try_decode<Branch>(stored)?.entries
     }
   }
 
@@ -174,6 +92,10 @@ fn divide(bounds: Bounds, max_points: Int) -> List<Entry> {
 // Reads the bytes that `to_page` needs. The two are apart so that pages can be unpacked on all
 // cores.
 pub fn Entry.read(self, pages: PageFile) -> List<u8> {
+  claim if succeeds and @content is :leaf(address) {
+    any PageFile.read(_, from) returned stored { from == address and result == stored }
+  }
+
   if @address() is some(address) { pages.read(address) } else { [] }
 }
 
