@@ -58,16 +58,33 @@ Memory holds a batch, the protected boxes, a byte for each slot and the pages be
 
 ## What's proved, and what isn't
 
-**Proved,** for every call that returns:
-- Cutting a page in memory removes exactly the heights that were computed for the tool at each column. Every other cell stays as it was, and no material appears.
-- The volume that such a cut reports, and its protected share, are exactly what the page lost. A page's credits and the volumes of the parts that it's split into add up to what it held.
-- The box computed for a page or a branch encloses all that's in it. A move is dropped from a box only if none of its computed heights is inside that box, and the other moves keep their order.
-- A slot that's marked as taken is never handed out. A batch calls for a sync after writing its pages and before it's logged, and frees the old slots only after that.
+`stet prove --list-claims` lists the claims, and src/proofs/ has their lemmas. They're about calls that return, so that a good job runs to its end is only tested.
 
-**Checked at run time:** removed plus remaining equals the original, before each batch is logged. Every page and record is checked against its checksum when it's read.
+**Proved, in memory:**
+- The cells computed for a move are exactly those whose centers its cylinder reaches at some moment. `Move.reaches` defines that, apart from the code.
+- A move is skipped for a box only if it reaches no cell of that box. The box computed for a page or a branch encloses all that's in it.
+- An uncut page is protected just where the stock's boxes are, however they overlap.
+- Cutting a page removes just the cells that the move reaches, and reports just those, with their protected share. No material appears.
+- Splitting and packing a page keep each cell once, in its place and of its material, and the parts don't overlap. A packed page unpacks to the same cells. A page's credits and the volumes of its parts add up to what it held.
+- Moves that differ in any number give the job's hash different bytes.
+
+**Proved of a batch,** provided that the index it starts from is true, and that each page and branch reads back as it was written:
+- Each move is credited with exactly the cells that it's the first to reach, waste and protected apart, whatever the size of the batch and however the pages are split.
+- The new index holds exactly the cells that no move of the batch reaches, as they were. So material never comes back.
+
+The proofs stop at one batch. That its proviso still holds for the next batch, and after a restart, is only tested.
+
+**Proved of the calls that a batch makes to the disk:**
+- It starts from the last root that was logged. What it logs is its new root and its credits, move by move, with totals that count each credit once.
+- It calls for a sync after writing its pages and before it's logged, and the log's end moves only after the record's sync.
+- No slot that's marked as taken is written over or cut off. The slots that a batch releases are freed once it's logged, and not before, and the lowest free slot is used first. That the marks are on just the slots that the index reaches is only tested.
+
+**Checked at run time:** removed plus remaining equals the original, before each batch is logged. It's proved that no batch is logged without that check. Every page and record is checked against its checksum when it's read.
 
 **Only tested:**
-- That the computed heights are the tool's true shape, that protected boxes are marked correctly, and that batch and page sizes never change a move's credit. These are compared with a separate model of single cells.
-- That pages, the index and the log read back as they were written, and that damage is reported.
+- That whole jobs give the credits and columns of a separate model of single cells, in batches of any size, and that the file of pages stops growing.
+- That the files give back what was written, that damage is reported, and that `verify` finds wrong bounds, volumes and totals.
 - That a job resumes at the right move after a kill, a power cut or a failing disk. These are simulated at each file operation, and the built program is killed too.
+- That a changed job is refused. This rests on a 64-bit hash, as the checksums do.
+- That stock and job files are read correctly, and all that the commands print.
 - That commands which run at the same time don't disturb each other.
