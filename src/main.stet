@@ -4,11 +4,15 @@ import io
 import system
 import ./damage { Damaged }
 import ./history { History, Setup }
+import ./log_file
 import ./page_file { PageSize }
 import ./space { Position }
 import ./statement { BadLine }
 import ./stock { Stock }
 import ./workpiece { Refusal, Workpiece }
+
+// Only `History.record` checks a batch's volumes, so there's no other way to log one.
+claim never uses log_file.LogFile.append except [History.record]
 
 // Checks a cutting job against a model of the workpiece, which is kept in a folder.
 type Command =
