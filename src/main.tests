@@ -1,7 +1,7 @@
 // These tests run the real main on a simulated machine.
 import server/scenarios {
-  CommandResult, check_all_or_nothing, check_concurrent, power_loss, read_file_bytes, run_command,
-  write_file,
+  CommandResult, check_all_or_nothing, check_concurrent, power_loss, read_file_bytes, remove_file,
+  run_command, write_file,
 }
 
 const stock_file = "block 40 30 10\nprotect 10 10 0 30 20 4\n"
@@ -61,6 +61,17 @@ test "mistakes are refused" with scenarios {
 
 test "whatever fails, a workpiece is made whole or not at all" with scenarios {
   with_files(() => check_all_or_nothing("new w stock", reads: ["status w", "column w 10 10"]))
+}
+
+test "a workpiece that has lost its log's end isn't written over" with scenarios {
+  with_workpiece(() => {
+    _ = run_command("cut w job")
+    end = read_file_bytes("w/block.log.end") else panic("the file is missing")
+    remove_file("w/block.log.end")
+    expect run_command("new w stock").exit_code == 2
+    write_file("w/block.log.end", end)
+    expect run_command("status w").stdout == status(3, 976, 0)
+  })
 }
 
 test "a job is cut once, however often it's run" with scenarios {
