@@ -74,6 +74,37 @@ test "a workpiece that has lost its log's end isn't written over" with scenarios
   })
 }
 
+const workpiece_files: List<Text> = ["block.log", "block.log.end", "block.pages"]
+
+fn files_in(folder: Str) -> List<List<u8>?> {
+  workpiece_files.map(name => read_file_bytes("{folder}/{name}"))
+}
+
+// What a folder has by the name of one of a workpiece's files.
+type Occupant = absent | from_a_job | other(first: u8, rest: List<u8>)
+
+test "a workpiece is made just where no file would be lost" (occupants: [Occupant; 3])
+    with scenarios {
+  with_workpiece(() => {
+    _ = run_command("cut w job")
+    for at, name in workpiece_files {
+      match occupants[at] {
+        :absent => {}
+        :from_a_job => write_file("v/{name}", files_in("w")[at] else panic("the file is missing"))
+        :other(first, rest) => write_file("v/{name}", concat([[first], rest]))
+      }
+    }
+
+    before = files_in("v")
+    result = run_command("new v stock")
+    if before.all(file => file is none) {
+      expect result == CommandResult {}
+    } else {
+      expect result.exit_code == 2 and files_in("v") == before
+    }
+  })
+}
+
 test "a job is cut once, however often it's run" with scenarios {
   with_workpiece(() => {
     done = CommandResult { stdout: status(3, 976, 0) }
