@@ -17,6 +17,7 @@
 
 ## Other rules
 - A workpiece has one job. To go on to another, add its moves to the end of the job file. A job that doesn't begin with the moves that have been cut is refused, though its comments and spacing may change.
+- `new` refuses a folder whose `block.log` or `block.pages` has anything in it, unless that's just what an unfinished `new` leaves.
 - A report gives the line that a move was on when it was cut.
 - A job with a bad line is cut up to that line, and resumes there once the line is mended.
 - `--through` never undoes a move. If the job is already past that move, nothing is cut.

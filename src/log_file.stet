@@ -43,6 +43,13 @@ fn read_end(folder: Path) -> Size? {
 
 pub fn exists(folder: Path) -> Bool { io.exists(end_path(folder)) }
 
+// Whether the file of records has anything but the one record that an unfinished `create` leaves.
+pub fn has_contents(folder: Path) -> Bool {
+  if not io.exists(records_path(folder)) { return false }
+  file = io.open(records_path(folder))
+  file.size() > (read_record(file, 0).map(first => frame_size(first.size)) else 0)
+}
+
 // Makes a log that has one record. It exists only once it's whole.
 pub fn create(folder: Path, record: [u8]) {
   io.save(records_path(folder), frame(record, 0))

@@ -68,7 +68,8 @@ test "a workpiece that has lost its log's end isn't written over" with scenarios
     _ = run_command("cut w job")
     end = read_file_bytes("w/block.log.end") else panic("the file is missing")
     remove_file("w/block.log.end")
-    expect run_command("new w stock").exit_code == 2
+    expect run_command("new w stock")
+      == refusal("that folder already has a block.log or a block.pages, which would be lost")
     write_file("w/block.log.end", end)
     expect run_command("status w").stdout == status(3, 976, 0)
   })
@@ -102,6 +103,17 @@ test "a workpiece is made just where no file would be lost" (occupants: [Occupan
     } else {
       expect result.exit_code == 2 and files_in("v") == before
     }
+  })
+}
+
+test "a workpiece that was left unfinished can be made again, from any stock" with scenarios {
+  with_files(() => {
+    write_file("other", "block 5 5 5")
+    _ = run_command("new w other")
+    remove_file("w/block.log.end")
+    expect run_command("status w") == refusal("there's no workpiece in that folder")
+    expect run_command("new w stock") == CommandResult {}
+    expect run_command("status w").stdout == status(0, 0, 0)
   })
 }
 

@@ -14,6 +14,7 @@ import ./sweep { Move }
 pub table Refusal | message: Str {
   missing         | "there's no workpiece in that folder"
   exists          | "that folder already has a workpiece"
+  in_the_way      | "that folder already has a block.log or a block.pages, which would be lost"
   busy            | "the workpiece is busy with another command"
   outside_floor   | "that point is outside the block"
   other_job       | "the job doesn't begin with the moves that have been cut already"
@@ -25,6 +26,11 @@ fn lock_folder(folder: Path, shared: Bool) -> io.Lock {
   io.lock("{folder}/", 0s, shared) catch io.Error { reason: :busy, .. } { fail Refusal.busy }
 }
 
+// Whether the folder has anything that a new workpiece would write over.
+fn has_contents(folder: Path) -> Bool {
+  log_file.has_contents(folder) or (io.stat(pages_path(folder))?.size else 0) > 0
+}
+
 fn check_exists(folder: Path) {
   if not log_file.exists(folder) { fail Refusal.missing }
 }
@@ -34,6 +40,7 @@ pub fn create(folder: Path, setup: Setup) {
   io.make_folders(folder)
   _lock = lock_folder(folder, shared: false)
   if log_file.exists(folder) { fail Refusal.exists }
+  if has_contents(folder) { fail Refusal.in_the_way }
   _ = io.open_to_write(pages_path(folder))
   history.create(folder, setup)
 }
