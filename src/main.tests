@@ -262,6 +262,18 @@ test "damage to a finished job's last record doesn't bring material back" with s
   })
 }
 
+test "a workpiece that has lost a file is damaged" with scenarios {
+  with_workpiece(() => {
+    _ = run_command("cut w job")
+    name = each(workpiece_files)
+    remove_file("w/{name}")
+    expect run_command("verify w") == CommandResult {
+      exit_code: 3,
+      stderr: "block: the workpiece is damaged: {name} is missing\n",
+    }
+  })
+}
+
 const reads: List<Text> = ["status w", "report w", "verify w", "column w 20 15"]
 
 test "whatever fails, a batch is cut whole or not at all" with scenarios {
