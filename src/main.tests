@@ -276,6 +276,40 @@ test "a workpiece that has lost a file is damaged" with scenarios {
 
 const reads: List<Text> = ["status w", "report w", "verify w", "column w 20 15"]
 
+// What can befall a file. A place is in thousandths of the file's size.
+type Harm = lost | cut_short(Place) | changed(Place) | zeroed_from(Place)
+type Place = Int where 0 <= it < 1000
+
+fn Harm.befall(self, path: Str) {
+  var bytes = read_file_bytes(path) else panic("the file is missing")
+  match self {
+    :lost => remove_file(path)
+    :cut_short(place) => write_file(path, bytes[..bytes.size * place / 1000])
+    :changed(place) => flip_bit(path, bytes.size * place / 1000)
+    :zeroed_from(place) => {
+      bytes[bytes.size * place / 1000..].fill(0)
+      write_file(path, bytes)
+    }
+  }
+}
+
+test "whatever befalls a file, a command gives the right answer or reports damage" (harm: Harm)
+    with scenarios {
+  with_workpiece(() => {
+    _ = run_command("cut w job --through 1")
+    for name in workpiece_files {
+      write_file("v/{name}", read_file_bytes("w/{name}") else panic("the file is missing"))
+    }
+
+    harm.befall("v/{each(workpiece_files)}")
+    for command in reads + ["cut w job"] {
+      result = run_command(command.replace(" w", " v"))
+      expect result == run_command(command)
+        or result is CommandResult { exit_code: 3, stdout: "", .. }
+    }
+  })
+}
+
 test "whatever fails, a batch is cut whole or not at all" with scenarios {
   with_workpiece(() => {
     _ = run_command("cut w job --through 1")
