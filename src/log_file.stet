@@ -6,7 +6,7 @@
 // 8 bytes each, and the checksum is seeded with the frame's offset.
 import io
 import xxh
-import ./damage { Damaged }
+import ./damage { Damaged, require_file }
 
 const number_size = 8
 
@@ -37,7 +37,8 @@ fn read_record(file: io.File, at: Size) -> List<u8>? {
 fn save_end(folder: Path, end: Size) { io.save(end_path(folder), frame(u64(end).le_bytes(), 0)) }
 
 fn read_end(folder: Path) -> Size? {
-  record = try read_record(io.open(end_path(folder)), 0)
+  file = require_file("block.log.end", () => io.open(end_path(folder)))
+  record = try read_record(file, 0)
   Size.of(try record.le64(0))
 }
 
@@ -63,7 +64,7 @@ pub fn LogFile.open(folder: Path) -> LogFile {
   // The writer may have stopped before it synced the folder, and a power cut mustn't undo what this
   // run shows or builds on.
   io.sync_parent(end_path(folder))
-  LogFile { folder, file: io.open(records_path(folder)), end }
+  LogFile { folder, file: require_file("block.log", () => io.open(records_path(folder))), end }
 }
 
 pub fn LogFile.each_record<E>(self, visit: fn([u8]) fails E) {

@@ -3,7 +3,7 @@
 import io
 import ./batch
 import ./column { Column, Volume }
-import ./damage { Damaged }
+import ./damage { Damaged, require_file }
 import ./history { Credit, History, Setup }
 import ./job { Job }
 import ./log_file
@@ -31,8 +31,9 @@ fn has_contents(folder: Path) -> Bool {
   log_file.has_contents(folder) or (io.stat(pages_path(folder))?.size else 0) > 0
 }
 
+// A workpiece that has lost its log's end is still there, though it's damaged.
 fn check_exists(folder: Path) {
-  if not log_file.exists(folder) { fail Refusal.missing }
+  if not log_file.exists(folder) and not has_contents(folder) { fail Refusal.missing }
 }
 
 // The log comes last, since it's what makes the folder a workpiece.
@@ -58,7 +59,8 @@ pub fn Workpiece.open(folder: Path) -> Workpiece {
   check_exists(folder)
   lock = lock_folder(folder, shared: true)
   history = History.open(folder)
-  pages = PageFile { file: io.open(pages_path(folder)), page_size: history.setup.page_size }
+  file = require_file("block.pages", () => io.open(pages_path(folder)))
+  pages = PageFile { file, page_size: history.setup.page_size }
   Workpiece { history, pages, lock }
 }
 
@@ -101,7 +103,7 @@ fn Cutter.open(folder: Path) -> Cutter {
   lock = lock_folder(folder, shared: false)
   var history = History.open(folder)
   history.recover()
-  file = io.open_to_write(pages_path(folder), create: false)
+  file = require_file("block.pages", () => io.open_to_write(pages_path(folder), create: false))
   pages = PageFile { file, page_size: history.setup.page_size }
 
   // Free slots aren't recorded. They're all that the logged index doesn't reach, so whatever an
