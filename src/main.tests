@@ -69,6 +69,37 @@ test "a comment can't hide the rest of a file whose lines end in CR" with scenar
   })
 }
 
+table LineEnd | text: Str {
+  lf          | "\n"
+  cr_lf       | "\r\n"
+  cr_cr_lf    | "\r\r\n"
+  lf_cr       | "\n\r"
+  cr          | "\r"
+}
+
+data Layout { has_comment: Bool, end: LineEnd }
+
+fn lay_out(text: Str, layouts: [Layout]) -> Text {
+  var file = ""
+  for at, line in text.lines() {
+    file.add("{line}{if layouts[at].has_comment { " # note" } else { "" }}{layouts[at].end.text}")
+  }
+
+  file
+}
+
+test "however its lines end, a file is read whole or refused" (layouts: [Layout; 4])
+    with scenarios {
+  with_files(() => {
+    write_file("stock", lay_out("block 40 30 10\n\nprotect 10 10 0 30 20 4\n\n", layouts))
+    write_file("job", lay_out("\ntool 2 20\nplace 10 10 20\nmove 10 10 3\n", layouts))
+    made = run_command("new w stock")
+    result = if made.exit_code == 0 { run_command("cut w job") } else { made }
+    expect result == CommandResult { exit_code: 1, stdout: status(1, 28, 1) }
+      or (result.exit_code == 2 and layouts.any(layout => layout.end is :cr))
+  })
+}
+
 test "whatever fails, a workpiece is made whole or not at all" with scenarios {
   with_files(() => check_all_or_nothing("new w stock", reads: ["status w", "column w 10 10"]))
 }
