@@ -19,6 +19,7 @@
 - A workpiece has one job. To go on to another, add its moves to the end of the job file. A job that doesn't begin with the moves that have been cut is refused, though its comments and spacing may change.
 - `new` refuses a folder whose `block.log` or `block.pages` has anything in it, unless that's just what an unfinished `new` leaves.
 - A report gives the line that a move was on when it was cut.
+- Lines end in LF or CR LF. A line with a CR in the middle of it is a bad line, even in a comment.
 - A job with a bad line is cut up to that line, and resumes there once the line is mended.
 - `--through` never undoes a move. If the job is already past that move, nothing is cut.
 - A center that's exactly on the tool's surface is cut. So along an axis, a tool with an odd diameter cuts one cell wider than that.

@@ -8,6 +8,11 @@ pub data Statement { line: Int, word: Text, numbers: List<Int> }
 
 // Returns none for a blank line or a comment.
 pub fn Statement.parse(text: [u8], line: Int) -> Statement? {
+  // What follows a CR looks like a line of its own, but a comment would run on over it.
+  if text.trim().has('\r') {
+    fail BadLine { line, problem: "a line has to end in LF or CR LF, and not in CR alone" }
+  }
+
   words = text.cut('#').0.words().list()
   word = try words.first()
   var numbers = List<Int>()
