@@ -52,7 +52,7 @@ pub fn History.open(folder: Path) -> History {
 }
 
 // Passes on each move's number, from 1, and its credit.
-pub fn History.each_credit(self, visit: fn(Int, Credit)) {
+pub fn History.each_credit<E>(self, visit: fn(Int, Credit) fails E) {
   var number = 0
   @log.each_record(record => if decode(record) is :batch(_, credits) {
     for credit in credits {

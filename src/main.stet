@@ -47,24 +47,25 @@ const exit_cut_protected: u8 = 1
 const exit_refused: u8 = 2
 const exit_damaged: u8 = 3
 
-fn print_status(history: History) {
+fn status_text(history: History) -> Text {
   progress = history.progress
-  Console.print("moves {progress.moves}")
-  Console.print("original {history.setup.stock.cells()}")
-  Console.print("removed {progress.removed.cells}")
-  Console.print("remaining {progress.remaining()}")
-  Console.print("protected-removed {progress.removed.protected}")
+  """
+    moves {progress.moves}
+    original {history.setup.stock.cells()}
+    removed {progress.removed.cells}
+    remaining {progress.remaining()}
+    protected-removed {progress.removed.protected}
+
+    """
 }
 
-fn print_report(history: History, options: ReportOptions) {
+fn print_report(history: History, options: ReportOptions, print: fn([u8]) fails io.Error) {
   history.each_credit((number, credit) => if credit.protected > 0 or not options.protected {
-    Console.print(
-      "move {number} line {credit.line} removed {credit.cells} protected {credit.protected}"
-    )
+    print("move {number} line {credit.line} removed {credit.cells} protected {credit.protected}\n")
   })
 }
 
-fn run(command: Command) -> u8 {
+fn run(command: Command, print: fn([u8]) fails io.Error) -> u8 {
   match command {
     :new(folder, stock_file, options) => {
       stock = Stock.parse(io.reader(stock_file.path()).read_all())
@@ -72,17 +73,17 @@ fn run(command: Command) -> u8 {
     }
     :cut(folder, job, options) => {
       history = workpiece.cut(folder.path(), job.path(), options.batch, options.through)
-      print_status(history)
+      print(status_text(history))
       if history.progress.removed.protected > 0 { return exit_cut_protected }
     }
-    :status(folder) => print_status(workpiece.read_history(folder.path()))
-    :report(folder, options) => print_report(workpiece.read_history(folder.path()), options)
+    :status(folder) => print(status_text(workpiece.read_history(folder.path())))
+    :report(folder, options) => print_report(workpiece.read_history(folder.path()), options, print)
     :verify(folder) => {
       Workpiece.open(folder.path()).verify()
-      Console.print("ok")
+      print("ok\n")
     }
     :column(folder, x, y) => for solid in Workpiece.open(folder.path()).column(x, y).solids {
-      Console.print("{solid.low} {solid.high} {solid.material.name}")
+      print("{solid.low} {solid.high} {solid.material.name}\n")
     }
   }
 
@@ -95,12 +96,15 @@ fn complain(exit_code: u8, message: Str) -> u8 {
 
 fn main() -> u8 {
   command = cli.read<Command>("block") catch e { return cli.report(e) }
-  run(command) catch e {
-    match e {
+  var exit_code: u8 = 0
+  io.with_stdout(print => exit_code = run(command, print)) catch e {
+    return match e {
       BadLine(mistake) => complain(exit_refused, "line {mistake.line}: {mistake.problem}")
       Refusal(refusal) => complain(exit_refused, refusal.message)
       io.Error(error) => complain(exit_refused, "{error}")
       Damaged(damage) => complain(exit_damaged, "the workpiece is damaged: {damage.problem}")
     }
   }
+
+  exit_code
 }
