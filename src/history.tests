@@ -90,6 +90,17 @@ test "verifying finds an uncut part whose volume isn't that of its box" {
     == "an uncut part of the block isn't what the index says it is"
 }
 
+test "verifying finds a part of the floor that's counted in place of another" {
+  create_workpiece()
+  pages = PageFile { file: io.open_to_write("w/block.pages"), page_size: 256 }
+  var slots = Slots.new(), history = open_to_add()
+  front = Entry.uncut(model.box(0, 0, 0, 2, 1, 8))
+  history.record(two_credits(), 7, index.store_root([front, front], pages, edit slots))
+  expect Workpiece.open("w").verify() fails Damaged {
+    problem: "two pages cover the same part of the floor",
+  }
+}
+
 test "verifying finds a page that the index counts twice" {
   create_workpiece()
   pages = PageFile { file: io.open_to_write("w/block.pages"), page_size: 256 }
