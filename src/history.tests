@@ -1,4 +1,5 @@
 import io
+import random
 import sim
 import system { FakeDisk }
 import tasks
@@ -6,6 +7,7 @@ import ./model
 import ./packing
 import ./page { Page }
 import ./page_file { PageFile, Slots }
+import ./space { Bounds }
 import ./workpiece { Workpiece }
 
 with Fs, Disk, FileInfo, FileControl = FakeDisk.new()
@@ -114,4 +116,42 @@ test "verifying finds a page that the index counts twice" {
 
   history.record(two_credits(), 7, index.store_root([leaf, leaf], pages, edit slots))
   expect Workpiece.open("w").verify() fails Damaged { problem: "two pages share slot 0" }
+}
+
+// An uncut part or a stored page, which is usually a post that stands in the block.
+fn random_part(edit rng: random.Rng, pages: PageFile, edit slots: Slots) -> Entry {
+  (x, y, z) = (rng.below(12), rng.below(12), Int(rng.below(40) == 0))
+  bounds = model.box(x, y, z, x + 1 + rng.below(2), y + 1 + rng.below(2), 2 + rng.below(4))
+  if rng.below(2) == 0 { return Entry.uncut(bounds) }
+  index.store_pages(packing.pack(Page.uncut(bounds, []), 256), pages, edit slots)[0]
+}
+
+fn stands_in(part: Bounds, block: Bounds) -> Bool {
+  part.z.low == 0 and part.x.high <= block.x.high and part.y.high <= block.y.high
+}
+
+test "verifying accepts just the indexes whose parts stand side by side in the block" (seed: u64) {
+  stock = Stock { block: model.box(0, 0, 0, 12, 12, 10), protected: [] }
+  workpiece.create("w", Setup { stock, page_size: 256 })
+  pages = PageFile { file: io.open_to_write("w/block.pages"), page_size: 256 }
+  var rng = random.new(seed), slots = Slots.new(), history = open_to_add()
+  parts = List.filled_by(1 + rng.below(10), _ => random_part(edit rng, pages, edit slots))
+
+  var level = copy parts
+  while level.size > 1 {
+    level =
+      level.chunks(2 + rng.below(2)).list().flat_map(group => index.store(group, pages, edit slots))
+  }
+
+  history.record([Credit { line: 1, cells: 1440 - level[0].cells, protected: 0 }], 7, level[0])
+  is_sound = parts.all(part => {
+    stands_in(part.bounds, stock.block)
+      and parts.count(other => other.bounds.overlaps(part.bounds)) == 1
+  })
+
+  if is_sound {
+    expect Workpiece.open("w").verify() succeeds
+  } else {
+    expect Workpiece.open("w").verify() fails Damaged { .. }
+  }
 }
