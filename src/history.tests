@@ -120,14 +120,18 @@ test "verifying finds a page that the index counts twice" {
 
 // An uncut part or a stored page, which is usually a post that stands in the block.
 fn random_part(edit rng: random.Rng, pages: PageFile, edit slots: Slots) -> Entry {
-  (x, y, z) = (rng.below(12), rng.below(12), Int(rng.below(40) == 0))
-  bounds = model.box(x, y, z, x + 1 + rng.below(2), y + 1 + rng.below(2), 2 + rng.below(4))
+  (x, y) = (rng.below(12), rng.below(12))
+  (low, high) = if rng.below(10) == 0 { (rng.below(6), 6 + rng.below(6)) } else { (0, 5) }
+  bounds = model.box(x, y, low, x + 1 + rng.below(2), y + 1 + rng.below(2), high)
   if rng.below(2) == 0 { return Entry.uncut(bounds) }
   index.store_pages(packing.pack(Page.uncut(bounds, []), 256), pages, edit slots)[0]
 }
 
 fn stands_in(part: Bounds, block: Bounds) -> Bool {
-  part.z.low == 0 and part.x.high <= block.x.high and part.y.high <= block.y.high
+  part.z.low == 0
+    and part.x.high <= block.x.high
+    and part.y.high <= block.y.high
+    and part.z.high <= block.z.high
 }
 
 test "verifying accepts just the indexes whose parts stand side by side in the block" (seed: u64) {

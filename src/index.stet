@@ -225,16 +225,23 @@ pub fn Entry.find_column(self, x: Position, y: Position, pages: PageFile, stock:
   none
 }
 
-// Reads all that's below this entry, and checks that each entry's bounds and volume are true.
+// Reads all that's below this entry, and checks that each entry's bounds and volume are true and
+// that no two pages overlap.
 pub fn Entry.verify(self, pages: PageFile) {
   address = @address() else {
-    if self == Entry.uncut(@bounds) { return }
+    if self == Entry.uncut(@bounds) and @bounds.z.low == 0 { return }
     fail Damaged { problem: "an uncut part of the block isn't what the index says it is" }
   }
 
   var bounds: Bounds? = none, cells = 0
   if @children(pages) is some(children) {
-    for child in children { child.verify(pages) }
+    for at, child in children {
+      child.verify(pages)
+      if children[..at].any(earlier => earlier.shares_floor(child, pages)) {
+        fail Damaged { problem: "two pages cover the same part of the floor" }
+      }
+    }
+
     if not children.is_empty() { bounds = enclosing(children) }
     cells = children.sum(child => child.cells)
   } else {
@@ -245,4 +252,14 @@ pub fn Entry.verify(self, pages: PageFile) {
   if bounds != @bounds or cells != @cells {
     fail address.damaged("isn't what the index says it is")
   }
+}
+
+// Whether some point is under a page of each entry. Branches may overlap where their pages don't.
+fn Entry.shares_floor(self, other: Entry, pages: PageFile) -> Bool {
+  if not @bounds.area().overlaps(other.bounds.area()) { return false }
+  if @content is :branch(_) and @children(pages) is some(children) {
+    return children.any(child => other.shares_floor(child, pages))
+  }
+
+  other.content is not :branch(_) or other.shares_floor(self, pages)
 }

@@ -97,6 +97,8 @@ pub fn Area.points(self) -> Int { @x.length() * @y.length() }
 
 pub fn Area.has(self, x: Int, y: Int) -> Bool { @x.low <= x < @x.high and @y.low <= y < @y.high }
 
+pub fn Area.overlaps(self, other: Area) -> Bool { @x.overlaps(other.x) and @y.overlaps(other.y) }
+
 pub spec fn Area.covers(self, cell: Cell) -> Bool { @x.has(cell.x) and @y.has(cell.y) }
 
 pub fn Bounds.area(self) -> Area { Area { x: @x, y: @y } }

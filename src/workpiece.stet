@@ -78,6 +78,9 @@ pub fn Workpiece.verify(self) {
     var slots = Slots.new()
     root.reserve_slots(@pages, edit slots)  // This fails if two pages share a slot.
     root.verify(@pages)
+    if root.bounds.intersection(@history.setup.stock.block) != root.bounds {
+      fail Damaged { problem: "the index reaches outside the block" }
+    }
   }
 
   var moves = 0, removed = Volume {}
