@@ -12,9 +12,10 @@ import ./workpiece { Workpiece }
 
 with Fs, Disk, FileInfo, FileControl = FakeDisk.new()
 
-// Makes a workpiece of 2 x 2 x 10 cells in the folder w.
+// Makes a workpiece of 2 x 2 x 10 cells in the folder w. One of its top 8 cells is protected, and
+// one of the rest.
 fn create_workpiece() {
-  stock = Stock { block: model.box(0, 0, 0, 2, 2, 10), protected: [] }
+  stock = Stock { block: model.box(0, 0, 0, 2, 2, 10), protected: [model.box(0, 0, 7, 1, 1, 9)] }
   workpiece.create("w", Setup { stock, page_size: 256 })
 }
 
@@ -84,6 +85,15 @@ test "verifying finds material that's lost or gained" {
   root = each(some(Entry.uncut(model.box(0, 0, 0, 2, 2, each(7, 9)))), none)
   expect problem_with(Progress { ..true_progress(), root })
     == "the removed and remaining volumes don't add up to the original"
+}
+
+test "verifying finds a cut into protected material that no move is blamed for" {
+  create_workpiece()
+  var history = open_to_add()
+  history.record([Credit { line: 3, cells: 8, protected: 0 }], 7, rest())
+  expect Workpiece.open("w").verify() fails Damaged {
+    problem: "the protected cells that were removed and that remain don't add up to the stock's",
+  }
 }
 
 test "verifying finds an uncut part whose volume isn't that of its box" {
