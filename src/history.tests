@@ -3,6 +3,7 @@ import random
 import sim
 import system { FakeDisk }
 import tasks
+import ./batch
 import ./model
 import ./packing
 import ./page { Page }
@@ -164,6 +165,32 @@ test "verifying accepts just the indexes whose parts stand side by side in the b
   })
 
   if is_sound {
+    expect Workpiece.open("w").verify() succeeds
+  } else {
+    expect Workpiece.open("w").verify() fails Damaged { .. }
+  }
+}
+
+test "verifying accepts just the true number of protected cells" (seed: u64) {
+  var rng = random.new(seed)
+  block = model.box(0, 0, 0, 1 + rng.below(50), 1 + rng.below(50), 1 + rng.below(12))
+  protected = List.filled_by(rng.below(8), _ => model.random_box(edit rng, block))
+  workpiece.create("w", Setup { stock: Stock { block, protected }, page_size: 256 })
+  pages = PageFile { file: io.open_to_write("w/block.pages"), page_size: 256 }
+  var slots = Slots.new(), history = open_to_add()
+  moves = List.filled_by(1 + rng.below(3), _ => model.random_move(edit rng, -4, 20, 40))
+  outcome = batch.cut(history.progress.root, moves, protected, pages, edit slots)
+
+  var credits = outcome.credits.map(volume => Credit {
+    line: 1,
+    cells: volume.cells,
+    protected: volume.protected,
+  })
+
+  error = each(0, -1, 1)
+  credits[0].protected += error
+  history.record(credits, 7, outcome.root)
+  if error == 0 {
     expect Workpiece.open("w").verify() succeeds
   } else {
     expect Workpiece.open("w").verify() fails Damaged { .. }
