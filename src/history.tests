@@ -13,10 +13,9 @@ import ./workpiece { Workpiece }
 
 with Fs, Disk, FileInfo, FileControl = FakeDisk.new()
 
-// Makes a workpiece of 2 x 2 x 10 cells in the folder w. One of its top 8 cells is protected, and
-// one of the rest.
+// Makes a workpiece of 2 x 2 x 10 cells in the folder w. One of its top 8 cells is protected.
 fn create_workpiece() {
-  stock = Stock { block: model.box(0, 0, 0, 2, 2, 10), protected: [model.box(0, 0, 7, 1, 1, 9)] }
+  stock = Stock { block: model.box(0, 0, 0, 2, 2, 10), protected: [model.box(0, 0, 8, 1, 1, 9)] }
   workpiece.create("w", Setup { stock, page_size: 256 })
 }
 

@@ -3,7 +3,7 @@
 part contents
 
 import bytes { Bytes }
-import ./column { Column, Material }
+import ./column { Column, Material, Volume }
 import ./damage { Damaged }
 import ./packing { Packed }
 import ./page { Page, uncut_at }
@@ -226,32 +226,33 @@ pub fn Entry.find_column(self, x: Position, y: Position, pages: PageFile, stock:
 }
 
 // Reads all that's below this entry, and checks that each entry's bounds and volume are true and
-// that no two pages overlap.
-pub fn Entry.verify(self, pages: PageFile) {
+// that no two pages overlap. Returns how many protected cells its stored pages hold.
+pub fn Entry.verify(self, pages: PageFile) -> Int {
   address = @address() else {
-    if self == Entry.uncut(@bounds) and @bounds.z.low == 0 { return }
+    if self == Entry.uncut(@bounds) and @bounds.z.low == 0 { return 0 }
     fail Damaged { problem: "an uncut part of the block isn't what the index says it is" }
   }
 
-  var bounds: Bounds? = none, cells = 0
+  var bounds: Bounds? = none, volume = Volume {}
   if @children(pages) is some(children) {
     for at, child in children {
-      child.verify(pages)
+      volume.add(Volume { cells: child.cells, protected: child.verify(pages) })
       if children[..at].any(earlier => earlier.shares_floor(child, pages)) {
         fail Damaged { problem: "two pages cover the same part of the floor" }
       }
     }
 
     if not children.is_empty() { bounds = enclosing(children) }
-    cells = children.sum(child => child.cells)
   } else {
     page = @to_page(@read(pages), [])
-    (bounds, cells) = (page.bounds(), page.volume().cells)
+    (bounds, volume) = (page.bounds(), page.volume())
   }
 
-  if bounds != @bounds or cells != @cells {
+  if bounds != @bounds or volume.cells != @cells {
     fail address.damaged("isn't what the index says it is")
   }
+
+  volume.protected
 }
 
 // Whether some point is under a page of each entry. Branches may overlap where their pages don't.
@@ -262,4 +263,25 @@ fn Entry.shares_floor(self, other: Entry, pages: PageFile) -> Bool {
   }
 
   other.content is not :branch(_) or other.shares_floor(self, pages)
+}
+
+// How many protected cells a part of the block began with, leaving out the pages that `root` still
+// has uncut. So it visits no page that a job hasn't, however large the block is.
+pub fn protected_in_cut_pages(
+  part: Bounds,
+  protected: [Bounds],
+  root: Entry?,
+  pages: PageFile,
+) -> Int {
+  boxes = protected.filter(box => box.overlaps(part))
+  if boxes.is_empty() or (root is some(entry) and entry.has_uncut(part, pages)) { return 0 }
+  children =
+    Entry.uncut(part).children(pages) else return Page.uncut(part, boxes).volume().protected
+  children.sum(child => protected_in_cut_pages(child.bounds, boxes, root, pages))
+}
+
+// Whether the part is within one uncut entry, which is this one or is below it.
+fn Entry.has_uncut(self, part: Bounds, pages: PageFile) -> Bool {
+  if not @bounds.encloses(part) { return false }
+  @content is :uncut or (@children(pages) else []).any(child => child.has_uncut(part, pages))
 }

@@ -15,7 +15,7 @@ pub fn Span.length(self) -> Int { @high - @low }
 
 pub spec fn Span.has(self, cell: Int) -> Bool { @low <= cell < @high }
 
-pub spec fn Span.encloses(self, other: Span) -> Bool { @low <= other.low and other.high <= @high }
+pub fn Span.encloses(self, other: Span) -> Bool { @low <= other.low and other.high <= @high }
 
 pub fn Span.overlaps(self, other: Span) -> Bool { @low < other.high and other.low < @high }
 
@@ -86,7 +86,7 @@ pub fn Bounds.union(self, other: Bounds) -> Bounds {
   Bounds { x: @x.union(other.x), y: @y.union(other.y), z: @z.union(other.z) }
 }
 
-pub spec fn Bounds.encloses(self, other: Bounds) -> Bool {
+pub fn Bounds.encloses(self, other: Bounds) -> Bool {
   @x.encloses(other.x) and @y.encloses(other.y) and @z.encloses(other.z)
 }
 

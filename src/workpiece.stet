@@ -5,6 +5,7 @@ import ./batch
 import ./column { Column, Volume }
 import ./damage { Damaged, require_file }
 import ./history { Credit, History, Setup }
+import ./index
 import ./job { Job }
 import ./log_file
 import ./page_file { PageFile, Slots }
@@ -73,12 +74,13 @@ pub fn Workpiece.column(self, x: Position, y: Position) -> Column {
 
 // Recounts the material in every page and the credit of every move.
 pub fn Workpiece.verify(self) {
-  progress = @history.progress
+  (stock, progress) = (@history.setup.stock, @history.progress)
+  var protected_in_pages = 0
   if progress.root is some(root) {
     var slots = Slots.new()
     root.reserve_slots(@pages, edit slots)  // This fails if two pages share a slot.
-    root.verify(@pages)
-    if root.bounds.intersection(@history.setup.stock.block) != root.bounds {
+    protected_in_pages = root.verify(@pages)
+    if not stock.block.encloses(root.bounds) {
       fail Damaged { problem: "the index reaches outside the block" }
     }
   }
@@ -93,8 +95,15 @@ pub fn Workpiece.verify(self) {
     fail Damaged { problem: "the moves in the log don't add up to its totals" }
   }
 
-  if removed.cells + progress.remaining() != @history.setup.stock.cells() {
+  if removed.cells + progress.remaining() != stock.cells() {
     fail Damaged { problem: "the removed and remaining volumes don't add up to the original" }
+  }
+
+  began_with = index.protected_in_cut_pages(stock.block, stock.protected, progress.root, @pages)
+  if removed.protected + protected_in_pages != began_with {
+    fail Damaged {
+      problem: "the protected cells that were removed and that remain don't add up to the stock's",
+    }
   }
 }
 

@@ -16,6 +16,19 @@ expect_line out 'remaining 999999999998000000'
 expect_line out '0 999998 waste'
 "$PROGRAM" verify wide > out
 
+# Verifying takes time for the floor that was cut, and not for all that's protected.
+awk 'BEGIN {
+  print "block 1000000 1000000 1000000"
+  for (i = 0; i < 20000; i++) print "protect", i, i, 0, 1000000 - i, 1000000 - i, i + 1
+}' > stock
+printf 'tool 2 1\nplace 0 0 0\nmove 0 0 0\n' > job
+"$PROGRAM" new pyramid stock
+code=0
+"$PROGRAM" cut pyramid job > out || code=$?
+[ "$code" = 1 ]
+expect_line out 'protected-removed 1'
+"$PROGRAM" verify pyramid > out
+
 # Half a million moves divide one column into as many intervals as it can have.
 echo 'block 1 1 1000000' > stock
 awk 'BEGIN {
