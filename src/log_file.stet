@@ -80,6 +80,9 @@ pub fn LogFile.each_record<E>(self, visit: fn([u8]) fails E) {
 // Readies the log for appending. An unfinished write is cut off and not just written over, since if
 // its sync failed, the space that it gained may lose whatever is written to it.
 pub fn LogFile.recover(edit self) {
+  // No record that counts is cut off.
+  claim before io.File.resize(_, size) { size == old @end }
+
   @file = io.open_to_write(records_path(@folder), create: false)
   if @file.size() > @end { @file.resize(@end) }
 }
@@ -89,7 +92,7 @@ pub fn LogFile.append(edit self, record: [u8]) {
   // The end moves only once the record is on the disk.
   claim before save_end(_, _) {
     io.File.write_at returned _
-      and after io.File.write_at(_, _, _) returned _ { io.File.sync returned _ }
+      and after io.File.write_at(_, _, _) returned _ { io.File.sync(self: old @file) returned _ }
   }
 
   claim if succeeds { save_end returned _ }

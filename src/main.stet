@@ -14,6 +14,12 @@ import ./workpiece { Refusal, Workpiece }
 // Only `History.record` checks a batch's volumes, so there's no other way to log one.
 claim never uses log_file.LogFile.append except [History.record]
 
+// The claims on these functions keep taken slots and logged records safe, so there's no other way
+// to change a file.
+claim never uses io.File.write_at except [page_file.PageFile.write, log_file.LogFile.append]
+claim never uses io.File.resize except [page_file.PageFile.trim, log_file.LogFile.recover]
+claim never uses log_file.create except [workpiece.create]
+
 // Checks a cutting job against a model of the workpiece, which is kept in a folder.
 type Command =
   | new(folder: cli.File, stock: cli.File, NewOptions)  // make an uncut workpiece

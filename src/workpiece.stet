@@ -39,6 +39,11 @@ fn check_exists(folder: Path) {
 
 // The log comes last, since it's what makes the folder a workpiece.
 pub fn create(folder: Path, setup: Setup) {
+  // A log is made only once the folder has been found to have nothing to lose.
+  claim before log_file.create(_, _) {
+    last log_file.exists returned false and last has_contents returned false
+  }
+
   io.make_folders(folder)
   _lock = lock_folder(folder, shared: false)
   if log_file.exists(folder) { fail Refusal.exists }
@@ -133,7 +138,9 @@ fn Cutter.commit(edit self, pending: Pending, job_hash: u64) {
   // A batch is logged only once its pages are on the disk, and the slots of the pages that it
   // replaced are reused only once it's logged.
   claim before History.record(_, _, _, _) {
-    batch.cut returned _ and after batch.cut(_, _, _, _, _) returned _ { io.File.sync returned _ }
+    batch.cut returned _ and after batch.cut(_, _, _, _, _) returned _ {
+      io.File.sync(self: (old @pages).file) returned _
+    }
   }
 
   claim before Slots.recycle(_) { History.record returned _ }
