@@ -1,8 +1,10 @@
 // These tests run the real main on a simulated machine.
+import random
 import server/scenarios {
   CommandResult, check_all_or_nothing, check_concurrent, power_loss, read_file_bytes, remove_file,
   run_command, write_file,
 }
+import ./model
 
 const stock_file = "block 40 30 10\nprotect 10 10 0 30 20 4\n"
 
@@ -252,6 +254,42 @@ test "the report credits each move, and can list just those that cut protected m
       == "move 1 line 3 removed 640 protected 0\nmove 2 line 6 removed 336 protected 0\n"
         + "move 3 line 7 removed 0 protected 0\n{gouge}"
     expect run_command("report w --protected") == CommandResult { stdout: gouge }
+    expect run_command("verify w") == CommandResult { stdout: "ok\n" }
+  })
+}
+
+test "a job that's stopped and resumed anywhere gives the model's report" (seed: u64)
+    with scenarios {
+  var rng = random.new(seed)
+  (width, depth, height) = (1 + rng.below(24), 1 + rng.below(24), 1 + rng.below(8))
+  bounds = model.box(0, 0, 0, width, depth, height)
+  boxes = List.filled_by(rng.below(4), _ => model.random_box(edit rng, bounds))
+  var stock = "block {width} {depth} {height}\n"
+  for box in boxes {
+    (x, y, z) = (box.x, box.y, box.z)
+    stock.add("protect {x.low} {y.low} {z.low} {x.high} {y.high} {z.high}\n")
+  }
+
+  var block = model.Block.new(width, depth, height, boxes), job = "", report = ""
+  for number in 1..=8 {
+    move = model.random_move(edit rng, -2, 16, 12)
+    (tool, from, to) = (move.tool, move.from, move.to)
+    job.add("tool {tool.diameter} {tool.length}\n")
+    job.add("place {from.x} {from.y} {from.z}\nmove {to.x} {to.y} {to.z}\n")
+    cut = block.cut(move)
+    report.add("move {number} line {3 * number} removed {cut.cells} protected {cut.protected}\n")
+  }
+
+  stops = [rng.below(9), rng.below(9), 8]
+  batch = 1 + rng.below(4)
+  scenarios.run(main, autostart: false, files: [("stock", stock), ("job", job)], () => {
+    _ = run_command("new w stock --page-size 256")
+    for stop in stops {
+      _ = run_command("cut w job --batch {batch} --through {stop}")
+    }
+
+    expect run_command("report w") == CommandResult { stdout: report }
+    expect run_command("status w").stdout.contains("remaining {block.remaining()}\n")
     expect run_command("verify w") == CommandResult { stdout: "ok\n" }
   })
 }
