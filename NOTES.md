@@ -5,6 +5,9 @@
 - **Does "the exact move" mean that no work is repeated?** It's taken to mean that after a kill the model is exactly as some move left it, and that the job goes on from the next move. The work of the unfinished batch is done again. With batches of one move, that's only the move that was interrupted.
 - **Does protected material stop the tool?** It's taken not to, since the spec asks for such cuts to be reported. It's removed like any other material, and counted apart.
 - **What shape is a tool?** The spec doesn't say. It's an upright cylinder that moves in straight lines. Its length is finite, so it can undercut, which is what divides an interval.
+- **May a job's last line lack its line end?** It's taken that it may, as hand-written files often do. But if the job is still being written, or comes from a pipe whose writer dies, `move 20 15 11` can be read as `move 20 15 1`. That cut can't be undone, and the true job is then refused. The alternative is to refuse such a line.
+- **How much memory may a job take?** The spec gives no figure. It doesn't grow with the model, but it does with the intervals in a column, to gigabytes for thousands of them (README.md). The alternative is to split pages by their size in memory too, while they're being cut.
+- **Must an older `block.log.end` be noticed?** If that file alone is put back from a backup, the workpiece goes back to that batch, and the later moves are cut again. That's reported as damage only if the batch's pages have been reused. One batch back looks just like a kill, but more could be refused.
 
 ## Rules that must always hold
 1. Material never comes back.

@@ -41,9 +41,9 @@ This prints:
 | `status FOLDER` | Prints the totals, even while a job runs |
 | `report FOLDER [--protected]` | Prints what each move removed, or just the moves that cut protected material |
 | `column FOLDER X Y` | Prints the intervals above one point, from the bottom up |
-| `verify FOLDER` | Reads every page, and recounts the totals |
+| `verify FOLDER` | Reads every page, checks that none overlap, and recounts the totals, protected cells included |
 
-The exit code is 1 from `cut` if any move so far has cut protected material, 2 for bad input, a busy workpiece or a failing disk, and 3 for a damaged workpiece.
+The exit code is 1 from `cut` if any move so far has cut protected material, 2 for bad input, a busy workpiece, a failing disk or output that can't be written, and 3 for a workpiece that's damaged or has lost a file.
 
 Coordinates are whole numbers that name grid lines, with the block's corner at 0 0 0 and z upward. No number may be beyond ±1,000,000. A tool is an upright cylinder, and its position is the center of its bottom face. It moves in straight lines, and cuts each cell whose center it reaches.
 
@@ -55,6 +55,8 @@ Coordinates are whole numbers that name grid lines, with the block's corner at 0
 - **The log** (`history`, `log_file`) has a record for each batch, with the new root and each move's credit. Changed pages go to free slots of `block.pages`, and the record to `block.log`. Once both are synced, replacing `block.log.end`, which says where the log ends, commits the batch.
 
 Memory holds a batch, the protected boxes, a byte for each slot and the pages being cut. An unpacked page takes about 24 bytes for each interval of each column. On four cores, 500,000 finishing moves over 20,000 × 20,000 columns took 39 s and 13 MB, and left 1.1 GB of pages. Another job left 6.2 GB, and took 19 MB.
+
+Columns with thousands of intervals need far more, and a smaller page size is the remedy: cutting 4,096 fins across 256 × 256 columns took 2.4 GB, or 0.3 GB with `--page-size 256`. The file of pages can have 2^32 slots, which is 16 TiB at the default size, and a job that needs more panics.
 
 ## What's proved, and what isn't
 
@@ -76,14 +78,15 @@ The proofs stop at one batch. That its proviso still holds for the next batch, a
 
 **Proved of the calls that a batch makes to the disk:**
 - It starts from the last root that was logged. What it logs is its new root and its credits, move by move, with totals that count each credit once.
-- It calls for a sync after writing its pages and before it's logged, and the log's end moves only after the record's sync.
-- No slot that's marked as taken is written over or cut off. The slots that a batch releases are freed once it's logged, and not before, and the lowest free slot is used first. That the marks are on just the slots that the index reaches is only tested.
+- It syncs the file of pages after writing them and before it's logged, and the log's end moves only after the log has been synced.
+- The one function that writes pages never writes over a slot that's marked as taken, and the one that shortens their file never cuts one off. Only the log's own functions write to or resize an open file besides. The slots that a batch releases are freed once it's logged, and not before, and the lowest free slot is used first. That the marks are on just the slots that the index reaches is only tested.
 
 **Checked at run time:** removed plus remaining equals the original, before each batch is logged. It's proved that no batch is logged without that check. Every page and record is checked against its checksum when it's read.
 
 **Only tested:**
-- That whole jobs give the credits and columns of a separate model of single cells, in batches of any size, and that the file of pages stops growing.
-- That the files give back what was written, that damage is reported, and that `verify` finds wrong bounds, volumes and totals.
+- That whole jobs give the credits and columns of a separate model of single cells, in batches of any size and across restarts, and that the file of pages stops growing.
+- That the files give back what was written, that damage is reported, and that `verify` finds wrong bounds, volumes and totals, and pages that overlap.
+- That `new` writes over nothing. It's proved to look first, but what it finds is only tested.
 - That a job resumes at the right move after a kill, a power cut or a failing disk. These are simulated at each file operation, and the built program is killed too.
 - That a changed job is refused. This rests on a 64-bit hash, as the checksums do.
 - That stock and job files are read correctly, and all that the commands print.
