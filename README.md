@@ -79,12 +79,12 @@ The proofs stop at one batch. That its proviso still holds for the next batch, a
 **Proved of the calls that a batch makes to the disk:**
 - It starts from the last root that was logged. What it logs is its new root and its credits, move by move, with totals that count each credit once.
 - It syncs the file of pages after writing them and before it's logged, and the log's end moves only after the log has been synced.
-- The one function that writes pages never writes over a slot that's marked as taken, and the one that shortens their file never cuts one off. Only the log's own functions write to or resize an open file besides. The slots that a batch releases are freed once it's logged, and not before, and the lowest free slot is used first. That the marks are on just the slots that the index reaches is only tested.
+- The one function that writes pages never writes over a slot that's marked as taken, and the one that shortens their file never cuts one off. No other function, apart from the log's own, calls `write_at` or `resize`. The slots that a batch releases are freed once it's logged, and not before, and the lowest free slot is used first. That the marks are on just the slots that the index reaches is only tested.
 
 **Checked at run time:** removed plus remaining equals the original, before each batch is logged. It's proved that no batch is logged without that check. Every page and record is checked against its checksum when it's read.
 
 **Only tested:**
-- That whole jobs give the credits and columns of a separate model of single cells, in batches of any size and across restarts, and that the file of pages stops growing.
+- That whole jobs give the credits and columns of a separate model of single cells, in batches of any size, that the credits are the same across restarts, and that the file of pages stops growing.
 - That the files give back what was written, that damage is reported, and that `verify` finds wrong bounds, volumes and totals, and pages that overlap.
 - That `new` writes over nothing. It's proved to look first, but what it finds is only tested.
 - That a job resumes at the right move after a kill, a power cut or a failing disk. These are simulated at each file operation, and the built program is killed too.

@@ -14,8 +14,8 @@ import ./workpiece { Refusal, Workpiece }
 // Only `History.record` checks a batch's volumes, so there's no other way to log one.
 claim never uses log_file.LogFile.append except [History.record]
 
-// The claims on these functions keep taken slots and logged records safe, so there's no other way
-// to change a file.
+// The claims on these functions keep taken slots and logged records safe, so no other function may
+// make these calls.
 claim never uses io.File.write_at except [page_file.PageFile.write, log_file.LogFile.append]
 claim never uses io.File.resize except [page_file.PageFile.trim, log_file.LogFile.recover]
 claim never uses log_file.create except [workpiece.create]
