@@ -65,6 +65,6 @@ test "the hash changes with every number of every move, and with their order" {
 
 // Logs hold the hash, so a change to it would stop every unfinished job from being resumed.
 test "the hash is the one that earlier builds logged" {
-  expect hash_in("tool 4 20\nplace -5 15 6\nmove 45 15 6\nmove 1000000 -1000000 7")
+  expect hash_in("tool 4 20\nplace -5 15 6\nmove 45 15 6\nmove 1000000 -1000000 7\n")
     == 17444269245059061054
 }

@@ -51,7 +51,7 @@ test "a new workpiece has all of its material" with scenarios {
 
 test "mistakes are refused" with scenarios {
   with_workpiece(() => {
-    write_file("bad", "block 1 1 1\nprotect 1")
+    write_file("bad", "block 1 1 1\nprotect 1\n")
     expect run_command("new v bad") == refusal("line 2: expected 'protect X0 Y0 Z0 X1 Y1 Z1'")
     expect run_command("new v nothing") == refusal("\"nothing\": no such file or folder")
     expect run_command("status v") == refusal("there's no workpiece in that folder")
@@ -151,7 +151,7 @@ test "a workpiece is made just where no file would be lost" (occupants: [Occupan
 
 test "a workpiece that was left unfinished can be made again, from any stock" with scenarios {
   with_files(() => {
-    write_file("other", "block 5 5 5")
+    write_file("other", "block 5 5 5\n")
     _ = run_command("new w other")
     remove_file("w/block.log.end")
     expect run_command("status w") == refusal("there's no workpiece in that folder")
@@ -181,7 +181,7 @@ test "a job stops at a chosen move, and goes on from there" with scenarios {
 
 test "a cut into protected material gives exit code 1, from then on" with scenarios {
   with_workpiece(() => {
-    write_file("job", "tool 2 20\nplace 10 10 20\nmove 10 10 3")
+    write_file("job", "tool 2 20\nplace 10 10 20\nmove 10 10 3\n")
     for _ in 0..2 {
       expect run_command("cut w job") == CommandResult { exit_code: 1, stdout: status(1, 28, 1) }
     }
@@ -192,7 +192,8 @@ test "a cut into protected material gives exit code 1, from then on" with scenar
 
 test "a block can be cut away altogether" with scenarios {
   with_workpiece(() => {
-    write_file("job", "tool 40 10\nplace 0 0 0\nmove 0 30 0\nmove 40 30 0\nmove 40 0 0\nmove 0 0 0")
+    moves = "move 0 30 0\nmove 40 30 0\nmove 40 0 0\nmove 0 0 0\n"
+    write_file("job", "tool 40 10\nplace 0 0 0\n{moves}")
     _ = run_command("cut w job --through 1")
     expect run_command("column w 0 0") == CommandResult {}
     _ = run_command("cut w job --through 3")
@@ -205,7 +206,7 @@ test "a block can be cut away altogether" with scenarios {
 test "only the job that was begun can be resumed, though its comments may change" with scenarios {
   with_workpiece(() => {
     _ = run_command("cut w job --through 2")
-    for other in [job_file.replace("45", "46"), job_file.replace("6 2", "6 3"), "tool 1 1"] {
+    for other in [job_file.replace("45", "46"), job_file.replace("6 2", "6 3"), "tool 1 1\n"] {
       write_file("other", other)
       expect run_command("cut w other")
         == refusal("the job doesn't begin with the moves that have been cut already")
@@ -296,7 +297,7 @@ test "a job that's stopped and resumed anywhere gives the model's report" (seed:
 
 test "the file of pages stops growing when batch after batch cuts the same pages" with scenarios {
   with_files(() => {
-    write_file("stock", "block 64 64 100")
+    write_file("stock", "block 64 64 100\n")
     layers = List.filled_by(40, depth => "move 32 32 {99 - depth}\n")
     write_file("job", "tool 200 200\nplace 32 32 100\n{layers.join("")}")
     sizes = [("short", 4), ("long", 40)].map(((folder, moves)) => {
@@ -405,6 +406,7 @@ const layers_job = """
   move 18 15 7
   move 20 17 6
   move 20 13 5
+
   """
 
 fn state_of(folder: Str) -> List<CommandResult> {
@@ -455,7 +457,7 @@ test "a command beside a job acts as if it ran before or after it" (
 
 test "of two commands that make a workpiece in one folder, one wins" with scenarios {
   with_files(() => {
-    write_file("other", "block 5 5 5")
+    write_file("other", "block 5 5 5\n")
     check_concurrent("new w stock", "new w other", reads: ["status w"], busy: ["is busy"])
   })
 }
