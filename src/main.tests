@@ -102,6 +102,58 @@ test "however its lines end, a file is read whole or refused" (layouts: [Layout;
   })
 }
 
+const tall_stock = "block 40 30 20\nprotect 10 10 0 30 20 4\n"
+
+// Two moves that pass well above the protected box, and two more that gouge it.
+const safe_job = "tool 4 20\nplace -5 15 11\nmove 10 15 11\nmove 20 15 11\n"
+const gouging_job = "{safe_job}move 20 15 3\nmove 20 35 3\n"
+
+// Starts with an uncut workpiece of the tall stock in the folder w.
+fn with_tall_workpiece(scene: fn()) {
+  with_files(() => {
+    write_file("stock", tall_stock)
+    expect run_command("new w stock") == CommandResult {}
+    scene()
+  })
+}
+
+fn tall_status(moves: Int, removed: Int, protected: Int) -> Text {
+  "moves {moves}\noriginal 24000\nremoved {removed}\nremaining {24000 - removed}\n"
+    + "protected-removed {protected}\n"
+}
+
+fn no_line_end(line: Int) -> CommandResult {
+  refusal("line {line}: the last line has no line end, so the file may be cut short")
+}
+
+test "a job that stops in the middle of a move is cut up to that move" with scenarios {
+  with_tall_workpiece(() => {
+    write_file("half", "tool 4 20\nplace -5 15 11\nmove 10 15 11\nmove 20 15 1")
+    expect run_command("cut w half") == no_line_end(4)
+    expect run_command("cut w half --through 0") == CommandResult { stdout: tall_status(1, 414, 0) }
+    write_file("job", safe_job)
+    expect run_command("cut w job") == CommandResult { stdout: tall_status(2, 774, 0) }
+  })
+}
+
+test "a stock that stops in the middle of a box makes nothing" with scenarios {
+  with_files(() => {
+    write_file("short", "block 40 30 20\nprotect 10 10 0 30 20 1")
+    expect run_command("new w short") == no_line_end(2)
+    expect files_in("w").all(file => file is none)
+  })
+}
+
+test "white space may follow a job's last line end, but a comment may not" with scenarios {
+  with_tall_workpiece(() => {
+    write_file("comment", "{gouging_job}# finishing pa")
+    expect run_command("cut w comment") == no_line_end(7)
+    write_file("spaces", gouging_job.replace("\n", "\r\n") + "  ")
+    expect run_command("cut w spaces")
+      == CommandResult { exit_code: 1, stdout: tall_status(4, 1779, 26) }
+  })
+}
+
 test "whatever fails, a workpiece is made whole or not at all" with scenarios {
   with_files(() => check_all_or_nothing("new w stock", reads: ["status w", "column w 10 10"]))
 }
