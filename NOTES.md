@@ -5,7 +5,6 @@
 - **Does "the exact move" mean that no work is repeated?** It's taken to mean that after a kill the model is exactly as some move left it, and that the job goes on from the next move. The work of the unfinished batch is done again. With batches of one move, that's only the move that was interrupted.
 - **Does protected material stop the tool?** It's taken not to, since the spec asks for such cuts to be reported. It's removed like any other material, and counted apart.
 - **What shape is a tool?** The spec doesn't say. It's an upright cylinder that moves in straight lines. Its length is finite, so it can undercut, which is what divides an interval.
-- **May a job's last line lack its line end?** It's taken that it may, as hand-written files often do. But if the job is still being written, or comes from a pipe whose writer dies, `move 20 15 11` can be read as `move 20 15 1`. That cut can't be undone, and the true job is then refused. The alternative is to refuse such a line.
 - **How much memory may a job take?** The spec gives no figure. It doesn't grow with the model, but it does with the intervals in a column, to gigabytes for thousands of them (README.md). The alternative is to split pages by their size in memory too, while they're being cut.
 - **Must an older `block.log.end` be noticed?** If that file alone is put back from a backup, the workpiece goes back to that batch, and the later moves are cut again. That's reported as damage only if the batch's pages have been reused. One batch back looks just like a kill, but more could be refused.
 
@@ -17,13 +16,16 @@
 5. Every cut into protected material is reported, against the move that made it.
 6. After a kill or a power cut, the model is exactly as some move left it, and the job resumes with the next. No move is lost or counted twice.
 7. Damaged bytes are never read as material.
+8. Wherever a job file is cut off, only moves of the whole job are cut, and running the whole job afterwards gives the same report as if it had come first.
 
 ## Other rules
 - A workpiece has one job. To go on to another, add its moves to the end of the job file. A job that doesn't begin with the moves that have been cut is refused, though its comments and spacing may change.
 - `new` refuses a folder whose `block.log` or `block.pages` has anything in it, unless that's just what an unfinished `new` leaves.
 - A report gives the line that a move was on when it was cut.
 - Lines end in LF or CR LF. A line with a CR in the middle of it is a bad line, even in a comment.
-- A job with a bad line is cut up to that line, and resumes there once the line is mended.
+- A job with a bad line is cut up to that line, and resumes there once the line is mended. A `--through` that stops before that line doesn't read it.
+- The moves that have been cut are read again by each `cut`, whatever its `--through`. So a bad line among them, such as a last line with no line end, stops the job until it's mended.
+- A byte-order mark at the start of a file is no part of its first line.
 - `--through` never undoes a move. If the job is already past that move, nothing is cut.
 - A center that's exactly on the tool's surface is cut. So along an axis, a tool with an odd diameter cuts one cell wider than that.
 - `tool` and `place` cut nothing. A move cuts at both of its ends, even if they're the same point.

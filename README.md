@@ -47,6 +47,8 @@ The exit code is 1 from `cut` if any move so far has cut protected material, 2 f
 
 Coordinates are whole numbers that name grid lines, with the block's corner at 0 0 0 and z upward. No number may be beyond ±1,000,000. A tool is an upright cylinder, and its position is the center of its bottom face. It moves in straight lines, and cuts each cell whose center it reaches.
 
+Every line of a stock or a job has to end in LF or CR LF, even the last, and even in a pipe. Anything but white space after the last LF is a bad line, even a comment, since the file may be cut short. `new` then makes nothing, and `cut` cuts the moves before that line, exits with 2, and resumes once it's mended. **A file that's cut off just at a line end looks whole,** so a stock can still lose its last boxes unnoticed, or a job its last moves.
+
 ## How it works
 
 - **Pages** (`page`, `packing`) hold a rectangle of columns, with equal neighbors stored once. One that overflows is halved. A single column that overflows takes several slots. Uncut parts of the block aren't stored.
@@ -89,5 +91,5 @@ The proofs stop at one batch. That its proviso still holds for the next batch, a
 - That `new` writes over nothing. It's proved to look first, but what it finds is only tested.
 - That a job resumes at the right move after a kill, a power cut or a failing disk. These are simulated at each file operation, and the built program is killed too.
 - That a changed job is refused. This rests on a 64-bit hash, as the checksums do.
-- That stock and job files are read correctly, and all that the commands print.
+- That stock and job files are read correctly, even if they're cut off at any byte, and all that the commands print.
 - That commands which run at the same time don't disturb each other.

@@ -9,9 +9,9 @@ import ./sweep { Move, Point, Tool }
 type Parser { line: Int = 0, tool: Tool? = none, position: Point? = none }
 
 // Reads the next line, and returns its move if it has one.
-fn Parser.read(edit self, text: [u8]) -> Move? {
+fn Parser.read(edit self, text: [u8], has_end: Bool) -> Move? {
   @line += 1
-  statement = try Statement.parse(text, @line)
+  statement = try Statement.parse(text, @line, has_end)
   match statement.word {
     "tool" => {
       statement.check("DIAMETER LENGTH", 1, max_length)
@@ -50,14 +50,16 @@ pub fn Job.open(path: Path) -> Job { Job { reader: io.reader(path) } }
 pub fn Job.line(self) -> Int { @parser.line }
 
 pub fn Job.next_move(edit self) -> Move? {
-  while @reader.read_line() is some(text) {
-    move = @parser.read(text) else continue
+  loop {
+    start = @reader.position()
+    text = try @reader.read_until('\n')
+
+    // The reader moves past an LF, but leaves it out of the text.
+    move = @parser.read(text, has_end: @reader.position() > start + text.size) else continue
     @moves += 1
     @hash = hash_of(move, seed: @hash)
     return move
   }
-
-  none
 }
 
 fn hash_of(move: Move, seed: u64) -> u64 { xxh.xxh64(bytes_of(move), seed) }

@@ -5,7 +5,7 @@ with Fs, Disk, FileInfo, FileControl = FakeDisk.new()
 fn moves_in(text: Str) -> List<Move> {
   var parser = Parser {}, moves = List<Move>()
   for line in text.lines() {
-    if parser.read(line) is some(move) { moves.push(move) }
+    if parser.read(line, has_end: true) is some(move) { moves.push(move) }
   }
 
   moves

@@ -63,10 +63,14 @@ test "mistakes are refused" with scenarios {
 
 test "a comment can't hide the rest of a file whose lines end in CR" with scenarios {
   with_workpiece(() => {
-    refused = refusal("line 1: a line has to end in LF or CR LF, and not in CR alone")
-    write_file("old_stock", "block 40 30 10 # A bracket\rprotect 10 10 0 30 20 4\r")
+    (end, refused) = each(
+      ("\n", refusal("line 1: a line has to end in LF or CR LF, and not in CR alone")),
+      ("", no_line_end(1)),
+    )
+
+    write_file("old_stock", "block 40 30 10 # A bracket\rprotect 10 10 0 30 20 4\r{end}")
     expect run_command("new v old_stock") == refused
-    write_file("old_job", "# A gouge\rtool 2 20\rplace 10 10 20\rmove 10 10 3\r")
+    write_file("old_job", "# A gouge\rtool 2 20\rplace 10 10 20\rmove 10 10 3\r{end}")
     expect run_command("cut w old_job") == refused
   })
 }

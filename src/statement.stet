@@ -6,8 +6,17 @@ pub data BadLine { line: Int, problem: Text }
 
 pub data Statement { line: Int, word: Text, numbers: List<Int> }
 
-// Returns none for a blank line or a comment.
-pub fn Statement.parse(text: [u8], line: Int) -> Statement? {
+const byte_order_mark = "\u{feff}"
+
+// Returns none for a blank line or a comment. `has_end` says whether an LF came after the line.
+pub fn Statement.parse(line_text: [u8], line: Int, has_end: Bool) -> Statement? {
+  text = if line == 1 { line_text.strip_prefix(byte_order_mark) else line_text } else { line_text }
+
+  // The start of a line can look like a whole one, as `move 20 15 1` does for `move 20 15 11`.
+  if not has_end and not text.trim().is_empty() {
+    fail BadLine { line, problem: "the last line has no line end, so the file may be cut short" }
+  }
+
   // What follows a CR looks like a line of its own, but a comment would run on over it.
   if text.trim().has('\r') {
     fail BadLine { line, problem: "a line has to end in LF or CR LF, and not in CR alone" }

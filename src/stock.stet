@@ -2,17 +2,16 @@
 import ./space { Bounds, Span, max_length }
 import ./statement { BadLine, Statement }
 
-const byte_order_mark = "\u{feff}"
-
 pub data Stock { block: Bounds, protected: List<Bounds> }
 
 pub fn Stock.cells(self) -> Int { @block.area().points() * @block.z.length() }
 
 pub fn Stock.parse(text: [u8]) -> Stock {
+  line_ends = text.count(byte => byte == '\n')
   var stock: Stock? = none, line = 0
-  for line_text in (text.strip_prefix(byte_order_mark) else text).split('\n') {
+  for line_text in text.split('\n') {
     line += 1
-    statement = Statement.parse(line_text, line) else continue
+    statement = Statement.parse(line_text, line, has_end: line <= line_ends) else continue
     if edit stock is some(started) {
       started.protected.push(protected_box(statement, started.block))
     } else {
