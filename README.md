@@ -83,7 +83,9 @@ The proofs stop at one batch. That its proviso still holds for the next batch, a
 - It syncs the file of pages after writing them and before it's logged, and the log's end moves only after the log has been synced.
 - The one function that writes pages never writes over a slot that's marked as taken, and the one that shortens their file never cuts one off. No other function, apart from the log's own, calls `write_at` or `resize`. The slots that a batch releases are freed once it's logged, and not before, and the lowest free slot is used first. That the marks are on just the slots that the index reaches is only tested.
 
-**Checked at run time:** removed plus remaining equals the original, before each batch is logged. It's proved that no batch is logged without that check. Every page and record is checked against its checksum when it's read.
+**Checked at run time:**
+- Removed plus remaining equals the original, before each batch is logged. It's proved that no batch is logged without that check.
+- Every page and record is checked against its checksum when it's read. It's proved that the two functions that read them return only what matches, whatever its size, and that a record which doesn't is never passed over. That the commands then exit with 3 is only tested.
 
 **Only tested:**
 - That whole jobs give the credits and columns of a separate model of single cells, in batches of any size, that the credits are the same across restarts, and that the file of pages stops growing.

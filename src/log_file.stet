@@ -26,6 +26,17 @@ fn frame_size(record_size: Int) -> Int { record_size + 2 * number_size }
 
 // Returns none unless there's a whole frame at this offset.
 fn read_record(file: io.File, at: Size) -> List<u8>? {
+  // Whatever its size, a record is just what the file holds, and all of it matches its checksum.
+  claim never uses files except [files.read]
+  claim every contents: List<u8> {
+    if succeeds and result is some(record) and io.holds(file.name, contents) {
+      spec end = at + number_size + record.size
+      contents.le64(at) == u64(record.size)
+        and contents.slice(at + number_size, end) == record
+        and contents.le64(end) == xxh.xxh64(record, u64(at))
+    }
+  }
+
   size = try Size.of((try file.read_exact(at, number_size)).load_le64(0))
   if frame_size(size) > file.size() - at { return none }
   var record = try file.read_exact(at + number_size, size + number_size)
@@ -68,6 +79,11 @@ pub fn LogFile.open(folder: Path) -> LogFile {
 }
 
 pub fn LogFile.each_record<E>(self, visit: fn([u8]) fails E) {
+  // A record that can't be read is never passed over, or taken for the log's end.
+  claim if succeeds {
+    every read_record(_, _) returned record { record is not none }
+  }
+
   var at = 0
   while at < @end {
     record = read_record(@file, at)

@@ -44,6 +44,25 @@ test "a changed byte in any record is damage" {
   expect records() fails Damaged { .. }
 }
 
+test "a record of any size comes back, and a changed byte anywhere in it is damage" {
+  size = (1 << each(3..21)) + 1
+  var written: List<Text> = ["one", "two", "six"]
+  place = each(0..3)
+  written[place] = "x".repeat(size)
+  create(".", written[0])
+  var log = open_to_add()
+  for record in written[1..] { log.append(record) }
+  expect records() == written
+
+  // These are in the size, at the start, middle and end of the bytes, and in the checksum.
+  start = place * frame_size(3)
+  for at in [0, number_size, number_size + size / 2, number_size + size - 1, number_size + size] {
+    flip_bit("block.log", start + at)
+    expect records() fails Damaged { problem: "the log is unreadable at byte {start}" }
+    flip_bit("block.log", start + at)
+  }
+}
+
 test "a changed byte in the end is damage" {
   _ = log_of_two()
   flip_bit("block.log.end", each(0..frame_size(number_size)))

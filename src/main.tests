@@ -496,6 +496,21 @@ test "damage to a finished job's last record doesn't bring material back" with s
   })
 }
 
+test "damage to the record of a full batch is reported" with scenarios {
+  with_tall_workpiece(() => {
+    write_file("job", "tool 4 20\nplace -5 15 11\n{"move 20 15 11\n".repeat(4096)}")
+    start = (read_file_bytes("w/block.log") else []).size
+    expect run_command("cut w job") == CommandResult { stdout: tall_status(4096, 774, 0) }
+    flip_bit("w/block.log", (read_file_bytes("w/block.log") else []).size / 2)
+    for command in reads + ["cut w job"] {
+      expect run_command(command) == CommandResult {
+        exit_code: 3,
+        stderr: "block: the workpiece is damaged: the log is unreadable at byte {start}\n",
+      }
+    }
+  })
+}
+
 test "a workpiece that has lost a file is damaged" with scenarios {
   with_workpiece(() => {
     _ = run_command("cut w job")

@@ -77,6 +77,8 @@ pub fn Slots.recycle(edit self) {
 pub data PageFile { file: io.File, page_size: PageSize }
 
 pub fn PageFile.read(self, address: Address) -> List<u8> {
+  claim if succeeds { xxh.xxh64(result) == address.checksum }
+
   var bytes = List<u8>()
   for slot in address.slots {
     size = min(@page_size, address.size - bytes.size)

@@ -54,3 +54,12 @@ test "a changed byte in any slot of a page is damage" {
     problem: "the page at slot 0+1+2 has the wrong checksum",
   }
 }
+
+test "a changed byte is damage, however large the page and its slots are" {
+  pages = PageFile { ..new_file(), page_size: each(256, 4096, 65_536) }
+  var slots = Slots.new()
+  size = (1 << each(8..19)) + 1
+  address = pages.write(List.filled(size, u8(7)), edit slots)
+  pages.file.write_at(each(0, size / 2, size - 1), [6])
+  expect pages.read(address) fails Damaged { .. }
+}
