@@ -70,7 +70,7 @@ Columns with thousands of intervals need far more, and a smaller page size is th
 - An uncut page is protected just where the stock's boxes are, however they overlap.
 - Cutting a page removes just the cells that the move reaches, and reports just those, with their protected share. No material appears.
 - Splitting and packing a page keep each cell once, in its place and of its material, and the parts don't overlap. A packed page unpacks to the same cells. A page's credits and the volumes of its parts add up to what it held.
-- Moves that differ in any number give the job's hash different bytes.
+- Each move that's read goes into the job's hash, and moves that differ in any number give it different bytes.
 
 **Proved of a batch,** provided that the index it starts from is true, and that each page and branch reads back as it was written:
 - Each move is credited with exactly the cells that it's the first to reach, waste and protected apart, whatever the size of the batch and however the pages are split.
@@ -83,6 +83,9 @@ The proofs stop at one batch. That its proviso still holds for the next batch, a
 - It syncs the file of pages after writing them and before it's logged, and the log's end moves only after the log has been synced.
 - The one function that writes pages never writes over a slot that's marked as taken, and the one that shortens their file never cuts one off. No other function, apart from the log's own, calls `write_at` or `resize`. The slots that a batch releases are freed once it's logged, and not before, and the lowest free slot is used first. That the marks are on just the slots that the index reaches is only tested.
 
+**Proved of `cut`,** whatever its options:
+- It cuts nothing and gives no totals unless the job's first moves have the count and the hash that are in the log.
+
 **Checked at run time:**
 - Removed plus remaining equals the original, before each batch is logged. It's proved that no batch is logged without that check.
 - Every page and record is checked against its checksum when it's read. It's proved that the two functions that read them return only what matches, whatever its size, and that a record which doesn't is never passed over. That the commands then exit with 3 is only tested.
@@ -92,6 +95,6 @@ The proofs stop at one batch. That its proviso still holds for the next batch, a
 - That the files give back what was written, that damage is reported, and that `verify` finds wrong bounds, volumes and totals, and pages that overlap.
 - That `new` writes over nothing. It's proved to look first, but what it finds is only tested.
 - That a job resumes at the right move after a kill, a power cut or a failing disk. These are simulated at each file operation, and the built program is killed too.
-- That a changed job is refused. This rests on a 64-bit hash, as the checksums do.
+- That the job which was begun is accepted, and that a changed one has another hash. This rests on 64 bits, as the checksums do.
 - That stock and job files are read correctly, even if they're cut off at any byte, and all that the commands print.
 - That commands which run at the same time don't disturb each other.

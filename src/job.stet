@@ -50,6 +50,13 @@ pub fn Job.open(path: Path) -> Job { Job { reader: io.reader(path) } }
 pub fn Job.line(self) -> Int { @parser.line }
 
 pub fn Job.next_move(edit self) -> Move? {
+  // Each move is counted and goes into the hash, however long the job is, and nothing else does.
+  claim if succeeds and result is some(move) {
+    @moves == old @moves + 1 and @hash == xxh.xxh64(bytes_of(move), old @hash)
+  } else {
+    @moves == old @moves and @hash == old @hash
+  }
+
   loop {
     start = @reader.position()
     text = try @reader.read_until('\n')

@@ -4,7 +4,9 @@ import server/scenarios {
   CommandResult, check_all_or_nothing, check_concurrent, power_loss, read_file_bytes, remove_file,
   run_command, write_file,
 }
+import ./column { Volume }
 import ./model
+import ./sweep { Move }
 
 const stock_file = "block 40 30 10\nprotect 10 10 0 30 20 4\n"
 
@@ -389,6 +391,63 @@ test "a job whose start or depth of cut has changed is refused, and nothing is c
   })
 }
 
+test "a changed job is refused with --through too" with scenarios {
+  with_tall_workpiece(() => {
+    _ = run_on("cut w --through 1", safe_job)
+    expect run_on("cut w --through {each(0..4)}", safe_job.replace("10 15 11", "10 15 12"))
+      == refusal("the job doesn't begin with the moves that have been cut already")
+    expect run_command("status w").stdout == tall_status(1, 414, 0)
+  })
+}
+
+fn job_of(moves: [Move]) -> Text {
+  var job = ""
+  for move in moves {
+    (tool, from, to) = (move.tool, move.from, move.to)
+    job.add("tool {tool.diameter} {tool.length}\n")
+    job.add("place {from.x} {from.y} {from.z}\nmove {to.x} {to.y} {to.z}\n")
+  }
+
+  job
+}
+
+// Each run's job has a few of the same six moves, and now and then one of them is changed.
+test "whatever its options, each run is refused or cut just as the model says" (seed: u64)
+    with scenarios {
+  var rng = random.new(seed)
+  planned = List.filled_by(6, _ => model.random_move(edit rng, -2, 12, 6))
+  var block = model.Block.new(10, 10, 6, [model.box(2, 2, 0, 8, 8, 3)])
+  var done = List<Move>(), removed = Volume {}
+  with_files(() => {
+    _ = run_on("new w --page-size 256", "block 10 10 6\nprotect 2 2 0 8 8 3\n")
+    for _ in 0..8 {
+      var moves = copy planned, command = "cut w"
+      if rng.below(3) == 0 { moves[rng.below(6)] = model.random_move(edit rng, -2, 12, 6) }
+      moves.truncate(rng.below(10))
+      through = if rng.below(3) == 0 { none } else { some(rng.below(8)) }
+      if through is some(last) { command.add(" --through {last}") }
+      if rng.below(2) == 0 { command.add(" --batch {1 + rng.below(3)}") }
+
+      is_same_job = moves.starts_with(done)
+      while is_same_job and done.size < min(moves.size, through else moves.size) {
+        removed.add(block.cut(moves[done.size]))
+        done.push(moves[done.size])
+      }
+
+      totals = "moves {done.size}\noriginal 600\nremoved {removed.cells}\n"
+        + "remaining {block.remaining()}\nprotected-removed {removed.protected}\n"
+      expect run_on(command, job_of(moves))
+        == if is_same_job {
+          CommandResult { exit_code: if removed.protected > 0 { 1 } else { 0 }, stdout: totals }
+        } else {
+          refusal("the job doesn't begin with the moves that have been cut already")
+        }
+
+      expect run_command("status w") == CommandResult { stdout: totals }
+    }
+  })
+}
+
 test "a job stops just before a bad line, and resumes once it's mended" with scenarios {
   with_workpiece(() => {
     write_file("bad", job_file.replace("tool 6 2", "tool 6"))
@@ -428,9 +487,7 @@ test "a job that's stopped and resumed anywhere gives the model's report" (seed:
   var block = model.Block.new(width, depth, height, boxes), job = "", report = ""
   for number in 1..=8 {
     move = model.random_move(edit rng, -2, 16, 12)
-    (tool, from, to) = (move.tool, move.from, move.to)
-    job.add("tool {tool.diameter} {tool.length}\n")
-    job.add("place {from.x} {from.y} {from.z}\nmove {to.x} {to.y} {to.z}\n")
+    job.add(job_of([move]))
     cut = block.cut(move)
     report.add("move {number} line {3 * number} removed {cut.cells} protected {cut.protected}\n")
   }

@@ -4,7 +4,7 @@ import io
 import ./batch
 import ./column { Column, Volume }
 import ./damage { Damaged, require_file }
-import ./history { Credit, History, Setup }
+import ./history { Credit, History, Progress, Setup }
 import ./index
 import ./job { Job }
 import ./log_file
@@ -181,18 +181,34 @@ fn Cutter.commit(edit self, pending: Pending, job_hash: u64) {
   @slots.recycle()
 }
 
+// Reads past the moves that have been cut already, and refuses a job that begins with others.
+fn skip_cut_moves(edit job: Job, progress: Progress) {
+  require job.moves == 0
+  claim if succeeds {
+    job.moves == progress.moves and job.hash == progress.job_hash
+  }
+
+  while job.moves < progress.moves { _ = job.next_move() else fail Refusal.other_job }
+  if job.hash != progress.job_hash { fail Refusal.other_job }
+}
+
+spec fn job_matches_log() -> Bool {
+  any Cutter.open(_) returned cutter {
+    skip_cut_moves(progress: cutter.history.progress) returned _
+  }
+}
+
 // Cuts the moves of the job that haven't been cut yet, up to move number `through`. If a line can't
 // be read, the moves before it are cut first, so that the result doesn't depend on the batch size.
 pub fn cut(folder: Path, job_file: Path, batch_size: Int, through: Size?) -> History {
   require batch_size >= 1
 
+  // Whatever the options, no move is cut and no totals are given until the job has been checked.
+  claim before Cutter.commit(_, _, _) { job_matches_log() }
+  claim if succeeds { job_matches_log() }
+
   var job = Job.open(job_file), cutter = Cutter.open(folder)
-  while job.moves < cutter.history.progress.moves {
-    _ = job.next_move() else fail Refusal.other_job
-  }
-
-  if job.hash != cutter.history.progress.job_hash { fail Refusal.other_job }
-
+  skip_cut_moves(edit job, cutter.history.progress)
   var pending = Pending {}
   while through is not some(last) or job.moves < last {
     move = (job.next_move() catch e {
