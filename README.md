@@ -85,6 +85,7 @@ The proofs stop at one batch. That its proviso still holds for the next batch, a
 
 **Proved of `cut`,** whatever its options:
 - It cuts nothing and gives no totals unless the job's first moves have the count and the hash that are in the log.
+- If it ends without a failure, it exits with 1 when the totals have any protected cell removed, and otherwise with 0. Only exit code 2, as for lost output, can take the place of that.
 
 **Checked at run time:**
 - Removed plus remaining equals the original, before each batch is logged. It's proved that no batch is logged without that check.

@@ -72,6 +72,13 @@ fn print_report(history: History, options: ReportOptions, print: fn([u8]) fails 
 }
 
 fn run(command: Command, print: fn([u8]) fails io.Error) -> u8 {
+  // Whatever its options, `cut` gives 1 just if some move so far has cut protected material.
+  claim if succeeds and command is :cut(_, _, _) {
+    any workpiece.cut(_, _, _, _) returned history {
+      result == if history.progress.removed.protected > 0 { 1 } else { 0 }
+    }
+  }
+
   match command {
     :new(folder, stock_file, options) => {
       stock = Stock.parse(io.reader(stock_file.path()).read_all())
@@ -101,6 +108,10 @@ fn complain(exit_code: u8, message: Str) -> u8 {
 }
 
 fn main() -> u8 {
+  // A command's exit code is passed on, or else it's 2, as for lost output. A failure isn't 0 or 1.
+  claim every run(_, _) returned code { result == code or result == 2 }
+  claim if run failed _ { result >= 2 }
+
   command = cli.read<Command>("block") catch e { return cli.report(e) }
   var exit_code: u8 = 0
   io.with_stdout(print => exit_code = run(command, print)) catch e {

@@ -346,6 +346,20 @@ test "a cut into protected material gives exit code 1, from then on" with scenar
   })
 }
 
+test "a script that steps through a job gets 1 from the first gouge on" with scenarios {
+  with_tall_workpiece(() => {
+    write_file("job", gouging_job)
+    _ = run_command("cut w job --through {each(0..3)}")
+    gouged = CommandResult { exit_code: 1, stdout: tall_status(3, 870, 12) }
+    for through in [3, 3, 0] {
+      expect run_command("cut w job --through {through}") == gouged
+    }
+
+    expect run_command("cut w job --through 4")
+      == CommandResult { exit_code: 1, stdout: tall_status(4, 1779, 26) }
+  })
+}
+
 test "a block can be cut away altogether" with scenarios {
   with_workpiece(() => {
     moves = "move 0 30 0\nmove 40 30 0\nmove 40 0 0\nmove 0 0 0\n"
