@@ -49,6 +49,8 @@ Coordinates are whole numbers that name grid lines, with the block's corner at 0
 
 Every line of a stock or a job has to end in LF or CR LF, even the last, and even in a pipe. Anything but white space after the last LF is a bad line, even a comment, since the file may be cut short. `new` then makes nothing, and `cut` cuts the moves before that line, exits with 2, and resumes once it's mended. **A file that's cut off just at a line end looks whole,** so a stock can still lose its last boxes unnoticed, or a job its last moves.
 
+Back up and restore a workpiece's whole folder, while no job runs. Its files only make sense together: an older `block.log.end` that's put back alone can take the workpiece back to that earlier state, with no warning.
+
 ## How it works
 
 - **Pages** (`page`, `packing`) hold a rectangle of columns, with equal neighbors stored once. One that overflows is halved. A single column that overflows takes several slots. Uncut parts of the block aren't stored.
@@ -93,7 +95,7 @@ The proofs stop at one batch. That its proviso still holds for the next batch, a
 
 **Only tested:**
 - That whole jobs give the credits and columns of a separate model of single cells, in batches of any size, that the credits are the same across restarts, and that the file of pages stops growing.
-- That the files give back what was written, that damage is reported, and that `verify` finds wrong bounds, volumes and totals, and pages that overlap.
+- That the files give back what was written, that damage is reported, that an older `block.log.end` gives its own state's answers or exit code 3, and that `verify` finds wrong bounds, volumes and totals, and pages that overlap.
 - That `new` writes over nothing. It's proved to look first, but what it finds is only tested.
 - That a job resumes at the right move after a kill, a power cut or a failing disk. These are simulated at each file operation, and the built program is killed too.
 - That the job which was begun is accepted, and that a changed one has another hash. This rests on 64 bits, as the checksums do.

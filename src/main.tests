@@ -617,10 +617,7 @@ test "whatever befalls a file, a command gives the right answer or reports damag
     with scenarios {
   with_workpiece(() => {
     _ = run_command("cut w job --through 1")
-    for name in workpiece_files {
-      write_file("v/{name}", read_file_bytes("w/{name}") else panic("the file is missing"))
-    }
-
+    for name in workpiece_files { copy_file("w/{name}", "v/{name}") }
     harm.befall("v/{each(workpiece_files)}")
     for command in reads + ["cut w job"] {
       result = run_command(command.replace(" w", " v"))
@@ -673,6 +670,28 @@ test "whatever fails, the model is as some move left it, and the job resumes the
     power_loss()
     expect state_of("w") == state_of("unharmed")
     expect moves_done("w") == 5 and run_command("verify w").stdout == "ok\n"
+  })
+}
+
+fn copy_file(from: Str, to: Str) {
+  write_file(to, read_file_bytes(from) else panic("the file is missing"))
+}
+
+test "an older end of the log gives that earlier state's answers, or damage" with scenarios {
+  with_workpiece(() => {
+    write_file("job", layers_job)
+    _ = run_command("cut w job --batch 1 --through {each(0..5)}")
+    for name in workpiece_files { copy_file("w/{name}", "v/{name}") }
+    _ = run_command("cut w job --batch {each(1, 2, 100)}")
+    copy_file("v/block.log.end", "w/block.log.end")
+    for command in reads + ["cut w job --through 0", "cut w job"] + reads {
+      result = run_command(command)
+      if result.exit_code == 3 {
+        expect result.stdout == ""
+      } else {
+        expect result == run_command(command.replace(" w", " v"))
+      }
+    }
   })
 }
 
