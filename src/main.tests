@@ -695,6 +695,23 @@ test "an older end of the log gives that earlier state's answers, or damage" wit
   })
 }
 
+test "an older end that falls inside a later record is damage, and nothing is lost" with scenarios {
+  with_workpiece(() => {
+    copy_file("w/block.log.end", "uncut.end")
+    _ = run_command("cut w job --through 1")
+    copy_file("w/block.log.end", "one_move.end")
+    copy_file("uncut.end", "w/block.log.end")
+    _ = run_command("cut w job --through 2")
+    copy_file("one_move.end", "w/block.log.end")
+    before = files_in("w")
+    for command in reads + ["cut w job"] {
+      expect run_command(command) is CommandResult { exit_code: 3, stdout: "", .. }
+    }
+
+    expect files_in("w") == before
+  })
+}
+
 table Concurrent | arguments: Str {
   cut            | "cut w job"
   cut_part       | "cut w job --through 2"
