@@ -74,6 +74,18 @@ test "a log that was cut short is damaged, even between records" {
   expect records() fails Damaged { problem: "the log is unreadable at byte 19" }
 }
 
+test "wherever the end is, the log has just the records that fill it, or it's damaged" {
+  _ = log_of_two()
+  end = each(0..3 * frame_size(3) + 1)
+  save_end(".", end)
+  written: List<Text> = ["one", "two"]
+  if end % frame_size(3) == 0 and end <= 2 * frame_size(3) {
+    expect records() == written[..end / frame_size(3)]
+  } else {
+    expect records() fails Damaged { .. }
+  }
+}
+
 test "whole records that have changed places are damage" {
   log = log_of_two()
   (bytes, size) = (io.read("block.log"), frame_size(3))
