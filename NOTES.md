@@ -1,7 +1,7 @@
 # Notes
 
 ## Open questions about the spec
-None.
+- **Must a `block.log.end` from an abandoned history be noticed?** Say that a workpiece is taken back to an earlier state and then cut differently, and that an end from before that is put back alone. If it falls inside a record, that's damage. If it happens to fall between two, commands give the state of the new history there, and not the one that the end came from. That's taken to be acceptable, since the end is only an offset. To notice it, the file would need a new format.
 
 ## Rules that must always hold
 1. Material never comes back.

@@ -88,8 +88,12 @@ pub fn LogFile.each_record<E>(self, visit: fn([u8]) fails E) {
   while at < @end {
     record = read_record(@file, at)
       else fail Damaged { problem: "the log is unreadable at byte {at}" }
-    visit(record)
     at += frame_size(record.size)
+    if at > @end {
+      fail Damaged { problem: "the log's end is in the middle of a record" }
+    }
+
+    visit(record)
   }
 }
 
