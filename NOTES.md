@@ -28,7 +28,7 @@
 - `tool` and `place` cut nothing. A move cuts at both of its ends, even if they're the same point.
 - Protected boxes may overlap, and a cell counts once. A box that's empty or reaches outside the block is refused.
 - While a job runs, `new`, `cut`, `column` and `verify` are refused as busy, and so is `cut` while any of those runs.
-- An older `block.log.end` that's put back alone needn't be noticed. Each command then gives that earlier state's answer, or exits with 3.
+- An older `block.log.end` that's put back alone needn't be noticed. Each command then gives that earlier state's answer, or exits with 3, apart from the open question above.
 - There's no fixed limit on memory.
 - A changed page may move to a free slot of the same file.
 - Pages are never merged, and a page with no material is dropped. The file of pages also keeps the slots that its largest batch replaced, so it can be about twice the model's size.

@@ -86,16 +86,16 @@ The proofs stop at one batch. That its proviso still holds for the next batch, a
 - The one function that writes pages never writes over a slot that's marked as taken, and the one that shortens their file never cuts one off. No other function, apart from the log's own, calls `write_at` or `resize`. The slots that a batch releases are freed once it's logged, and not before, and the lowest free slot is used first. That the marks are on just the slots that the index reaches is only tested.
 
 **Proved of `cut`,** whatever its options:
-- It cuts nothing and gives no totals unless the job's first moves have the count and the hash that are in the log.
-- If it ends without a failure, it exits with 1 when the totals have any protected cell removed, and otherwise with 0. Only exit code 2, as for lost output, can take the place of that.
+- It logs no batch and gives no totals until it has read moves with the count and the hash that are in the log. That those are the first moves of the job that it goes on to cut is only tested.
+- If it ends without a failure, it exits with 1 when the totals have any protected cell removed, and otherwise with 0. `main` returns that code, or else 2, as for lost output.
 
 **Checked at run time:**
 - Removed plus remaining equals the original, before each batch is logged. It's proved that no batch is logged without that check.
-- Every page and record is checked against its checksum when it's read. It's proved that the two functions that read them return only what matches, whatever its size, and that a record which doesn't is never passed over. That the commands then exit with 3 is only tested.
+- Every page and record is checked against its checksum when it's read. It's proved that the two functions that read them return only what matches, whatever its size, provided that a record doesn't change as it's read, and that the log's reader never passes over a record that fails. That the commands then exit with 3 is only tested.
 
 **Only tested:**
 - That whole jobs give the credits and columns of a separate model of single cells, in batches of any size, that the credits are the same across restarts, and that the file of pages stops growing.
-- That the files give back what was written, that damage is reported, that an older `block.log.end` gives its own state's answers or exit code 3, and that `verify` finds wrong bounds, volumes and totals, and pages that overlap.
+- That the files give back what was written, that damage is reported, that an older `block.log.end` from the same history gives its own state's answers or exit code 3, and that `verify` finds wrong bounds, volumes and totals, and pages that overlap.
 - That `new` writes over nothing. It's proved to look first, but what it finds is only tested.
 - That a job resumes at the right move after a kill, a power cut or a failing disk. These are simulated at each file operation, and the built program is killed too.
 - That the job which was begun is accepted, and that a changed one has another hash. This rests on 64 bits, as the checksums do.
