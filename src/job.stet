@@ -3,10 +3,10 @@ import io
 import xxh
 import ./space { max_length }
 import ./statement { Statement }
-import ./sweep { Move, Point, Tool }
+import ./sweep { Holder, Move, Point, Tool, max_holder_cylinders }
 
 // What the lines so far have set up.
-type Parser { line: Int = 0, tool: Tool? = none, position: Point? = none }
+type Parser { line: Int = 0, tool: Tool? = none, holder: Holder = [], position: Point? = none }
 
 // Reads the next line, and returns its move if it has one.
 fn Parser.read(edit self, text: [u8], has_end: Bool) -> Move? {
@@ -14,21 +14,38 @@ fn Parser.read(edit self, text: [u8], has_end: Bool) -> Move? {
   statement = try Statement.parse(text, @line, has_end)
   match statement.word {
     "tool" => {
-      statement.check("DIAMETER LENGTH", 1, max_length)
-      @tool = Tool { diameter: statement.numbers[0], length: statement.numbers[1] }
+      @tool = cylinder_of(statement)
+      @holder = []
+    }
+    "holder" => {
+      cylinder = cylinder_of(statement)
+      if @tool is none {
+        fail statement.mistake("a 'tool' has to come before the first holder")
+      }
+
+      if @holder.size == max_holder_cylinders {
+        fail statement.mistake("a tool can't have more than {max_holder_cylinders} holders")
+      }
+
+      @holder.push(cylinder)
     }
     "place" => @position = point_of(statement)
-    "move" => {
+    "move" | "rapid" => {
       to = point_of(statement)
       tool = @tool else fail statement.mistake("a 'tool' has to come before the first move")
       from = @position else fail statement.mistake("a 'place' has to come before the first move")
       @position = to
-      return Move { tool, from, to }
+      return Move { tool, from, to, holder: @holder, is_rapid: statement.word == "rapid" }
     }
-    else => fail statement.mistake("expected 'tool', 'place' or 'move'")
+    else => fail statement.mistake("expected 'tool', 'holder', 'place', 'move' or 'rapid'")
   }
 
   none
+}
+
+fn cylinder_of(statement: Statement) -> Tool {
+  statement.check("DIAMETER LENGTH", 1, max_length)
+  Tool { diameter: statement.numbers[0], length: statement.numbers[1] }
 }
 
 fn point_of(statement: Statement) -> Point {
@@ -52,7 +69,14 @@ pub fn Job.line(self) -> Int { @parser.line }
 pub fn Job.next_move(edit self) -> Move? {
   // Each move is counted and goes into the hash, however long the job is, and nothing else does.
   claim if succeeds and result is some(move) {
-    @moves == old @moves + 1 and @hash == xxh.xxh64(bytes_of(move), old @hash)
+    spec plain = xxh.xxh64(bytes_of(move), old @hash)
+    @moves == old @moves + 1
+      and @hash
+        == if move.holder.is_empty() and not move.is_rapid {
+          plain
+        } else {
+          xxh.xxh64(extra_bytes_of(move), plain)
+        }
   } else {
     @moves == old @moves and @hash == old @hash
   }
@@ -69,11 +93,17 @@ pub fn Job.next_move(edit self) -> Move? {
   }
 }
 
-fn hash_of(move: Move, seed: u64) -> u64 { xxh.xxh64(bytes_of(move), seed) }
+// Logs hold the hash, so a move that has no holder and isn't a rapid has to keep the one that it
+// had before there were such things.
+fn hash_of(move: Move, seed: u64) -> u64 {
+  hash = xxh.xxh64(bytes_of(move), seed)
+  if move.holder.is_empty() and not move.is_rapid { return hash }
+  xxh.xxh64(extra_bytes_of(move), hash)
+}
 
 // Moves that differ in any way give the hash different bytes.
 pub proof fn nothing_is_left_out(a: Move, b: Move) {
-  claim if bytes_of(a) == bytes_of(b) { a == b }
+  claim if bytes_of(a) == bytes_of(b) and extra_bytes_of(a) == extra_bytes_of(b) { a == b }
 }
 
 fn bytes_of(move: Move) -> [u8; 32] {
@@ -81,6 +111,18 @@ fn bytes_of(move: Move) -> [u8; 32] {
   var bytes = [u8(0); 32]
   for at, number in [tool.diameter, tool.length, from.x, from.y, from.z, to.x, to.y, to.z] {
     bytes.store_le32(4 * at, u32.wrap(number))
+  }
+
+  bytes
+}
+
+// A cylinder's numbers are never 0, so the zeros after the last one can't be taken for another.
+fn extra_bytes_of(move: Move) -> [u8; 8 * max_holder_cylinders + 1] {
+  var bytes = [u8(0); 8 * max_holder_cylinders + 1]
+  bytes[0] = u8(Int(move.is_rapid))
+  for at, cylinder in move.holder {
+    bytes.store_le32(8 * at + 1, u32(cylinder.diameter))
+    bytes.store_le32(8 * at + 5, u32(cylinder.length))
   }
 
   bytes

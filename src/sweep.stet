@@ -14,7 +14,13 @@ pub data Point { x: Coordinate, y: Coordinate, z: Coordinate }
 // An upright cylinder. Its position is the center of its bottom face.
 pub data Tool { diameter: Length, length: Length }
 
-pub data Move { tool: Tool, from: Point, to: Point }
+pub const max_holder_cylinders = 8
+
+// The cylinders that are stacked on a tool's top, from the lowest up. They don't cut.
+pub type Holder = List<Tool> where it.size <= max_holder_cylinders
+
+// A rapid is a move that's meant to go through air.
+pub data Move { tool: Tool, from: Point, to: Point, holder: Holder = [], is_rapid: Bool = false }
 
 // A moment of a move, `done / whole` of the way from its start to its end.
 spec data Instant { done: Int, whole: Int }
