@@ -43,6 +43,20 @@ pub fn reaches(move: Move, x: Int, y: Int, z: Int) -> Bool {
   gap_x * gap_x + gap_y * gap_y <= radius * radius * moment.bottom * moment.bottom
 }
 
+// To a cylinder that stands on something, each cell is lower by the height of that.
+pub fn holder_reaches(move: Move, x: Int, y: Int, z: Int) -> Bool {
+  var below: Int = move.tool.length
+  for cylinder in move.holder {
+    if reaches(Move { tool: cylinder, from: move.from, to: move.to }, x, y, z - below) {
+      return true
+    }
+
+    below += cylinder.length
+  }
+
+  false
+}
+
 pub type Cell = air | waste | protected
 
 // A block as a list of all its cells.
@@ -128,4 +142,14 @@ pub fn random_move(edit rng: random.Rng, low: Int, high: Int, max_tool: Int) -> 
     from,
     to: Point { x: at[3], y: at[4], z: if rng.below(2) == 0 { from.z } else { at[5] } },
   }
+}
+
+// A third of these moves are rapids, and most have a holder, whose cylinders are short and wide.
+pub fn random_held_move(edit rng: random.Rng, low: Int, high: Int, max_tool: Int) -> Move {
+  move = random_move(edit rng, low, high, max_tool)
+  holder = List.filled_by([0, 1, 2, 3, 8][rng.below(5)], _ => {
+    Tool { diameter: 1 + rng.below(2 * max_tool), length: 1 + rng.below(3) }
+  })
+
+  Move { ..move, holder, is_rapid: rng.below(3) == 0 }
 }

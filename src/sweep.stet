@@ -9,7 +9,10 @@ pub type Coordinate = Int where -max_length <= it <= max_length
 pub type Length = Int where 1 <= it <= max_length
 type Offset = Int where -2 * max_length <= it <= 2 * max_length
 
-pub data Point { x: Coordinate, y: Coordinate, z: Coordinate }
+// A holder's cylinders stand on the tool and on each other, so they can be higher than a tool can.
+type Height = Int where -max_length <= it <= (1 + max_holder_cylinders) * max_length
+
+pub data Point { x: Coordinate, y: Coordinate, z: Height }
 
 // An upright cylinder. Its position is the center of its bottom face.
 pub data Tool { diameter: Length, length: Length }
@@ -116,6 +119,19 @@ pub fn Sweep.of(move: Move) -> Sweep? {
     max_across,
     bounds,
   }
+}
+
+// The sweeps of a move's holder, but for the cylinders that reach no cell below `ceiling`.
+pub fn Move.holder_sweeps(self, ceiling: Position) -> List<Sweep> {
+  var sweeps = List<Sweep>(), base: Int = @tool.length
+  for cylinder in @holder {
+    if min(@from.z, @to.z) + base >= ceiling { break }
+    (from, to) = (Point { ..@from, z: @from.z + base }, Point { ..@to, z: @to.z + base })
+    if Sweep.of(Move { tool: cylinder, from, to }) is some(sweep) { sweeps.push(sweep) }
+    base += cylinder.length
+  }
+
+  sweeps
 }
 
 // Rounds down.

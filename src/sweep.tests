@@ -90,3 +90,43 @@ test "a diagonal move skips what's beside it, beyond it, above it and below it" 
 
   expect not sweep.may_touch(cube(50, 50, 10)) and not sweep.may_touch(cube(50, 50, 23))
 }
+
+fn is_held(sweeps: [Sweep], x: Position, y: Position, z: Int) -> Bool {
+  sweeps.any(sweep => sweep.span_at(x, y) is some(span) and span.low <= z < span.high)
+}
+
+test "a holder's cylinders stand on the cutter, and on each other" {
+  holder = [Tool { diameter: 2, length: 5 }, Tool { diameter: 8, length: 2 }]
+  move = Move { tool: cutter, from: point(9, 9, 1), to: point(9, 9, 1), holder }
+  expect move.holder_sweeps(10).map(sweep => sweep.bounds)
+    == [model.box(8, 8, 4, 10, 10, 9), model.box(5, 5, 9, 13, 13, 11)]
+  expect move.holder_sweeps(9).size == 1 and move.holder_sweeps(4).is_empty()
+}
+
+test "a holder reaches the cells that the model says, and no others" (seed: u64) {
+  var rng = random.new(seed)
+  move = model.random_held_move(edit rng, -4, 9, 4)
+  ceiling = rng.below(16)
+  sweeps = move.holder_sweeps(ceiling)
+  for x in 0..8 {
+    for y in 0..8 {
+      for z in 0..ceiling {
+        expect is_held(sweeps, x, y, z) == model.holder_reaches(move, x, y, z)
+      }
+    }
+  }
+}
+
+test "the most extreme holders don't overflow" {
+  (near, far) = (-max_length, max_length)
+  cylinder = Tool { diameter: each(1, far), length: each(1, far / 4, far - 1, far) }
+  (low, high) = (point(near, near, each(near, far)), point(each(near, far), far, far))
+  (from, to) = each((low, high), (high, low))
+  move = Move { tool: cylinder, from, to, holder: List.filled(max_holder_cylinders, cylinder) }
+  sweeps = move.holder_sweeps(far)
+  for xy in [0, far / 2, far - 1] {
+    for z in [0, far / 2, far - 1] {
+      expect is_held(sweeps, xy, xy, z) == model.holder_reaches(move, xy, xy, z)
+    }
+  }
+}
