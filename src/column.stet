@@ -1,7 +1,7 @@
 // The material that stands on one point of the floor, and what a cut does to it.
 part proofs/heights
 
-import ./space { Position, Span, max_length }
+import ./space { Area, Patch, Position, Span, max_length }
 
 pub type Material = waste | protected
 
@@ -121,6 +121,18 @@ pub fn Column.volume(self) -> Volume {
   var volume = Volume {}
   for solid in @solids { volume.add(solid.material.volume(solid.high - solid.low)) }
   volume
+}
+
+// The material in `span`, for a column that stands on this point.
+pub fn Column.patch_in(self, span: Span, x: Position, y: Position) -> Patch {
+  point = Area { x: Span { low: x, high: x + 1 }, y: Span { low: y, high: y + 1 } }
+  var patch = Patch {}
+  for solid in @solids[@solids.partition_point(solid => solid.high <= span.low)..] {
+    heights = span.intersection(Span { low: solid.low, high: solid.high }) else break
+    patch.add(Patch.of(point.with_heights(heights)))
+  }
+
+  patch
 }
 
 // Removes the material in `span`, and returns how much there was.

@@ -99,6 +99,30 @@ pub fn Block.cut(edit self, move: Move) -> Volume {
   removed
 }
 
+// The cells of material that pass the test.
+pub fn Block.cells_where(self, passes: fn(Int, Int, Int) -> Bool) -> List<(Int, Int, Int)> {
+  var found = List<(Int, Int, Int)>()
+  for x in 0..@width {
+    for y in 0..@depth {
+      for z in 0..@height {
+        if @cells[@index(x, y, z)] != :air and passes(x, y, z) { found.push((x, y, z)) }
+      }
+    }
+  }
+
+  found
+}
+
+pub fn box_around(cells: [(Int, Int, Int)]) -> Bounds? {
+  Bounds {
+    x: try span_around(cells.map(cell => cell.0)),
+    y: try span_around(cells.map(cell => cell.1)),
+    z: try span_around(cells.map(cell => cell.2)),
+  }
+}
+
+fn span_around(cells: [Int]) -> Span? { Span { low: try cells.min(), high: (try cells.max()) + 1 } }
+
 pub fn Block.agrees_with(self, x: Int, y: Int, column: Column) -> Bool {
   var cells = List.filled(@height, Cell.air)
   for solid in column.solids {

@@ -2,7 +2,7 @@
 part proofs/counting, proofs/marking
 
 import ./column { Column, Material, Volume }
-import ./space { Area, Bounds, Cell, Position, Span, all_cells, max_length }
+import ./space { Area, Bounds, Cell, Patch, Position, Span, all_cells, max_length, span_between }
 import ./sweep { Move, Sweep }
 
 pub type Page { pub readonly area: Area, pub readonly rows: List<List<Column>> }
@@ -216,6 +216,36 @@ fn cut_row(edit row: List<Column>, row_xs: Span, y: Position, sweep: Sweep) -> V
   }
 
   removed
+}
+
+// The material that any of the sweeps passes through. A cell counts once, however many do.
+pub fn Page.reached_by(self, sweeps: [Sweep]) -> Patch {
+  var patch = Patch {}, reach = sweeps.first()?.bounds else return patch
+  for sweep in sweeps { reach = reach.union(sweep.bounds) }
+  xs = @area.x.intersection(reach.x) else return patch
+  ys = @area.y.intersection(reach.y) else return patch
+  for y in ys.low..ys.high {
+    for x in xs.low..xs.high {
+      column = @column(x, y)
+      if column.top() > reach.z.low { patch.add(reached_in_column(column, x, y, sweeps)) }
+    }
+  }
+
+  patch
+}
+
+fn reached_in_column(column: Column, x: Position, y: Position, sweeps: [Sweep]) -> Patch {
+  // On a ramp, a wide cylinder can reach lower in a column than a narrow one that's below it.
+  var spans = sweeps.filter_map(sweep => sweep.span_at(x, y))
+  spans.sort_by(span => span.low)
+  var patch = Patch {}, counted_to = 0
+  for span in spans {
+    rest = span_between(max(span.low, counted_to), span.high) else continue
+    patch.add(column.patch_in(rest, x, y))
+    counted_to = span.high
+  }
+
+  patch
 }
 
 pub fn Page.halves(take self) -> (Page, Page) {

@@ -39,3 +39,27 @@ test "a page's bounds shrink with its material" {
     expect page.bounds() == left
   }
 }
+
+test "a page finds each cell that a holder reaches, once" (seed: u64) {
+  var rng = random.new(seed)
+  protected = [model.random_box(edit rng, model.box(0, 0, 0, 7, 5, 16))]
+  var page = Page.uncut(model.box(0, 0, 0, 7, 5, 16), protected)
+  var block = model.Block.new(7, 5, 16, protected)
+  for _ in 0..8 {
+    move = model.random_held_move(edit rng, -3, 10, 4)
+    sweeps = move.holder_sweeps(16)
+    cells = block.cells_where((x, y, z) => model.holder_reaches(move, x, y, z))
+    expect page.reached_by(sweeps) == Patch { cells: cells.size, box: model.box_around(cells) }
+
+    if Sweep.of(move) is some(sweep) { _ = page.cut(sweep) }
+    _ = block.cut(move)
+  }
+}
+
+test "material beside a narrow neck isn't reached, though it's in the box" {
+  (wide, neck) = (sweep.Tool { diameter: 8, length: 1 }, sweep.Tool { diameter: 2, length: 3 })
+  at = sweep.Point { x: 0, y: 0, z: 0 }
+  sweeps = Move { tool: wide, from: at, to: at, holder: [wide, neck, wide] }.holder_sweeps(9)
+  expect Page.uncut(model.box(2, 0, 0, 3, 1, 9), []).reached_by(sweeps)
+    == Patch { cells: 2, box: model.box(2, 0, 1, 3, 1, 6) }
+}
