@@ -1,22 +1,43 @@
 // Cuts a batch of moves. The moves are handed down the index, so that each page is read and written
 // at most once, and gets just the moves that may touch it. A column is in one page, and a page
-// takes its moves in the job's order, so each cell goes to the first move that reaches it.
+// takes its moves in the job's order, so each cell goes to the first move that reaches it, and a
+// holder meets just what the moves before it have left.
 part proofs/credit, proofs/remains, proofs/walk
 
 import parallel
 import ./column { Material, Volume }
+import ./crash { Crash }
 import ./index { Contents, Entry }
 import ./packing { Packed }
 import ./page { Page, uncut_at }
 import ./page_file { PageFile, Slots }
-import ./space { Bounds, Cell, all_cells }
+import ./space { Bounds, Cell, Patch, Position, all_cells }
 import ./sweep { Move, Sweep }
 
-// The model after a batch, and what each of its moves removed.
-pub data Outcome { root: Entry?, credits: List<Volume> }
+// What a move removed, and its crash if it had one. Most have none, so a Box keeps this small.
+pub data Effect { removed: Volume = Volume {}, crash: Box<Crash>? = none }
 
-// A move, and its place in the batch.
-data Step { number: Size, sweep: Sweep }
+pub spec fn Effect.of(self, material: Material) -> Int { @removed.of(material) }
+
+// Adds what the same move did in another page.
+fn Effect.add(edit self, other: Effect) {
+  @removed.add(other.removed)
+  crash = other.crash else return
+  @crash = if @crash is some(so_far) { Box.of(so_far.join(crash.value)) } else { crash }
+}
+
+// The model after a batch, and what each of its moves did.
+pub data Outcome { root: Entry?, credits: List<Effect> }
+
+// A move, and its place in the batch. Its holder may be in the block while its cutter is outside.
+data Step { number: Size, cutter: Sweep?, holder: List<Sweep>, is_rapid: Bool, is_rising: Bool }
+
+spec fn Step.cuts(self, cell: Cell) -> Bool { @cutter is some(sweep) and sweep.move.reaches(cell) }
+
+fn Step.may_touch(self, bounds: Bounds) -> Bool {
+  (@cutter is some(sweep) and sweep.may_touch(bounds))
+    or @holder.any(cylinder => cylinder.may_touch(bounds))
+}
 
 spec fn first_move(moves: [Move], cell: Cell) -> Int? {
   moves.find_where(move => move.reaches(cell))
@@ -24,7 +45,7 @@ spec fn first_move(moves: [Move], cell: Cell) -> Int? {
 
 // The position of the first step that reaches a cell.
 spec fn first_step(steps: [read Step], cell: Cell) -> Int? {
-  steps.find_where(step => step.sweep.move.reaches(cell))
+  steps.find_where(step => step.cuts(cell))
 }
 
 // How many of a page's cells of this material the step at `at` is the first to reach.
@@ -80,20 +101,21 @@ pub fn cut(
     }
   }
 
-  steps = steps_of(moves)
+  var credits = List.filled(moves.size, Effect {})
+  entry = root else return Outcome { root, credits }
+  steps = steps_of(moves, ceiling: entry.bounds.z.high)
   var work = Work { steps: [], protected }
   for step in steps { work.steps.push(step) }
   prove work.steps == steps
 
-  var credits = List.filled(moves.size, Volume {})
-  entry = root else return Outcome { root, credits }
   entries = cut_entries([entry], work, pages, edit slots, edit credits)
   proof due_to_moves(entry, work.steps, moves)
   Outcome { root: index.store_root(entries, pages, edit slots), credits }
 }
 
-// Leaves out the moves that are outside every possible block.
-fn steps_of(moves: [Move]) -> List<Step> {
+// Leaves out the moves that are outside every possible block, and the cylinders of a holder that
+// stay above the material, all of which is below `ceiling`.
+fn steps_of(moves: [Move], ceiling: Position) -> List<Step> {
   claim every cell: Cell {
     if cell.is_in_space() { first_number(result, cell) == first_move(moves, cell) }
   }
@@ -106,7 +128,15 @@ fn steps_of(moves: [Move]) -> List<Step> {
       }
     }
 
-    if Sweep.of(move) is some(sweep) { steps.push(Step { number, sweep }) }
+    (cutter, holder) = (Sweep.of(move), move.holder_sweeps(ceiling))
+    if cutter is none and holder.is_empty() { continue }
+    steps.push(Step {
+      number,
+      cutter,
+      holder,
+      is_rapid: move.is_rapid,
+      is_rising: move.to.z > move.from.z,
+    })
   }
 
   steps
@@ -115,10 +145,10 @@ fn steps_of(moves: [Move]) -> List<Step> {
 // Returns none if the bounds prove that every step misses.
 fn Work.within(self, bounds: Bounds) -> Work? {
   // No step that may touch the bounds is dropped, and the steps keep their order.
-  claim (result?.steps else []) == @steps.filter(step => step.sweep.may_touch(bounds))
+  claim (result?.steps else []) == @steps.filter(step => step.may_touch(bounds))
   claim @agrees_within(result, bounds)
 
-  steps = @steps.filter(step => step.sweep.may_touch(bounds))
+  steps = @steps.filter(step => step.may_touch(bounds))
   prove every cell: Cell {
     if bounds.has(cell) { first_number(steps, cell) == first_number(@steps, cell) }
   }
@@ -136,7 +166,7 @@ fn cut_entries(
   work: Work,
   pages: PageFile,
   edit slots: Slots,
-  edit credits: [Volume],
+  edit credits: [Effect],
 ) -> List<Entry> {
   claim credits.size == old credits.size
   claim every contents: Contents {
@@ -200,7 +230,7 @@ fn cut_pages(
   tasks: [PageTask],
   pages: PageFile,
   edit slots: Slots,
-  edit credits: [Volume],
+  edit credits: [Effect],
   edit replacements: [List<Entry>?],
 ) {
   proved require are_pending(tasks, replacements)
@@ -232,8 +262,8 @@ fn cut_pages(
     }
 
     spec before = credits
-    if results[number] is some((removed, parts)) {
-      add_credits(edit credits, task.work.steps, removed)
+    add_credits(edit credits, task.work.steps, results[number].effects)
+    if results[number].parts is some(parts) {
       replacements[task.at] = index.store_pages(parts, pages, edit slots)
     }
 
@@ -242,10 +272,10 @@ fn cut_pages(
   }
 }
 
-fn add_credits(edit credits: [Volume], steps: [read Step], removed: [Volume]) {
-  claim is_added(old credits, credits, steps, removed)
+fn add_credits(edit credits: [Effect], steps: [read Step], effects: [Effect]) {
+  claim is_added(old credits, credits, steps, effects)
 
-  for at, step in steps { credits[step.number].add(removed[at]) }
+  for at, step in steps { credits[step.number].add(effects[at]) }
 }
 
 fn replace_entries(
@@ -268,32 +298,32 @@ fn replace_entries(
   after
 }
 
-// What each step removed from a page, and the pages that are left.
-type PageCut = (List<Volume>, List<Packed>)
+// What each step did in a page, and the pages that are left, which are none if nothing was removed.
+data PageCut { effects: List<Effect>, parts: List<Packed>? }
 
-// Returns none if nothing was removed.
-fn PageTask.run(self, page_size: Int) -> PageCut? {
+fn PageTask.run(self, page_size: Int) -> PageCut {
   claim if succeeds { @is_shared_out(result) and @leaves(result) }
 
   page = @entry.to_page(@stored, @work.protected)
   spec original = page
-  outcome = cut_page(page, @work.steps, page_size)
+  outcome = cut_page(page, @entry.bounds, @work.steps, page_size)
   proof shares_out(self, original, outcome)
   outcome
 }
 
-fn cut_page(take page: Page, steps: [read Step], page_size: Int) -> PageCut? {
+// `bounds` encloses the page's material.
+fn cut_page(take page: Page, bounds: Bounds, steps: [read Step], page_size: Int) -> PageCut {
   // What the steps are credited with and what's stored add up to what the page held.
-  claim if result is some((removed, parts)) {
-    removed.sum(volume => volume.cells) + parts.sum(part => part.cells) == (old page).cells()
+  claim if result.parts is some(parts) {
+    result.effects.sum(effect => effect.removed.cells) + parts.sum(part => part.cells)
+      == (old page).cells()
   }
 
   // Each step gets just the cells that it's the first to reach, of each material.
-  claim if result is some((removed, _)) { removed.size == steps.size }
+  claim result.effects.size == steps.size
   claim every at in 0..steps.size {
     every material: Material {
-      (if result is some((removed, _)) { removed[at].of(material) } else { 0 })
-        == share_of(old page, steps, at, material)
+      result.effects[at].of(material) == share_of(old page, steps, at, material)
     }
   }
 
@@ -301,7 +331,7 @@ fn cut_page(take page: Page, steps: [read Step], page_size: Int) -> PageCut? {
   claim every cell: Cell {
     every material: Material {
       stays = (old page).at(cell) == material and first_step(steps, cell) is none
-      if result is some((_, parts)) {
+      if result.parts is some(parts) {
         packing.copies_in(parts, cell, material) == Int(stays)
       } else {
         stays == ((old page).at(cell) == material)
@@ -309,25 +339,44 @@ fn cut_page(take page: Page, steps: [read Step], page_size: Int) -> PageCut? {
     }
   }
 
-  var removed = List<Volume>()
+  var effects = List<Effect>()
   for done, step in steps {
     // Each step finds the page without the cells that earlier steps reach, so it can't get those.
     invariant is_cut_through(old page, page, steps, done)
-    invariant removed.size == done and every at in 0..done {
+    invariant effects.size == done and every at in 0..done {
       every material: Material {
-        removed[at].of(material) == share_of(old page, steps, at, material)
+        effects[at].of(material) == share_of(old page, steps, at, material)
       }
     }
 
     spec before = page
-    removed.push(page.cut(step.sweep))
+    effects.push(step.apply(edit page, bounds))
     proof cuts_one_more(old page, before, page, steps, done)
   }
 
-  proof if every volume in removed { volume.cells == 0 } {
-    nothing_is_reached(old page, steps, removed)
+  proof if every effect in effects { effect.removed.cells == 0 } {
+    nothing_is_reached(old page, steps, effects)
   }
 
-  if removed.all(volume => volume.cells == 0) { return none }
-  (removed, packing.pack(page, page_size))
+  if effects.all(effect => effect.removed.cells == 0) { return PageCut { effects, parts: none } }
+  PageCut { effects, parts: packing.pack(page, page_size) }
+}
+
+fn Step.apply(self, edit page: Page, bounds: Bounds) -> Effect {
+  // The holder goes ahead on the way up, and the cutter on the way down. On a level move, they
+  // reach none of the same cells.
+  var removed = Volume {}, rapid = Patch {}, hit = Patch {}
+  if @is_rising { hit = @hits_in(page, bounds) }
+  if @cutter is some(sweep) {
+    if @is_rapid { rapid = page.reached_by([sweep]) }
+    removed = page.cut(sweep)
+  }
+
+  if not @is_rising { hit = @hits_in(page, bounds) }
+  Effect { removed, crash: Crash.of(rapid, hit).map(crash => Box.of(crash)) }
+}
+
+// A wide cylinder that passes over the page is left out, so that its columns aren't visited.
+fn Step.hits_in(self, page: Page, bounds: Bounds) -> Patch {
+  page.reached_by(@holder.filter(cylinder => cylinder.may_touch(bounds)))
 }

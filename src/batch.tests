@@ -17,6 +17,14 @@ fn Bench.new(block: Bounds, protected: [Bounds] = []) -> Bench {
 }
 
 fn Bench.run(edit self, moves: [Move]) -> List<Volume> {
+  @effects_of(moves).map(effect => effect.removed)
+}
+
+fn Bench.crashes(edit self, moves: [Move]) -> List<Crash?> {
+  @effects_of(moves).map(effect => effect.crash?.value)
+}
+
+fn Bench.effects_of(edit self, moves: [Move]) -> List<Effect> {
   outcome = cut(@root, moves, @stock.protected, @pages, edit @slots)
   @root = outcome.root
   @slots.recycle()
@@ -122,4 +130,74 @@ test "the file stops growing when the same pages are cut again and again" {
   }
 
   expect sizes[49] == sizes[5]
+}
+
+test "batches of any size give each move the model's crash, and remove what bare moves do" (
+  seed: u64,
+) {
+  var rng = random.new(seed)
+  (width, depth, height) = (1 + rng.below(24), 1 + rng.below(24), 1 + rng.below(16))
+  bounds = model.box(0, 0, 0, width, depth, height)
+  protected = List.filled_by(rng.below(4), _ => model.random_box(edit rng, bounds))
+  moves = List.filled_by(rng.below(16), _ => model.random_held_move(edit rng, -8, 20, 7))
+  var bench = Bench.new(bounds, protected), block = model.Block.new(width, depth, height, protected)
+  for batch in moves.chunks(1 + rng.below(16)) {
+    for at, effect in bench.effects_of(batch) {
+      move = batch[at]
+      expect effect.crash?.value == block.crash(move)
+      expect effect.removed == block.cut(Move { tool: move.tool, from: move.from, to: move.to })
+    }
+
+    expect (bench.root?.cells else 0) == block.remaining()
+  }
+}
+
+// A cutter that's 2 long, with a shank as wide that's 3 long, above the block's corner.
+fn plunge(from: Int, to: Int) -> Move {
+  Move {
+    tool: Tool { diameter: 2, length: 2 },
+    from: Point { x: 0, y: 0, z: from },
+    to: Point { x: 0, y: 0, z: to },
+    holder: [Tool { diameter: 2, length: 3 }],
+  }
+}
+
+fn post_crash(rapid: Int, holder: Int, low: Position, high: Position) -> Crash {
+  Crash { rapid, holder, box: model.box(0, 0, low, 1, 1, high) }
+}
+
+test "a shank follows its cutter down, but goes ahead of it on the way up" {
+  (move, crash) = each<(Move, Crash?)>(
+    (plunge(20, 1), none),
+    (Move { ..plunge(20, 1), is_rapid: true }, post_crash(9, 0, 1, 10)),
+    (plunge(1, 20), post_crash(0, 7, 3, 10)),
+    (Move { ..plunge(1, 20), is_rapid: true }, post_crash(9, 7, 1, 10)),
+    (plunge(3, 1), post_crash(0, 3, 5, 8)),
+  )
+
+  var bench = Bench.new(model.box(0, 0, 0, 1, 1, 10))
+  expect bench.crashes([move]) == [crash]
+}
+
+test "a holder hits the same cells again, until a move removes them" {
+  var bench = Bench.new(model.box(0, 0, 0, 1, 1, 10))
+  hit = some(post_crash(0, 3, 3, 6))
+  expect bench.crashes([plunge(1, 1), plunge(1, 1), plunge(20, 1), plunge(1, 1)])
+    == [hit, hit, none, none]
+}
+
+test "a holder hits the block while its cutter is below it, and no page is written" {
+  var bench = Bench.new(model.box(0, 0, 0, 64, 64, 10))
+  move = Move { ..plunge(-3, -3), holder: [Tool { diameter: 200, length: 3 }] }
+  expect bench.crashes([move])
+    == [Crash { rapid: 0, holder: 8192, box: model.box(0, 0, 0, 64, 64, 2) }]
+  expect Disk.write_at.calls.is_empty()
+}
+
+test "a wide holder that stays above the material reads no page" {
+  var bench = Bench.new(model.box(0, 0, 0, 64, 64, 20))
+  _ = bench.run([level(200, 20, 0, 0, 64, 64, 10)])
+  reads = Disk.read_at.calls.size
+  move = Move { ..level(2, 5, -3, 0, -3, 64, 5), holder: [Tool { diameter: 200, length: 9 }] }
+  expect bench.crashes([move]) == [none] and Disk.read_at.calls.size == reads
 }

@@ -1,6 +1,7 @@
 // A slow and obvious model of the rules, for tests. It shares no code with the engine.
 import random
 import ./column { Column, Volume }
+import ./crash { Crash }
 import ./space { Bounds, Position, Span }
 import ./sweep { Move, Point, Tool }
 
@@ -97,6 +98,16 @@ pub fn Block.cut(edit self, move: Move) -> Volume {
   }
 
   removed
+}
+
+// The crash that a move would have, if it came next.
+pub fn Block.crash(self, move: Move) -> Crash? {
+  rapid = @cells_where((x, y, z) => move.is_rapid and reaches(move, x, y, z))
+  hit = @cells_where((x, y, z) => {
+    holder_reaches(move, x, y, z) and not (move.to.z < move.from.z and reaches(move, x, y, z))
+  })
+
+  Crash { rapid: rapid.size, holder: hit.size, box: try box_around(rapid + hit) }
 }
 
 // The cells of material that pass the test.

@@ -158,7 +158,7 @@ fn Cutter.commit(edit self, pending: Pending, job_hash: u64) {
       and hash == job_hash
       and logged.size == done.credits.size
       and every at, credit in logged {
-        credit.volume() == done.credits[at] and pending.lines.get(at) == credit.line
+        credit.volume() == done.credits[at].removed and pending.lines.get(at) == credit.line
       }
   }
 
@@ -172,8 +172,8 @@ fn Cutter.commit(edit self, pending: Pending, job_hash: u64) {
   credits = List.filled_by(pending.moves.size, at => {
     Credit {
       line: pending.lines[at],
-      cells: outcome.credits[at].cells,
-      protected: outcome.credits[at].protected,
+      cells: outcome.credits[at].removed.cells,
+      protected: outcome.credits[at].removed.protected,
     }
   })
 

@@ -10,34 +10,34 @@ spec fn is_cut_through(original: Page, page: Page, steps: [read Step], done: Int
 }
 
 proof fn cuts_one_more(original: Page, before: Page, after: Page, steps: [read Step], done: Int) {
-  spec move = steps[done].sweep.move
+  spec step = steps[done]
 
   require 0 <= done < steps.size,
     is_cut_through(original, before, steps, done),
     after.area == before.area
   require every cell: Cell {
-    after.at(cell) == if move.reaches(cell) { none } else { before.at(cell) }
+    after.at(cell) == if step.cuts(cell) { none } else { before.at(cell) }
   }
 
   claim is_cut_through(original, after, steps, done + 1)
   claim every material: Material {
-    all_cells().count(cell => before.at(cell) == material and move.reaches(cell))
+    all_cells().count(cell => before.at(cell) == material and step.cuts(cell))
       == share_of(original, steps, done, material)
   }
 }
 
-proof fn nothing_is_reached(page: Page, steps: [read Step], removed: [Volume]) {
-  require removed.size == steps.size, every volume in removed { volume.cells == 0 }
+proof fn nothing_is_reached(page: Page, steps: [read Step], effects: [Effect]) {
+  require effects.size == steps.size, every effect in effects { effect.removed.cells == 0 }
   require every at in 0..steps.size {
     every material: Material {
-      removed[at].of(material) == share_of(page, steps, at, material)
+      effects[at].of(material) == share_of(page, steps, at, material)
     }
   }
 
   claim every at in 0..steps.size {
     every material: Material { share_of(page, steps, at, material) == 0 }
   } by {
-    prove removed[at].of(:waste) >= 0 and removed[at].of(:protected) >= 0
+    prove effects[at].of(:waste) >= 0 and effects[at].of(:protected) >= 0
   }
 
   claim every cell: Cell { page.at(cell) is none or first_step(steps, cell) is none } by {

@@ -93,26 +93,29 @@ spec fn keeps_others(tasks: [PageTask], before: [List<Entry>?], after: [List<Ent
 }
 
 // Whether the outcome holds what the task's steps leave of its page.
-spec fn PageTask.leaves(self, outcome: PageCut?) -> Bool {
+spec fn PageTask.leaves(self, outcome: PageCut) -> Bool {
   opaque
   every contents: Contents {
     every cell: Cell {
       every material: Material {
         if @is_sound(contents) {
           had = contents.copies(@entry, cell, material)
-          (if outcome is some((_, parts)) { packing.copies_in(parts, cell, material) } else { had })
-            == if first_step(@work.steps, cell) is none { had } else { 0 }
+          (if outcome.parts is some(parts) {
+            packing.copies_in(parts, cell, material)
+          } else {
+            had
+          }) == if first_step(@work.steps, cell) is none { had } else { 0 }
         }
       }
     }
   }
 }
 
-proof fn page_is_left(task: PageTask, outcome: PageCut?, replacement: List<Entry>?) {
-  require task.leaves(outcome), (outcome is none) == (replacement is none)
+proof fn page_is_left(task: PageTask, outcome: PageCut, replacement: List<Entry>?) {
+  require task.leaves(outcome), (outcome.parts is none) == (replacement is none)
   claim every contents: Contents {
     if task.is_sound(contents)
-        and (if outcome is some((_, parts)) {
+        and (if outcome.parts is some(parts) {
           contents.are_parts(replacement else [], parts)
         } else {
           true

@@ -50,8 +50,8 @@ spec fn Work.agrees_within(self, local: Work?, bounds: Bounds) -> Bool {
 // Whether the credits have gained all that's due from the entries, but for the waiting tasks' part.
 spec fn is_credited(
   contents: Contents,
-  before: [Volume],
-  after: [Volume],
+  before: [Effect],
+  after: [Effect],
   entries: [Entry],
   steps: [read Step],
   waiting: [PageTask],
@@ -73,7 +73,7 @@ spec fn is_credited(
 }
 
 // Whether the credits have gained all that's due from the tasks.
-spec fn is_paid(contents: Contents, before: [Volume], after: [Volume], tasks: [PageTask]) -> Bool {
+spec fn is_paid(contents: Contents, before: [Effect], after: [Effect], tasks: [PageTask]) -> Bool {
   after.size == before.size and every number in 0..after.size {
     every material: Material {
       after[number].of(material)
@@ -83,36 +83,32 @@ spec fn is_paid(contents: Contents, before: [Volume], after: [Volume], tasks: [P
 }
 
 // What the steps that have this number removed.
-spec fn total_for(steps: [read Step], removed: [Volume], number: Int, material: Material) -> Int {
+spec fn total_for(steps: [read Step], effects: [Effect], number: Int, material: Material) -> Int {
   last = steps.last() else return 0
-  total_for(steps[..steps.size - 1], removed, number, material)
-    + if last.number == number and removed.get(steps.size - 1) is some(volume) {
-      volume.of(material)
+  total_for(steps[..steps.size - 1], effects, number, material)
+    + if last.number == number and effects.get(steps.size - 1) is some(effect) {
+      effect.of(material)
     } else {
       0
     }
 }
 
-spec fn is_added(before: [Volume], after: [Volume], steps: [read Step], removed: [Volume]) -> Bool {
+spec fn is_added(before: [Effect], after: [Effect], steps: [read Step], effects: [Effect]) -> Bool {
   after.size == before.size and every number in 0..after.size {
     every material: Material {
       after[number].of(material)
-        == before[number].of(material) + total_for(steps, removed, number, material)
+        == before[number].of(material) + total_for(steps, effects, number, material)
     }
   }
 }
 
-spec fn removed_by(outcome: PageCut?) -> [Volume] {
-  if outcome is some((removed, _)) { removed } else { [] }
-}
-
-spec fn PageTask.is_shared_out(self, outcome: PageCut?) -> Bool {
+spec fn PageTask.is_shared_out(self, outcome: PageCut) -> Bool {
   opaque
   every contents: Contents {
     if @is_sound(contents) {
       every number: Int {
         every material: Material {
-          total_for(@work.steps, removed_by(outcome), number, material)
+          total_for(@work.steps, outcome.effects, number, material)
             == @due(contents, number, material)
         }
       }
@@ -146,18 +142,18 @@ proof fn due_to_moves(entry: Entry, steps: [read Step], moves: [Move]) {
 proof fn shares_add_up(
   page: Page,
   steps: [read Step],
-  removed: [Volume],
+  effects: [Effect],
   done: Int,
   number: Int,
   material: Material,
 ) {
   require 0 <= done <= steps.size
   require every at in 0..steps.size {
-    (removed.get(at)?.of(material) else 0) == share_of(page, steps, at, material)
+    (effects.get(at)?.of(material) else 0) == share_of(page, steps, at, material)
   }
 
   decreases done
-  claim total_for(steps[..done], removed, number, material) == all_cells().count(cell => {
+  claim total_for(steps[..done], effects, number, material) == all_cells().count(cell => {
     page.at(cell) == material
       and first_step(steps, cell) is some(at)
       and at < done
@@ -165,7 +161,7 @@ proof fn shares_add_up(
   })
 
   if done > 0 {
-    shares_add_up(page, steps, removed, done - 1, number, material)
+    shares_add_up(page, steps, effects, done - 1, number, material)
   }
 }
 
@@ -173,7 +169,7 @@ proof fn page_is_due(
   contents: Contents,
   task: PageTask,
   page: Page,
-  removed: [Volume],
+  effects: [Effect],
   number: Int,
   material: Material,
 ) {
@@ -181,15 +177,15 @@ proof fn page_is_due(
 
   require contents.is_page(task.entry, page)
   require every at in 0..steps.size {
-    (removed.get(at)?.of(material) else 0) == share_of(page, steps, at, material)
+    (effects.get(at)?.of(material) else 0) == share_of(page, steps, at, material)
   }
 
-  claim total_for(steps, removed, number, material) == task.due(contents, number, material)
+  claim total_for(steps, effects, number, material) == task.due(contents, number, material)
 
-  shares_add_up(page, steps, removed, steps.size, number, material)
+  shares_add_up(page, steps, effects, steps.size, number, material)
 }
 
-proof fn shares_out(task: PageTask, page: Page, outcome: PageCut?) {
+proof fn shares_out(task: PageTask, page: Page, outcome: PageCut) {
   spec steps = task.work.steps
 
   require every contents: Contents {
@@ -198,7 +194,7 @@ proof fn shares_out(task: PageTask, page: Page, outcome: PageCut?) {
 
   require every at in 0..steps.size {
     every material: Material {
-      (removed_by(outcome).get(at)?.of(material) else 0) == share_of(page, steps, at, material)
+      (outcome.effects.get(at)?.of(material) else 0) == share_of(page, steps, at, material)
     }
   }
 
@@ -208,31 +204,27 @@ proof fn shares_out(task: PageTask, page: Page, outcome: PageCut?) {
     every number: Int {
       every material: Material {
         if task.is_sound(contents) {
-          total_for(steps, removed_by(outcome), number, material)
+          total_for(steps, outcome.effects, number, material)
             == task.due(contents, number, material)
         }
       }
     }
   } by {
-    page_is_due(contents, task, page, removed_by(outcome), number, material)
+    page_is_due(contents, task, page, outcome.effects, number, material)
   }
 }
 
 proof fn pays(
-  start: [Volume],
-  before: [Volume],
-  after: [Volume],
+  start: [Effect],
+  before: [Effect],
+  after: [Effect],
   tasks: [PageTask],
-  outcome: PageCut?,
+  outcome: PageCut,
 ) {
   spec (done, task) = (tasks[..tasks.size - 1], tasks[tasks.size - 1])
 
   require tasks.size > 0, task.is_shared_out(outcome)
-  require if outcome is some((removed, _)) {
-    is_added(before, after, task.work.steps, removed)
-  } else {
-    after == before
-  }
+  require is_added(before, after, task.work.steps, outcome.effects)
 
   claim every contents: Contents {
     if task.is_sound(contents) and is_paid(contents, start, before, done) {
@@ -241,9 +233,6 @@ proof fn pays(
   }
 
   unfold task.is_shared_out(outcome)
-  prove every number: Int {
-    every material: Material { total_for(task.work.steps, [], number, material) == 0 }
-  }
 }
 
 proof fn due_within(contents: Contents, entry: Entry, work: Work, local: Work?) {
@@ -305,7 +294,7 @@ proof fn due_adds_up(
 
 // Each of the rest is one way for `cut_entries` to deal with the last of the entries so far.
 
-proof fn skips(start: [Volume], now: [Volume], entries: [Entry], work: Work, tasks: [PageTask]) {
+proof fn skips(start: [Effect], now: [Effect], entries: [Entry], work: Work, tasks: [PageTask]) {
   spec (done, entry) = (entries[..entries.size - 1], entries[entries.size - 1])
 
   require entries.size > 0, work.agrees_within(none, entry.bounds)
@@ -330,9 +319,9 @@ proof fn narrows(entry: Entry, work: Work, local: Work, children: [Entry]) {
 }
 
 proof fn descends(
-  start: [Volume],
-  before: [Volume],
-  after: [Volume],
+  start: [Effect],
+  before: [Effect],
+  after: [Effect],
   entries: [Entry],
   work: Work,
   local: Work,
@@ -365,7 +354,7 @@ proof fn descends(
   }
 }
 
-proof fn defers(start: [Volume], now: [Volume], entries: [Entry], work: Work, tasks: [PageTask]) {
+proof fn defers(start: [Effect], now: [Effect], entries: [Entry], work: Work, tasks: [PageTask]) {
   spec (done, entry) = (entries[..entries.size - 1], entries[entries.size - 1])
   spec (waiting, task) = (tasks[..tasks.size - 1], tasks[tasks.size - 1])
 
@@ -391,9 +380,9 @@ proof fn defers(start: [Volume], now: [Volume], entries: [Entry], work: Work, ta
 }
 
 proof fn settles(
-  start: [Volume],
-  before: [Volume],
-  after: [Volume],
+  start: [Effect],
+  before: [Effect],
+  after: [Effect],
   entries: [Entry],
   steps: [read Step],
   tasks: [PageTask],
