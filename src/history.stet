@@ -2,6 +2,7 @@
 // effect at the moment that its record is logged.
 import bytes { Bytes }
 import ./column { Volume }
+import ./crash { Crash }
 import ./damage { Damaged }
 import ./index { Entry }
 import ./log_file { LogFile }
@@ -15,13 +16,14 @@ pub data Progress {
   moves: Size = 0,
   job_hash: u64 = 0,  // The hash of those moves.
   removed: Volume = Volume {},
+  crashes: Size = 0,  // How many of those moves crashed.
   root: Entry?,
 }
 
 pub fn Progress.remaining(self) -> Int { @root?.cells else 0 }
 
-// What one move removed, and the line of the job that it was on.
-pub data Credit { line: Int, cells: Int, protected: Int }
+// What one move removed, its crash if it had one, and the line of the job that it was on.
+pub data Credit { line: Int, cells: Int, protected: Int, crash: Box<Crash>? = none }
 
 pub fn Credit.volume(self) -> Volume { Volume { cells: @cells, protected: @protected } }
 
@@ -80,6 +82,7 @@ pub fn History.record(edit self, credits: [Credit], job_hash: u64, root: Entry?)
     @progress.moves == was.moves + credits.size
       and @progress.removed.cells == cells
       and @progress.removed.protected == protected
+      and @progress.crashes == was.crashes + credits.count(credit => credit.crash is not none)
       and @progress.job_hash == job_hash
       and @progress.root == root
       and every LogFile.append(_, record) returned _done {
@@ -89,6 +92,7 @@ pub fn History.record(edit self, credits: [Credit], job_hash: u64, root: Entry?)
 
   var progress = Progress { ..@progress, moves: @progress.moves + credits.size, job_hash, root }
   for credit in credits { progress.removed.add(credit.volume()) }
+  progress.crashes += credits.count(credit => credit.crash is not none)
 
   // The two sides are counted separately: one by the cuts, and the other from what the pages hold.
   if progress.removed.cells + progress.remaining() != @setup.stock.cells() {

@@ -60,10 +60,10 @@ test "a batch whose volumes don't add up to the original panics, and isn't logge
 }
 
 // Verifies a workpiece whose log has a batch with a good checksum, but that nothing has checked.
-fn problem_with(progress: Progress) -> Text {
+fn problem_with(progress: Progress, credits: [Credit] = two_credits()) -> Text {
   create_workpiece()
   var history = open_to_add()
-  history.log.append(bytes.encode(Record.batch(progress, two_credits())))
+  history.log.append(bytes.encode(Record.batch(progress, credits)))
   Workpiece.open("w").verify() catch Damaged(damage) { return damage.problem }
   "none"
 }
@@ -74,11 +74,20 @@ test "verifying finds totals that aren't those of the moves" {
   progress = each(
     Progress { ..true_progress(), moves: 1 },
     Progress { ..true_progress(), moves: 3 },
+    Progress { ..true_progress(), crashes: 1 },
     Progress { ..true_progress(), removed: Volume { cells: 9, protected: 1 } },
     Progress { ..true_progress(), removed: Volume { cells: 8, protected: 0 } },
   )
 
   expect problem_with(progress) == "the moves in the log don't add up to its totals"
+}
+
+test "verifying accepts just the true number of crashed moves" {
+  crash = Box.of(Crash { rapid: 5, holder: 2, box: model.box(0, 0, 8, 2, 2, 10) })
+  credits = two_credits().map(credit => Credit { ..credit, crash })
+  crashes = each(0..4)
+  expect problem_with(Progress { ..true_progress(), crashes }, credits)
+    == if crashes == 2 { "none" } else { "the moves in the log don't add up to its totals" }
 }
 
 test "verifying finds material that's lost or gained" {

@@ -49,19 +49,20 @@ NewOptions is cli.Cli
 CutOptions is cli.Cli
 ReportOptions is cli.Cli
 
-const exit_cut_protected: u8 = 1
+const exit_harmful_job: u8 = 1
 const exit_refused: u8 = 2
 const exit_damaged: u8 = 3
 
 fn status_text(history: History) -> Text {
   progress = history.progress
+  crashes = if progress.crashes > 0 { "crashes {progress.crashes}\n" } else { "" }
   """
     moves {progress.moves}
     original {history.setup.stock.cells()}
     removed {progress.removed.cells}
     remaining {progress.remaining()}
     protected-removed {progress.removed.protected}
-
+    {crashes}
     """
 }
 
@@ -72,10 +73,16 @@ fn print_report(history: History, options: ReportOptions, print: fn([u8]) fails 
 }
 
 fn run(command: Command, print: fn([u8]) fails io.Error) -> u8 {
-  // Whatever its options, `cut` gives 1 just if some move so far has cut protected material.
+  // Whatever its options, `cut` gives 1 just if some move so far has cut protected material or
+  // crashed.
   claim if succeeds and command is :cut(_, _, _) {
     any workpiece.cut(_, _, _, _) returned history {
-      result == if history.progress.removed.protected > 0 { 1 } else { 0 }
+      result
+        == if history.progress.removed.protected > 0 or history.progress.crashes > 0 {
+          1
+        } else {
+          0
+        }
     }
   }
 
@@ -87,7 +94,8 @@ fn run(command: Command, print: fn([u8]) fails io.Error) -> u8 {
     :cut(folder, job, options) => {
       history = workpiece.cut(folder.path(), job.path(), options.batch, options.through)
       print(status_text(history))
-      if history.progress.removed.protected > 0 { return exit_cut_protected }
+      progress = history.progress
+      if progress.removed.protected > 0 or progress.crashes > 0 { return exit_harmful_job }
     }
     :status(folder) => print(status_text(workpiece.read_history(folder.path())))
     :report(folder, options) => print_report(workpiece.read_history(folder.path()), options, print)

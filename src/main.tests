@@ -712,6 +712,84 @@ test "an older end that falls inside a later record is damage, and nothing is lo
   })
 }
 
+const crash_stock = "block 40 30 20\nprotect 0 0 0 40 22 4\nprotect 28 10 0 34 20 20\n"
+
+// Six moves that are safe, five in which the chuck hits the block, and a rapid up through its
+// floor.
+const crash_job = """
+  tool 4 6
+  holder 4 3
+  holder 12 10
+  place 10 15 30
+  rapid 10 15 20
+  move 10 15 14
+  move 20 15 14
+  move 20 15 20
+  rapid 24 6 20
+  move 24 6 11
+  move 24 15 11
+  move 24 15 10
+  move 24 15 10
+  move 24 10 11
+  rapid 24 10 30
+  place -5 25 -2
+  tool 2 5
+  rapid 3 25 -2
+
+  """
+
+// Starts with the safe moves of that job cut, in the folder w.
+fn with_crash_job(scene: fn()) {
+  with_files(() => {
+    write_file("job", crash_job)
+    expect run_on("new w --page-size 256", crash_stock) == CommandResult {}
+    expect run_command("cut w job --through 6") == CommandResult { stdout: tall_status(6, 420, 0) }
+    scene()
+  })
+}
+
+test "crashes are counted in the totals, and give exit code 1 from then on" with scenarios {
+  with_crash_job(() => {
+    totals = "{tall_status(12, 718, 0)}crashes 6\n"
+    for options in ["--batch {each(1, 4, 100)}", "", "--through 0"] {
+      expect run_command("cut w job {options}") == CommandResult { exit_code: 1, stdout: totals }
+    }
+
+    expect run_command("status w") == CommandResult { stdout: totals }
+    expect run_command("verify w") == CommandResult { stdout: "ok\n" }
+    expect run_command("column w 24 15").stdout == "0 4 protected\n4 10 waste\n17 20 waste\n"
+  })
+}
+
+test "a job is refused if a move that's been cut has another holder, or has changed its kind"
+    with scenarios {
+  with_crash_job(() => {
+    (line, changed) = each(
+      ("holder 12 10", "holder 12 9"),
+      ("holder 12 10", ""),
+      ("move 20 15 14", "holder 1 1\nmove 20 15 14"),
+      ("move 20 15 14", "tool 4 6\nmove 20 15 14"),
+      ("rapid 24 6 20", "move 24 6 20"),
+      ("move 24 6 11", "rapid 24 6 11"),
+    )
+
+    expect run_on("cut w", crash_job.replace(line, changed))
+      == refusal("the job doesn't begin with the moves that have been cut already")
+    expect run_command("status w").stdout == tall_status(6, 420, 0)
+  })
+}
+
+test "a job stops just before a bad holder, and resumes once it's mended" with scenarios {
+  with_crash_job(() => {
+    expect run_on(
+      "cut w --batch 2",
+      crash_job.replace("move 24 10 11", "holder 20 5 1\nmove 24 10 11"),
+    ) == refusal("line 14: expected 'holder DIAMETER LENGTH'")
+    expect moves_done("w") == 9 and run_command("status w").stdout.ends_with("crashes 3\n")
+    expect run_command("cut w job").stdout == "{tall_status(12, 718, 0)}crashes 6\n"
+  })
+}
+
 table Concurrent | arguments: Str {
   cut            | "cut w job"
   cut_part       | "cut w job --through 2"

@@ -77,7 +77,7 @@ pub fn Workpiece.column(self, x: Position, y: Position) -> Column {
   root.find_column(x, y, @pages, stock) else Column.new()
 }
 
-// Recounts the material in every page and the credit of every move.
+// Recounts the material in every page and the credit and the crash of every move.
 pub fn Workpiece.verify(self) {
   (stock, progress) = (@history.setup.stock, @history.progress)
   var protected_in_pages = 0
@@ -90,13 +90,14 @@ pub fn Workpiece.verify(self) {
     }
   }
 
-  var moves = 0, removed = Volume {}
+  var moves = 0, crashes = 0, removed = Volume {}
   @history.each_credit((number, credit) => {
     moves = number
+    if credit.crash is not none { crashes += 1 }
     removed.add(credit.volume())
   })
 
-  if moves != progress.moves or removed != progress.removed {
+  if moves != progress.moves or crashes != progress.crashes or removed != progress.removed {
     fail Damaged { problem: "the moves in the log don't add up to its totals" }
   }
 
@@ -158,7 +159,9 @@ fn Cutter.commit(edit self, pending: Pending, job_hash: u64) {
       and hash == job_hash
       and logged.size == done.credits.size
       and every at, credit in logged {
-        credit.volume() == done.credits[at].removed and pending.lines.get(at) == credit.line
+        credit.volume() == done.credits[at].removed
+          and credit.crash == done.credits[at].crash
+          and pending.lines.get(at) == credit.line
       }
   }
 
@@ -174,6 +177,7 @@ fn Cutter.commit(edit self, pending: Pending, job_hash: u64) {
       line: pending.lines[at],
       cells: outcome.credits[at].removed.cells,
       protected: outcome.credits[at].removed.protected,
+      crash: outcome.credits[at].crash,
     }
   })
 
