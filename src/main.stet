@@ -26,6 +26,7 @@ type Command =
   | cut(folder: cli.File, job: cli.File, CutOptions)    // run a job, or resume it
   | status(folder: cli.File)                            // print the totals so far
   | report(folder: cli.File, ReportOptions)             // print what each move removed
+  | crashes(folder: cli.File)                           // print each move that crashed
   | verify(folder: cli.File)                            // read every page, and recount the totals
   | column(folder: cli.File, x: Position, y: Position)  // print the material above one point
 
@@ -72,6 +73,14 @@ fn print_report(history: History, options: ReportOptions, print: fn([u8]) fails 
   })
 }
 
+fn print_crashes(history: History, print: fn([u8]) fails io.Error) {
+  history.each_credit((number, credit) => if credit.crash is some(crash) {
+    (x, y, z) = (crash.box.x, crash.box.y, crash.box.z)
+    print("move {number} line {credit.line} rapid {crash.rapid} holder {crash.holder} ")
+    print("box {x.low} {y.low} {z.low} {x.high} {y.high} {z.high}\n")
+  })
+}
+
 fn run(command: Command, print: fn([u8]) fails io.Error) -> u8 {
   // Whatever its options, `cut` gives 1 just if some move so far has cut protected material or
   // crashed.
@@ -99,6 +108,7 @@ fn run(command: Command, print: fn([u8]) fails io.Error) -> u8 {
     }
     :status(folder) => print(status_text(workpiece.read_history(folder.path())))
     :report(folder, options) => print_report(workpiece.read_history(folder.path()), options, print)
+    :crashes(folder) => print_crashes(workpiece.read_history(folder.path()), print)
     :verify(folder) => {
       Workpiece.open(folder.path()).verify()
       print("ok\n")

@@ -1,4 +1,5 @@
 // These tests run the real main on a simulated machine.
+import codec
 import random
 import server/scenarios {
   CommandResult, check_all_or_nothing, check_concurrent, power_loss, read_file_bytes, remove_file,
@@ -57,6 +58,7 @@ test "mistakes are refused" with scenarios {
     expect run_command("new v bad") == refusal("line 2: expected 'protect X0 Y0 Z0 X1 Y1 Z1'")
     expect run_command("new v nothing") == refusal("\"nothing\": no such file or folder")
     expect run_command("status v") == refusal("there's no workpiece in that folder")
+    expect run_command("crashes v") == refusal("there's no workpiece in that folder")
     expect run_command("new w stock") == refusal("that folder already has a workpiece")
     expect run_command("column w 40 0") == refusal("that point is outside the block")
     expect run_command("new v stock --page-size 255").exit_code == 2
@@ -561,7 +563,7 @@ test "damage to a finished job's last record doesn't bring material back" with s
   with_workpiece(() => {
     _ = run_command("cut w job")
     flip_bit("w/block.log", (read_file_bytes("w/block.log") else []).size - 40)
-    for command in ["status w", "report w", "verify w", "column w 0 0", "cut w job"] {
+    for command in ["status w", "report w", "crashes w", "verify w", "column w 0 0", "cut w job"] {
       expect run_command(command) is CommandResult { exit_code: 3, stdout: "", .. }
     }
   })
@@ -594,7 +596,7 @@ test "a workpiece that has lost a file is damaged" with scenarios {
   })
 }
 
-const reads: List<Text> = ["status w", "report w", "verify w", "column w 20 15"]
+const reads: List<Text> = ["status w", "report w", "crashes w", "verify w", "column w 20 15"]
 
 // What can befall a file. A place is in thousandths of the file's size.
 type Harm = lost | cut_short(Place) | changed(Place) | zeroed_from(Place)
@@ -758,6 +760,60 @@ test "crashes are counted in the totals, and give exit code 1 from then on" with
     expect run_command("status w") == CommandResult { stdout: totals }
     expect run_command("verify w") == CommandResult { stdout: "ok\n" }
     expect run_command("column w 24 15").stdout == "0 4 protected\n4 10 waste\n17 20 waste\n"
+  })
+}
+
+const crash_list = """
+  move 7 line 11 rapid 0 holder 108 box 22 7 17 26 17 20
+  move 8 line 12 rapid 0 holder 122 box 19 9 17 30 21 20
+  move 9 line 13 rapid 0 holder 122 box 19 9 17 30 21 20
+  move 10 line 14 rapid 0 holder 188 box 18 7 17 30 21 20
+  move 11 line 15 rapid 36 holder 36 box 22 8 17 26 12 20
+  move 12 line 18 rapid 24 holder 0 box 0 24 0 4 26 3
+
+  """
+
+test "each crash is listed with its move, its line, its cells and its box" with scenarios {
+  with_crash_job(() => {
+    expect run_command("crashes w") == CommandResult {}
+    _ = run_command("cut w job --batch {each(1, 4, 100)}")
+    expect run_command("crashes w") == CommandResult { stdout: crash_list }
+  })
+}
+
+// The log that the last build before holders left, for a plunge into a block of 4 x 2 x 10 cells.
+const old_log = """
+  4900000000000000c1564582994165e9826e56296c83a1ac8badf8b282d0252084000a82d0252084000482d025208400
+  02a103a1ac8badf8b282d0252084000182d0252084000482d0252084000219000101a81445b2bcbbc164000000000000
+  00c2f8c5843407b82e5fbc2cc00183f8127c535e971848c11deb8387abd8f4fcfa1f6a0591038e84a8564100181883a1
+  ac8badf8b282d0252084000a82d0252084000482d025208400021f983f6fe3d1612cbe82f812296c0800a103fc01f812
+  296c030800dbd55681384ae2fe
+  """
+
+fn from_hex(digits: Str) -> List<u8> {
+  codec.from_hex(digits.replace("\n", "")) else panic("the digits are hex")
+}
+
+test "a workpiece from before holders opens, and resumes with holders and rapids" with scenarios {
+  with_files(() => {
+    write_file("w/block.log", from_hex(old_log))
+    write_file("w/block.log.end", from_hex("0800000000000000cd0000000000000034b9cf520b3a72fa"))
+    page = from_hex("02020003000e02020003001202020003000e020200030012")
+    write_file("w/block.pages", page + List.filled(256 - page.size, u8(0)))
+    expect run_command("status w") == CommandResult {
+      stdout: "moves 1\noriginal 80\nremoved 8\nremaining 72\nprotected-removed 0\n",
+    }
+
+    expect run_command("crashes w") == CommandResult {}
+
+    expect run_on(
+      "cut w",
+      "tool 2 2\nplace 1 1 12\nmove 1 1 8\nholder 6 9\nrapid 1 1 7\n",
+    ).exit_code == 1
+    expect run_command("report w").stdout
+      == "move 1 line 3 removed 8 protected 0\nmove 2 line 5 removed 4 protected 0\n"
+    expect run_command("crashes w").stdout == "move 2 line 5 rapid 4 holder 4 box 0 0 7 4 2 10\n"
+    expect run_command("verify w").stdout == "ok\n"
   })
 }
 

@@ -25,8 +25,9 @@ expect_text out 'remaining 12000'
 
 # Output that's lost to a full disk is a failure, even from a job that would have exited with 1.
 to_full_disk() { "$@" > /dev/full; }
-printf 'tool 2 20\nplace 10 10 20\nmove 10 10 3\n' > gouge
-for command in 'cut part gouge' 'status part' 'report part' 'column part 0 0' 'verify part'; do
+printf 'tool 2 20\nplace 10 10 20\nrapid 10 10 3\n' > gouge
+for command in 'cut part gouge' 'status part' 'report part' 'crashes part' 'column part 0 0' \
+  'verify part'; do
   expect_exit 2 to_full_disk "$PROGRAM" $command
   expect_text err 'standard output'
 done
