@@ -421,7 +421,9 @@ fn job_of(moves: [Move]) -> Text {
   for move in moves {
     (tool, from, to) = (move.tool, move.from, move.to)
     job.add("tool {tool.diameter} {tool.length}\n")
-    job.add("place {from.x} {from.y} {from.z}\nmove {to.x} {to.y} {to.z}\n")
+    for cylinder in move.holder { job.add("holder {cylinder.diameter} {cylinder.length}\n") }
+    job.add("place {from.x} {from.y} {from.z}\n")
+    job.add("{if move.is_rapid { "rapid" } else { "move" }} {to.x} {to.y} {to.z}\n")
   }
 
   job
@@ -636,22 +638,23 @@ test "whatever fails, a batch is cut whole or not at all" with scenarios {
   })
 }
 
-// Each move cuts the same pages again, so later batches reuse the slots of earlier ones.
+// Each move cuts the same pages again, so later batches reuse the slots of earlier ones. The second
+// and the last two crash.
 const layers_job = """
   tool 30 20
   place 20 15 10
   move 20 15 9
-  move 22 15 8
+  rapid 22 15 8
   move 18 15 7
+  tool 30 2
+  holder 34 5
   move 20 17 6
   move 20 13 5
 
   """
 
 fn state_of(folder: Str) -> List<CommandResult> {
-  ["status {folder}", "report {folder}", "verify {folder}", "column {folder} 20 15"].map(
-    command => { run_command(command) }
-  )
+  reads.map(command => run_command(command.replace(" w", " {folder}")))
 }
 
 fn moves_done(folder: Str) -> Int {
@@ -672,6 +675,7 @@ test "whatever fails, the model is as some move left it, and the job resumes the
     power_loss()
     expect state_of("w") == state_of("unharmed")
     expect moves_done("w") == 5 and run_command("verify w").stdout == "ok\n"
+    expect run_command("crashes w").stdout.lines().size == 3
   })
 }
 
@@ -781,6 +785,51 @@ test "each crash is listed with its move, its line, its cells and its box" with 
   })
 }
 
+test "a job that's stopped anywhere lists the model's crashes, and cuts as it does when bare" (
+  seed: u64,
+) with scenarios {
+  var rng = random.new(seed)
+  moves = List.filled_by(8, _ => model.random_held_move(edit rng, -6, 18, 6))
+  var block = model.Block.new(24, 16, 10, []), lines = List<Text>()
+  for at, move in moves {
+    line = job_of(moves[..at + 1]).lines().size
+    lines.push(
+      if block.crash(move) is some(crash) {
+        (x, y, z) = (crash.box.x, crash.box.y, crash.box.z)
+        "move {at + 1} line {line} rapid {crash.rapid} holder {crash.holder} "
+          + "box {x.low} {y.low} {z.low} {x.high} {y.high} {z.high}\n"
+      } else {
+        ""
+      }
+    )
+
+    _ = block.cut(move)
+  }
+
+  with_files(() => {
+    write_file("stock", "block 24 16 10\n")
+    write_file("job", job_of(moves))
+    write_file("bare", job_of(moves).replace("holder", "#").replace("rapid", "move"))
+    _ = run_command("new w stock --page-size {[256, 300, 4096][rng.below(3)]}")
+    _ = run_command("new v stock")
+    for stop in [rng.below(9), rng.below(9), 8].sorted() {
+      crashes = lines[..stop].count(line => not line.is_empty())
+      bare = run_command("cut v bare --through {stop}")
+      expect run_command("cut w job --batch {1 + rng.below(5)} --through {stop}")
+        == if crashes > 0 {
+          CommandResult { exit_code: 1, stdout: "{bare.stdout}crashes {crashes}\n" }
+        } else {
+          bare
+        }
+
+      expect run_command("crashes w") == CommandResult { stdout: lines[..stop].join("") }
+    }
+
+    expect run_command("report w") == run_command("report v")
+    expect run_command("verify w") == CommandResult { stdout: "ok\n" }
+  })
+}
+
 // The log that the last build before holders left, for a plunge into a block of 4 x 2 x 10 cells.
 const old_log = """
   4900000000000000c1564582994165e9826e56296c83a1ac8badf8b282d0252084000a82d0252084000482d025208400
@@ -850,6 +899,7 @@ table Concurrent | arguments: Str {
   cut            | "cut w job"
   cut_part       | "cut w job --through 2"
   report         | "report w"
+  crashes        | "crashes w"
   verify         | "verify w"
   column         | "column w 20 15"
 }
@@ -859,6 +909,7 @@ test "a command beside a job acts as if it ran before or after it" (
   is_paused: Bool,
 ) with scenarios {
   with_workpiece(() => {
+    write_file("job", job_file.replace("move 20 35 5", "rapid 20 35 5"))
     _ = run_command("cut w job --through 1")
     (first, second) = if is_paused { (other, Concurrent.cut) } else { (Concurrent.cut, other) }
     check_concurrent(first.arguments, second.arguments, reads: reads, busy: ["is busy"])

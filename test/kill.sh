@@ -6,7 +6,11 @@ set -eu
 printf 'block 1500 1500 200\nprotect 100 100 0 1400 1400 20\n' > stock
 awk 'BEGIN {
   print "tool 30 8\nplace 0 0 210"
-  for (i = 1; i <= 1500; i++) print "move", i * 389 % 1500, i * i % 1499, 10 + i * 37 % 200
+  for (i = 1; i <= 1500; i++) {
+    if (i % 20 == 1) print "holder 24 6\nholder 40 10"
+    if (i % 20 == 5) print "tool 30 8"
+    print i % 7 ? "move" : "rapid", i * 389 % 1500, i * i % 1499, 10 + i * 37 % 200
+  }
 }' > job
 
 # The job cuts protected material, so it ends with exit code 1.
@@ -15,6 +19,8 @@ finish() {
   "$PROGRAM" cut "$1" job > "$1.status" || code=$?
   [ "$code" = 1 ]
   "$PROGRAM" report "$1" > "$1.report"
+  "$PROGRAM" crashes "$1" > "$1.crashes"
+  [ -s "$1.crashes" ]
   [ "$("$PROGRAM" verify "$1")" = ok ]
 }
 
@@ -40,9 +46,12 @@ for _ in 1 2 3 4 5 6; do
   [ "$moves" -gt "$before" ] || [ "$moves" = 1500 ]
   head -n "$moves" unharmed.report > expected
   "$PROGRAM" report killed | diff expected -
+  awk -v last="$moves" '$2 <= last' unharmed.crashes > expected
+  "$PROGRAM" crashes killed | diff expected -
   [ "$("$PROGRAM" verify killed)" = ok ]
 done
 
 finish killed
 diff unharmed.status killed.status
 diff unharmed.report killed.report
+diff unharmed.crashes killed.crashes

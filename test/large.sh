@@ -56,3 +56,33 @@ code=0
 expect_line out 'removed 160000000'
 expect_line out 'protected-removed 160000'
 "$PROGRAM" verify posts > out
+
+# Half a million moves crash in the tall column: each is a rapid, and its holder hits the next cell.
+awk 'BEGIN {
+  print "tool 2 1\nholder 2 1"
+  for (z = 0; z < 1000000; z += 2) print "place 0 0", z "\nrapid 0 0", z
+}' > job
+echo 'block 1 1 1000000' > stock
+"$PROGRAM" new crashed stock
+code=0
+"$PROGRAM" cut crashed job > out || code=$?
+[ "$code" = 1 ]
+expect_line out 'crashes 500000'
+"$PROGRAM" crashes crashed > out
+[ "$(wc -l < out)" -eq 500000 ]
+expect_line out 'move 500000 line 1000002 rapid 1 holder 1 box 0 0 999998 1 1 1000000'
+"$PROGRAM" verify crashed > out
+
+# The largest holder rises through the whole of a block, and each cell counts once.
+echo 'block 1000 1000 1000000' > stock
+awk 'BEGIN {
+  print "tool 1 1"
+  for (i = 0; i < 8; i++) print "holder 1000000 1000000"
+  print "place -1000 -1000 -1000000\nrapid -999 -1000 1000000"
+}' > job
+"$PROGRAM" new rammed stock
+code=0
+"$PROGRAM" cut rammed job > out || code=$?
+[ "$code" = 1 ]
+"$PROGRAM" crashes rammed > out
+expect_line out 'move 1 line 11 rapid 0 holder 1000000000000 box 0 0 0 1000 1000 1000000'
