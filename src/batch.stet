@@ -30,11 +30,20 @@ fn Effect.add(edit self, other: Effect) {
 pub data Outcome { root: Entry?, credits: List<Effect> }
 
 // A move, and its place in the batch. Its holder may be in the block while its cutter is outside.
-data Step { number: Size, cutter: Sweep?, holder: List<Sweep>, is_rapid: Bool, is_rising: Bool }
+// `bounds` covers both, so that most pages are ruled out by one test.
+data Step {
+  number: Size,
+  bounds: Bounds,
+  cutter: Sweep?,
+  holder: List<Sweep>,
+  is_rapid: Bool,
+  is_rising: Bool,
+}
 
 spec fn Step.cuts(self, cell: Cell) -> Bool { @cutter is some(sweep) and sweep.move.reaches(cell) }
 
 fn Step.may_touch(self, bounds: Bounds) -> Bool {
+  if not @bounds.overlaps(bounds) { return false }
   (@cutter is some(sweep) and sweep.may_touch(bounds))
     or @holder.any(cylinder => cylinder.may_touch(bounds))
 }
@@ -129,9 +138,11 @@ fn steps_of(moves: [Move], ceiling: Position) -> List<Step> {
     }
 
     (cutter, holder) = (Sweep.of(move), move.holder_sweeps(ceiling))
-    if cutter is none and holder.is_empty() { continue }
+    var bounds = cutter?.bounds else holder.first()?.bounds else continue
+    for cylinder in holder { bounds = bounds.union(cylinder.bounds) }
     steps.push(Step {
       number,
+      bounds,
       cutter,
       holder,
       is_rapid: move.is_rapid,
