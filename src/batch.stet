@@ -12,7 +12,7 @@ import ./packing { Packed }
 import ./page { Page, uncut_at }
 import ./page_file { PageFile, Slots }
 import ./space { Bounds, Cell, Patch, Position, all_cells }
-import ./sweep { Move, Sweep }
+import ./sweep { Move, Sweep, any_reaches }
 
 // What a move removed, and its crash if it had one. Most have none, so a Box keeps this small.
 pub data Effect { removed: Volume = Volume {}, crash: Box<Crash>? = none }
@@ -31,7 +31,7 @@ pub data Outcome { root: Entry?, credits: List<Effect> }
 
 // A move, and its place in the batch. Its holder may be in the block while its cutter is outside.
 // `bounds` covers both, so that most pages are ruled out by one test.
-data Step {
+type Step {
   number: Size,
   bounds: Bounds,
   cutter: Sweep?,
@@ -39,10 +39,19 @@ data Step {
   is_rapid: Bool,
   is_rising: Bool,
 }
+  claim if @cutter is some(sweep) { @bounds.encloses(sweep.bounds) }
+  claim every cylinder in @holder { @bounds.encloses(cylinder.bounds) }
 
 spec fn Step.cuts(self, cell: Cell) -> Bool { @cutter is some(sweep) and sweep.move.reaches(cell) }
 
+// Returns false only if neither the cutter nor the holder reaches any cell of `bounds`.
 fn Step.may_touch(self, bounds: Bounds) -> Bool {
+  claim if not result {
+    every cell: Cell {
+      if bounds.has(cell) { not @cuts(cell) and not any_reaches(@holder, cell) }
+    }
+  }
+
   if not @bounds.overlaps(bounds) { return false }
   (@cutter is some(sweep) and sweep.may_touch(bounds))
     or @holder.any(cylinder => cylinder.may_touch(bounds))

@@ -104,9 +104,24 @@ fn hash_of(move: Move, seed: u64) -> u64 {
 // Moves that differ in any way give the hash different bytes.
 pub proof fn nothing_is_left_out(a: Move, b: Move) {
   claim if bytes_of(a) == bytes_of(b) and extra_bytes_of(a) == extra_bytes_of(b) { a == b }
+
+  if extra_bytes_of(a) == extra_bytes_of(b) {
+    prove every at in 0..max_holder_cylinders { a.holder.get(at) == b.holder.get(at) }
+    prove a.holder.size == b.holder.size
+    prove a.holder == b.holder
+  }
+}
+
+spec fn holds_point(bytes: [u8], at: Int, point: Point) -> Bool {
+  bytes.le32(at) == u32.wrap(point.x)
+    and bytes.le32(at + 4) == u32.wrap(point.y)
+    and bytes.le32(at + 8) == u32.wrap(point.z)
 }
 
 fn bytes_of(move: Move) -> [u8; 32] {
+  claim result.load_le32(0) == move.tool.diameter and result.load_le32(4) == move.tool.length
+  claim holds_point(result, 8, move.from) and holds_point(result, 20, move.to)
+
   (tool, from, to) = (move.tool, move.from, move.to)
   var bytes = [u8(0); 32]
   for at, number in [tool.diameter, tool.length, from.x, from.y, from.z, to.x, to.y, to.z] {
@@ -118,6 +133,12 @@ fn bytes_of(move: Move) -> [u8; 32] {
 
 // A cylinder's numbers are never 0, so the zeros after the last one can't be taken for another.
 fn extra_bytes_of(move: Move) -> [u8; 8 * max_holder_cylinders + 1] {
+  claim result[0] == Int(move.is_rapid)
+  claim every at in 0..max_holder_cylinders {
+    result.load_le32(8 * at + 1) == (move.holder.get(at)?.diameter else 0)
+      and result.load_le32(8 * at + 5) == (move.holder.get(at)?.length else 0)
+  }
+
   var bytes = [u8(0); 8 * max_holder_cylinders + 1]
   bytes[0] = u8(Int(move.is_rapid))
   for at, cylinder in move.holder {

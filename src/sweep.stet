@@ -1,6 +1,6 @@
 // The cells that a tool passes through on one move. A cell is cut if its center is inside the tool,
 // or on its surface, at any moment. All of the arithmetic is exact.
-part proofs/geometry
+part proofs/geometry, proofs/stacking
 
 import ./space { Bounds, Cell, Position, Span, max_length, span_between }
 
@@ -62,6 +62,18 @@ pub spec fn Move.reaches(self, cell: Cell) -> Bool {
   any at: Instant { @approach(cell).is_inside(at) }
 }
 
+// What it means for a move's holder to reach a cell. It's the cutter's rule, for each cylinder.
+pub spec fn Move.holder_reaches(self, cell: Cell) -> Bool {
+  opaque
+  any at in 0..@holder.size { @cylinder_reaches(at, cell) }
+}
+
+// To a cylinder, each cell is lower by the length of all that the cylinder stands on.
+spec fn Move.cylinder_reaches(self, at: Int, cell: Cell) -> Bool {
+  below = @tool.length + @holder[..at].sum(cylinder => cylinder.length)
+  Move { tool: @holder[at], from: @from, to: @to }.reaches(Cell { ..cell, z: cell.z - below })
+}
+
 // A move, with what's the same for every column worked out once.
 pub type Sweep {
   pub readonly move: ProofOnly<Move>,
@@ -121,12 +133,34 @@ pub fn Sweep.of(move: Move) -> Sweep? {
   }
 }
 
+pub spec fn any_reaches(sweeps: [Sweep], cell: Cell) -> Bool {
+  sweeps.any(sweep => sweep.move.reaches(cell))
+}
+
 // The sweeps of a move's holder, but for the cylinders that reach no cell below `ceiling`.
 pub fn Move.holder_sweeps(self, ceiling: Position) -> List<Sweep> {
+  claim every cell: Cell {
+    if cell.is_in_space() and cell.z < ceiling {
+      any_reaches(result, cell) == @holder_reaches(cell)
+    }
+  }
+
   var sweeps = List<Sweep>(), base: Int = @tool.length
-  for cylinder in @holder {
-    if min(@from.z, @to.z) + base >= ceiling { break }
+  for done, cylinder in @holder {
+    invariant base == @tool.length + @holder[..done].sum(below => below.length)
+    invariant every cell: Cell {
+      if cell.is_in_space() {
+        any_reaches(sweeps, cell) == any at in 0..done { @cylinder_reaches(at, cell) }
+      }
+    }
+
+    if min(@from.z, @to.z) + base >= ceiling {
+      proof rest_stay_above(self, done)
+      break
+    }
+
     (from, to) = (Point { ..@from, z: @from.z + base }, Point { ..@to, z: @to.z + base })
+    proof raising_keeps_cells(self, done, Move { tool: cylinder, from, to })
     if Sweep.of(Move { tool: cylinder, from, to }) is some(sweep) { sweeps.push(sweep) }
     base += cylinder.length
   }
