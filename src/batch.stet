@@ -11,7 +11,8 @@ import ./index { Contents, Entry }
 import ./packing { Packed }
 import ./page { Page, uncut_at }
 import ./page_file { PageFile, Slots }
-import ./space { Bounds, Cell, Patch, Position, all_cells }
+import ./patch { Patch }
+import ./space { Bounds, Cell, Position, all_cells }
 import ./sweep { Move, Sweep, any_reaches }
 
 // What a move removed, and its crash if it had one. Most have none, so a Box keeps this small.
@@ -385,7 +386,7 @@ fn cut_page(take page: Page, bounds: Bounds, steps: [read Step], page_size: Int)
 fn Step.apply(self, edit page: Page, bounds: Bounds) -> Effect {
   // The holder goes ahead on the way up, and the cutter on the way down. On a level move, they
   // reach none of the same cells.
-  var removed = Volume {}, rapid = Patch {}, hit = Patch {}
+  var removed = Volume {}, rapid = Patch.new(), hit = Patch.new()
   if @is_rising { hit = @hits_in(page, bounds) }
   if @cutter is some(sweep) {
     if @is_rapid { rapid = page.reached_by([sweep]) }

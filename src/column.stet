@@ -1,7 +1,8 @@
 // The material that stands on one point of the floor, and what a cut does to it.
 part proofs/heights
 
-import ./space { Area, Patch, Position, Span, max_length }
+import ./patch { Patch }
+import ./space { Cell, Position, Span, max_length }
 
 pub type Material = waste | protected
 
@@ -125,11 +126,25 @@ pub fn Column.volume(self) -> Volume {
 
 // The material in `span`, for a column that stands on this point.
 pub fn Column.patch_in(self, span: Span, x: Position, y: Position) -> Patch {
-  point = Area { x: Span { low: x, high: x + 1 }, y: Span { low: y, high: y + 1 } }
-  var patch = Patch {}
-  for solid in @solids[@solids.partition_point(solid => solid.high <= span.low)..] {
+  claim every cell: Cell {
+    result.copies(cell)
+      == Int(cell.x == x and cell.y == y and span.has(cell.z) and @at(cell.z) is not none)
+  }
+
+  var patch = Patch.new()
+  for at in @solids.partition_point(solid => solid.high <= span.low)..@solids.size {
+    invariant every cell: Cell {
+      patch.copies(cell) == Int(
+        cell.x == x
+          and cell.y == y
+          and span.has(cell.z)
+          and any below in 0..at { @solids[below].low <= cell.z < @solids[below].high }
+      )
+    }
+
+    solid = @solids[at]
     heights = span.intersection(Span { low: solid.low, high: solid.high }) else break
-    patch.add(Patch.of(point.with_heights(heights)))
+    patch.add(Patch.above(x, y, heights))
   }
 
   patch

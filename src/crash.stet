@@ -1,5 +1,6 @@
 // A move has crashed if its holder hits any cell, or if it's a rapid and removes any.
-import ./space { Bounds, Patch, around }
+import ./patch { Patch, around }
+import ./space { Bounds }
 
 // How many cells a move removed as a rapid, how many its holder hit, and the smallest box around
 // them all. A cell may be in both counts.

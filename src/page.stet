@@ -2,8 +2,9 @@
 part proofs/counting, proofs/marking
 
 import ./column { Column, Material, Volume }
-import ./space { Area, Bounds, Cell, Patch, Position, Span, all_cells, max_length, span_between }
-import ./sweep { Move, Sweep }
+import ./patch { Patch }
+import ./space { Area, Bounds, Cell, Position, Span, all_cells, max_length, span_between }
+import ./sweep { Move, Sweep, any_reaches }
 
 pub type Page { pub readonly area: Area, pub readonly rows: List<List<Column>> }
   claim fills(@rows, @area)
@@ -220,12 +221,32 @@ fn cut_row(edit row: List<Column>, row_xs: Span, y: Position, sweep: Sweep) -> V
 
 // The material that any of the sweeps passes through. A cell counts once, however many do.
 pub fn Page.reached_by(self, sweeps: [Sweep]) -> Patch {
-  var patch = Patch {}, reach = sweeps.first()?.bounds else return patch
+  claim every cell: Cell {
+    result.copies(cell) == Int(@at(cell) is not none and any_reaches(sweeps, cell))
+  }
+
+  var patch = Patch.new(), reach = sweeps.first()?.bounds else return patch
   for sweep in sweeps { reach = reach.union(sweep.bounds) }
+  prove every cell: Cell {
+    if cell.is_in_space() and any_reaches(sweeps, cell) { reach.has(cell) }
+  }
+
   xs = @area.x.intersection(reach.x) else return patch
   ys = @area.y.intersection(reach.y) else return patch
   for y in ys.low..ys.high {
+    invariant every cell: Cell {
+      patch.copies(cell) == Int(@at(cell) is not none and any_reaches(sweeps, cell) and cell.y < y)
+    }
+
     for x in xs.low..xs.high {
+      invariant every cell: Cell {
+        patch.copies(cell) == Int(
+          @at(cell) is not none
+            and any_reaches(sweeps, cell)
+            and (cell.y < y or (cell.y == y and cell.x < x))
+        )
+      }
+
       column = @column(x, y)
       if column.top() > reach.z.low { patch.add(reached_in_column(column, x, y, sweeps)) }
     }
@@ -235,11 +256,33 @@ pub fn Page.reached_by(self, sweeps: [Sweep]) -> Patch {
 }
 
 fn reached_in_column(column: Column, x: Position, y: Position, sweeps: [Sweep]) -> Patch {
+  proved require x < max_length, y < max_length
+  claim every cell: Cell {
+    result.copies(cell) == Int(
+      cell.x == x and cell.y == y and column.at(cell.z) is not none and any_reaches(sweeps, cell)
+    )
+  }
+
   // On a ramp, a wide cylinder can reach lower in a column than a narrow one that's below it.
   var spans = sweeps.filter_map(sweep => sweep.span_at(x, y))
   spans.sort_by(span => span.low)
-  var patch = Patch {}, counted_to = 0
-  for span in spans {
+  prove every z in 0..max_length {
+    spans.any(span => span.has(z)) == any_reaches(sweeps, Cell { x, y, z })
+  }
+
+  var patch = Patch.new(), counted_to = 0
+  for done, span in spans {
+    invariant every counted in spans[..done] { counted.high <= counted_to }
+    invariant counted_to == 0 or any counted in spans[..done] { counted.high == counted_to }
+    invariant every cell: Cell {
+      patch.copies(cell) == Int(
+        cell.x == x
+          and cell.y == y
+          and column.at(cell.z) is not none
+          and spans[..done].any(counted => counted.has(cell.z))
+      )
+    }
+
     rest = span_between(max(span.low, counted_to), span.high) else continue
     patch.add(column.patch_in(rest, x, y))
     counted_to = span.high

@@ -49,7 +49,8 @@ test "a page finds each cell that a holder reaches, once" (seed: u64) {
     move = model.random_held_move(edit rng, -3, 10, 4)
     sweeps = move.holder_sweeps(16)
     cells = block.cells_where((x, y, z) => model.holder_reaches(move, x, y, z))
-    expect page.reached_by(sweeps) == Patch { cells: cells.size, box: model.box_around(cells) }
+    patch = page.reached_by(sweeps)
+    expect patch.cells == cells.size and patch.box == model.box_around(cells)
 
     if Sweep.of(move) is some(sweep) { _ = page.cut(sweep) }
     _ = block.cut(move)
@@ -60,6 +61,6 @@ test "material beside a narrow neck isn't reached, though it's in the box" {
   (wide, neck) = (sweep.Tool { diameter: 8, length: 1 }, sweep.Tool { diameter: 2, length: 3 })
   at = sweep.Point { x: 0, y: 0, z: 0 }
   sweeps = Move { tool: wide, from: at, to: at, holder: [wide, neck, wide] }.holder_sweeps(9)
-  expect Page.uncut(model.box(2, 0, 0, 3, 1, 9), []).reached_by(sweeps)
-    == Patch { cells: 2, box: model.box(2, 0, 1, 3, 1, 6) }
+  patch = Page.uncut(model.box(2, 0, 0, 3, 1, 9), []).reached_by(sweeps)
+  expect patch.cells == 2 and patch.box == model.box(2, 0, 1, 3, 1, 6)
 }

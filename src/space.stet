@@ -90,23 +90,6 @@ pub fn Bounds.encloses(self, other: Bounds) -> Bool {
   @x.encloses(other.x) and @y.encloses(other.y) and @z.encloses(other.z)
 }
 
-// Some cells, by their number and the smallest box around them.
-pub data Patch { cells: Int = 0, box: Bounds? = none }
-  where cells >= 0 and (cells == 0) == (box is none)
-
-// All the cells of a box.
-pub fn Patch.of(box: Bounds) -> Patch { Patch { cells: box.area().points() * box.z.length(), box } }
-
-// Adds a patch that has none of this one's cells.
-pub fn Patch.add(edit self, other: Patch) {
-  self = Patch { cells: @cells + other.cells, box: around(@box, other.box) }
-}
-
-// The smallest box that covers whichever of the two there are.
-pub fn around(first: Bounds?, second: Bounds?) -> Bounds? {
-  if first is some(box) { box.union(second else box) } else { second }
-}
-
 // A rectangle of the floor.
 pub data Area { x: Span, y: Span }
 
