@@ -2,11 +2,11 @@
 // at most once, and gets just the moves that may touch it. A column is in one page, and a page
 // takes its moves in the job's order, so each cell goes to the first move that reaches it, and a
 // holder meets just what the moves before it have left.
-part proofs/credit, proofs/remains, proofs/walk
+part proofs/blame, proofs/credit, proofs/remains, proofs/walk
 
 import parallel
 import ./column { Material, Volume }
-import ./crash { Crash }
+import ./crash { Cause, Contact, Crash }
 import ./index { Contents, Entry }
 import ./packing { Packed }
 import ./page { Page, uncut_at }
@@ -15,16 +15,38 @@ import ./patch { Patch }
 import ./space { Bounds, Cell, Position, all_cells }
 import ./sweep { Move, Sweep, any_reaches }
 
-// What a move removed, and its crash if it had one. Most have none, so a Box keeps this small.
-pub data Effect { removed: Volume = Volume {}, crash: Box<Crash>? = none }
+// What a move removed, and what it crashed into. Most moves don't crash, so a Box keeps this small.
+pub data Effect { removed: Volume = Volume {}, contact: Box<Contact>? = none }
 
-pub spec fn Effect.of(self, material: Material) -> Int { @removed.of(material) }
+pub spec fn Effect.copies(self, cause: Cause, cell: Cell) -> Int {
+  if @contact is some(contact) { contact.copies(cause, cell) } else { 0 }
+}
+
+pub fn Effect.crash(self) -> Crash? {
+  // There's a crash just if there's a cell in it.
+  claim (result is none) == every cell: Cell { @copies(:rapid, cell) + @copies(:holder, cell) == 0 }
+
+  // Its numbers count those cells, and its box is the smallest that has them all.
+  claim if result is some(crash) {
+    crash.rapid == all_cells().sum(cell => @copies(:rapid, cell))
+      and crash.holder == all_cells().sum(cell => @copies(:holder, cell))
+      and every other: Bounds {
+        other.encloses(crash.box) == every cell: Cell {
+          if @copies(:rapid, cell) + @copies(:holder, cell) > 0 { other.has(cell) }
+        }
+      }
+  }
+
+  (try @contact).crash()
+}
 
 // Adds what the same move did in another page.
 fn Effect.add(edit self, other: Effect) {
+  claim every tally: Tally { @of(tally) == (old self).of(tally) + other.of(tally) }
+
   @removed.add(other.removed)
-  crash = other.crash else return
-  @crash = if @crash is some(so_far) { Box.of(so_far.join(crash.value)) } else { crash }
+  contact = other.contact else return
+  if edit @contact is some(so_far) { so_far.add(contact.value) } else { @contact = contact }
 }
 
 // The model after a batch, and what each of its moves did.
@@ -38,7 +60,7 @@ type Step {
   cutter: Sweep?,
   holder: List<Sweep>,
   is_rapid: Bool,
-  is_rising: Bool,
+  is_falling: Bool,
 }
   claim if @cutter is some(sweep) { @bounds.encloses(sweep.bounds) }
   claim every cylinder in @holder { @bounds.encloses(cylinder.bounds) }
@@ -62,6 +84,15 @@ spec fn first_move(moves: [Move], cell: Cell) -> Int? {
   moves.find_where(move => move.reaches(cell))
 }
 
+// What it means for the move with this number to crash into a cell, if the batch began with it.
+spec fn crashes_into(moves: [Move], number: Int, cause: Cause, cell: Cell) -> Bool {
+  move = moves[number]
+  not moves[..number].any(earlier => earlier.reaches(cell)) and match cause {
+    :rapid => move.is_rapid and move.reaches(cell)
+    :holder => move.holder_reaches(cell) and not (move.to.z < move.from.z and move.reaches(cell))
+  }
+}
+
 // The position of the first step that reaches a cell.
 spec fn first_step(steps: [read Step], cell: Cell) -> Int? {
   steps.find_where(step => step.cuts(cell))
@@ -74,6 +105,7 @@ spec fn share_of(page: Page, steps: [read Step], at: Int, material: Material) ->
 
 // The steps and the protected boxes that matter to one part of the block.
 type Work { steps: List<read Step>, protected: List<Bounds> }
+  claim is_in_order(@steps)
 
 // Stores the pages that change in free slots, and releases the slots that they came from.
 pub fn cut(
@@ -89,13 +121,32 @@ pub fn cut(
     if succeeds and contents.protected == protected and contents.were_read() {
       every number, credit in result.credits {
         every material: Material {
-          credit.of(material) == all_cells().sum(cell => {
+          credit.removed.of(material) == all_cells().sum(cell => {
             if first_move(moves, cell) == number {
               contents.copies_under(root, cell, material)
             } else {
               0
             }
           })
+        }
+      }
+    }
+  }
+
+  // Each move has just the cells that it crashes into, each once, whichever pages they're in.
+  claim every contents: Contents {
+    if succeeds and contents.protected == protected and contents.were_read() {
+      every number, credit in result.credits {
+        every cause: Cause {
+          every cell: Cell {
+            credit.copies(cause, cell)
+              == if crashes_into(moves, number, cause, cell) {
+                contents.copies_under(root, cell, :waste)
+                  + contents.copies_under(root, cell, :protected)
+              } else {
+                0
+              }
+          }
         }
       }
     }
@@ -123,12 +174,14 @@ pub fn cut(
   var credits = List.filled(moves.size, Effect {})
   entry = root else return Outcome { root, credits }
   steps = steps_of(moves, ceiling: entry.bounds.z.high)
-  var work = Work { steps: [], protected }
-  for step in steps { work.steps.push(step) }
-  prove work.steps == steps
+  var borrowed = List<read Step>()
+  for step in steps { borrowed.push(step) }
+  prove borrowed == steps
 
+  work = Work { steps: borrowed, protected }
   entries = cut_entries([entry], work, pages, edit slots, edit credits)
   proof due_to_moves(entry, work.steps, moves)
+  proof blame_to_moves(entry, work.steps, moves)
   Outcome { root: index.store_root(entries, pages, edit slots), credits }
 }
 
@@ -139,6 +192,8 @@ fn steps_of(moves: [Move], ceiling: Position) -> List<Step> {
     if cell.is_in_space() { first_number(result, cell) == first_move(moves, cell) }
   }
 
+  claim is_in_order(result) and stand_for(result, moves, ceiling)
+
   var steps = List<Step>()
   for number, move in moves {
     invariant every cell: Cell {
@@ -146,6 +201,8 @@ fn steps_of(moves: [Move], ceiling: Position) -> List<Step> {
         first_number(steps, cell) == first_move(moves[..number], cell)
       }
     }
+
+    invariant is_in_order(steps) and stand_for(steps, moves[..number], ceiling)
 
     (cutter, holder) = (Sweep.of(move), move.holder_sweeps(ceiling))
     var bounds = cutter?.bounds else holder.first()?.bounds else continue
@@ -156,7 +213,7 @@ fn steps_of(moves: [Move], ceiling: Position) -> List<Step> {
       cutter,
       holder,
       is_rapid: move.is_rapid,
-      is_rising: move.to.z > move.from.z,
+      is_falling: move.to.z < move.from.z,
     })
   }
 
@@ -174,6 +231,7 @@ fn Work.within(self, bounds: Bounds) -> Work? {
     if bounds.has(cell) { first_number(steps, cell) == first_number(@steps, cell) }
   }
 
+  proof keeps_blame(@steps, steps, bounds)
   if steps.is_empty() { return none }
   Work { steps, protected: @protected.filter(box => box.overlaps(bounds)) }
 }
@@ -344,8 +402,13 @@ fn cut_page(take page: Page, bounds: Bounds, steps: [read Step], page_size: Int)
   claim result.effects.size == steps.size
   claim every at in 0..steps.size {
     every material: Material {
-      result.effects[at].of(material) == share_of(old page, steps, at, material)
+      result.effects[at].removed.of(material) == share_of(old page, steps, at, material)
     }
+  }
+
+  // Each step meets just the cells that the steps before it have left.
+  claim every at in 0..steps.size {
+    is_blamed_in(old page, bounds, steps, at, result.effects[at])
   }
 
   // The cells that no step reaches are left, and no others.
@@ -366,13 +429,16 @@ fn cut_page(take page: Page, bounds: Bounds, steps: [read Step], page_size: Int)
     invariant is_cut_through(old page, page, steps, done)
     invariant effects.size == done and every at in 0..done {
       every material: Material {
-        effects[at].of(material) == share_of(old page, steps, at, material)
+        effects[at].removed.of(material) == share_of(old page, steps, at, material)
       }
     }
+
+    invariant every at in 0..done { is_blamed_in(old page, bounds, steps, at, effects[at]) }
 
     spec before = page
     effects.push(step.apply(edit page, bounds))
     proof cuts_one_more(old page, before, page, steps, done)
+    proof blames_one_more(old page, before, bounds, steps, done, effects[done])
   }
 
   proof if every effect in effects { effect.removed.cells == 0 } {
@@ -384,20 +450,40 @@ fn cut_page(take page: Page, bounds: Bounds, steps: [read Step], page_size: Int)
 }
 
 fn Step.apply(self, edit page: Page, bounds: Bounds) -> Effect {
-  // The holder goes ahead on the way up, and the cutter on the way down. On a level move, they
+  claim page.area == (old page).area
+  claim every cell: Cell {
+    page.at(cell) == if @cuts(cell) { none } else { (old page).at(cell) }
+  }
+
+  claim result.removed.cells + page.cells() == (old page).cells()
+  claim every material: Material {
+    result.removed.of(material)
+      == all_cells().count(cell => (old page).at(cell) == material and @cuts(cell))
+  }
+
+  claim @meets(old page, bounds, result)
+
+  // The cutter goes ahead on the way down, and the holder on the way up. On a level move, they
   // reach none of the same cells.
   var removed = Volume {}, rapid = Patch.new(), hit = Patch.new()
-  if @is_rising { hit = @hits_in(page, bounds) }
+  if not @is_falling { hit = @hits_in(page, bounds) }
   if @cutter is some(sweep) {
     if @is_rapid { rapid = page.reached_by([sweep]) }
     removed = page.cut(sweep)
   }
 
-  if not @is_rising { hit = @hits_in(page, bounds) }
-  Effect { removed, crash: Crash.of(rapid, hit).map(crash => Box.of(crash)) }
+  if @is_falling { hit = @hits_in(page, bounds) }
+  if rapid.cells == 0 and hit.cells == 0 { return Effect { removed } }
+  Effect { removed, contact: Box.of(Contact { rapid, holder: hit }) }
 }
 
 // A wide cylinder that passes over the page is left out, so that its columns aren't visited.
 fn Step.hits_in(self, page: Page, bounds: Bounds) -> Patch {
+  claim every cell: Cell {
+    if bounds.has(cell) or page.at(cell) is none {
+      result.copies(cell) == Int(page.at(cell) is not none and any_reaches(@holder, cell))
+    }
+  }
+
   page.reached_by(@holder.filter(cylinder => cylinder.may_touch(bounds)))
 }

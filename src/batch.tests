@@ -21,7 +21,7 @@ fn Bench.run(edit self, moves: [Move]) -> List<Volume> {
 }
 
 fn Bench.crashes(edit self, moves: [Move]) -> List<Crash?> {
-  @effects_of(moves).map(effect => effect.crash?.value)
+  @effects_of(moves).map(effect => effect.crash())
 }
 
 fn Bench.effects_of(edit self, moves: [Move]) -> List<Effect> {
@@ -144,7 +144,7 @@ test "batches of any size give each move the model's crash, and remove what bare
   for batch in moves.chunks(1 + rng.below(16)) {
     for at, effect in bench.effects_of(batch) {
       move = batch[at]
-      expect effect.crash?.value == block.crash(move)
+      expect effect.crash() == block.crash(move)
       expect effect.removed == block.cut(Move { tool: move.tool, from: move.from, to: move.to })
     }
 

@@ -10,6 +10,7 @@ pub type Patch {
 }
   claim @cells == all_cells().sum(cell => copies_in(@parts, cell))
   claim @cells >= 0 and (@cells == 0) == (@box is none)
+  claim (@cells == 0) == every cell: Cell { copies_in(@parts, cell) == 0 }
 
   // The box fits inside just those boxes that have all the cells, so none of them is smaller.
   claim every other: Bounds {

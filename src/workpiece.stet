@@ -160,7 +160,7 @@ fn Cutter.commit(edit self, pending: Pending, job_hash: u64) {
       and logged.size == done.credits.size
       and every at, credit in logged {
         credit.volume() == done.credits[at].removed
-          and credit.crash == done.credits[at].crash
+          and credit.crash?.value == done.credits[at].crash()
           and pending.lines.get(at) == credit.line
       }
   }
@@ -177,7 +177,7 @@ fn Cutter.commit(edit self, pending: Pending, job_hash: u64) {
       line: pending.lines[at],
       cells: outcome.credits[at].removed.cells,
       protected: outcome.credits[at].removed.protected,
-      crash: outcome.credits[at].crash,
+      crash: outcome.credits[at].crash().map(crash => Box.of(crash)),
     }
   })
 

@@ -30,14 +30,14 @@ proof fn nothing_is_reached(page: Page, steps: [read Step], effects: [Effect]) {
   require effects.size == steps.size, every effect in effects { effect.removed.cells == 0 }
   require every at in 0..steps.size {
     every material: Material {
-      effects[at].of(material) == share_of(page, steps, at, material)
+      effects[at].removed.of(material) == share_of(page, steps, at, material)
     }
   }
 
   claim every at in 0..steps.size {
     every material: Material { share_of(page, steps, at, material) == 0 }
   } by {
-    prove effects[at].of(:waste) >= 0 and effects[at].of(:protected) >= 0
+    prove effects[at].removed.of(:waste) >= 0 and effects[at].removed.of(:protected) >= 0
   }
 
   claim every cell: Cell { page.at(cell) is none or first_step(steps, cell) is none } by {

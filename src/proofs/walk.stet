@@ -6,22 +6,39 @@ spec fn first_number(steps: [read Step], cell: Cell) -> Int? {
   steps[try first_step(steps, cell)].number
 }
 
-// How many of an entry's cells of this material belong to the move with this number.
+// One of the numbers in an effect, each of which is a sum over the pages.
+spec type Tally = removed(Material) | crashed(Cause, Cell)
+
+spec fn Effect.of(self, tally: Tally) -> Int {
+  match tally {
+    :removed(material) => @removed.of(material)
+    :crashed(cause, cell) => @copies(cause, cell)
+  }
+}
+
+// How many of an entry's cells belong in this tally of the move with this number.
 spec fn due(
   contents: Contents,
   entry: Entry,
   steps: [read Step],
   number: Int,
-  material: Material,
+  tally: Tally,
 ) -> Int {
   opaque
-  all_cells().sum(cell => {
-    if first_number(steps, cell) == number { contents.copies(entry, cell, material) } else { 0 }
-  })
+  match tally {
+    :removed(material) => all_cells().sum(cell => {
+      if first_number(steps, cell) == number { contents.copies(entry, cell, material) } else { 0 }
+    })
+    :crashed(cause, cell) => if is_blamed(steps, number, cause, cell) {
+      contents.copies(entry, cell, :waste) + contents.copies(entry, cell, :protected)
+    } else {
+      0
+    }
+  }
 }
 
-spec fn PageTask.due(self, contents: Contents, number: Int, material: Material) -> Int {
-  due(contents, @entry, @work.steps, number, material)
+spec fn PageTask.due(self, contents: Contents, number: Int, tally: Tally) -> Int {
+  due(contents, @entry, @work.steps, number, tally)
 }
 
 spec fn PageTask.is_sound(self, contents: Contents) -> Bool {
@@ -40,6 +57,7 @@ spec fn Work.agrees_within(self, local: Work?, bounds: Bounds) -> Bool {
   every cell: Cell {
     if bounds.has(cell) {
       first_number(local?.steps else [], cell) == first_number(@steps, cell)
+        and blame_alike(local?.steps else [], @steps, cell)
         and if local is some(work) {
           uncut_at(bounds, work.protected, cell) == uncut_at(bounds, @protected, cell)
         }
@@ -64,10 +82,10 @@ spec fn is_credited(
   after.size == before.size
     and waiting.all(task => task.is_sound(contents))
     and every number in 0..after.size {
-      every material: Material {
-        after[number].of(material) + waiting.sum(task => task.due(contents, number, material))
-          == before[number].of(material)
-            + entries.sum(entry => due(contents, entry, steps, number, material))
+      every tally: Tally {
+        after[number].of(tally) + waiting.sum(task => task.due(contents, number, tally))
+          == before[number].of(tally)
+            + entries.sum(entry => due(contents, entry, steps, number, tally))
       }
     }
 }
@@ -75,19 +93,19 @@ spec fn is_credited(
 // Whether the credits have gained all that's due from the tasks.
 spec fn is_paid(contents: Contents, before: [Effect], after: [Effect], tasks: [PageTask]) -> Bool {
   after.size == before.size and every number in 0..after.size {
-    every material: Material {
-      after[number].of(material)
-        == before[number].of(material) + tasks.sum(task => task.due(contents, number, material))
+    every tally: Tally {
+      after[number].of(tally)
+        == before[number].of(tally) + tasks.sum(task => task.due(contents, number, tally))
     }
   }
 }
 
 // What the steps that have this number removed.
-spec fn total_for(steps: [read Step], effects: [Effect], number: Int, material: Material) -> Int {
+spec fn total_for(steps: [read Step], effects: [Effect], number: Int, tally: Tally) -> Int {
   last = steps.last() else return 0
-  total_for(steps[..steps.size - 1], effects, number, material)
+  total_for(steps[..steps.size - 1], effects, number, tally)
     + if last.number == number and effects.get(steps.size - 1) is some(effect) {
-      effect.of(material)
+      effect.of(tally)
     } else {
       0
     }
@@ -95,9 +113,8 @@ spec fn total_for(steps: [read Step], effects: [Effect], number: Int, material: 
 
 spec fn is_added(before: [Effect], after: [Effect], steps: [read Step], effects: [Effect]) -> Bool {
   after.size == before.size and every number in 0..after.size {
-    every material: Material {
-      after[number].of(material)
-        == before[number].of(material) + total_for(steps, effects, number, material)
+    every tally: Tally {
+      after[number].of(tally) == before[number].of(tally) + total_for(steps, effects, number, tally)
     }
   }
 }
@@ -107,9 +124,8 @@ spec fn PageTask.is_shared_out(self, outcome: PageCut) -> Bool {
   every contents: Contents {
     if @is_sound(contents) {
       every number: Int {
-        every material: Material {
-          total_for(@work.steps, outcome.effects, number, material)
-            == @due(contents, number, material)
+        every tally: Tally {
+          total_for(@work.steps, outcome.effects, number, tally) == @due(contents, number, tally)
         }
       }
     }
@@ -124,7 +140,7 @@ proof fn due_to_moves(entry: Entry, steps: [read Step], moves: [Move]) {
   claim every contents: Contents {
     every number: Int {
       every material: Material {
-        due(contents, entry, steps, number, material) == all_cells().sum(cell => {
+        due(contents, entry, steps, number, :removed(material)) == all_cells().sum(cell => {
           if first_move(moves, cell) == number {
             contents.copies_under(entry, cell, material)
           } else {
@@ -134,7 +150,7 @@ proof fn due_to_moves(entry: Entry, steps: [read Step], moves: [Move]) {
       }
     }
   } by {
-    unfold due(contents, entry, steps, number, material)
+    unfold due(contents, entry, steps, number, :removed(material))
   }
 }
 
@@ -149,11 +165,11 @@ proof fn shares_add_up(
 ) {
   require 0 <= done <= steps.size
   require every at in 0..steps.size {
-    (effects.get(at)?.of(material) else 0) == share_of(page, steps, at, material)
+    (effects.get(at)?.removed.of(material) else 0) == share_of(page, steps, at, material)
   }
 
   decreases done
-  claim total_for(steps[..done], effects, number, material) == all_cells().count(cell => {
+  claim total_for(steps[..done], effects, number, :removed(material)) == all_cells().count(cell => {
     page.at(cell) == material
       and first_step(steps, cell) is some(at)
       and at < done
@@ -177,10 +193,11 @@ proof fn page_is_due(
 
   require contents.is_page(task.entry, page)
   require every at in 0..steps.size {
-    (effects.get(at)?.of(material) else 0) == share_of(page, steps, at, material)
+    (effects.get(at)?.removed.of(material) else 0) == share_of(page, steps, at, material)
   }
 
-  claim total_for(steps, effects, number, material) == task.due(contents, number, material)
+  claim total_for(steps, effects, number, :removed(material))
+    == task.due(contents, number, :removed(material))
 
   shares_add_up(page, steps, effects, steps.size, number, material)
 }
@@ -194,23 +211,31 @@ proof fn shares_out(task: PageTask, page: Page, outcome: PageCut) {
 
   require every at in 0..steps.size {
     every material: Material {
-      (outcome.effects.get(at)?.of(material) else 0) == share_of(page, steps, at, material)
+      (outcome.effects.get(at)?.removed.of(material) else 0) == share_of(page, steps, at, material)
     }
+  }
+
+  require outcome.effects.size == steps.size
+  require every at in 0..steps.size {
+    is_blamed_in(page, task.entry.bounds, steps, at, outcome.effects[at])
   }
 
   claim task.is_shared_out(outcome)
 
   prove every contents: Contents {
     every number: Int {
-      every material: Material {
+      every tally: Tally {
         if task.is_sound(contents) {
-          total_for(steps, outcome.effects, number, material)
-            == task.due(contents, number, material)
+          total_for(steps, outcome.effects, number, tally) == task.due(contents, number, tally)
         }
       }
     }
   } by {
-    page_is_due(contents, task, page, outcome.effects, number, material)
+    match tally {
+      :removed(material) => page_is_due(contents, task, page, outcome.effects, number, material)
+      :crashed(cause, cell) =>
+        blame_is_due(contents, task, page, outcome.effects, number, cause, cell)
+    }
   }
 }
 
@@ -238,20 +263,18 @@ proof fn pays(
 proof fn due_within(contents: Contents, entry: Entry, work: Work, local: Work?) {
   require work.agrees_within(local, entry.bounds)
   claim every number: Int {
-    every material: Material {
-      due(contents, entry, work.steps, number, material)
+    every tally: Tally {
+      due(contents, entry, work.steps, number, tally)
         == if local is some(some_work) {
-          due(contents, entry, some_work.steps, number, material)
+          due(contents, entry, some_work.steps, number, tally)
         } else {
           0
         }
     }
   } by {
     unfold work.agrees_within(local, entry.bounds)
-    unfold due(contents, entry, work.steps, number, material)
-    if local is some(some_work) {
-      unfold due(contents, entry, some_work.steps, number, material)
-    }
+    unfold due(contents, entry, work.steps, number, tally)
+    if local is some(some_work) { unfold due(contents, entry, some_work.steps, number, tally) }
   }
 }
 
@@ -261,13 +284,17 @@ proof fn due_from_children(
   children: [Entry],
   steps: [read Step],
   number: Int,
-  material: Material,
+  tally: Tally,
 ) {
   require contents.is_branch(entry, children)
-  claim due(contents, entry, steps, number, material)
-    == children.sum(child => due(contents, child, steps, number, material))
+  claim due(contents, entry, steps, number, tally)
+    == children.sum(child => due(contents, child, steps, number, tally))
 
-  due_adds_up(contents, children, steps, number, material)
+  unfold due(contents, entry, steps, number, tally)
+  match tally {
+    :removed(material) => due_adds_up(contents, children, steps, number, material)
+    :crashed(cause, cell) => blame_adds_up(contents, children, steps, number, cause, cell)
+  }
 }
 
 proof fn due_adds_up(
@@ -277,7 +304,7 @@ proof fn due_adds_up(
   number: Int,
   material: Material,
 ) {
-  claim entries.sum(entry => due(contents, entry, steps, number, material))
+  claim entries.sum(entry => due(contents, entry, steps, number, :removed(material)))
     == all_cells().sum(cell => {
       if first_number(steps, cell) == number {
         contents.copies_in(entries, cell, material)
@@ -288,7 +315,7 @@ proof fn due_adds_up(
 
   if entries.last() is some(last) {
     due_adds_up(contents, entries[..entries.size - 1], steps, number, material)
-    unfold due(contents, last, steps, number, material)
+    unfold due(contents, last, steps, number, :removed(material))
   }
 }
 
@@ -344,12 +371,12 @@ proof fn descends(
     unfold is_credited(contents, start, after, entries, work.steps, tasks)
     due_within(contents, entry, work, local)
     prove every number: Int {
-      every material: Material {
-        due(contents, entry, local.steps, number, material)
-          == children.sum(child => due(contents, child, local.steps, number, material))
+      every tally: Tally {
+        due(contents, entry, local.steps, number, tally)
+          == children.sum(child => due(contents, child, local.steps, number, tally))
       }
     } by {
-      due_from_children(contents, entry, children, local.steps, number, material)
+      due_from_children(contents, entry, children, local.steps, number, tally)
     }
   }
 }
