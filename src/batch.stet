@@ -93,6 +93,22 @@ spec fn crashes_into(moves: [Move], number: Int, cause: Cause, cell: Cell) -> Bo
   }
 }
 
+// No holder passes unnoticed through material that's left standing, and a bare `move` never
+// crashes.
+pub proof fn crashes_are_real(moves: [Move], number: Int, cell: Cell) {
+  spec move = moves[number]
+
+  require 0 <= number < moves.size
+
+  claim if first_move(moves, cell) is none and move.holder_reaches(cell) {
+    crashes_into(moves, number, :holder, cell)
+  }
+
+  claim if move.holder.is_empty() and not move.is_rapid {
+    every cause: Cause { not crashes_into(moves, number, cause, cell) }
+  }
+}
+
 // The position of the first step that reaches a cell.
 spec fn first_step(steps: [read Step], cell: Cell) -> Int? {
   steps.find_where(step => step.cuts(cell))

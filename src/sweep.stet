@@ -74,6 +74,33 @@ spec fn Move.cylinder_reaches(self, at: Int, cell: Cell) -> Bool {
   Move { tool: @holder[at], from: @from, to: @to }.reaches(Cell { ..cell, z: cell.z - below })
 }
 
+// Neither a holder nor being a rapid makes any difference to what a move cuts.
+pub proof fn cuts_as_if_bare(move: Move, cell: Cell) {
+  claim move.reaches(cell) == Move { tool: move.tool, from: move.from, to: move.to }.reaches(cell)
+}
+
+// On the way down, a holder is let off for the cells that its cutter removes. That hides no crash,
+// since nothing that stands on the cutter can get to such a cell before the cutter does.
+pub proof fn cutter_is_first(move: Move, cylinder: Tool, below: Int, cell: Cell) {
+  spec cutter = move.approach(cell)
+  spec holder = Move { tool: cylinder, from: move.from, to: move.to }.approach(Cell {
+    ..cell,
+    z: cell.z - below,
+  })
+
+  require move.to.z < move.from.z, below >= move.tool.length
+
+  claim every cut: Instant {
+    every hit: Instant {
+      if cutter.is_inside(cut) and holder.is_inside(hit) {
+        cut.done * hit.whole <= hit.done * cut.whole
+      }
+    }
+  } by {
+    lower_is_first(cutter, cut, holder, hit)
+  }
+}
+
 // A move, with what's the same for every column worked out once.
 pub type Sweep {
   pub readonly move: ProofOnly<Move>,

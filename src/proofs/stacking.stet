@@ -33,3 +33,18 @@ proof fn rest_stay_above(move: Move, first: Int) {
     prove move.length_below(at) >= move.length_below(first)
   }
 }
+
+proof fn lower_is_first(cutter: Approach, cut: Instant, cylinder: Approach, hit: Instant) {
+  require cutter.dz < 0, cylinder.dz == cutter.dz, cylinder.z <= cutter.z - 2 * cutter.tool.length
+  require cutter.is_inside(cut), cylinder.is_inside(hit)
+  claim cut.done * hit.whole <= hit.done * cut.whole
+
+  mul_monotonic(
+    cut.whole * (cutter.z - 2 * cutter.tool.length),
+    2 * cut.done * cutter.dz,
+    hit.whole,
+  )
+  mul_monotonic(2 * hit.done * cutter.dz, hit.whole * cylinder.z, cut.whole)
+  mul_monotonic(cylinder.z, cutter.z - 2 * cutter.tool.length, cut.whole * hit.whole)
+  factor_cancels(cut.done * hit.whole, hit.done * cut.whole, -2 * cutter.dz)
+}
