@@ -243,11 +243,6 @@ fn Work.within(self, bounds: Bounds) -> Work? {
   claim @agrees_within(result, bounds)
 
   steps = @steps.filter(step => step.may_touch(bounds))
-  prove every cell: Cell {
-    if bounds.has(cell) { first_number(steps, cell) == first_number(@steps, cell) }
-  }
-
-  proof keeps_blame(@steps, steps, bounds)
   if steps.is_empty() { return none }
   Work { steps, protected: @protected.filter(box => box.overlaps(bounds)) }
 }
@@ -315,7 +310,6 @@ fn cut_entries(
 
   spec (before, planned) = (credits, replacements)
   cut_pages(tasks, pages, edit slots, edit credits, edit replacements)
-  proof settles(old credits, before, credits, entries, work.steps, tasks)
   proof all_are_left(entries, work, tasks, planned, replacements)
   replace_entries(entries, replacements, edit slots)
 }
@@ -352,6 +346,8 @@ fn cut_pages(
     }
 
     invariant keeps_others(tasks[..number], old replacements, replacements)
+
+    // Each of the tasks so far has been replaced by what its steps leave.
     invariant every contents: Contents {
       if contents.were_written() { are_done(contents, tasks[..number], replacements) }
     }

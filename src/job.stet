@@ -104,12 +104,6 @@ fn hash_of(move: Move, seed: u64) -> u64 {
 // Moves that differ in any way give the hash different bytes.
 pub proof fn nothing_is_left_out(a: Move, b: Move) {
   claim if bytes_of(a) == bytes_of(b) and extra_bytes_of(a) == extra_bytes_of(b) { a == b }
-
-  if extra_bytes_of(a) == extra_bytes_of(b) {
-    prove every at in 0..max_holder_cylinders { a.holder.get(at) == b.holder.get(at) }
-    prove a.holder.size == b.holder.size
-    prove a.holder == b.holder
-  }
 }
 
 spec fn holds_point(bytes: [u8], at: Int, point: Point) -> Bool {

@@ -105,18 +105,6 @@ proof fn blames_one_more(
   claim is_blamed_in(original, bounds, steps, done, effect)
 }
 
-proof fn keeps_blame(steps: [read Step], kept: [read Step], bounds: Bounds) {
-  require is_in_order(steps), kept == steps.filter(step => step.may_touch(bounds))
-  require every cell: Cell {
-    if bounds.has(cell) { first_number(kept, cell) == first_number(steps, cell) }
-  }
-
-  claim is_in_order(kept)
-  claim every cell: Cell {
-    if bounds.has(cell) { blame_alike(kept, steps, cell) }
-  }
-}
-
 // Steps that are in order have different numbers, so at most one of them adds to a tally.
 proof fn blame_counts_once(
   page: Page,
@@ -139,9 +127,10 @@ proof fn blame_counts_once(
   )
 
   if done > 0 {
-    last = steps[done - 1]
     blame_counts_once(page, bounds, steps, effects, done - 1, number, cause, cell)
-    unfold is_blamed_in(page, bounds, steps, done - 1, effects[done - 1])
+
+    // A page compares the steps by their places, and the batch by their numbers, in the same order.
+    last = steps[done - 1]
     prove last.is_blamed(cause, cell, done - 1, first_step(steps, cell))
       == last.is_blamed(cause, cell, last.number, first_number(steps, cell))
   }
@@ -164,11 +153,7 @@ proof fn blame_is_due(
   claim total_for(steps, effects, number, :crashed(cause, cell))
     == task.due(contents, number, :crashed(cause, cell))
 
-  prove contents.copies(task.entry, cell, :waste) + contents.copies(task.entry, cell, :protected)
-    == Int(page.at(cell) is not none)
   blame_counts_once(page, bounds, steps, effects, steps.size, number, cause, cell)
-  unfold due(contents, task.entry, steps, number, :crashed(cause, cell))
-  unfold is_blamed(steps, number, cause, cell)
 }
 
 proof fn blame_adds_up(
@@ -188,7 +173,6 @@ proof fn blame_adds_up(
 
   if entries.last() is some(last) {
     blame_adds_up(contents, entries[..entries.size - 1], steps, number, cause, cell)
-    unfold due(contents, last, steps, number, :crashed(cause, cell))
   }
 }
 
@@ -203,20 +187,6 @@ proof fn blame_is_crash(
   require 0 <= number < moves.size, cell.is_in_space(), cell.z < ceiling
   require stand_for(steps, moves, ceiling), first_number(steps, cell) == first_move(moves, cell)
   claim is_blamed(steps, number, cause, cell) == crashes_into(moves, number, cause, cell)
-
-  unfold is_blamed(steps, number, cause, cell)
-  prove moves[..number].any(earlier => earlier.reaches(cell))
-    == (first_move(moves, cell) is some(at) and at < number)
-  prove every step in steps {
-    if step.number == number {
-      step.is_blamed(cause, cell, number, first_move(moves, cell))
-        == crashes_into(moves, number, cause, cell)
-    }
-  } by {
-    unfold step.stands_for(moves[number], ceiling)
-  }
-
-  unfold holder_misses(moves[number], ceiling)
 }
 
 proof fn blame_to_moves(entry: Entry, steps: [read Step], moves: [Move]) {
@@ -239,7 +209,6 @@ proof fn blame_to_moves(entry: Entry, steps: [read Step], moves: [Move]) {
       }
     }
   } by {
-    unfold due(contents, entry, steps, number, :crashed(cause, cell))
     if entry.bounds.has(cell) {
       blame_is_crash(steps, moves, entry.bounds.z.high, number, cause, cell)
     }

@@ -53,6 +53,5 @@ proof fn box_is_tight(box: Bounds) {
     first = Cell { x: box.x.low, y: box.y.low, z: box.z.low }
     last = Cell { x: box.x.high - 1, y: box.y.high - 1, z: box.z.high - 1 }
     prove box.has(first) and box.has(last)
-    prove other.encloses(box) == (other.has(first) and other.has(last))
   }
 }

@@ -11,13 +11,7 @@ proof fn raising_keeps_cells(move: Move, at: Int, raised: Move) {
   require raised.to.x == move.to.x, raised.to.y == move.to.y
   require raised.from.z == move.from.z + move.length_below(at)
   require raised.to.z == move.to.z + move.length_below(at)
-  claim every cell: Cell { raised.reaches(cell) == move.cylinder_reaches(at, cell) } by {
-    low = Move { tool: move.holder[at], from: move.from, to: move.to }
-    lowered = Cell { ..cell, z: cell.z - move.length_below(at) }
-    prove raised.approach(cell) == low.approach(lowered)
-    unfold raised.reaches(cell)
-    unfold low.reaches(lowered)
-  }
+  claim every cell: Cell { raised.reaches(cell) == move.cylinder_reaches(at, cell) }
 }
 
 proof fn rest_stay_above(move: Move, first: Int) {
@@ -30,7 +24,6 @@ proof fn rest_stay_above(move: Move, first: Int) {
     }
   } by {
     stays_near(Move { tool: move.holder[at], from: move.from, to: move.to })
-    prove move.length_below(at) >= move.length_below(first)
   }
 }
 
@@ -38,13 +31,4 @@ proof fn lower_is_first(cutter: Approach, cut: Instant, cylinder: Approach, hit:
   require cutter.dz < 0, cylinder.dz == cutter.dz, cylinder.z <= cutter.z - 2 * cutter.tool.length
   require cutter.is_inside(cut), cylinder.is_inside(hit)
   claim cut.done * hit.whole <= hit.done * cut.whole
-
-  mul_monotonic(
-    cut.whole * (cutter.z - 2 * cutter.tool.length),
-    2 * cut.done * cutter.dz,
-    hit.whole,
-  )
-  mul_monotonic(2 * hit.done * cutter.dz, hit.whole * cylinder.z, cut.whole)
-  mul_monotonic(cylinder.z, cutter.z - 2 * cutter.tool.length, cut.whole * hit.whole)
-  factor_cancels(cut.done * hit.whole, hit.done * cut.whole, -2 * cutter.dz)
 }

@@ -256,8 +256,6 @@ proof fn pays(
       is_paid(contents, start, after, tasks)
     }
   }
-
-  unfold task.is_shared_out(outcome)
 }
 
 proof fn due_within(contents: Contents, entry: Entry, work: Work, local: Work?) {
@@ -273,7 +271,6 @@ proof fn due_within(contents: Contents, entry: Entry, work: Work, local: Work?) 
     }
   } by {
     unfold work.agrees_within(local, entry.bounds)
-    unfold due(contents, entry, work.steps, number, tally)
     if local is some(some_work) { unfold due(contents, entry, some_work.steps, number, tally) }
   }
 }
@@ -290,7 +287,6 @@ proof fn due_from_children(
   claim due(contents, entry, steps, number, tally)
     == children.sum(child => due(contents, child, steps, number, tally))
 
-  unfold due(contents, entry, steps, number, tally)
   match tally {
     :removed(material) => due_adds_up(contents, children, steps, number, material)
     :crashed(cause, cell) => blame_adds_up(contents, children, steps, number, cause, cell)
@@ -315,7 +311,6 @@ proof fn due_adds_up(
 
   if entries.last() is some(last) {
     due_adds_up(contents, entries[..entries.size - 1], steps, number, material)
-    unfold due(contents, last, steps, number, :removed(material))
   }
 }
 
@@ -403,22 +398,5 @@ proof fn defers(start: [Effect], now: [Effect], entries: [Entry], work: Work, ta
     }
 
     due_within(contents, entry, work, task.work)
-  }
-}
-
-proof fn settles(
-  start: [Effect],
-  before: [Effect],
-  after: [Effect],
-  entries: [Entry],
-  steps: [read Step],
-  tasks: [PageTask],
-) {
-  claim every contents: Contents {
-    if is_credited(contents, start, before, entries, steps, tasks)
-        and (is_paid(contents, before, after, tasks)
-          or not tasks.all(task => task.is_sound(contents))) {
-      is_credited(contents, start, after, entries, steps, [])
-    }
   }
 }
