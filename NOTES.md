@@ -30,8 +30,7 @@ None.
 - `--through` never undoes a move. If the job is already past that move, nothing is cut.
 - A center that's exactly on the tool's surface is cut. So along an axis, a tool with an odd diameter cuts one cell wider than that.
 - `tool`, `holder` and `place` cut nothing and hit nothing. A move cuts and hits at both of its ends, even if they're the same point.
-- A holder hits each cell whose center it reaches and that no earlier move removed. It doesn't hit those that its own move removes, unless that move ends higher than it starts. A cell counts once per move, and later moves can hit it again.
-- A move has crashed if its holder hits any cell, or if it's a rapid and removes any. The job goes on, and `cut` exits with 1 from then on.
+- A cell counts once in a move's hits, however many cylinders reach it. Protected cells are hit like any others.
 - A `holder` line may come between moves, and then adds to the cylinders that the tool has. A cylinder may be narrower than what it stands on, and the stack may reach above 1,000,000.
 - Protected boxes may overlap, and a cell counts once. A box that's empty or reaches outside the block is refused.
 - While a job runs, `new`, `cut`, `column` and `verify` are refused as busy, and so is `cut` while any of those runs.

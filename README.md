@@ -1,6 +1,6 @@
 # What Remains of the Block
 
-`block` checks a long cutting job against a model of the workpiece that's too big for memory. Each point of the floor holds a list of solid height intervals, in pages on disk. It reports what each move removed and which moves cut protected material, and after a kill it resumes where its log ends.
+`block` checks a long cutting job against a model of the workpiece that's too big for memory. Each point of the floor holds a list of solid height intervals, in pages on disk. It reports what each move removed, which moves cut protected material and which would crash the machine, and after a kill it resumes where its log ends.
 
 ## Running it
 
@@ -40,10 +40,11 @@ This prints:
 | `cut FOLDER JOB [--batch N] [--through N]` | Cuts the moves that haven't been cut, up to move N if that's given, and prints the totals. To resume, run it again. It logs every 4,096 moves by default, so use a smaller batch if moves are slow |
 | `status FOLDER` | Prints the totals, even while a job runs |
 | `report FOLDER [--protected]` | Prints what each move removed, or just the moves that cut protected material |
+| `crashes FOLDER` | Prints each move that crashed. Like `report`, it works while a job runs |
 | `column FOLDER X Y` | Prints the intervals above one point, from the bottom up |
-| `verify FOLDER` | Reads every page, checks that none overlap, and recounts the totals, protected cells included |
+| `verify FOLDER` | Reads every page, checks that none overlap, and recounts the totals, protected cells and crashed moves included |
 
-The exit code is 1 from `cut` if any move so far has cut protected material, 2 for bad input, a busy workpiece, a failing disk or output that can't be written, and 3 for a workpiece that's damaged or has lost a file.
+The exit code is 1 from `cut` if any move so far has cut protected material or crashed, 2 for bad input, a busy workpiece, a failing disk or output that can't be written, and 3 for a workpiece that's damaged or has lost a file.
 
 Coordinates are whole numbers that name grid lines, with the block's corner at 0 0 0 and z upward. No number may be beyond ±1,000,000. A tool is an upright cylinder, and its position is the center of its bottom face. It moves in straight lines, and cuts each cell whose center it reaches.
 
@@ -51,12 +52,48 @@ Every line of a stock or a job has to end in LF or CR LF, even the last, and eve
 
 Back up and restore a workpiece's whole folder, while no job runs. Its files only make sense together: an older `block.log.end` that's put back alone can take the workpiece back to that earlier state, with no warning.
 
+## Crashes
+
+`holder DIAMETER LENGTH` stacks a cylinder that doesn't cut on the tool, or on its last holder. A tool can have eight, and the next `tool` line starts a bare one. `rapid X Y Z` is a move that's meant to go through air. It cuts just as `move` does. **A rapid is taken to be a straight line, though some machines move otherwise,** such as with each axis at its own top speed, and a crash on such a path can be missed.
+
+    echo 'block 60 30 40' > tall.txt
+    cat > slot.txt <<END
+    tool 6 20         # flutes that are 20 long
+    holder 6 15       # the shank
+    holder 30 20      # the chuck
+    place -5 15 10
+    move 30 15 10     # a slot that's 30 deep
+    rapid 30 15 45    # straight up
+    rapid 65 15 35    # clips the far edge
+    END
+    ./block new slot tall.txt
+    ./block cut slot slot.txt
+    ./block crashes slot
+
+`cut` exits with 1, and this prints:
+
+    moves 3
+    original 72000
+    removed 4428
+    remaining 67572
+    protected-removed 0
+    crashes 3
+    move 1 line 5 rapid 0 holder 1960 box 0 12 30 33 18 40
+    move 2 line 6 rapid 320 holder 320 box 27 12 30 33 18 40
+    move 3 line 7 rapid 188 holder 0 box 46 12 36 60 18 40
+
+A move has crashed if its holder hits any cell, or if it's a rapid and removes any. The job goes on. `rapid` is the number of cells that a rapid removed, `holder` is the number that were hit, and `box` is the smallest box around them all, by its two corners. The totals have a `crashes` line only once there's been one.
+
+A holder hits each cell whose center it reaches and that no earlier move removed. On the way down the cutter goes ahead, so the cells that the same move removes aren't hit, but on the way up they can be. A holder removes nothing, so later moves can hit the same cells again.
+
+Workpieces from before there were holders still open and resume. But once this build has cut one further, an earlier build reports it as damaged.
+
 ## How it works
 
 - **Pages** (`page`, `packing`) hold a rectangle of columns, with equal neighbors stored once. One that overflows is halved. A single column that overflows takes several slots. Uncut parts of the block aren't stored.
 - **The index** (`index`) is a tree whose branches are pages too. Each entry has a box around its material.
-- **A batch** (`batch`) is handed down the tree, and each entry gets the moves that may touch its box. So a page is read and written at most once per batch, and takes its moves in order. Pages are cut on all cores.
-- **The log** (`history`, `log_file`) has a record for each batch, with the new root and each move's credit. Changed pages go to free slots of `block.pages`, and the record to `block.log`. Once both are synced, replacing `block.log.end`, which says where the log ends, commits the batch.
+- **A batch** (`batch`) is handed down the tree, and each entry gets the moves that may touch its box. So a page is read and written at most once per batch, and takes its moves in order. Pages are cut on all cores. A holder is checked against each page as the moves before it left that page, and its cylinders that stay above the material are left out.
+- **The log** (`history`, `log_file`) has a record for each batch, with the new root and each move's credit and crash. Changed pages go to free slots of `block.pages`, and the record to `block.log`. Once both are synced, replacing `block.log.end`, which says where the log ends, commits the batch.
 
 Memory holds a batch, the protected boxes, a byte for each slot and the pages being cut. An unpacked page takes about 24 bytes for each interval of each column. On four cores, 500,000 finishing moves over 20,000 × 20,000 columns took 39 s and 13 MB, and left 1.1 GB of pages. Another job left 6.2 GB, and took 19 MB.
 
@@ -68,34 +105,38 @@ Columns with thousands of intervals need far more, and a smaller page size is th
 
 **Proved, in memory:**
 - The cells computed for a move are exactly those whose centers its cylinder reaches at some moment. `Move.reaches` defines that, apart from the code.
-- A move is skipped for a box only if it reaches no cell of that box. The box computed for a page or a branch encloses all that's in it.
+- The same goes for each cylinder of a holder, which `Move.holder_reaches` stacks on the cutter. On the way down, a holder never gets to a cell before a cutter that removes it.
+- A move is skipped for a box only if it, with its holder, reaches no cell of that box. The box computed for a page or a branch encloses all that's in it.
 - An uncut page is protected just where the stock's boxes are, however they overlap.
 - Cutting a page removes just the cells that the move reaches, and reports just those, with their protected share. No material appears.
 - Splitting and packing a page keep each cell once, in its place and of its material, and the parts don't overlap. A packed page unpacks to the same cells. A page's credits and the volumes of its parts add up to what it held.
-- Each move that's read goes into the job's hash, and moves that differ in any number give it different bytes.
+- Each move that's read goes into the job's hash, and moves that differ in any number, in their holders or in being rapids give it different bytes.
 
 **Proved of a batch,** provided that the index it starts from is true, and that each page and branch reads back as it was written:
 - Each move is credited with exactly the cells that it's the first to reach, waste and protected apart, whatever the size of the batch and however the pages are split.
 - The new index holds exactly the cells that no move of the batch reaches, as they were. So material never comes back.
+- Holders and rapids make no difference to either of those.
+- A move has a crash just if its holder hits a cell, or it's a rapid and removes one, whatever the size of the batch and however the pages are split. The crash counts exactly those cells, and its box is the smallest around them. `crashes_into` defines the rule, apart from the code.
 
 The proofs stop at one batch. That its proviso still holds for the next batch, and after a restart, is only tested.
 
 **Proved of the calls that a batch makes to the disk:**
-- It starts from the last root that was logged. What it logs is its new root and its credits, move by move, with totals that count each credit once.
+- It starts from the last root that was logged. What it logs is its new root, its credits and its crashes, move by move, with totals that count each credit and each crash once.
 - It syncs the file of pages after writing them and before it's logged, and the log's end moves only after the log has been synced.
 - The one function that writes pages never writes over a slot that's marked as taken, and the one that shortens their file never cuts one off. No other function, apart from the log's own, calls `write_at` or `resize`. The slots that a batch releases are freed once it's logged, and not before, and the lowest free slot is used first. That the marks are on just the slots that the index reaches is only tested.
 
 **Proved of `cut`,** whatever its options:
 - It logs no batch and gives no totals until it has read moves with the count and the hash that are in the log. That those are the first moves of the job that it goes on to cut is only tested.
-- If it ends without a failure, it exits with 1 when the totals have any protected cell removed, and otherwise with 0. `main` returns that code, or else 2, as for lost output.
+- If it ends without a failure, it exits with 1 when the totals have any protected cell removed or any crash, and otherwise with 0. `main` returns that code, or else 2, as for lost output.
 
 **Checked at run time:**
 - Removed plus remaining equals the original, before each batch is logged. It's proved that no batch is logged without that check.
 - Every page and record is checked against its checksum when it's read. It's proved that the two functions that read them return only what matches, whatever its size, provided that a record doesn't change as it's read, and that the log's reader never passes over a record that fails. That the commands then exit with 3 is only tested.
 
 **Only tested:**
-- That whole jobs give the credits and columns of a separate model of single cells, in batches of any size, that the credits are the same across restarts, and that the file of pages stops growing.
+- That whole jobs give the credits, crashes and columns of a separate model of single cells, in batches of any size, that the credits and crashes are the same across restarts, and that the file of pages stops growing.
 - That the files give back what was written, that damage is reported, that an older `block.log.end` from the same history gives its own state's answers or exit code 3, and that `verify` finds wrong bounds, volumes and totals, and pages that overlap.
+- That a workpiece from before holders opens and resumes, and that a wide holder above the block doesn't double a job's time.
 - That `new` writes over nothing. It's proved to look first, but what it finds is only tested.
 - That a job resumes at the right move after a kill, a power cut or a failing disk. These are simulated at each file operation, and the built program is killed too.
 - That the job which was begun is accepted, and that a changed one has another hash. This rests on 64 bits, as the checksums do.
