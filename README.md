@@ -105,7 +105,7 @@ Columns with thousands of intervals need far more, and a smaller page size is th
 
 **Proved, in memory:**
 - The cells computed for a move are exactly those whose centers its cylinder reaches at some moment. `Move.reaches` defines that, apart from the code.
-- The same goes for each cylinder of a holder, which `Move.holder_reaches` stacks on the cutter. On the way down, a holder never gets to a cell before a cutter that removes it.
+- The same goes for a holder, up to the top of the material. `Move.holder_reaches` stacks its cylinders on the cutter. On the way down, a holder never gets to a cell before a cutter that removes it.
 - A move is skipped for a box only if it, with its holder, reaches no cell of that box. The box computed for a page or a branch encloses all that's in it.
 - An uncut page is protected just where the stock's boxes are, however they overlap.
 - Cutting a page removes just the cells that the move reaches, and reports just those, with their protected share. No material appears.
