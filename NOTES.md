@@ -1,7 +1,7 @@
 # Notes
 
 ## Open questions about the spec
-None.
+- **Should `protect` take a box that the job has already cut into?** Its ticket says to add any box, and that it then counts as one in the stock does. But rule 5 needs the move that removed each cell, and a workpiece keeps only a hash of its moves. So `protect` refuses a box if any cell of it was removed while it was waste. To take such a box, `protect` would have to be given the job file, and cut that part of the block again.
 
 ## Rules that must always hold
 1. Material never comes back.
@@ -14,7 +14,9 @@ None.
 8. Wherever a job file is cut off, only moves of the whole job are cut, and running the whole job afterwards gives the same report as if it had come first.
 9. Every crash is listed once, against the move that made it, and no other move is listed. The list is the same whatever the batch size and page size, and however often the job is stopped or killed.
 10. Adding holders to a job, or changing `move` to `rapid`, never changes what any move removes.
-11. A workpiece that an earlier build made still opens and resumes, even with holders and rapids in its later moves.
+11. A workpiece that an earlier build made still opens and resumes, even with holders and rapids in its later moves, and takes `protect`.
+12. Once `protect` has added a box, every command answers as if the box had been in the stock file. So it never changes how many cells any move removes, or the list of crashes.
+13. After a kill or a power cut in `protect`, either the whole box is protected or nothing has changed. A `protect` that's refused changes nothing.
 
 ## Other rules
 - A workpiece has one job. To go on to another, add its moves to the end of the job file. A job that doesn't begin with the moves that have been cut is refused, though its comments and spacing may change.
@@ -33,9 +35,10 @@ None.
 - A cell counts once in a move's hits, however many cylinders reach it. Protected cells are hit like any others.
 - A `holder` line may come between moves, and then adds to the cylinders that the tool has. A cylinder may be narrower than what it stands on, and the stack may reach above 1,000,000.
 - Protected boxes may overlap, and a cell counts once. A box that's empty or reaches outside the block is refused.
-- While a job runs, `new`, `cut`, `column` and `verify` are refused as busy, and so is `cut` while any of those runs.
+- Cells that were protected already when they were removed don't stop `protect`, so a box that has been gouged can be repeated or overlapped.
+- While `cut` or `protect` runs, `new`, `cut`, `protect`, `column` and `verify` are refused as busy, and so are `cut` and `protect` while any of those runs.
 - An older `block.log.end` that's put back alone needn't be noticed. Each command then gives that earlier state's answer, or exits with 3.
 - Nor need an end from an abandoned history be noticed, where the workpiece was taken back and then cut differently. If it falls inside a record, that's damage. If it falls between two, commands give the new history's state there.
 - There's no fixed limit on memory.
 - A changed page may move to a free slot of the same file.
-- Pages are never merged, and a page with no material is dropped. The file of pages also keeps the slots that its largest batch replaced, so it can be about twice the model's size.
+- Pages are never merged, and a page with no material is dropped. The file of pages also keeps the slots that its largest batch or `protect` replaced, so it can be about twice the model's size.
