@@ -194,3 +194,22 @@ pub fn Column.cut(edit self, span: Span) -> Volume {
 
   removed
 }
+
+// Protects the material in `span`, and returns how much of it was waste.
+pub fn Column.protect(edit self, span: Span) -> Int {
+  var marked = Column.new(), gained = 0
+  for solid in @solids {
+    inside = span.intersection(Span { low: solid.low, high: solid.high }) else {
+      marked.stack(solid)
+      continue
+    }
+
+    if solid.low < inside.low { marked.stack(Solid { ..solid, high: inside.low }) }
+    marked.stack(Solid { low: inside.low, high: inside.high, material: :protected })
+    if inside.high < solid.high { marked.stack(Solid { ..solid, low: inside.high }) }
+    if solid.material is :waste { gained += inside.length() }
+  }
+
+  self = marked
+  gained
+}

@@ -100,6 +100,22 @@ pub fn Block.cut(edit self, move: Move) -> Volume {
   removed
 }
 
+// Protects the material in a box, and returns how much of it was waste.
+pub fn Block.protect(edit self, box: Bounds) -> Int {
+  var gained = 0
+  for (x, y, z) in @cells_where((x, y, z) => is_in(box, x, y, z)) {
+    at = @index(x, y, z)
+    if @cells[at] == :waste { gained += 1 }
+    @cells[at] = :protected
+  }
+
+  gained
+}
+
+fn is_in(box: Bounds, x: Int, y: Int, z: Int) -> Bool {
+  box.x.low <= x < box.x.high and box.y.low <= y < box.y.high and box.z.low <= z < box.z.high
+}
+
 // The crash that a move would have, if it came next.
 pub fn Block.crash(self, move: Move) -> Crash? {
   rapid = @cells_where((x, y, z) => move.is_rapid and reaches(move, x, y, z))

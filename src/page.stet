@@ -219,6 +219,26 @@ fn cut_row(edit row: List<Column>, row_xs: Span, y: Position, sweep: Sweep) -> V
   removed
 }
 
+// Protects the material in the box, and returns how much of it was waste.
+pub fn Page.protect(edit self, box: Bounds) -> Int {
+  var gained = 0
+  ys = @area.y.intersection(box.y) else return gained
+  for y in ys.low..ys.high {
+    gained += protect_row(edit @rows[y - @area.y.low], @area.x, box)
+  }
+
+  gained
+}
+
+fn protect_row(edit row: List<Column>, row_xs: Span, box: Bounds) -> Int {
+  require row.size == row_xs.length()
+
+  var gained = 0
+  xs = row_xs.intersection(box.x) else return gained
+  for x in xs.low..xs.high { gained += row[x - row_xs.low].protect(box.z) }
+  gained
+}
+
 // The material that any of the sweeps passes through. A cell counts once, however many do.
 pub fn Page.reached_by(self, sweeps: [Sweep]) -> Patch {
   claim every cell: Cell {

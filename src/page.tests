@@ -30,6 +30,35 @@ test "a page is cut as the model is" (seed: u64) {
   }
 }
 
+test "a page is protected as the model is, between its cuts" (seed: u64) {
+  var rng = random.new(seed)
+  var page = Page.uncut(model.box(0, 0, 0, 7, 5, 8), []), block = model.Block.new(7, 5, 8, [])
+  for _ in 0..6 {
+    move = model.random_move(edit rng, -1, 8, 3)
+    removed = if Sweep.of(move) is some(sweep) { page.cut(sweep) } else { Volume {} }
+    expect removed == block.cut(move)
+
+    box = model.random_box(edit rng, model.box(0, 0, 0, 9, 7, 10))
+    expect page.protect(box) == block.protect(box)
+    for x in 0..7 {
+      for y in 0..5 { expect block.agrees_with(x, y, page.column(x, y)) }
+    }
+  }
+}
+
+test "protecting joins solids that touch, and leaves a gap empty" {
+  var page = Page.uncut(model.box(0, 0, 0, 1, 1, 9), [model.box(0, 0, 0, 1, 1, 2)])
+  at = sweep.Point { x: 0, y: 0, z: 4 }
+  move = Move { tool: sweep.Tool { diameter: 2, length: 1 }, from: at, to: at }
+  _ = page.cut(Sweep.of(move) else panic("the move is in range"))
+  expect page.protect(model.box(0, 0, 1, 1, 1, 7)) == 4
+  expect page.column(0, 0).solids == [
+    Solid { low: 0, high: 4, material: :protected },
+    Solid { low: 5, high: 7, material: :protected },
+    Solid { low: 7, high: 9, material: :waste },
+  ]
+}
+
 test "a page's bounds shrink with its material" {
   var page = Page.uncut(model.box(10, 10, 0, 12, 12, 9), [])
   for (z, left) in [(6, some(model.box(10, 10, 0, 12, 12, 6))), (0, none)] {
