@@ -1,0 +1,100 @@
+import io
+import random
+import system { Disk, FakeDisk }
+import ./batch
+import ./column { Column, Volume }
+import ./model
+import ./stock { Stock }
+import ./sweep { Move, Point, Tool }
+
+with Fs, Disk, FileInfo, FileControl = FakeDisk.new()
+
+// A model with small pages, so that they overflow often.
+type Bench { stock: Stock, root: Entry?, pages: PageFile, slots: Slots }
+
+fn Bench.new(block: Bounds, protected: [Bounds] = []) -> Bench {
+  pages = PageFile { file: io.open_to_write("pages"), page_size: 256 }
+  Bench { stock: Stock { block, protected }, root: Entry.uncut(block), pages, slots: Slots.new() }
+}
+
+fn Bench.cut(edit self, move: Move) -> Volume {
+  outcome = batch.cut(@root, [move], @stock.protected, @pages, edit @slots)
+  @root = outcome.root
+  @slots.recycle()
+  outcome.credits[0].removed
+}
+
+fn Bench.protect(edit self, box: Bounds) {
+  @root = mark(@root, box, @pages, edit @slots)
+  @stock.protected.push(box)
+  @slots.recycle()
+}
+
+fn Bench.column(self, x: Int, y: Int) -> Column {
+  root = @root else return Column.new()
+  root.find_column(x, y, @pages, @stock) else Column.new()
+}
+
+// Removes all that's above this height.
+fn facing(z: Int) -> Move {
+  at = Point { x: 0, y: 0, z }
+  Move { tool: Tool { diameter: 1000, length: 1000 }, from: at, to: at }
+}
+
+// The slots that the next pages would go to.
+fn free_slots(take slots: Slots, count: Int) -> List<u32> {
+  scratch = PageFile { file: io.open_to_write("scratch"), page_size: 256 }
+  scratch.write(List.filled(256 * count, u8(0)), edit slots).slots
+}
+
+test "boxes that are added between moves give the model's credits and columns" (seed: u64) {
+  var rng = random.new(seed)
+  (width, depth, height) = (1 + rng.below(40), 1 + rng.below(30), 1 + rng.below(12))
+  bounds = model.box(0, 0, 0, width, depth, height)
+  var bench = Bench.new(bounds), block = model.Block.new(width, depth, height, [])
+  for _ in 0..6 {
+    move = model.random_move(edit rng, -2, 24, 14)
+    expect bench.cut(move) == block.cut(move)
+
+    box = model.random_box(edit rng, bounds)
+    bench.protect(box)
+    _ = block.protect(box)
+    expect (bench.root?.cells else 0) == block.remaining()
+
+    // The index is still true, and the slots that are taken are just those that it reaches.
+    var reached = Slots.new()
+    if bench.root is some(root) {
+      expect root.verify(bench.pages) succeeds
+      root.reserve_slots(bench.pages, edit reached)
+    }
+
+    count = bench.pages.file.size() / 256 + 1
+    expect free_slots(bench.slots, count) == free_slots(reached, count)
+  }
+
+  for _ in 0..40 {
+    (x, y) = (rng.below(width), rng.below(depth))
+    expect block.agrees_with(x, y, bench.column(x, y))
+  }
+}
+
+test "a page that its boxes overflow is split" {
+  var bench = Bench.new(model.box(0, 0, 0, 16, 16, 50))
+  _ = bench.cut(facing(40))
+  expect bench.root?.content is some(:leaf(_))
+  for x in 0..16 { bench.protect(model.box(x, 0, x, x + 1, 16, x + 1)) }
+  expect bench.root?.content is some(:branch(_))
+  expect bench.cut(facing(0)) == Volume { cells: 16 * 16 * 40, protected: 16 * 16 }
+}
+
+test "a box reads just the pages that it overlaps, and writes none if it has been added before" {
+  var bench = Bench.new(model.box(0, 0, 0, 32, 16, 20))
+  _ = bench.cut(facing(10))
+  (reads, writes) = (Disk.read_at.calls.size, Disk.write_at.calls.size)
+
+  // These are the root, and one of its two pages.
+  bench.protect(model.box(0, 0, 0, 16, 16, 5))
+  expect (Disk.read_at.calls.size, Disk.write_at.calls.size) == (reads + 2, writes + 2)
+  bench.protect(model.box(0, 0, 0, 16, 16, 5))
+  expect (Disk.read_at.calls.size, Disk.write_at.calls.size) == (reads + 4, writes + 2)
+}
