@@ -25,7 +25,7 @@ Branch is Bytes { is_saved = true }
 const fan_out = 32
 
 pub fn Entry.uncut(bounds: Bounds) -> Entry {
-  Entry { bounds, cells: bounds.area().points() * bounds.z.length(), content: :uncut }
+  Entry { bounds, cells: bounds.cells(), content: :uncut }
 }
 
 pub fn Entry.address(self) -> Address? {

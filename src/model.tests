@@ -112,6 +112,14 @@ pub fn Block.protect(edit self, box: Bounds) -> Int {
   gained
 }
 
+// How many cells of the box are air here, and were waste in the block as it began.
+pub fn Block.removed_waste(self, began: Block, box: Bounds) -> Int {
+  began.cells_where((x, y, z) => {
+    at = @index(x, y, z)
+    is_in(box, x, y, z) and began.cells[at] == :waste and @cells[at] == :air
+  }).size
+}
+
 fn is_in(box: Bounds, x: Int, y: Int, z: Int) -> Bool {
   box.x.low <= x < box.x.high and box.y.low <= y < box.y.high and box.z.low <= z < box.z.high
 }

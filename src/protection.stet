@@ -4,6 +4,27 @@ import ./index { Entry }
 import ./packing
 import ./page_file { PageFile, Slots }
 import ./space { Bounds }
+import ./stock { Stock }
+
+// How many cells of the box were removed while they were waste. Every other cell of it is in an
+// uncut part, or is waste in a stored page, or began as protected in a page that has been cut.
+pub fn removed_waste(root: Entry?, box: Bounds, stock: Stock, pages: PageFile) -> Int {
+  standing = if root is some(entry) { uncut_or_waste(entry, box, pages) } else { 0 }
+  overlaps = stock.protected.filter_map(other => other.intersection(box))
+  box.cells() - standing - index.protected_in_cut_pages(stock.block, overlaps, root, pages)
+}
+
+// How many cells of the box are in the entry's uncut parts, or are waste in its stored pages.
+fn uncut_or_waste(entry: Entry, box: Bounds, pages: PageFile) -> Int {
+  inside = entry.bounds.intersection(box) else return 0
+  if entry.content is :uncut { return inside.cells() }
+  if entry.children(pages) is some(children) {
+    return children.sum(child => uncut_or_waste(child, box, pages))
+  }
+
+  var scratch = entry.to_page(entry.read(pages), [])
+  scratch.protect(box)
+}
 
 // Stores the pages that change in free slots, and releases the slots that they came from. Returns
 // the new root.

@@ -4,7 +4,6 @@ import system { Disk, FakeDisk }
 import ./batch
 import ./column { Column, Volume }
 import ./model
-import ./stock { Stock }
 import ./sweep { Move, Point, Tool }
 
 with Fs, Disk, FileInfo, FileControl = FakeDisk.new()
@@ -97,4 +96,47 @@ test "a box reads just the pages that it overlaps, and writes none if it has bee
   expect (Disk.read_at.calls.size, Disk.write_at.calls.size) == (reads + 2, writes + 2)
   bench.protect(model.box(0, 0, 0, 16, 16, 5))
   expect (Disk.read_at.calls.size, Disk.write_at.calls.size) == (reads + 4, writes + 2)
+}
+
+fn Bench.removed_waste(self, box: Bounds) -> Int { removed_waste(@root, box, @stock, @pages) }
+
+test "the waste that a box has lost is counted as in the model" (seed: u64) {
+  var rng = random.new(seed)
+  (width, depth, height) = (1 + rng.below(40), 1 + rng.below(30), 1 + rng.below(12))
+  bounds = model.box(0, 0, 0, width, depth, height)
+  protected = List.filled_by(rng.below(4), _ => model.random_box(edit rng, bounds))
+  var bench = Bench.new(bounds, protected), began = model.Block.new(width, depth, height, protected)
+  var block = copy began
+  for _ in 0..4 {
+    // The largest of these tools leave no page where they've been.
+    move = model.random_move(edit rng, -4, 20, [6, 40][rng.below(2)])
+    expect bench.cut(move) == block.cut(move)
+
+    box = model.random_box(edit rng, bounds)
+    lost = block.removed_waste(began, box)
+    expect bench.removed_waste(box) == lost
+    if lost == 0 {
+      bench.protect(box)
+      _ = block.protect(box)
+      _ = began.protect(box)
+    }
+  }
+}
+
+test "cells that were protected when they were removed aren't counted, even with no page left" {
+  (left, right) = (model.box(0, 0, 0, 21, 30, 4), model.box(19, 0, 0, 40, 30, 4))
+  var bench = Bench.new(model.box(0, 0, 0, 40, 30, 10), [left, right])
+  _ = bench.cut(facing(each(0, 2)))
+  expect bench.removed_waste(model.box(0, 0, 0, 40, 30, 4)) == 0
+  expect bench.removed_waste(model.box(39, 29, 0, 40, 30, 5)) == 1
+}
+
+test "all of the largest block is counted and protected without visiting its uncut pages" {
+  block = model.box(0, 0, 0, 1_000_000, 1_000_000, 1_000_000)
+  var bench = Bench.new(block, [model.box(0, 0, 0, 1_000_000, 1_000_000, 5)])
+  at = Point { x: 0, y: 0, z: 4 }
+  _ = bench.cut(Move { tool: Tool { diameter: 2, length: 3 }, from: at, to: at })
+  expect bench.removed_waste(block) == 2
+  bench.protect(model.box(0, 0, 7, 1_000_000, 1_000_000, 1_000_000))
+  expect bench.column(0, 0).volume() == Volume { cells: 999_997, protected: 999_997 }
 }

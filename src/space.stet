@@ -69,6 +69,8 @@ pub spec fn Bounds.has(self, cell: Cell) -> Bool {
   @x.has(cell.x) and @y.has(cell.y) and @z.has(cell.z)
 }
 
+pub fn Bounds.cells(self) -> Int { @area().points() * @z.length() }
+
 pub fn Bounds.overlaps(self, other: Bounds) -> Bool {
   @x.overlaps(other.x) and @y.overlaps(other.y) and @z.overlaps(other.z)
 }

@@ -4,7 +4,7 @@ import ./statement { BadLine, Statement }
 
 pub data Stock { block: Bounds, protected: List<Bounds> }
 
-pub fn Stock.cells(self) -> Int { @block.area().points() * @block.z.length() }
+pub fn Stock.cells(self) -> Int { @block.cells() }
 
 pub fn Stock.parse(text: [u8]) -> Stock {
   line_ends = text.count(byte => byte == '\n')
