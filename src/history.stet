@@ -1,5 +1,5 @@
-// What a workpiece's log says: how the block began, and how far its job has come. A batch takes
-// effect at the moment that its record is logged.
+// What a workpiece's log says: how the block began, which boxes have been protected since, and how
+// far its job has come. A batch or a box takes effect at the moment that its record is logged.
 import bytes { Bytes }
 import ./column { Volume }
 import ./crash { Crash }
@@ -7,6 +7,7 @@ import ./damage { Damaged }
 import ./index { Entry }
 import ./log_file { LogFile }
 import ./page_file { PageSize }
+import ./space { Bounds }
 import ./stock { Stock }
 
 pub data Setup { stock: Stock, page_size: PageSize }
@@ -22,15 +23,23 @@ pub data Progress {
 
 pub fn Progress.remaining(self) -> Int { @root?.cells else 0 }
 
+// The two sides are counted separately: one by the cuts, and the other from what the pages hold.
+fn Progress.check_volumes(self, stock: Stock) {
+  if @removed.cells + @remaining() != stock.cells() {
+    panic("the removed and remaining volumes don't add up to the original")
+  }
+}
+
 // What one move removed, its crash if it had one, and the line of the job that it was on.
 pub data Credit { line: Int, cells: Int, protected: Int, crash: Box<Crash>? = none }
 
 pub fn Credit.volume(self) -> Volume { Volume { cells: @cells, protected: @protected } }
 
-type Record = created(Setup) | batch(Progress, List<Credit>)
+type Record = created(Setup) | batch(Progress, List<Credit>) | protected(Bounds, root: Entry?)
 
 Record is Bytes { is_saved = true }
 
+// The stock in `setup` has the boxes that were added later too.
 pub type History { pub readonly setup: Setup, pub readonly progress: Progress, log: LogFile }
 
 pub fn create(folder: Path, setup: Setup) {
@@ -47,6 +56,10 @@ pub fn History.open(folder: Path) -> History {
   log.each_record(record => match decode(record) {
     :created(setup) => state = (setup, Progress { root: Entry.uncut(setup.stock.block) })
     :batch(progress, _) => if edit state is some(started) { started.1 = progress }
+    :protected(box, root) => if edit state is some(started) {
+      started.0.stock.protected.push(box)
+      started.1.root = root
+    }
   })
 
   (setup, progress) = state else fail Damaged { problem: "the log doesn't describe a block" }
@@ -64,7 +77,7 @@ pub fn History.each_credit<E>(self, visit: fn(Int, Credit) fails E) {
   })
 }
 
-// Call this before the first `record`, and before writing any page.
+// Call this before logging anything, and before writing any page.
 pub fn History.recover(edit self) { @log.recover() }
 
 // Logs a batch, whose pages have to be durable already.
@@ -93,12 +106,32 @@ pub fn History.record(edit self, credits: [Credit], job_hash: u64, root: Entry?)
   var progress = Progress { ..@progress, moves: @progress.moves + credits.size, job_hash, root }
   for credit in credits { progress.removed.add(credit.volume()) }
   progress.crashes += credits.count(credit => credit.crash is not none)
+  progress.check_volumes(@setup.stock)
+  @log.append(bytes.encode(Record.batch(progress, credits)))
+  @progress = progress
+}
 
-  // The two sides are counted separately: one by the cuts, and the other from what the pages hold.
-  if progress.removed.cells + progress.remaining() != @setup.stock.cells() {
-    panic("the removed and remaining volumes don't add up to the original")
+// Logs another protected box, and the root whose pages have it. They have to be durable already.
+pub fn History.record_box(edit self, box: Bounds, root: Entry?) {
+  claim if succeeds { LogFile.append returned _ }
+
+  // Nothing is logged unless the removed and remaining volumes add up to the original.
+  claim before LogFile.append(_, _) {
+    (old @progress).removed.cells + (root?.cells else 0) == (old @setup).stock.cells()
   }
 
-  @log.append(bytes.encode(Record.batch(progress, credits)))
+  // The box and its root are in one record, and the job keeps its place and its totals.
+  claim if succeeds {
+    @setup.stock.protected == (old @setup).stock.protected + [box]
+      and @progress == Progress { ..old @progress, root }
+      and every LogFile.append(_, record) returned _done {
+        record == bytes.encode(Record.protected(box, root))
+      }
+  }
+
+  progress = Progress { ..@progress, root }
+  progress.check_volumes(@setup.stock)
+  @log.append(bytes.encode(Record.protected(box, root)))
+  @setup.stock.protected.push(box)
   @progress = progress
 }

@@ -8,7 +8,6 @@ import ./model
 import ./packing
 import ./page { Page }
 import ./page_file { PageFile, Slots }
-import ./space { Bounds }
 import ./workpiece { Workpiece }
 
 with Fs, Disk, FileInfo, FileControl = FakeDisk.new()
@@ -57,6 +56,35 @@ test "a batch whose volumes don't add up to the original panics, and isn't logge
   }) fails tasks.StopReport { .. }
 
   expect History.open("w").progress.moves == 0
+}
+
+test "a box reads back after the stock's, with its root, and the job keeps its place" {
+  create_workpiece()
+  var history = open_to_add()
+  history.record(two_credits(), 7, rest())
+  (box, root) = (model.box(0, 0, 0, 2, 1, 3), Entry.uncut(model.box(0, 0, 0, 2, 1, 16)))
+  history.record_box(box, root)
+
+  reopened = History.open("w")
+  expect reopened.setup.stock.protected == [model.box(0, 0, 8, 1, 1, 9), box]
+  expect reopened.progress == Progress { ..true_progress(), root }
+  expect (history.setup, history.progress) == (reopened.setup, reopened.progress)
+
+  var seen = List<Credit>()
+  reopened.each_credit((_, credit) => seen.push(credit))
+  expect seen == two_credits()
+}
+
+test "a box whose root has lost or gained material panics, and isn't logged" {
+  sim.allow_panics(1)
+  create_workpiece()
+  root = each(some(Entry { ..rest(), cells: 39 }), some(Entry { ..rest(), cells: 41 }), none)
+  expect tasks.isolated(() => {
+    var history = open_to_add()
+    history.record_box(model.box(0, 0, 0, 1, 1, 1), root)
+  }) fails tasks.StopReport { .. }
+
+  expect History.open("w").setup.stock.protected.size == 1
 }
 
 // Verifies a workpiece whose log has a batch with a good checksum, but that nothing has checked.

@@ -11,8 +11,8 @@ import ./statement { BadLine }
 import ./stock { Stock }
 import ./workpiece { Refusal, Workpiece }
 
-// Only `History.record` checks a batch's volumes, so there's no other way to log one.
-claim never uses log_file.LogFile.append except [History.record]
+// Only these functions check a new root's volume, so there's no other way to log one.
+claim never uses log_file.LogFile.append except [History.record, History.record_box]
 
 // The claims on these functions keep taken slots and logged records safe, so no other function may
 // make these calls.
