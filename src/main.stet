@@ -8,7 +8,7 @@ import ./log_file
 import ./page_file { PageSize }
 import ./space { Position }
 import ./statement { BadLine }
-import ./stock { Stock }
+import ./stock { BadBox, Stock }
 import ./workpiece { Refusal, Workpiece }
 
 // Only these functions check a new root's volume, so there's no other way to log one.
@@ -29,6 +29,8 @@ type Command =
   | crashes(folder: cli.File)                           // print each move that crashed
   | verify(folder: cli.File)                            // read every page, and recount the totals
   | column(folder: cli.File, x: Position, y: Position)  // print the material above one point
+  // protect another box, which is given by two corners
+  | protect(folder: cli.File, x0: Int, y0: Int, z0: Int, x1: Int, y1: Int, z1: Int)
 
 data NewOptions {
   page_size: PageSize = 4096,  // the size of a page in bytes
@@ -106,6 +108,9 @@ fn run(command: Command, print: fn([u8]) fails io.Error) -> u8 {
       progress = history.progress
       if progress.removed.protected > 0 or progress.crashes > 0 { return exit_harmful_job }
     }
+    :protect(folder, x0, y0, z0, x1, y1, z1) => {
+      workpiece.protect(folder.path(), [x0, y0, z0, x1, y1, z1])
+    }
     :status(folder) => print(status_text(workpiece.read_history(folder.path())))
     :report(folder, options) => print_report(workpiece.read_history(folder.path()), options, print)
     :crashes(folder) => print_crashes(workpiece.read_history(folder.path()), print)
@@ -135,6 +140,7 @@ fn main() -> u8 {
   io.with_stdout(print => exit_code = run(command, print)) catch e {
     return match e {
       BadLine(mistake) => complain(exit_refused, "line {mistake.line}: {mistake.problem}")
+      BadBox(mistake) => complain(exit_refused, mistake.problem)
       Refusal(refusal) => complain(exit_refused, refusal.message)
       io.Error(error) => complain(exit_refused, "{error}")
       Damaged(damage) => complain(exit_damaged, "the workpiece is damaged: {damage.problem}")

@@ -895,6 +895,118 @@ test "a job stops just before a bad holder, and resumes once it's mended" with s
   })
 }
 
+// A shallow slot, a deeper one, and a plunge and a rapid that are deeper still.
+const boss_job = """
+  tool 4 20
+  place -5 5 15
+  move 45 5 15
+  place -5 15 12
+  move 45 15 12
+  place 35 25 20
+  move 35 25 6
+  place 20 18 20
+  rapid 20 18 1
+
+  """
+
+const protect_boss = "protect w 10 4 0 30 20 14"
+
+// Starts with the first move of that job cut, in the folder w. It has passed just over the boss.
+fn with_boss_job(scene: fn()) {
+  with_files(() => {
+    write_file("job", boss_job)
+    expect run_on("new w --page-size 256", "block 40 30 20\nprotect 0 0 0 40 30 2\n")
+      == CommandResult {}
+    expect run_command("cut w job --through 1") == CommandResult { stdout: tall_status(1, 800, 0) }
+    scene()
+  })
+}
+
+test "a box is protected in the middle of a job, which goes on with its next move" with scenarios {
+  with_boss_job(() => {
+    for _ in 0..each(1, 2) { expect run_command(protect_boss) == CommandResult {} }
+    expect run_command("protect w 30 20 0 41 30 10") == refusal("the box reaches outside the block")
+    expect run_command("column w 20 5") == CommandResult { stdout: "0 14 protected\n14 15 waste\n" }
+    expect run_command("cut w job")
+      == CommandResult { exit_code: 1, stdout: "{tall_status(4, 2460, 312)}crashes 1\n" }
+    expect run_command("report w").stdout
+      == "move 1 line 3 removed 800 protected 0\nmove 2 line 5 removed 1280 protected 160\n"
+        + "move 3 line 7 removed 168 protected 0\nmove 4 line 9 removed 212 protected 152\n"
+    expect run_command("verify w") == CommandResult { stdout: "ok\n" }
+  })
+}
+
+test "a bad box is refused for the reason that `new` gives, and no file changes" with scenarios {
+  with_boss_job(() => {
+    (corners, reason) = each(
+      ("5 5 5 5 6 6", "the box is empty, since 5 isn't below 5"),
+      ("5 5 7 6 6 6", "the box is empty, since 7 isn't below 6"),
+      ("0 0 0 1 31 1", "the box reaches outside the block"),
+      ("0 0 0 1 1 21", "the box reaches outside the block"),
+      ("0 -1 0 1 1 1", "-1 isn't between 0 and 1000000"),
+      ("0 0 0 1000001 1 1", "1000001 isn't between 0 and 1000000"),
+    )
+
+    before = files_in("w")
+    expect run_on("new v", "block 40 30 20\nprotect {corners}\n") == refusal("line 2: {reason}")
+    expect run_command("protect w {corners}") == refusal(reason)
+    expect files_in("w") == before
+  })
+}
+
+test "`protect` needs a workpiece and six whole numbers" with scenarios {
+  with_boss_job(() => {
+    expect run_command("protect v 0 0 0 1 1 1") == refusal("there's no workpiece in that folder")
+    before = files_in("w")
+    for corners in [
+      "",
+      "0 0 0 1 1",
+      "0 0 0 1 1 1 1",
+      "0 0 0 1 1 1.5",
+      "0 0 0 1 1 {"9".repeat(20)}",
+    ] {
+      expect run_command("protect w {corners}") is CommandResult { exit_code: 2, stdout: "", .. }
+    }
+
+    expect files_in("w") == before
+  })
+}
+
+fn box_is_cut() -> CommandResult {
+  refusal("moves have already cut waste from that box, and the log can't say which")
+}
+
+test "a box is refused if even one cell of it was removed as waste, and no file changes"
+    with scenarios {
+  with_boss_job(() => {
+    // A change would begin by cutting these unfinished writes off.
+    for name in ["w/block.log", "w/block.pages"] {
+      write_file(name, concat([read_file_bytes(name) else panic("the file is missing"), "xx"]))
+    }
+
+    before = files_in("w")
+    expect run_command("protect w 39 6 0 40 30 16") == box_is_cut()
+    expect files_in("w") == before
+    expect run_command("protect w 39 7 0 40 30 16") == CommandResult {}
+    expect run_command("protect w 39 6 0 40 30 15") == CommandResult {}
+  })
+}
+
+test "a box that has been gouged can be repeated or overlapped, and a cell counts once"
+    with scenarios {
+  with_boss_job(() => {
+    _ = run_command(protect_boss)
+    (totals, report) = (run_command("cut w job"), run_command("report w"))
+    for command in [protect_boss, "protect w 0 0 0 40 30 2", "protect w 0 0 0 33 30 12"] {
+      expect run_command(command) == CommandResult {}
+    }
+
+    expect run_command("protect w 10 4 0 30 20 15") == box_is_cut()
+    expect (run_command("cut w job"), run_command("report w")) == (totals, report)
+    expect run_command("verify w") == CommandResult { stdout: "ok\n" }
+  })
+}
+
 table Concurrent | arguments: Str {
   cut            | "cut w job"
   cut_part       | "cut w job --through 2"

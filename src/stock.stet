@@ -22,6 +22,15 @@ pub fn Stock.parse(text: [u8]) -> Stock {
   stock else fail BadLine { line, problem: "expected 'block WIDTH DEPTH HEIGHT'" }
 }
 
+// A mistake in a box that's given apart from a stock file.
+pub data BadBox { problem: Text }
+
+// Reads the corners as if they were on a `protect` line, so that they're refused for its reasons.
+pub fn Stock.box_between(self, corners: [Int]) -> Bounds {
+  statement = Statement { line: 1, word: "protect", numbers: corners }
+  protected_box(statement, @block) catch mistake { fail BadBox { problem: mistake.problem } }
+}
+
 fn block_of(statement: Statement) -> Bounds {
   if statement.word != "block" {
     fail statement.mistake("expected 'block WIDTH DEPTH HEIGHT'")

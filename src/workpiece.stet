@@ -1,5 +1,5 @@
-// A workpiece is a folder with a log and a file of pages. A job holds the folder's lock, and
-// whoever reads pages shares it, since a job reuses their slots.
+// A workpiece is a folder with a log and a file of pages. Whoever changes it holds the folder's
+// lock, and whoever reads pages shares that, since a change reuses their slots.
 import io
 import ./batch
 import ./column { Column, Volume }
@@ -9,7 +9,8 @@ import ./index
 import ./job { Job }
 import ./log_file
 import ./page_file { PageFile, Slots }
-import ./space { Position }
+import ./protection
+import ./space { Bounds, Position }
 import ./sweep { Move }
 
 pub table Refusal | message: Str {
@@ -19,6 +20,7 @@ pub table Refusal | message: Str {
   busy            | "the workpiece is busy with another command"
   outside_floor   | "that point is outside the block"
   other_job       | "the job doesn't begin with the moves that have been cut already"
+  box_is_cut      | "moves have already cut waste from that box, and the log can't say which"
 }
 
 fn pages_path(folder: Path) -> Path { "{folder}/block.pages" }
@@ -61,9 +63,9 @@ pub fn read_history(folder: Path) -> History {
 // A workpiece that's open for reading.
 pub type Workpiece { history: History, pages: PageFile, lock: io.Lock }
 
-pub fn Workpiece.open(folder: Path) -> Workpiece {
+pub fn Workpiece.open(folder: Path, shared: Bool = true) -> Workpiece {
   check_exists(folder)
-  lock = lock_folder(folder, shared: true)
+  lock = lock_folder(folder, shared)
   history = History.open(folder)
   file = require_file("block.pages", () => io.open(pages_path(folder)))
   pages = PageFile { file, page_size: history.setup.page_size }
@@ -113,13 +115,16 @@ pub fn Workpiece.verify(self) {
   }
 }
 
-// A workpiece that's open for cutting. After a failure it has to be opened again.
+// A workpiece that's open for cutting or protecting. After a failure it has to be opened again.
 type Cutter { history: History, pages: PageFile, slots: Slots, lock: io.Lock }
 
 fn Cutter.open(folder: Path) -> Cutter {
-  check_exists(folder)
-  lock = lock_folder(folder, shared: false)
-  var history = History.open(folder)
+  Cutter.take_over(folder, Workpiece.open(folder, shared: false))
+}
+
+// Clears away what an unfinished change has left. The workpiece's lock mustn't be a shared one.
+fn Cutter.take_over(folder: Path, take workpiece: Workpiece) -> Cutter {
+  var history = take workpiece.history
   history.recover()
   file = require_file("block.pages", () => io.open_to_write(pages_path(folder), create: false))
   pages = PageFile { file, page_size: history.setup.page_size }
@@ -129,7 +134,7 @@ fn Cutter.open(folder: Path) -> Cutter {
   var slots = Slots.new()
   if history.progress.root is some(root) { root.reserve_slots(pages, edit slots) }
   pages.trim(slots)
-  Cutter { history, pages, slots, lock }
+  Cutter { history, pages, slots, lock: take workpiece.lock }
 }
 
 // Moves that have been read and not yet cut, with the line of each.
@@ -229,4 +234,23 @@ pub fn cut(folder: Path, job_file: Path, batch_size: Int, through: Size?) -> His
 
   cutter.commit(pending, job.hash)
   take cutter.history
+}
+
+// Adds a protected box, unless a move has removed waste from it. That would have been a cut into
+// protected material, and the log doesn't have the moves, so it couldn't say which to blame.
+pub fn protect(folder: Path, corners: [Int]) {
+  workpiece = Workpiece.open(folder, shared: false)
+  (stock, root) = (workpiece.history.setup.stock, workpiece.history.progress.root)
+  box = stock.box_between(corners)
+  if protection.removed_waste(root, box, stock, workpiece.pages) != 0 { fail Refusal.box_is_cut }
+
+  var cutter = Cutter.take_over(folder, workpiece)
+  cutter.commit_box(box)
+}
+
+fn Cutter.commit_box(edit self, box: Bounds) {
+  root = protection.mark(@history.progress.root, box, @pages, edit @slots)
+  @pages.file.sync()
+  @history.record_box(box, root)
+  @slots.recycle()
 }

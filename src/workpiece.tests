@@ -14,6 +14,7 @@ test "a job keeps out all but those who read just the log" {
   expect Cutter.open("w") fails Refusal.busy
   expect Workpiece.open("w") fails Refusal.busy
   expect create("w", setup()) fails Refusal.busy
+  expect protect("w", [0, 0, 0, 1, 1, 1]) fails Refusal.busy
   expect read_history("w").progress.moves == 0
 }
 
@@ -21,6 +22,7 @@ test "a reader of pages keeps out a job, but not another reader" {
   create("w", setup())
   _reader = Workpiece.open("w")
   expect Cutter.open("w") fails Refusal.busy
+  expect protect("w", [0, 0, 0, 1, 1, 1]) fails Refusal.busy
   expect Workpiece.open("w").verify() succeeds
 }
 
