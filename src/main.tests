@@ -7,6 +7,7 @@ import server/scenarios {
 }
 import ./column { Volume }
 import ./model
+import ./space { Bounds }
 import ./sweep { Move }
 
 const stock_file = "block 40 30 10\nprotect 10 10 0 30 20 4\n"
@@ -429,6 +430,10 @@ fn job_of(moves: [Move]) -> Text {
   job
 }
 
+fn corners_of(box: Bounds) -> Text {
+  "{box.x.low} {box.y.low} {box.z.low} {box.x.high} {box.y.high} {box.z.high}"
+}
+
 // Each run's job has a few of the same six moves, and now and then one of them is changed.
 test "whatever its options, each run is refused or cut just as the model says" (seed: u64)
     with scenarios {
@@ -497,10 +502,7 @@ test "a job that's stopped and resumed anywhere gives the model's report" (seed:
   bounds = model.box(0, 0, 0, width, depth, height)
   boxes = List.filled_by(rng.below(4), _ => model.random_box(edit rng, bounds))
   var stock = "block {width} {depth} {height}\n"
-  for box in boxes {
-    (x, y, z) = (box.x, box.y, box.z)
-    stock.add("protect {x.low} {y.low} {z.low} {x.high} {y.high} {z.high}\n")
-  }
+  for box in boxes { stock.add("protect {corners_of(box)}\n") }
 
   var block = model.Block.new(width, depth, height, boxes), job = "", report = ""
   for number in 1..=8 {
@@ -843,12 +845,16 @@ fn from_hex(digits: Str) -> List<u8> {
   codec.from_hex(digits.replace("\n", "")) else panic("the digits are hex")
 }
 
+fn write_old_workpiece() {
+  write_file("w/block.log", from_hex(old_log))
+  write_file("w/block.log.end", from_hex("0800000000000000cd0000000000000034b9cf520b3a72fa"))
+  page = from_hex("02020003000e02020003001202020003000e020200030012")
+  write_file("w/block.pages", page + List.filled(256 - page.size, u8(0)))
+}
+
 test "a workpiece from before holders opens, and resumes with holders and rapids" with scenarios {
   with_files(() => {
-    write_file("w/block.log", from_hex(old_log))
-    write_file("w/block.log.end", from_hex("0800000000000000cd0000000000000034b9cf520b3a72fa"))
-    page = from_hex("02020003000e02020003001202020003000e020200030012")
-    write_file("w/block.pages", page + List.filled(256 - page.size, u8(0)))
+    write_old_workpiece()
     expect run_command("status w") == CommandResult {
       stdout: "moves 1\noriginal 80\nremoved 8\nremaining 72\nprotected-removed 0\n",
     }
@@ -1007,9 +1013,93 @@ test "a box that has been gouged can be repeated or overlapped, and a cell count
   })
 }
 
+test "boxes that are added at any stops give the answers of a stock that has them" (seed: u64)
+    with scenarios {
+  var rng = random.new(seed), stock = "block 24 20 8\n"
+  moves = List.filled_by(6, _ => model.random_held_move(edit rng, -4, 16, 9))
+  var began = model.Block.new(24, 20, 8, []), block = copy began
+  with_files(() => {
+    write_file("job", job_of(moves))
+    _ = run_on("new w --page-size {[256, 4096][rng.below(2)]}", stock)
+    for done, move in moves {
+      box = model.random_box(edit rng, model.box(0, 0, 0, 24, 20, 8))
+      is_whole = block.removed_waste(began, box) == 0
+      expect run_command("protect w {corners_of(box)}")
+        == if is_whole { CommandResult {} } else { box_is_cut() }
+      if is_whole {
+        stock.add("protect {corners_of(box)}\n")
+        _ = began.protect(box)
+      }
+
+      _ = block.cut(move)
+      _ = run_command("cut w job --through {done + 1}")
+    }
+
+    _ = run_on("new v", stock)
+    expect run_command("cut w job") == run_command("cut v job")
+    expect state_of("w") == state_of("v")
+
+    // The boxes have made no difference to what was removed, or to the crashes.
+    _ = run_on("new bare", "block 24 20 8\n")
+    _ = run_command("cut bare job")
+    removals = ["w", "bare"].map(folder => {
+      run_command("report {folder}").stdout.lines().map(line => copy line.cut_text(" protected").0)
+    })
+
+    expect removals[0] == removals[1]
+    expect run_command("crashes w") == run_command("crashes bare")
+  })
+}
+
+test "a workpiece from an earlier build takes a box" with scenarios {
+  with_files(() => {
+    write_old_workpiece()
+    expect run_command("protect w 0 0 0 4 2 9") == box_is_cut()
+    expect run_command("protect w 0 0 0 4 2 8") == CommandResult {}
+    expect run_on("cut w", "tool 2 2\nplace 1 1 12\nmove 1 1 8\nmove 1 1 7\n").exit_code == 1
+    expect run_command("report w --protected").stdout == "move 2 line 4 removed 4 protected 4\n"
+    expect run_command("verify w").stdout == "ok\n"
+  })
+}
+
+// These columns are in different stored pages, and in an uncut part.
+const boss_columns: List<Text> = ["column w 10 4", "column w 29 4", "column w 10 19"]
+
+test "whatever fails, a box is protected whole or not at all" with scenarios {
+  with_boss_job(() => check_all_or_nothing(protect_boss, reads: reads + boss_columns))
+}
+
+test "after whatever stops `protect`, it can be run again and the job goes on" with scenarios {
+  set_time_limit(120s)
+  with_boss_job(() => {
+    simulate(() => { _ = run_command(protect_boss) })
+
+    expect run_command(protect_boss) == CommandResult {}
+    power_loss()
+    expect run_command("cut w job").stdout == "{tall_status(4, 2460, 312)}crashes 1\n"
+    expect run_command("verify w").stdout == "ok\n"
+  })
+}
+
+test "whatever befalls a file, `protect` works or reports damage, as `cut` does" (harm: Harm)
+    with scenarios {
+  with_boss_job(() => {
+    harm.befall("w/{each(workpiece_files)}")
+    for name in workpiece_files {
+      if read_file_bytes("w/{name}") is some(bytes) { write_file("v/{name}", bytes) }
+    }
+
+    // The box and the move both need every page.
+    write_file("job", boss_job.replace("place -5 15 12", "tool 200 1\nplace -5 15 12"))
+    cut = run_command("cut v job --through 2")
+    expect run_command("protect w 0 0 0 40 30 14") == CommandResult { ..cut, stdout: "" }
+  })
+}
+
 table Concurrent | arguments: Str {
   cut            | "cut w job"
   cut_part       | "cut w job --through 2"
+  protect        | "protect w 0 0 0 40 30 6"
   report         | "report w"
   crashes        | "crashes w"
   verify         | "verify w"
@@ -1025,6 +1115,27 @@ test "a command beside a job acts as if it ran before or after it" (
     _ = run_command("cut w job --through 1")
     (first, second) = if is_paused { (other, Concurrent.cut) } else { (Concurrent.cut, other) }
     check_concurrent(first.arguments, second.arguments, reads: reads, busy: ["is busy"])
+  })
+}
+
+test "a command beside `protect` acts as if it ran before or after it" (
+  other: Concurrent,
+  is_paused: Bool,
+) with scenarios {
+  with_boss_job(() => {
+    (first, second) = if is_paused {
+      (other.arguments, protect_boss)
+    } else {
+      (protect_boss, other.arguments)
+    }
+
+    check_concurrent(first, second, reads: reads + boss_columns, busy: ["is busy"])
+  })
+}
+
+test "those who read just the log are never kept out by `protect`" with scenarios {
+  with_boss_job(() => {
+    check_concurrent(protect_boss, each("status w", "report w", "crashes w"), reads: boss_columns)
   })
 }
 
