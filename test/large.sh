@@ -14,6 +14,15 @@ printf 'tool 1 1000000\nplace -1000000 -1000000 999998\nmove 1000000 1000000 999
 expect_line out 'remaining 999999999998000000'
 "$PROGRAM" column wide 999999 999999 > out
 expect_line out '0 999998 waste'
+
+# All that's below that cut can still be protected, and no more.
+code=0
+"$PROGRAM" protect wide 0 0 0 1000000 1000000 999999 2> out || code=$?
+[ "$code" = 2 ]
+expect_line out "block: moves have already cut waste from that box, and the log can't say which"
+"$PROGRAM" protect wide 0 0 0 1000000 1000000 999998
+"$PROGRAM" column wide 999999 999999 > out
+expect_line out '0 999998 protected'
 "$PROGRAM" verify wide > out
 
 # Verifying takes time for the floor that was cut, and not for all that's protected.
@@ -27,6 +36,9 @@ code=0
 "$PROGRAM" cut pyramid job > out || code=$?
 [ "$code" = 1 ]
 expect_line out 'protected-removed 1'
+
+# So does protecting, and the one cell that has gone was protected already.
+"$PROGRAM" protect pyramid 0 0 0 1000000 1000000 1000000
 "$PROGRAM" verify pyramid > out
 
 # Half a million moves divide one column into as many intervals as it can have.
@@ -41,6 +53,8 @@ expect_line out 'removed 500000'
 [ "$("$PROGRAM" column tall 0 0 | wc -l)" -eq 500000 ]
 "$PROGRAM" report tall > out
 expect_line out 'move 500000 line 1000001 removed 1 protected 0'
+"$PROGRAM" protect tall 0 0 999998 1 1 999999
+[ "$("$PROGRAM" column tall 0 0 | tail -n 1)" = '999998 999999 protected' ]
 "$PROGRAM" verify tall > out
 
 # One move faces a block that has a protected post under every hundredth point.
@@ -55,6 +69,9 @@ code=0
 [ "$code" = 1 ]
 expect_line out 'removed 160000000'
 expect_line out 'protected-removed 160000'
+"$PROGRAM" protect posts 0 0 0 4000 4000 90
+"$PROGRAM" column posts 3999 3999 > out
+expect_line out '0 90 protected'
 "$PROGRAM" verify posts > out
 
 # Half a million moves crash in the tall column: each is a rapid, and its holder hits the next cell.
