@@ -89,6 +89,8 @@ pub fn Column.top(self) -> Position { @solids.last()?.high else 0 }
 pub fn Column.stack(edit self, solid: Solid) {
   require @top() <= solid.low
   claim @top() == solid.high
+  claim @cells() == (old self).cells() + cells_in([solid])
+  claim @protected_cells() == (old self).protected_cells() + protected_in([solid])
   claim if not ((old @solids).last() is some(last) and joins(last, solid)) {
     @solids == old @solids + [solid]
   }
@@ -195,10 +197,28 @@ pub fn Column.cut(edit self, span: Span) -> Volume {
   removed
 }
 
+// What a cell is made of after a box has been protected, given whether it's in that box.
+pub spec fn protected_if(is_inside: Bool, material: Material?) -> Material? {
+  if is_inside and material is not none { :protected } else { material }
+}
+
 // Protects the material in `span`, and returns how much of it was waste.
 pub fn Column.protect(edit self, span: Span) -> Int {
+  // No cell goes and none appears, and those outside the span stay as they were.
+  claim every z: Int { @at(z) == protected_if(span.has(z), (old self).at(z)) }
+  claim @cells() == (old self).cells()
+  claim @protected_cells() == (old self).protected_cells() + result
+
   var marked = Column.new(), gained = 0
-  for solid in @solids {
+  for done, solid in @solids {
+    invariant marked.top() == (@solids[..done].last()?.high else 0)
+    invariant every z: Int {
+      marked.at(z) == if z < marked.top() { protected_if(span.has(z), @at(z)) } else { none }
+    }
+
+    invariant marked.cells() == cells_in(@solids[..done])
+    invariant marked.protected_cells() == protected_in(@solids[..done]) + gained
+
     inside = span.intersection(Span { low: solid.low, high: solid.high }) else {
       marked.stack(solid)
       continue

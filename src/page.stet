@@ -1,7 +1,7 @@
 // The columns of one rectangle of the floor, as they're held in memory to be cut.
 part proofs/counting, proofs/marking
 
-import ./column { Column, Material, Volume }
+import ./column { Column, Material, Volume, protected_if }
 import ./patch { Patch }
 import ./space { Area, Bounds, Cell, Position, Span, all_cells, max_length, span_between }
 import ./sweep { Move, Sweep, any_reaches }
@@ -221,6 +221,17 @@ fn cut_row(edit row: List<Column>, row_xs: Span, y: Position, sweep: Sweep) -> V
 
 // Protects the material in the box, and returns how much of it was waste.
 pub fn Page.protect(edit self, box: Bounds) -> Int {
+  // No cell goes and none appears, and those outside the box stay as they were.
+  claim @area == old @area and @cells() == (old self).cells()
+  claim every cell: Cell {
+    @at(cell) == protected_if(box.has(cell), (old self).at(cell))
+  }
+
+  claim @protected_cells() == (old self).protected_cells() + result
+  claim result == all_cells().count(cell => box.has(cell) and (old self).at(cell) == :waste) by {
+    counts_gain(old self, self, box)
+  }
+
   var gained = 0
   ys = @area.y.intersection(box.y) else return gained
   for y in ys.low..ys.high {
@@ -232,6 +243,14 @@ pub fn Page.protect(edit self, box: Bounds) -> Int {
 
 fn protect_row(edit row: List<Column>, row_xs: Span, box: Bounds) -> Int {
   require row.size == row_xs.length()
+  claim row.size == old row.size
+  claim every i, column in row {
+    every z: Int {
+      column.at(z) == protected_if(box.x.has(row_xs.low + i) and box.z.has(z), (old row)[i].at(z))
+    }
+  }
+
+  claim cells_in(row) == cells_in(old row) and protected_in(row) == protected_in(old row) + result
 
   var gained = 0
   xs = row_xs.intersection(box.x) else return gained

@@ -106,3 +106,15 @@ proof fn counts_loss(before: Page, after: Page, move: Move, material: Material) 
   before.counts_cells(material)
   after.counts_cells(material)
 }
+
+proof fn counts_gain(before: Page, after: Page, box: Bounds) {
+  require every cell: Cell {
+    after.at(cell) == protected_if(box.has(cell), before.at(cell))
+  }
+
+  claim after.protected_cells() - before.protected_cells()
+    == all_cells().count(cell => box.has(cell) and before.at(cell) == :waste)
+
+  before.counts_cells(:protected)
+  after.counts_cells(:protected)
+}
