@@ -104,7 +104,7 @@ pub fn Entry.to_page(self, stored: [u8], protected: [Bounds]) -> Page {
   claim every contents: Contents {
     if succeeds
         and contents.is_stored_as(self, stored)
-        and contents.is_protected_by(protected, @bounds) {
+        and (@content is not :uncut or contents.is_protected_by(protected, @bounds)) {
       contents.is_page(self, result)
     }
   }

@@ -232,6 +232,13 @@ pub fn Page.protect(edit self, box: Bounds) -> Int {
     counts_gain(old self, self, box)
   }
 
+  claim every cell: Cell {
+    if result == 0 { @at(cell) == (old self).at(cell) }
+  } by {
+    counts_gain(old self, self, box)
+    space.is_listed(cell)
+  }
+
   var gained = 0
   ys = @area.y.intersection(box.y) else return gained
   for y in ys.low..ys.high {

@@ -1,9 +1,9 @@
 // Adds a protected box to a model that may have been cut. Uncut parts take their materials from the
 // stock's boxes, so only stored pages have to change.
-import ./index { Entry }
+import ./index { Contents, Entry }
 import ./packing
 import ./page_file { PageFile, Slots }
-import ./space { Bounds }
+import ./space { Bounds, Cell }
 import ./stock { Stock }
 
 // How many cells of the box were removed while they were waste. Every other cell of it is in an
@@ -26,20 +26,70 @@ fn uncut_or_waste(entry: Entry, box: Bounds, pages: PageFile) -> Int {
   scratch.protect(box)
 }
 
+// Whether `after` holds just the cells of `before`: protected in the box, and as they were outside.
+spec fn is_marked(contents: Contents, box: Bounds, before: [Entry], after: [Entry]) -> Bool {
+  every cell: Cell {
+    spec waste = contents.copies_in(before, cell, :waste)
+    spec gained = if box.has(cell) { waste } else { 0 }
+    contents.copies_in(after, cell, :waste) == waste - gained
+      and contents.copies_in(after, cell, :protected)
+        == contents.copies_in(before, cell, :protected) + gained
+  }
+}
+
+// Whether the contents agree with the disk, and their uncut parts have the box.
+spec fn have_box(contents: Contents, box: Bounds) -> Bool {
+  contents.protected.has(box) and contents.were_read() and contents.were_written()
+}
+
+spec fn listed(root: Entry?) -> [Entry] {
+  if root is some(entry) { [entry] } else { [] }
+}
+
 // Stores the pages that change in free slots, and releases the slots that they came from. Returns
 // the new root.
 pub fn mark(root: Entry?, box: Bounds, pages: PageFile, edit slots: Slots) -> Entry? {
+  claim every contents: Contents {
+    if succeeds and have_box(contents, box) {
+      is_marked(contents, box, listed(root), listed(result))
+    }
+  }
+
+  // Every move meets the same material afterwards, and no protected cell is left unprotected.
+  claim every contents: Contents {
+    if succeeds and have_box(contents, box) {
+      every cell: Cell {
+        spec protected = contents.copies_under(root, cell, :protected)
+        contents.copies_under(result, cell, :protected) >= protected
+          and contents.copies_under(result, cell, :waste)
+              + contents.copies_under(result, cell, :protected)
+            == contents.copies_under(root, cell, :waste) + protected
+      }
+    }
+  }
+
   entries = mark_entry(try root, box, pages, edit slots)
   index.store_root(entries, pages, edit slots)
 }
 
 // Returns what replaces the entry, which is itself if none of its stored waste is in the box.
 fn mark_entry(entry: Entry, box: Bounds, pages: PageFile, edit slots: Slots) -> List<Entry> {
+  claim every contents: Contents {
+    if succeeds and have_box(contents, box) { is_marked(contents, box, [entry], result) }
+  }
+
   address = entry.address() else return [entry]
   if not entry.bounds.overlaps(box) { return [entry] }
   if entry.children(pages) is some(children) {
     var after = List<Entry>()
-    for child in children { after.append(mark_entry(child, box, pages, edit slots)) }
+    for done, child in children {
+      invariant every contents: Contents {
+        if have_box(contents, box) { is_marked(contents, box, children[..done], after) }
+      }
+
+      after.append(mark_entry(child, box, pages, edit slots))
+    }
+
     if after == children { return [entry] }
     slots.release(address)
     return index.store(after, pages, edit slots)

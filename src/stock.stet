@@ -27,6 +27,15 @@ pub data BadBox { problem: Text }
 
 // Reads the corners as if they were on a `protect` line, so that they're refused for its reasons.
 pub fn Stock.box_between(self, corners: [Int]) -> Bounds {
+  // The box has just these corners, and doesn't reach past the block's.
+  claim if succeeds {
+    corners
+        == [result.x.low, result.y.low, result.z.low, result.x.high, result.y.high, result.z.high]
+      and result.x.high <= @block.x.high
+      and result.y.high <= @block.y.high
+      and result.z.high <= @block.z.high
+  }
+
   statement = Statement { line: 1, word: "protect", numbers: corners }
   protected_box(statement, @block) catch mistake { fail BadBox { problem: mistake.problem } }
 }

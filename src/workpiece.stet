@@ -11,6 +11,7 @@ import ./log_file
 import ./page_file { PageFile, Slots }
 import ./protection
 import ./space { Bounds, Position }
+import ./stock { Stock }
 import ./sweep { Move }
 
 pub table Refusal | message: Str {
@@ -239,6 +240,19 @@ pub fn cut(folder: Path, job_file: Path, batch_size: Int, through: Size?) -> His
 // Adds a protected box, unless a move has removed waste from it. That would have been a cut into
 // protected material, and the log doesn't have the moves, so it couldn't say which to blame.
 pub fn protect(folder: Path, corners: [Int]) {
+  // Nothing is touched until the box has been found to have lost no waste, under the lock.
+  claim before Cutter.take_over(_, _) {
+    Workpiece.open(shared: false) returned _ and last protection.removed_waste returned 0
+  }
+
+  // The box that's added is the one that was given, and that was checked.
+  claim before Cutter.commit_box(_, added) {
+    Stock.box_between(corners: corners) returned added
+      and protection.removed_waste(box: added) returned 0
+  }
+
+  claim if succeeds { Cutter.commit_box returned _ }
+
   workpiece = Workpiece.open(folder, shared: false)
   (stock, root) = (workpiece.history.setup.stock, workpiece.history.progress.root)
   box = stock.box_between(corners)
@@ -249,6 +263,26 @@ pub fn protect(folder: Path, corners: [Int]) {
 }
 
 fn Cutter.commit_box(edit self, box: Bounds) {
+  // As with a batch, the pages are on the disk before they're logged, and no slot is reused before.
+  claim before History.record_box(_, _, _) {
+    after protection.mark(_, _, _, _) returned _ {
+      io.File.sync(self: (old @pages).file) returned _
+    }
+  }
+
+  claim before Slots.recycle(_) { History.record_box returned _ }
+
+  // The box is marked in the logged model, and is logged with the outcome.
+  claim before protection.mark(root, marked, _, _) {
+    root == (old @history).progress.root and marked == box
+  }
+
+  claim before History.record_box(_, logged, root) {
+    logged == box and last protection.mark returned marked_root and root == marked_root
+  }
+
+  claim if succeeds { History.record_box returned _ }
+
   root = protection.mark(@history.progress.root, box, @pages, edit @slots)
   @pages.file.sync()
   @history.record_box(box, root)
