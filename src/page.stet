@@ -235,7 +235,6 @@ pub fn Page.protect(edit self, box: Bounds) -> Int {
   claim every cell: Cell {
     if result == 0 { @at(cell) == (old self).at(cell) }
   } by {
-    counts_gain(old self, self, box)
     space.is_listed(cell)
   }
 
