@@ -38,6 +38,7 @@ This prints:
 |-|-|
 | `new FOLDER STOCK [--page-size N]` | Makes an uncut workpiece. A page is 256 to 65,536 bytes, and 4,096 by default |
 | `cut FOLDER JOB [--batch N] [--through N]` | Cuts the moves that haven't been cut, up to move N if that's given, and prints the totals. To resume, run it again. It logs every 4,096 moves by default, so use a smaller batch if moves are slow |
+| `protect FOLDER X0 Y0 Z0 X1 Y1 Z1` | Adds a protected box, even in the middle of a job, unless the job has already cut waste from it |
 | `status FOLDER` | Prints the totals, even while a job runs |
 | `report FOLDER [--protected]` | Prints what each move removed, or just the moves that cut protected material |
 | `crashes FOLDER` | Prints each move that crashed. Like `report`, it works while a job runs |
@@ -50,7 +51,17 @@ Coordinates are whole numbers that name grid lines, with the block's corner at 0
 
 Every line of a stock or a job has to end in LF or CR LF, even the last, and even in a pipe. Anything but white space after the last LF is a bad line, even a comment, since the file may be cut short. `new` then makes nothing, and `cut` cuts the moves before that line, exits with 2, and resumes once it's mended. **A file that's cut off just at a line end looks whole,** so a stock can still lose its last boxes unnoticed, or a job its last moves.
 
-Back up and restore a workpiece's whole folder, while no job runs. Its files only make sense together: an older `block.log.end` that's put back alone can take the workpiece back to that earlier state, with no warning.
+Back up and restore a workpiece's whole folder, while no `cut` or `protect` runs. Its files only make sense together: an older `block.log.end` that's put back alone can take the workpiece back to that earlier state, with no warning.
+
+## Protecting another box
+
+    ./block protect part 0 0 0 8 8 10
+
+The corners are as on a stock's `protect` line, and a bad box is refused for the same reasons. From then on, every command answers as if the box had been in the stock file, and the next `cut` takes the same job and goes on with the next move. If `protect` is killed or the power fails, either the whole box is protected or nothing has changed. It's refused as busy whenever `cut` would be, and `status`, `report` and `crashes` work while it runs.
+
+**A box is refused, with exit code 2, if the job has already removed any of its cells as waste.** Those would be cuts into protected material, and a workpiece doesn't keep its moves, so it can't say which to blame. To find out, add the box to the stock file and cut a new workpiece. Or protect just what's left, with smaller boxes. Cells that were protected already when they were removed don't stand in the way, so a box can always be repeated.
+
+It takes time for the part of the box's floor that has been cut, on one core: 0.02 s for 300 × 300 columns, and 7 to 11 s for 8,000 × 8,000, in 3 MB. Workpieces from earlier builds take the command too, but those builds then report them as damaged.
 
 ## Crashes
 
@@ -93,7 +104,8 @@ Workpieces from before there were holders still open and resume. But once this b
 - **Pages** (`page`, `packing`) hold a rectangle of columns, with equal neighbors stored once. One that overflows is halved. A single column that overflows takes several slots. Uncut parts of the block aren't stored.
 - **The index** (`index`) is a tree whose branches are pages too. Each entry has a box around its material.
 - **A batch** (`batch`) is handed down the tree, and each entry gets the moves that may touch its box. So a page is read and written at most once per batch, and takes its moves in order. Pages are cut on all cores. A holder is checked against each page as the moves before it left that page, and its cylinders that stay above the material are left out.
-- **The log** (`history`, `log_file`) has a record for each batch, with the new root and each move's credit and crash. Changed pages go to free slots of `block.pages`, and the record to `block.log`. Once both are synced, replacing `block.log.end`, which says where the log ends, commits the batch.
+- **A box that's added later** (`protection`) is written into the stored pages that it overlaps, and committed as a batch is. Uncut parts get it from the list of boxes.
+- **The log** (`history`, `log_file`) has a record for each batch, with the new root and each move's credit and crash, and one for each box that's added. Changed pages go to free slots of `block.pages`, and the record to `block.log`. Once both are synced, replacing `block.log.end`, which says where the log ends, commits the batch.
 
 Memory holds a batch, the protected boxes, a byte for each slot and the pages being cut. An unpacked page takes about 24 bytes for each interval of each column. On four cores, 500,000 finishing moves over 20,000 × 20,000 columns took 39 s and 13 MB, and left 1.1 GB of pages. Another job left 6.2 GB, and took 19 MB.
 
@@ -129,14 +141,20 @@ The proofs stop at one batch. That its proviso still holds for the next batch, a
 - It logs no batch and gives no totals until it has read moves with the count and the hash that are in the log. That those are the first moves of the job that it goes on to cut is only tested.
 - If it ends without a failure, it exits with 1 when the totals have any protected cell removed or any crash, and otherwise with 0. `main` returns that code, or else 2, as for lost output.
 
+**Proved of `protect`:**
+- With the same proviso as for a batch, the new index holds just the cells that the old one did. Those in the box are protected, and the others are as they were.
+- The box has the corners that were given. The pages are synced before it's logged, in one record with the new root, and the job's place and totals stay as they were.
+- The files are opened for changing only once the waste that the box has lost has been counted as 0. That this count is right is only tested.
+
 **Checked at run time:**
-- Removed plus remaining equals the original, before each batch is logged. It's proved that no batch is logged without that check.
+- Removed plus remaining equals the original, before each batch or box is logged. It's proved that neither is logged without that check.
 - Every page and record is checked against its checksum when it's read. It's proved that the two functions that read them return only what matches, whatever its size, provided that a record doesn't change as it's read, and that the log's reader never passes over a record that fails. That the commands then exit with 3 is only tested.
 
 **Only tested:**
 - That whole jobs give the credits, crashes and columns of a separate model of single cells, in batches of any size, that the credits and crashes are the same across restarts, and that the file of pages stops growing.
 - That the files give back what was written, that damage is reported, that an older `block.log.end` from the same history gives its own state's answers or exit code 3, and that `verify` finds wrong bounds, volumes and totals, and pages that overlap.
 - That a workpiece from before holders opens and resumes, and that a wide holder above the block doesn't double a job's time.
+- That `protect` refuses just the boxes that are bad or have lost waste, that the others give the answers of a stock that has them, that it's all or nothing after a kill, a power cut or a failing disk, and that an earlier build's workpiece takes it.
 - That `new` writes over nothing. It's proved to look first, but what it finds is only tested.
 - That a job resumes at the right move after a kill, a power cut or a failing disk. These are simulated at each file operation, and the built program is killed too.
 - That the job which was begun is accepted, and that a changed one has another hash. This rests on 64 bits, as the checksums do.
