@@ -113,42 +113,48 @@ Columns with thousands of intervals need far more, and a smaller page size is th
 
 ## What's proved, and what isn't
 
-`stet prove --list-claims` lists the claims, and src/proofs/ has their lemmas. They're about calls that return, so that a good job runs to its end is only tested.
+`stet prove --list-claims` lists the claims, and src/proofs/ has their lemmas. Three gaps apply to all of them:
+- They're about calls that return. That a good job runs to its end is only tested.
+- They start from what's in memory. That a command gets the right moves and boxes from its input, and the latest index, totals and boxes from the log, is only tested.
+- They don't show that the files a command writes all belong to one workpiece. That can fail if its folder is renamed meanwhile: see REVIEWS.md.
 
 **Proved, in memory:**
 - The cells computed for a move are exactly those whose centers its cylinder reaches at some moment. `Move.reaches` defines that, apart from the code.
 - The same goes for a holder, up to the top of the material. `Move.holder_reaches` stacks its cylinders on the cutter. On the way down, a holder never gets to a cell before a cutter that removes it.
-- A move is skipped for a box only if it, with its holder, reaches no cell of that box. The box computed for a page or a branch encloses all that's in it.
-- An uncut page is protected just where the stock's boxes are, however they overlap.
+- The box computed for a page or a branch encloses all of its material. A move skips it only if neither the tool nor its holder reaches any cell of that box.
+- An uncut page is protected just where the boxes are, however they overlap.
 - Cutting a page removes just the cells that the move reaches, and reports just those, with their protected share. No material appears.
-- Splitting and packing a page keep each cell once, in its place and of its material, and the parts don't overlap. A packed page unpacks to the same cells. A page's credits and the volumes of its parts add up to what it held.
-- Each move that's read goes into the job's hash, and moves that differ in any number, in their holders or in being rapids give it different bytes.
+- Splitting and packing a page keep each cell once, in its place and of its material, and the parts don't overlap. A packed page unpacks to the same cells. What was cut from a page and what's left add up to what it held.
+- Each move that's read goes into the job's hash, with all of its numbers, its holder and whether it's a rapid.
 
-**Proved of a batch,** provided that the index it starts from is true, and that each page and branch reads back as it was written:
-- Each move is credited with exactly the cells that it's the first to reach, waste and protected apart, whatever the size of the batch and however the pages are split.
-- The new index holds exactly the cells that no move of the batch reaches, as they were. So material never comes back.
+**Proved of one batch,** whatever its size and however the pages are split:
+- Each move is credited with exactly the cells that it's the first to reach, with waste and protected cells counted apart.
+- What's left is exactly the cells that no move of the batch reaches, as they were. So no material comes back.
 - Holders and rapids make no difference to either of those.
-- A move has a crash just if its holder hits a cell, or it's a rapid and removes one, whatever the size of the batch and however the pages are split. The crash counts exactly those cells, and its box is the smallest around them. `crashes_into` defines the rule, apart from the code.
+- A move has a crash just if its holder hits a cell, or it's a rapid and removes one. The crash counts exactly those cells, and its box is the smallest around them. `crashes_into` defines the rule, apart from the code.
 
-The proofs stop at one batch. That its proviso still holds for the next batch, and after a restart, is only tested.
+These proofs assume a sound model: the index describes its pages correctly, and each page and branch reads back as it was written. That the model stays sound from batch to batch, and after a restart, is only tested.
 
-**Proved of the calls that a batch makes to the disk:**
-- It starts from the last root that was logged. What it logs is its new root, its credits and its crashes, move by move, with totals that count each credit and each crash once.
-- It syncs the file of pages after writing them and before it's logged, and the log's end moves only after the log has been synced.
-- The one function that writes pages never writes over a slot that's marked as taken, and the one that shortens their file never cuts one off. No other function, apart from the log's own, calls `write_at` or `resize`. The slots that a batch releases are freed once it's logged, and not before, and the lowest free slot is used first. That the marks are on just the slots that the index reaches is only tested.
+**Proved of saving a batch:**
+- It starts from the index that the command read from the log, or last logged. It logs the new index and each move's credit and crash, with totals that count each of them once.
+- Its pages are synced before it's logged, and the log is synced before its end moves.
+- Writing a page never overwrites a slot that's marked as taken, and shortening the file of pages never cuts one off. Nothing else writes into that file in place. That the marks are on just the slots in use is only tested.
+- The slots that a batch gives up are freed once it's logged, and not before. The lowest free slot is used first.
 
 **Proved of `cut`,** whatever its options:
-- It logs no batch and gives no totals until it has read moves with the count and the hash that are in the log. That those are the first moves of the job that it goes on to cut is only tested.
-- If it ends without a failure, it exits with 1 when the totals have any protected cell removed or any crash, and otherwise with 0. `main` returns that code, or else 2, as for lost output.
+- It logs nothing and gives no totals until it has read moves that match the log's count and hash. That it then cuts each later move of the job, once and in order, is only tested.
+- If it finishes, it exits with 1 when its totals show a cut into protected material or a crash, and otherwise with 0. If it fails, the code is 2 or more. That those totals include every batch is only tested.
 
 **Proved of `protect`:**
-- With the same proviso as for a batch, the new index holds just the cells that the old one did. Those in the box are protected, and the others are as they were.
-- The box has the corners that were given. The pages are synced before it's logged, in one record with the new root, and the job's place and totals stay as they were.
-- The files are opened for changing only once the waste that the box has lost has been counted as 0. That this count is right is only tested.
+- In a sound model, it removes no cell and adds none. In the stored pages, the cells in the box become protected, and the others stay as they were.
+- The pages are synced first, and then one record logs both the box and the new index. The job's place and totals stay as they were.
+- It changes no file unless it has counted no waste removed from the box. That this count is right is only tested.
+
+Uncut parts of the block have no stored pages, and are protected only because later commands read the box back from the log. So for those parts, the protection is only tested.
 
 **Checked at run time:**
 - Removed plus remaining equals the original, before each batch or box is logged. It's proved that neither is logged without that check.
-- Every page and record is checked against its checksum when it's read. It's proved that the two functions that read them return only what matches, whatever its size, provided that a record doesn't change as it's read, and that the log's reader never passes over a record that fails. That the commands then exit with 3 is only tested.
+- Every page and record is checked against its checksum when it's read. It's proved that one which doesn't match is never returned, provided that a record doesn't change as it's read, and that a bad record is never skipped. That the command then exits with 3 is only tested.
 
 **Only tested:**
 - That whole jobs give the credits, crashes and columns of a separate model of single cells, in batches of any size, that the credits and crashes are the same across restarts, and that the file of pages stops growing.
@@ -159,4 +165,4 @@ The proofs stop at one batch. That its proviso still holds for the next batch, a
 - That a job resumes at the right move after a kill, a power cut or a failing disk. These are simulated at each file operation, and the built program is killed too.
 - That the job which was begun is accepted, and that a changed one has another hash. This rests on 64 bits, as the checksums do.
 - That stock and job files are read correctly, even if they're cut off at any byte, and all that the commands print.
-- That commands which run at the same time don't disturb each other.
+- That commands which run at the same time don't disturb each other, while the folder keeps its name.
