@@ -1,10 +1,12 @@
 // These tests run the real main on a simulated machine.
 import codec
+import file_details
 import random
 import server/scenarios {
-  CommandResult, check_all_or_nothing, check_concurrent, power_loss, read_file_bytes, remove_file,
-  run_command, write_file,
+  CommandResult, check_all_or_nothing, check_concurrent, main_host, power_loss, read_file_bytes,
+  remove_file, run_command, write_file,
 }
+import sim
 import ./column { Volume }
 import ./model
 import ./space { Bounds }
@@ -1143,5 +1145,95 @@ test "of two commands that make a workpiece in one folder, one wins" with scenar
   with_files(() => {
     write_file("other", "block 5 5 5\n")
     check_concurrent("new w stock", "new w other", reads: ["status w"], busy: ["is busy"])
+  })
+}
+
+// No command in these tests makes this many file operations.
+const max_operations = 120
+
+// Runs a command, and meddles just before one of its file operations, unless it ends first. Returns
+// its result, and whether there was meddling.
+fn run_with_meddling(
+  command: Str,
+  operation: Int,
+  meddle: concurrent fn(),
+) -> (CommandResult, Bool) {
+  (result, meddled) =
+    sim.pause_at_file_operation(operation, 1m, () => run_command(command), _ => meddle())
+  if operation == max_operations { expect meddled is none }
+  (result, meddled is not none)
+}
+
+// Six moves, whose comments spread them over several of the reader's chunks.
+fn spread_job(depth: Int) -> Text {
+  moves = List.filled_by(6, at => "move {5 * at} 15 {depth - at} #{"-".repeat(1500)}\n")
+  "tool 4 20\nplace -5 15 11\n{moves.join("")}"
+}
+
+type Revision = same_size | commented | shortened | emptied | added_to | spoiled
+type Saving = in_place | keeping_time | by_rename | by_link
+
+fn Revision.text(self) -> Text {
+  match self {
+    :same_size => spread_job(18)
+    :commented => "# checked\n{spread_job(17)}"
+    :shortened => spread_job(17)[..5000]
+    :emptied => ""
+    :added_to => "{spread_job(17)}move 20 15 3\n"
+    :spoiled => spread_job(17).replace("move 20", "mode 20")
+  }
+}
+
+// The file job is a link to the file first.
+fn Saving.save(self, text: Str) {
+  scenarios.wait(1s)  // A change within one tick of the disk's clock needn't be noticed.
+  main_host().run_function(() => match self {
+    :in_place | :keeping_time => {
+      file = io.open_to_write("first")
+      before = file_details.metadata_of(file)
+      file.write_at(0, text)
+      file.resize(text.size)
+      if self is :keeping_time { file_details.set_metadata(file, modified: before.modified) }
+    }
+    :by_rename => io.save("first", text)
+    :by_link => {
+      io.save("second", text)
+      io.remove("job")
+      file_details.make_symlink("second", "job")
+    }
+  })
+}
+
+fn job_changed() -> CommandResult {
+  refusal("the job changed while it was being cut, so run it again to resume")
+}
+
+test "whenever and however a job changes, `cut` says so, and has logged only the job it began with" (
+  seed: u64,
+) with scenarios {
+  var rng = random.new(seed)
+  (revision, saving) = (Revision.all[rng.below(6)], Saving.all[rng.below(4)])
+  (done, operation) = (rng.below(5), 1 + rng.below(1 + rng.below(max_operations)))
+  options = "--batch {[1, 2, 100][rng.below(3)]} --through {[4, 9][rng.below(2)]}"
+  with_tall_workpiece(() => {
+    for name in ["first", "original"] { write_file(name, spread_job(17)) }
+    remove_file("job")
+    main_host().run_function(() => file_details.make_symlink("first", "job"))
+    _ = run_command("new v stock")
+    for folder in ["w", "v"] { _ = run_command("cut {folder} job --through {done}") }
+
+    (result, meddled) =
+      run_with_meddling("cut w job {options}", operation, () => saving.save(revision.text()))
+
+    // The first operation opens the job, so a change before that is one between runs.
+    if meddled and operation > 1 {
+      expect result == job_changed()
+      _ = run_command("cut v original --through {moves_done("w")}")
+    } else {
+      expect result == run_command("cut v job {options}")
+    }
+
+    expect state_of("w") == state_of("v")
+    expect run_command("cut w job") == run_command("cut v job")
   })
 }
