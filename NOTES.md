@@ -17,6 +17,7 @@
 11. A workpiece that an earlier build made still opens and resumes, even with holders and rapids in its later moves, and takes `protect`.
 12. Once `protect` has added a box, every command answers as if the box had been in the stock file. So it never changes how many cells any move removes, or the list of crashes.
 13. After a kill or a power cut in `protect`, either the whole box is protected or nothing has changed. A `protect` that's refused changes nothing.
+14. Every move that `cut` logs is a move of the job as it stood when that `cut` began.
 
 ## Other rules
 - A workpiece has one job. To go on to another, add its moves to the end of the job file. A job that doesn't begin with the moves that have been cut is refused, though its comments and spacing may change.
@@ -28,6 +29,7 @@
 - Lines end in LF or CR LF. A line with a CR in the middle of it is a bad line, even in a comment.
 - A job with a bad line is cut up to that line, and resumes there once the line is mended. A `--through` that stops before that line doesn't read it.
 - The moves that have been cut are read again by each `cut`, whatever its `--through`. So a bad line among them, such as a last line with no line end, stops the job until it's mended.
+- If the job changes while `cut` runs, that's what `cut` reports, whatever else went wrong. The batch that was being cut is still logged.
 - A byte-order mark at the start of a file is no part of its first line.
 - `--through` never undoes a move. If the job is already past that move, nothing is cut.
 - A center that's exactly on the tool's surface is cut. So along an axis, a tool with an odd diameter cuts one cell wider than that.

@@ -45,11 +45,15 @@ This prints:
 | `column FOLDER X Y` | Prints the intervals above one point, from the bottom up |
 | `verify FOLDER` | Reads every page, checks that none overlap, and recounts the totals, protected cells and crashed moves included |
 
-The exit code is 1 from `cut` if any move so far has cut protected material or crashed, 2 for bad input, a busy workpiece, a failing disk or output that can't be written, and 3 for a workpiece that's damaged or has lost a file.
+The exit code is 1 from `cut` if any move so far has cut protected material or crashed, 2 for bad input, a job that changed, a busy workpiece, a failing disk or output that can't be written, and 3 for a workpiece that's damaged or has lost a file.
 
 Coordinates are whole numbers that name grid lines, with the block's corner at 0 0 0 and z upward. No number may be beyond ±1,000,000. A tool is an upright cylinder, and its position is the center of its bottom face. It moves in straight lines, and cuts each cell whose center it reaches.
 
 Every line of a stock or a job has to end in LF or CR LF, even the last, and even in a pipe. Anything but white space after the last LF is a bad line, even a comment, since the file may be cut short. `new` then makes nothing, and `cut` cuts the moves before that line, exits with 2, and resumes once it's mended. **A file that's cut off just at a line end looks whole,** so a stock can still lose its last boxes unnoticed, or a job its last moves.
+
+**Edit a job between runs.** If its file changes while `cut` runs, `cut` says so, prints no totals and exits with 2. It looks before each batch and at the end, so it has logged only moves of the job as it was, and the next `cut` resumes as usual.
+- A change is any write to the file, even of a comment, of the same bytes or past `--through`. So is a name that now leads to another file, or to none. `cut` goes by the file's identity, size and times, so `touch`, `chmod` and a new hard link count too.
+- It can't notice a write that keeps the size and doesn't move the times. That can be one within a tick of the disk's clock after the write before it (a few milliseconds, or 2 s on FAT), one that was already under way when `cut` began, one through a memory mapping, or one that a network disk hasn't shown yet. Nor can it notice a change to the file that feeds a pipe, or one that comes after its last look.
 
 Back up and restore a workpiece's whole folder, while no `cut` or `protect` runs. Its files only make sense together: an older `block.log.end` that's put back alone can take the workpiece back to that earlier state, with no warning.
 
@@ -143,6 +147,7 @@ These proofs assume a sound model: the index describes its pages correctly, and 
 
 **Proved of `cut`,** whatever its options:
 - It logs nothing and gives no totals until it has read moves that match the log's count and hash. That it then cuts each later move of the job, once and in order, is only tested.
+- It checks that the job file is unchanged between reading a batch and cutting it, and again before it gives totals. That the check notices a change is only tested.
 - If it finishes, it exits with 1 when its totals show a cut into protected material or a crash, and otherwise with 0. If it fails, the code is 2 or more. That those totals include every batch is only tested.
 
 **Proved of `protect`:**

@@ -1,5 +1,8 @@
 // Job files, which are read a line at a time, since they may be too long to hold.
+import file_details
 import io
+import system { FileTime }
+import unix { Metadata }
 import xxh
 import ./space { max_length }
 import ./statement { Statement }
@@ -53,15 +56,48 @@ fn point_of(statement: Statement) -> Point {
   Point { x: statement.numbers[0], y: statement.numbers[1], z: statement.numbers[2] }
 }
 
+// The failure for a job file that isn't as it was when it was opened.
+pub data JobChanged {}
+
+// Which file this is, and when it last changed. Unlike its time of modification, which a program
+// can put back, the system sets `changed` at every write.
+data Version { device: Int, inode: Int, size: Int, modified: FileTime, changed: FileTime }
+
+// Returns none for a pipe or a device, whose bytes can't change once they've been sent.
+fn Version.of(file: Metadata) -> Version? {
+  if file.kind is not :file { return none }
+  Version {
+    device: file.device,
+    inode: file.inode,
+    size: file.size,
+    modified: file.modified,
+    changed: file.changed,
+  }
+}
+
 // `hash` covers the `moves` moves that have been read, and not their comments or spacing.
 pub type Job {
+  path: Path,
+  version: Version?,
   reader: io.Reader,
   parser: Parser = Parser {},
   pub readonly moves: Size = 0,
   pub readonly hash: u64 = 0,
 }
 
-pub fn Job.open(path: Path) -> Job { Job { reader: io.reader(path) } }
+pub fn Job.open(path: Path) -> Job {
+  file = io.open(path)
+  version = Version.of(file_details.metadata_of(file))
+  Job { path, version, reader: file.into_reader() }
+}
+
+// If this returns, all that has been read so far is from the job as it was opened, and the path
+// still leads to that job.
+pub fn Job.check_unchanged(self) {
+  opened = @version else return
+  now = file_details.metadata(@path, follow: true) else fail JobChanged {}
+  if Version.of(now) != opened { fail JobChanged {} }
+}
 
 // The line of the last move that was read.
 pub fn Job.line(self) -> Int { @parser.line }

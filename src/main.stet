@@ -4,6 +4,7 @@ import io
 import system
 import ./damage { Damaged }
 import ./history { History, Setup }
+import ./job { JobChanged }
 import ./log_file
 import ./page_file { PageSize }
 import ./space { Position }
@@ -102,8 +103,8 @@ fn run(command: Command, print: fn([u8]) fails io.Error) -> u8 {
       stock = Stock.parse(io.reader(stock_file.path()).read_all())
       workpiece.create(folder.path(), Setup { stock, page_size: options.page_size })
     }
-    :cut(folder, job, options) => {
-      history = workpiece.cut(folder.path(), job.path(), options.batch, options.through)
+    :cut(folder, job_file, options) => {
+      history = workpiece.cut(folder.path(), job_file.path(), options.batch, options.through)
       print(status_text(history))
       progress = history.progress
       if progress.removed.protected > 0 or progress.crashes > 0 { return exit_harmful_job }
@@ -141,6 +142,8 @@ fn main() -> u8 {
     return match e {
       BadLine(mistake) => complain(exit_refused, "line {mistake.line}: {mistake.problem}")
       BadBox(mistake) => complain(exit_refused, mistake.problem)
+      JobChanged(_) =>
+        complain(exit_refused, "the job changed while it was being cut, so run it again to resume")
       Refusal(refusal) => complain(exit_refused, refusal.message)
       io.Error(error) => complain(exit_refused, "{error}")
       Damaged(damage) => complain(exit_damaged, "the workpiece is damaged: {damage.problem}")

@@ -141,7 +141,10 @@ fn Cutter.take_over(folder: Path, take workpiece: Workpiece) -> Cutter {
 // Moves that have been read and not yet cut, with the line of each.
 type Pending { moves: List<Move> = [], lines: List<Int> = [] }
 
-fn Cutter.commit(edit self, pending: Pending, job_hash: u64) {
+fn Cutter.commit(edit self, pending: Pending, job: Job) {
+  // The moves have all been read by now, and none is cut unless the job is still as it was opened.
+  claim before batch.cut(_, _, _, _, _) { Job.check_unchanged(self: job) returned _ }
+
   // A batch is logged only once its pages are on the disk, and the slots of the pages that it
   // replaced are reused only once it's logged.
   claim before History.record(_, _, _, _) {
@@ -162,7 +165,7 @@ fn Cutter.commit(edit self, pending: Pending, job_hash: u64) {
   claim before History.record(_, logged, hash, root) {
     last batch.cut returned done
       and root == done.root
-      and hash == job_hash
+      and hash == job.hash
       and logged.size == done.credits.size
       and every at, credit in logged {
         credit.volume() == done.credits[at].removed
@@ -175,6 +178,7 @@ fn Cutter.commit(edit self, pending: Pending, job_hash: u64) {
   claim if succeeds and not pending.moves.is_empty() { Slots.recycle returned _ }
 
   if pending.moves.is_empty() { return }
+  job.check_unchanged()
   protected = @history.setup.stock.protected
   outcome = batch.cut(@history.progress.root, pending.moves, protected, @pages, edit @slots)
   @pages.file.sync()
@@ -187,7 +191,7 @@ fn Cutter.commit(edit self, pending: Pending, job_hash: u64) {
     }
   })
 
-  @history.record(credits, job_hash, outcome.root)
+  @history.record(credits, job.hash, outcome.root)
   @slots.recycle()
 }
 
@@ -208,8 +212,7 @@ spec fn job_matches_log() -> Bool {
   }
 }
 
-// Cuts the moves of the job that haven't been cut yet, up to move number `through`. If a line can't
-// be read, the moves before it are cut first, so that the result doesn't depend on the batch size.
+// Cuts the moves of the job that haven't been cut yet, up to move number `through`.
 pub fn cut(folder: Path, job_file: Path, batch_size: Int, through: Size?) -> History {
   require batch_size >= 1
 
@@ -217,23 +220,40 @@ pub fn cut(folder: Path, job_file: Path, batch_size: Int, through: Size?) -> His
   claim before Cutter.commit(_, _, _) { job_matches_log() }
   claim if succeeds { job_matches_log() }
 
-  var job = Job.open(job_file), cutter = Cutter.open(folder)
+  // Totals are given only if the job is found unchanged after its last batch.
+  claim if succeeds {
+    after cut_job(_, _, _, _) returned _ { Job.check_unchanged returned _ }
+  }
+
+  var job = Job.open(job_file)
+  history = cut_job(folder, edit job, batch_size, through) catch e {
+    // A change may be the cause, as it is of a bad line that neither version has.
+    job.check_unchanged()
+    fail e
+  }
+
+  job.check_unchanged()
+  history
+}
+
+// If a line can't be read, the moves before it are cut first, so that the result doesn't depend on
+// the batch size.
+fn cut_job(folder: Path, edit job: Job, batch_size: Int, through: Size?) -> History {
+  var cutter = Cutter.open(folder)
   skip_cut_moves(edit job, cutter.history.progress)
   var pending = Pending {}
   while through is not some(last) or job.moves < last {
     move = (job.next_move() catch e {
-      cutter.commit(pending, job.hash)
+      cutter.commit(pending, job)
       fail e
     }) else break
 
     pending.moves.push(move)
     pending.lines.push(job.line())
-    if pending.moves.size == batch_size {
-      cutter.commit(replace(edit pending, Pending {}), job.hash)
-    }
+    if pending.moves.size == batch_size { cutter.commit(replace(edit pending, Pending {}), job) }
   }
 
-  cutter.commit(pending, job.hash)
+  cutter.commit(pending, job)
   take cutter.history
 }
 
