@@ -19,13 +19,14 @@ exit_code_of() { "$@" > out 2> err && echo 0 || echo $?; }
 grep -qx 'protected-removed 10000' out
 "$PROGRAM" report unharmed | cut -d ' ' -f 1,2,5- > unharmed.report
 
-# Starts the long job on a new workpiece, and runs a shell command once it has logged some moves.
-# The job's exit code is left in $code, and what it printed in the files out and err.
+# Starts the long job on a new workpiece, named as part or as $2, and runs the shell command $1 once
+# it has logged some moves. Its exit code is left in $code, and what it printed in out and err.
 during_cut() {
   rm -rf part
   cp long job
   "$PROGRAM" new part stock
-  "$PROGRAM" cut part job --batch 10 > job.out 2> job.err &
+  ln -sfn part link
+  "$PROGRAM" cut "${2:-part}" job --batch 10 > job.out 2> job.err &
   pid=$!
   while "$PROGRAM" status part | grep -qx 'moves 0' && kill -0 "$pid"; do sleep 0.01; done
   kill -STOP "$pid"
@@ -54,3 +55,24 @@ for edit in 'cp commented job' 'echo "move 3500 3995 0" >> job' 'cp commented ne
   grep -q 'job changed' err
   expect_to_resume part job
 done
+
+printf 'block 40 30 10\nprotect 10 10 0 30 20 4\n' > small
+printf 'tool 6 2\nplace 20 -5 3\nmove 20 35 3\n' > gouge
+
+# Makes another workpiece, and a copy of it to compare with.
+make_other() {
+  rm -rf copy
+  "$PROGRAM" new "$1" small && [ "$(exit_code_of "$PROGRAM" cut "$1" gouge)" = 1 ] && cp -r "$1" copy
+}
+
+# The workpiece is renamed, and another takes its name.
+during_cut 'mv part old && make_other part'
+[ "$code" = 1 ]
+diff -r copy part
+expect_to_resume old job
+
+# The link that names it is pointed at another.
+during_cut 'make_other other && ln -sfn other link' link
+[ "$code" = 1 ]
+diff -r copy other
+expect_to_resume part job
