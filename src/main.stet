@@ -21,6 +21,21 @@ claim never uses io.File.write_at except [page_file.PageFile.write, log_file.Log
 claim never uses io.File.resize except [page_file.PageFile.trim, log_file.LogFile.recover]
 claim never uses log_file.create except [workpiece.create]
 
+// A name may come to mean another workpiece at any time, so a file is changed only through a folder
+// that's held open.
+claim never uses files except [
+  files.read,
+  io.File.write_at,
+  io.File.resize,
+  io.File.sync,
+  io.Folder.open_or_create,
+  io.Folder.open_to_edit,
+  io.Folder.lock,
+  io.Folder.open_to_write,
+  io.Folder.save,
+  io.Folder.sync,
+]
+
 // Checks a cutting job against a model of the workpiece, which is kept in a folder.
 type Command =
   | new(folder: cli.File, stock: cli.File, NewOptions)  // make an uncut workpiece

@@ -1237,3 +1237,69 @@ test "whenever and however a job changes, `cut` says so, and has logged only the
     expect run_command("cut w job") == run_command("cut v job")
   })
 }
+
+table AnyCommand | arguments: Str {
+  new            | "new w stock"
+  cut            | "cut w job --batch 2"
+  protect        | "protect w 0 0 0 40 30 6"
+  status         | "status w"
+  report         | "report w"
+  crashes        | "crashes w"
+  verify         | "verify w"
+  column         | "column w 20 15"
+}
+
+fn AnyCommand.run_in(self, folder: Str) -> CommandResult {
+  run_command(@arguments.replace(" w", " {folder}"))
+}
+
+// The folder that w names is called first afterwards, and w names the one that was called second.
+fn give_name_away(is_link: Bool) {
+  main_host().run_function(() => if is_link {
+    io.remove("w")
+    file_details.make_symlink("second", "w")
+  } else {
+    io.rename("w", "first")
+    io.rename("second", "w")
+  })
+}
+
+test "whenever another workpiece takes its name, a command acts on just one of the two" (
+  command: AnyCommand,
+  is_link: Bool,
+  seed: u64,
+) with scenarios {
+  var rng = random.new(seed)
+  operation = 1 + rng.below(1 + rng.below(max_operations))
+  with_files(() => {
+    write_file("other", crash_stock)
+    for folder in ["first", "first_twin"] {
+      main_host().run_function(() => io.make_folders("./{folder}"))
+      if command is :new { continue }
+      _ = run_command("new {folder} stock --page-size 256")
+      _ = run_command("cut {folder} job --through 1")
+    }
+
+    for folder in ["second", "second_twin"] {
+      _ = run_command("new {folder} other")
+      _ = run_command("cut {folder} job --through 2")
+    }
+
+    main_host().run_function(() => if is_link {
+      file_details.make_symlink("first", "w")
+    } else {
+      io.rename("first", "w")
+    })
+
+    (result, meddled) =
+      run_with_meddling(command.arguments, operation, () => give_name_away(is_link))
+    if not meddled { give_name_away(is_link) }
+
+    // It has acted as it does on a twin of one, and has left the other as that one's twin was.
+    (first, second) = (files_in("first"), files_in(if is_link { "second" } else { "w" }))
+    (first_was, second_was) = (files_in("first_twin"), files_in("second_twin"))
+    (on_first, on_second) = (command.run_in("first_twin"), command.run_in("second_twin"))
+    expect (result, first, second) == (on_first, files_in("first_twin"), second_was)
+      or (meddled and (result, first, second) == (on_second, first_was, files_in("second_twin")))
+  })
+}
