@@ -18,6 +18,7 @@
 12. Once `protect` has added a box, every command answers as if the box had been in the stock file. So it never changes how many cells any move removes, or the list of crashes.
 13. After a kill or a power cut in `protect`, either the whole box is protected or nothing has changed. A `protect` that's refused changes nothing.
 14. Every move that `cut` logs is a move of the job as it stood when that `cut` began.
+15. A command never changes another workpiece, or mixes the files of two. It finishes on the workpiece that it began on, or exits with 2 and leaves that one able to resume.
 
 ## Other rules
 - A workpiece has one job. To go on to another, add its moves to the end of the job file. A job that doesn't begin with the moves that have been cut is refused, though its comments and spacing may change.
@@ -41,6 +42,7 @@
 - While `cut` or `protect` runs, `new`, `cut`, `protect`, `column` and `verify` are refused as busy, and so are `cut` and `protect` while any of those runs.
 - An older `block.log.end` that's put back alone needn't be noticed. Each command then gives that earlier state's answer, or exits with 3.
 - Nor need an end from an abandoned history be noticed, where the workpiece was taken back and then cut differently. If it falls inside a record, that's damage. If it falls between two, commands give the new history's state there.
+- A workpiece's file may be a symbolic link to another place in its folder. Renaming the folder may then stop a command, with exit code 2.
 - There's no fixed limit on memory.
 - A changed page may move to a free slot of the same file.
 - Pages are never merged, and a page with no material is dropped. The file of pages also keeps the slots that its largest batch or `protect` replaced, so it can be about twice the model's size.

@@ -55,6 +55,8 @@ Every line of a stock or a job has to end in LF or CR LF, even the last, and eve
 - A change is any write to the file, even of a comment, of the same bytes or past `--through`. So is a name that now leads to another file, or to none. `cut` goes by the file's identity, size and times, so `touch`, `chmod` and a new hard link count too.
 - It can't notice a write that keeps the size and doesn't move the times. That can be one within a tick of the disk's clock after the write before it (a few milliseconds, or 2 s on FAT), one that was already under way when `cut` began, one through a memory mapping, or one that a network disk hasn't shown yet. Nor can it notice a change to the file that feeds a pipe, or one that comes after its last look.
 
+A workpiece's folder may be renamed at any time, and a link to it repointed. A command that's running finishes on the workpiece that it began on.
+
 Back up and restore a workpiece's whole folder, while no `cut` or `protect` runs. Its files only make sense together: an older `block.log.end` that's put back alone can take the workpiece back to that earlier state, with no warning.
 
 ## Protecting another box
@@ -109,6 +111,7 @@ Workpieces from before there were holders still open and resume. But once this b
 - **The index** (`index`) is a tree whose branches are pages too. Each entry has a box around its material.
 - **A batch** (`batch`) is handed down the tree, and each entry gets the moves that may touch its box. So a page is read and written at most once per batch, and takes its moves in order. Pages are cut on all cores. A holder is checked against each page as the moves before it left that page, and its cylinders that stay above the material are left out.
 - **A box that's added later** (`protection`) is written into the stored pages that it overlaps, and committed as a batch is. Uncut parts get it from the list of boxes.
+- **The folder** (`home`) is opened once, and a command reaches the workpiece's files through it.
 - **The log** (`history`, `log_file`) has a record for each batch, with the new root and each move's credit and crash, and one for each box that's added. Changed pages go to free slots of `block.pages`, and the record to `block.log`. Once both are synced, replacing `block.log.end`, which says where the log ends, commits the batch.
 
 Memory holds a batch, the protected boxes, a byte for each slot and the pages being cut. An unpacked page takes about 24 bytes for each interval of each column. On four cores, 500,000 finishing moves over 20,000 × 20,000 columns took 39 s and 13 MB, and left 1.1 GB of pages. Another job left 6.2 GB, and took 19 MB.
@@ -117,10 +120,9 @@ Columns with thousands of intervals need far more, and a smaller page size is th
 
 ## What's proved, and what isn't
 
-`stet prove --list-claims` lists the claims, and src/proofs/ has their lemmas. Three gaps apply to all of them:
+`stet prove --list-claims` lists the claims, and src/proofs/ has their lemmas. Two gaps apply to all of them:
 - They're about calls that return. That a good job runs to its end is only tested.
 - They start from what's in memory. That a command gets the right moves and boxes from its input, and the latest index, totals and boxes from the log, is only tested.
-- They don't show that the files a command writes all belong to one workpiece. That can fail if its folder is renamed meanwhile: see REVIEWS.md.
 
 **Proved, in memory:**
 - The cells computed for a move are exactly those whose centers its cylinder reaches at some moment. `Move.reaches` defines that, apart from the code.
@@ -144,6 +146,8 @@ These proofs assume a sound model: the index describes its pages correctly, and 
 - Its pages are synced before it's logged, and the log is synced before its end moves.
 - Writing a page never overwrites a slot that's marked as taken, and shortening the file of pages never cuts one off. Nothing else writes into that file in place. That the marks are on just the slots in use is only tested.
 - The slots that a batch gives up are freed once it's logged, and not before. The lowest free slot is used first.
+
+**Proved of every command:** it opens at most one folder, and changes no file by its path. That it reads a workpiece only through that folder, so that a rename makes no difference, is only tested.
 
 **Proved of `cut`,** whatever its options:
 - It logs nothing and gives no totals until it has read moves that match the log's count and hash. That it then cuts each later move of the job, once and in order, is only tested.
@@ -170,4 +174,4 @@ Uncut parts of the block have no stored pages, and are protected only because la
 - That a job resumes at the right move after a kill, a power cut or a failing disk. These are simulated at each file operation, and the built program is killed too.
 - That the job which was begun is accepted, and that a changed one has another hash. This rests on 64 bits, as the checksums do.
 - That stock and job files are read correctly, even if they're cut off at any byte, and all that the commands print.
-- That commands which run at the same time don't disturb each other, while the folder keeps its name.
+- That commands which run at the same time don't disturb each other.

@@ -4,6 +4,7 @@ import bytes { Bytes }
 import ./column { Volume }
 import ./crash { Crash }
 import ./damage { Damaged }
+import ./home { Home }
 import ./index { Entry }
 import ./log_file { LogFile }
 import ./page_file { PageSize }
@@ -42,17 +43,17 @@ Record is Bytes { is_saved = true }
 // The stock in `setup` has the boxes that were added later too.
 pub type History { pub readonly setup: Setup, pub readonly progress: Progress, log: LogFile }
 
-pub fn create(folder: Path, setup: Setup) {
-  log_file.create(folder, bytes.encode(Record.created(setup)))
+pub fn create(home: Home, setup: Setup) {
+  log_file.create(home, bytes.encode(Record.created(setup)))
 }
 
 fn decode(record: [u8]) -> Record {
   bytes.try_decode<Record>(record) else fail Damaged { problem: "the log has an unknown record" }
 }
 
-pub fn History.open(folder: Path) -> History {
+pub fn History.open(take home: Home) -> History {
   var state: (Setup, Progress)? = none
-  log = LogFile.open(folder)
+  log = LogFile.open(home)
   log.each_record(record => match decode(record) {
     :created(setup) => state = (setup, Progress { root: Entry.uncut(setup.stock.block) })
     :batch(progress, _) => if edit state is some(started) { started.1 = progress }
@@ -65,6 +66,8 @@ pub fn History.open(folder: Path) -> History {
   (setup, progress) = state else fail Damaged { problem: "the log doesn't describe a block" }
   History { setup, progress, log }
 }
+
+pub fn History.home(self) -> read Home { @log.home }
 
 // Passes on each move's number, from 1, and its credit.
 pub fn History.each_credit<E>(self, visit: fn(Int, Credit) fails E) {

@@ -19,7 +19,7 @@ fn create_workpiece() {
 }
 
 fn open_to_add() -> History {
-  var history = History.open("w")
+  var history = History.open(Home.create("w"))
   history.recover()
   history
 }
@@ -39,10 +39,10 @@ test "a batch reads back as it was logged" {
   create_workpiece()
   var history = open_to_add()
   history.record(two_credits(), 7, rest())
-  expect History.open("w").progress == true_progress()
+  expect workpiece.read_history("w").progress == true_progress()
 
   var seen = List<(Int, Credit)>()
-  History.open("w").each_credit((number, credit) => seen.push((number, credit)))
+  workpiece.read_history("w").each_credit((number, credit) => seen.push((number, credit)))
   expect seen == [(1, two_credits()[0]), (2, two_credits()[1])]
 }
 
@@ -55,7 +55,7 @@ test "a batch whose volumes don't add up to the original panics, and isn't logge
     history.record(two_credits(), 7, root)
   }) fails tasks.StopReport { .. }
 
-  expect History.open("w").progress.moves == 0
+  expect workpiece.read_history("w").progress.moves == 0
 }
 
 test "a box reads back after the stock's, with its root, and the job keeps its place" {
@@ -65,7 +65,7 @@ test "a box reads back after the stock's, with its root, and the job keeps its p
   (box, root) = (model.box(0, 0, 0, 2, 1, 3), Entry.uncut(model.box(0, 0, 0, 2, 1, 16)))
   history.record_box(box, root)
 
-  reopened = History.open("w")
+  reopened = workpiece.read_history("w")
   expect reopened.setup.stock.protected == [model.box(0, 0, 8, 1, 1, 9), box]
   expect reopened.progress == Progress { ..true_progress(), root }
   expect (history.setup, history.progress) == (reopened.setup, reopened.progress)
@@ -84,7 +84,7 @@ test "a box whose root has lost or gained material panics, and isn't logged" {
     history.record_box(model.box(0, 0, 0, 1, 1, 1), root)
   }) fails tasks.StopReport { .. }
 
-  expect History.open("w").setup.stock.protected.size == 1
+  expect workpiece.read_history("w").setup.stock.protected.size == 1
 }
 
 // Verifies a workpiece whose log has a batch with a good checksum, but that nothing has checked.

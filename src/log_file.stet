@@ -6,15 +6,14 @@
 // 8 bytes each, and the checksum is seeded with the frame's offset.
 import io
 import xxh
-import ./damage { Damaged, require_file }
+import ./damage { Damaged }
+import ./home { Home }
 
 const number_size = 8
+const records_name = "block.log"
+const end_name = "block.log.end"
 
-pub type LogFile { folder: Path, file: io.File, end: Size }
-
-fn records_path(folder: Path) -> Path { "{folder}/block.log" }
-
-fn end_path(folder: Path) -> Path { "{folder}/block.log.end" }
+pub type LogFile { pub readonly home: Home, file: io.File, end: Size }
 
 fn checksum(bytes: [u8], at: Size) -> u64 { xxh.xxh64(bytes, u64(at)) }
 
@@ -45,37 +44,37 @@ fn read_record(file: io.File, at: Size) -> List<u8>? {
   if stored == checksum(record, at) { record } else { none }
 }
 
-fn save_end(folder: Path, end: Size) { io.save(end_path(folder), frame(u64(end).le_bytes(), 0)) }
+fn save_end(home: Home, end: Size) { home.save(end_name, frame(u64(end).le_bytes(), 0)) }
 
-fn read_end(folder: Path) -> Size? {
-  file = require_file("block.log.end", () => io.open(end_path(folder)))
-  record = try read_record(file, 0)
+fn read_end(home: Home) -> Size? {
+  record = try read_record(home.open_file(end_name), 0)
   Size.of(try record.le64(0))
 }
 
-pub fn exists(folder: Path) -> Bool { io.exists(end_path(folder)) }
+pub fn exists(home: Home) -> Bool { home.has(end_name) }
 
 // Whether the file of records has anything but the one record that an unfinished `create` leaves.
-pub fn has_contents(folder: Path) -> Bool {
-  if not io.exists(records_path(folder)) { return false }
-  file = io.open(records_path(folder))
+pub fn has_contents(home: Home) -> Bool {
+  if not home.has(records_name) { return false }
+  file = home.open_file(records_name)
   file.size() > (read_record(file, 0).map(first => frame_size(first.size)) else 0)
 }
 
 // Makes a log that has one record. It exists only once it's whole.
-pub fn create(folder: Path, record: [u8]) {
-  io.save(records_path(folder), frame(record, 0))
-  save_end(folder, frame_size(record.size))
+pub fn create(home: Home, record: [u8]) {
+  home.save(records_name, frame(record, 0))
+  save_end(home, frame_size(record.size))
 }
 
 // What another run adds after this is left out.
-pub fn LogFile.open(folder: Path) -> LogFile {
-  end = read_end(folder) else fail Damaged { problem: "the log's end is unreadable" }
+pub fn LogFile.open(take home: Home) -> LogFile {
+  end = read_end(home) else fail Damaged { problem: "the log's end is unreadable" }
 
   // The writer may have stopped before it synced the folder, and a power cut mustn't undo what this
   // run shows or builds on.
-  io.sync_parent(end_path(folder))
-  LogFile { folder, file: require_file("block.log", () => io.open(records_path(folder))), end }
+  home.sync()
+  file = home.open_file(records_name)
+  LogFile { home, file, end }
 }
 
 pub fn LogFile.each_record<E>(self, visit: fn([u8]) fails E) {
@@ -103,7 +102,7 @@ pub fn LogFile.recover(edit self) {
   // No record that counts is cut off.
   claim before io.File.resize(_, size) { size == old @end }
 
-  @file = io.open_to_write(records_path(@folder), create: false)
+  @file = @home.open_file(records_name, to_write: true)
   if @file.size() > @end { @file.resize(@end) }
 }
 
@@ -120,6 +119,6 @@ pub fn LogFile.append(edit self, record: [u8]) {
   end = @end + frame_size(record.size)
   @file.write_at(@end, frame(record, @end))
   @file.sync()
-  save_end(@folder, end)
+  save_end(@home, end)
   @end = end
 }

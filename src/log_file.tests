@@ -2,20 +2,22 @@ import system { FakeDisk }
 
 with Fs, Disk, FileInfo, FileControl = FakeDisk.new()
 
+fn here() -> Home { Home.create(".") }
+
 fn open_to_add() -> LogFile {
-  var log = LogFile.open(".")
+  var log = LogFile.open(here())
   log.recover()
   log
 }
 
 fn records() -> List<Text> {
   var seen = List<Text>()
-  LogFile.open(".").each_record(record => seen.push(record.utf8_lossy()))
+  LogFile.open(here()).each_record(record => seen.push(record.utf8_lossy()))
   seen
 }
 
 fn log_of_two() -> LogFile {
-  create(".", "one")
+  create(here(), "one")
   var log = open_to_add()
   log.append("two")
   log
@@ -49,7 +51,7 @@ test "a record of any size comes back, and a changed byte anywhere in it is dama
   var written: List<Text> = ["one", "two", "six"]
   place = each(0..3)
   written[place] = "x".repeat(size)
-  create(".", written[0])
+  create(here(), written[0])
   var log = open_to_add()
   for record in written[1..] { log.append(record) }
   expect records() == written
@@ -77,7 +79,7 @@ test "a log that was cut short is damaged, even between records" {
 test "wherever the end is, the log has just the records that fill it, or it's damaged" {
   _ = log_of_two()
   end = each(0..3 * frame_size(3) + 1)
-  save_end(".", end)
+  save_end(here(), end)
   written: List<Text> = ["one", "two"]
   if end % frame_size(3) == 0 and end <= 2 * frame_size(3) {
     expect records() == written[..end / frame_size(3)]

@@ -4,6 +4,7 @@ import io
 import system
 import ./damage { Damaged }
 import ./history { History, Setup }
+import ./home
 import ./job { JobChanged }
 import ./log_file
 import ./page_file { PageSize }
@@ -28,8 +29,8 @@ claim never uses files except [
   io.File.write_at,
   io.File.resize,
   io.File.sync,
-  io.Folder.open_or_create,
-  io.Folder.open_to_edit,
+  home.Home.create,
+  home.Home.open,
   io.Folder.lock,
   io.Folder.open_to_write,
   io.Folder.save,
@@ -112,6 +113,9 @@ fn run(command: Command, print: fn([u8]) fails io.Error) -> u8 {
         }
     }
   }
+
+  // A command looks its workpiece's name up just once.
+  claim home.Home.open.calls.size + home.Home.create.calls.size <= 1
 
   match command {
     :new(folder, stock_file, options) => {

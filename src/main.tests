@@ -1303,3 +1303,30 @@ test "whenever another workpiece takes its name, a command acts on just one of t
       or (meddled and (result, first, second) == (on_second, first_was, files_in("second_twin")))
   })
 }
+
+test "a file may be a symbolic link to another place in its folder" with scenarios {
+  with_workpiece(() => {
+    name = each(workpiece_files)
+    main_host().run_function(() => {
+      io.make_folders("w/store")
+      io.rename("w/{name}", "w/store/moved")
+      file_details.make_symlink("store/moved", "w/{name}")
+    })
+
+    before = read_file_bytes("w/store/moved")
+    expect run_command("cut w job --batch 1") == CommandResult { stdout: status(3, 976, 0) }
+    expect run_command("verify w") == CommandResult { stdout: "ok\n" }
+    expect read_file_bytes("w/store/moved") != before
+  })
+}
+
+test "a folder that can't be synced can be cut, and one that can't be changed can be read"
+    with scenarios {
+  with_workpiece(() => {
+    main_host().edit_disk(disk => { disk.can_sync_folders = false })
+    expect run_command("cut w job") == CommandResult { stdout: status(3, 976, 0) }
+    before = state_of("w")
+    main_host().run_function(() => file_details.chmod("w", 0o555))
+    expect state_of("w") == before and before.all(result => result.exit_code == 0)
+  })
+}

@@ -3,8 +3,9 @@
 import io
 import ./batch
 import ./column { Column, Volume }
-import ./damage { Damaged, require_file }
+import ./damage { Damaged }
 import ./history { Credit, History, Progress, Setup }
+import ./home { Home }
 import ./index
 import ./job { Job }
 import ./log_file
@@ -24,20 +25,22 @@ pub table Refusal | message: Str {
   box_is_cut      | "moves have already cut waste from that box, and the log can't say which"
 }
 
-fn pages_path(folder: Path) -> Path { "{folder}/block.pages" }
+const pages_name = "block.pages"
 
-fn lock_folder(folder: Path, shared: Bool) -> io.Lock {
-  io.lock("{folder}/", 0s, shared) catch io.Error { reason: :busy, .. } { fail Refusal.busy }
+fn lock_folder(home: Home, shared: Bool) -> io.Lock {
+  home.lock(shared) catch io.Error { reason: :busy, .. } { fail Refusal.busy }
 }
 
 // Whether the folder has anything that a new workpiece would write over.
-fn has_contents(folder: Path) -> Bool {
-  log_file.has_contents(folder) or (io.stat(pages_path(folder))?.size else 0) > 0
+fn has_contents(home: Home) -> Bool {
+  log_file.has_contents(home) or (home.size_of(pages_name) else 0) > 0
 }
 
 // A workpiece that has lost its log's end is still there, though it's damaged.
-fn check_exists(folder: Path) {
-  if not log_file.exists(folder) and not has_contents(folder) { fail Refusal.missing }
+fn find(folder: Path, is_read_only: Bool) -> Home {
+  home = Home.open(folder, is_read_only) else fail Refusal.missing
+  if not log_file.exists(home) and not has_contents(home) { fail Refusal.missing }
+  home
 }
 
 // The log comes last, since it's what makes the folder a workpiece.
@@ -47,28 +50,25 @@ pub fn create(folder: Path, setup: Setup) {
     last log_file.exists returned false and last has_contents returned false
   }
 
-  io.make_folders(folder)
-  _lock = lock_folder(folder, shared: false)
-  if log_file.exists(folder) { fail Refusal.exists }
-  if has_contents(folder) { fail Refusal.in_the_way }
-  _ = io.open_to_write(pages_path(folder))
-  history.create(folder, setup)
+  home = Home.create(folder)
+  _lock = lock_folder(home, shared: false)
+  if log_file.exists(home) { fail Refusal.exists }
+  if has_contents(home) { fail Refusal.in_the_way }
+  home.make_file(pages_name)
+  history.create(home, setup)
 }
 
 // Reads just the log, which is safe while a job runs.
-pub fn read_history(folder: Path) -> History {
-  check_exists(folder)
-  History.open(folder)
-}
+pub fn read_history(folder: Path) -> History { History.open(find(folder, is_read_only: true)) }
 
 // A workpiece that's open for reading.
 pub type Workpiece { history: History, pages: PageFile, lock: io.Lock }
 
 pub fn Workpiece.open(folder: Path, shared: Bool = true) -> Workpiece {
-  check_exists(folder)
-  lock = lock_folder(folder, shared)
-  history = History.open(folder)
-  file = require_file("block.pages", () => io.open(pages_path(folder)))
+  home = find(folder, is_read_only: shared)
+  lock = lock_folder(home, shared)
+  history = History.open(home)
+  file = history.home().open_file(pages_name)
   pages = PageFile { file, page_size: history.setup.page_size }
   Workpiece { history, pages, lock }
 }
@@ -119,15 +119,13 @@ pub fn Workpiece.verify(self) {
 // A workpiece that's open for cutting or protecting. After a failure it has to be opened again.
 type Cutter { history: History, pages: PageFile, slots: Slots, lock: io.Lock }
 
-fn Cutter.open(folder: Path) -> Cutter {
-  Cutter.take_over(folder, Workpiece.open(folder, shared: false))
-}
+fn Cutter.open(folder: Path) -> Cutter { Cutter.take_over(Workpiece.open(folder, shared: false)) }
 
 // Clears away what an unfinished change has left. The workpiece's lock mustn't be a shared one.
-fn Cutter.take_over(folder: Path, take workpiece: Workpiece) -> Cutter {
+fn Cutter.take_over(take workpiece: Workpiece) -> Cutter {
   var history = take workpiece.history
   history.recover()
-  file = require_file("block.pages", () => io.open_to_write(pages_path(folder), create: false))
+  file = history.home().open_file(pages_name, to_write: true)
   pages = PageFile { file, page_size: history.setup.page_size }
 
   // Free slots aren't recorded. They're all that the logged index doesn't reach, so whatever an
@@ -261,7 +259,7 @@ fn cut_job(folder: Path, edit job: Job, batch_size: Int, through: Size?) -> Hist
 // protected material, and the log doesn't have the moves, so it couldn't say which to blame.
 pub fn protect(folder: Path, corners: [Int]) {
   // Nothing is touched until the box has been found to have lost no waste, under the lock.
-  claim before Cutter.take_over(_, _) {
+  claim before Cutter.take_over(_) {
     Workpiece.open(shared: false) returned _ and last protection.removed_waste returned 0
   }
 
@@ -278,7 +276,7 @@ pub fn protect(folder: Path, corners: [Int]) {
   box = stock.box_between(corners)
   if protection.removed_waste(root, box, stock, workpiece.pages) != 0 { fail Refusal.box_is_cut }
 
-  var cutter = Cutter.take_over(folder, workpiece)
+  var cutter = Cutter.take_over(workpiece)
   cutter.commit_box(box)
 }
 
