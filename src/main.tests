@@ -1330,3 +1330,35 @@ test "a folder that can't be synced can be cut, and one that can't be changed ca
     expect state_of("w") == before and before.all(result => result.exit_code == 0)
   })
 }
+
+fn hard_linked() -> CommandResult {
+  refusal(
+    "the workpiece shares block.log or block.pages with another hard link, "
+      + "so make a real copy, as with cp -r, and use that"
+  )
+}
+
+fn link_files(from: Str, to: Str, names: [Text]) {
+  main_host().run_function(() => {
+    io.make_folders("./{to}")
+    for name in names {
+      file_details.make_hard_link("./{from}/{name}", "./{to}/{name}")
+    }
+  })
+}
+
+test "a backup of hard links is refused, and so is its original until the links are gone"
+    with scenarios {
+  with_workpiece(() => {
+    _ = run_command("cut w job --through 1")
+    link_files("w", "backup", workpiece_files)
+    expect run_command("cut w job") == hard_linked()
+    expect run_command("cut backup job --through 1") == hard_linked()
+
+    done = CommandResult { stdout: status(3, 976, 0) }
+    for name in workpiece_files { copy_file("w/{name}", "real/{name}") }
+    expect run_command("cut real job") == done
+    main_host().run_function(() => io.remove_tree("backup"))
+    expect run_command("cut w job") == done
+  })
+}
