@@ -281,8 +281,12 @@ test "a workpiece that has lost its log's end isn't written over" with scenarios
 
 const workpiece_files: List<Text> = ["block.log", "block.log.end", "block.pages"]
 
+// Unlike `read_file_bytes`, this finds a file by any of its links.
 fn files_in(folder: Str) -> List<List<u8>?> {
-  workpiece_files.map(name => read_file_bytes("{folder}/{name}"))
+  main_host().run_function(() => workpiece_files.map(name => {
+    path: Path = "./{folder}/{name}"
+    if io.exists(path) { some(io.read(path)) } else { none }
+  }))
 }
 
 // What a folder has by the name of one of a workpiece's files.
@@ -1296,7 +1300,7 @@ test "whenever another workpiece takes its name, a command acts on just one of t
     if not meddled { give_name_away(is_link) }
 
     // It has acted as it does on a twin of one, and has left the other as that one's twin was.
-    (first, second) = (files_in("first"), files_in(if is_link { "second" } else { "w" }))
+    (first, second) = (files_in("first"), files_in("w"))
     (first_was, second_was) = (files_in("first_twin"), files_in("second_twin"))
     (on_first, on_second) = (command.run_in("first_twin"), command.run_in("second_twin"))
     expect (result, first, second) == (on_first, files_in("first_twin"), second_was)
@@ -1360,5 +1364,63 @@ test "a backup of hard links is refused, and so is its original until the links 
     expect run_command("cut real job") == done
     main_host().run_function(() => io.remove_tree("backup"))
     expect run_command("cut w job") == done
+  })
+}
+
+test "whichever files two workpieces share, a command on one leaves the other alone" (
+  command: AnyCommand,
+  is_linked: [Bool; 3],
+  on_original: Bool,
+) with scenarios {
+  with_workpiece(() => {
+    _ = run_command("cut w job --through 1")
+
+    // A change would begin by cutting these unfinished writes off.
+    for name in ["w/block.log", "w/block.pages"] {
+      write_file(name, concat([
+        read_file_bytes(name) else panic("the file is missing"),
+        "x".repeat(300),
+      ]))
+    }
+
+    for at, name in workpiece_files {
+      copy_file("w/{name}", "real/{name}")
+      if is_linked[at] { link_files("w", "v", [name]) } else { copy_file("w/{name}", "v/{name}") }
+    }
+
+    (folder, other) = if on_original { ("w", "v") } else { ("v", "w") }
+    before = files_in("real")
+    result = command.run_in(folder)
+    expect files_in(other) == before
+
+    // The log's end is only ever replaced, so it does no harm to share it.
+    if command is :cut | :protect and (is_linked[0] or is_linked[2]) {
+      expect result == hard_linked() and files_in(folder) == before
+    } else {
+      expect result == command.run_in("real") and files_in(folder) == files_in("real")
+    }
+  })
+}
+
+test "whenever a backup of hard links is made during a job, both stay as some move left them" (
+  seed: u64,
+) with scenarios {
+  var rng = random.new(seed)
+  operation = 1 + rng.below(max_operations)
+  with_workpiece(() => {
+    write_file("job", layers_job)
+    (result, _) = run_with_meddling("cut w job --batch 2", operation, () => {
+      link_files("w", "backup", workpiece_files)
+    })
+
+    _ = run_command("new unharmed stock")
+    for folder in ["backup", "w"] {
+      if files_in(folder).all(file => file is none) { continue }
+      totals = run_command("cut unharmed job --through {moves_done(folder)}")
+      expect state_of(folder) == state_of("unharmed")
+      if folder == "w" {
+        expect result == if moves_done("w") == 5 { totals } else { hard_linked() }
+      }
+    }
   })
 }
