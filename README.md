@@ -59,6 +59,8 @@ A workpiece's folder may be renamed at any time, and a link to it repointed. A c
 
 Back up and restore a workpiece's whole folder, while no `cut` or `protect` runs. Its files only make sense together: an older `block.log.end` that's put back alone can take the workpiece back to that earlier state, with no warning.
 
+**Make a real copy, as `cp -r` does, and not one of hard links.** `cut` and `protect` change `block.log` and `block.pages` in place, so they refuse a workpiece in which either has another hard link, with exit code 2 and before changing anything. If a link is made while `cut` runs, it stops before its next batch. Commands that only read still work, and the others do again once the other links are gone.
+
 ## Protecting another box
 
     ./block protect part 0 0 0 8 8 10
@@ -170,6 +172,7 @@ Uncut parts of the block have no stored pages, and are protected only because la
 - That the files give back what was written, that damage is reported, that an older `block.log.end` from the same history gives its own state's answers or exit code 3, and that `verify` finds wrong bounds, volumes and totals, and pages that overlap.
 - That a workpiece from before holders opens and resumes, and that a wide holder above the block doesn't double a job's time.
 - That `protect` refuses just the boxes that are bad or have lost waste, that the others give the answers of a stock that has them, that it's all or nothing after a kill, a power cut or a failing disk, and that an earlier build's workpiece takes it.
+- That `cut` and `protect` refuse files that have another hard link, and leave both workpieces whole.
 - That `new` writes over nothing. It's proved to look first, but what it finds is only tested.
 - That a job resumes at the right move after a kill, a power cut or a failing disk. These are simulated at each file operation, and the built program is killed too.
 - That the job which was begun is accepted, and that a changed one has another hash. This rests on 64 bits, as the checksums do.

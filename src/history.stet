@@ -80,6 +80,8 @@ pub fn History.each_credit<E>(self, visit: fn(Int, Credit) fails E) {
   })
 }
 
+pub fn History.check_owned(self) { @log.check_owned() }
+
 // Call this before logging anything, and before writing any page.
 pub fn History.recover(edit self) { @log.recover() }
 

@@ -6,6 +6,9 @@ import ./damage { Damaged }
 
 pub type Home { path: Path, folder: io.Folder }
 
+// The failure for a file that has another hard link, as it does after `cp -al`.
+pub data HardLinked {}
+
 // Makes the folder if it's missing.
 pub fn Home.create(path: Path) -> Home { Home { path, folder: io.Folder.open_or_create(path) } }
 
@@ -47,6 +50,11 @@ pub fn Home.open_file(self, name: Str, to_write: Bool = false) -> io.File {
   }) catch io.Error { reason: :missing, .. } {
     fail Damaged { problem: "{name} is missing" }
   }
+}
+
+// Fails unless the file is this folder's alone, so that it's safe to change in place.
+pub fn Home.check_owns(self, file: io.File) {
+  if file_details.metadata_of(file).links > 1 { fail HardLinked {} }
 }
 
 // A file may be a symbolic link to another place in the folder. An open folder follows no link, so

@@ -96,6 +96,9 @@ pub fn LogFile.each_record<E>(self, visit: fn([u8]) fails E) {
   }
 }
 
+// The end needs no such check, since it's replaced and never changed in place.
+pub fn LogFile.check_owned(self) { @home.check_owns(@file) }
+
 // Readies the log for appending. An unfinished write is cut off and not just written over, since if
 // its sync failed, the space that it gained may lose whatever is written to it.
 pub fn LogFile.recover(edit self) {

@@ -4,7 +4,7 @@ import io
 import system
 import ./damage { Damaged }
 import ./history { History, Setup }
-import ./home
+import ./home { HardLinked }
 import ./job { JobChanged }
 import ./log_file
 import ./page_file { PageSize }
@@ -163,6 +163,11 @@ fn main() -> u8 {
       BadBox(mistake) => complain(exit_refused, mistake.problem)
       JobChanged(_) =>
         complain(exit_refused, "the job changed while it was being cut, so run it again to resume")
+      HardLinked(_) => complain(
+        exit_refused,
+        "the workpiece shares block.log or block.pages with another hard link, "
+          + "so make a real copy, as with cp -r, and use that",
+      )
       Refusal(refusal) => complain(exit_refused, refusal.message)
       io.Error(error) => complain(exit_refused, "{error}")
       Damaged(damage) => complain(exit_damaged, "the workpiece is damaged: {damage.problem}")

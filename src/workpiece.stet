@@ -61,6 +61,12 @@ pub fn create(folder: Path, setup: Setup) {
 // Reads just the log, which is safe while a job runs.
 pub fn read_history(folder: Path) -> History { History.open(find(folder, is_read_only: true)) }
 
+// The lock is on the folder, so it doesn't protect a workpiece that shares these files.
+fn check_owned(history: History, pages: PageFile) {
+  history.check_owned()
+  history.home().check_owns(pages.file)
+}
+
 // A workpiece that's open for reading.
 pub type Workpiece { history: History, pages: PageFile, lock: io.Lock }
 
@@ -70,6 +76,7 @@ pub fn Workpiece.open(folder: Path, shared: Bool = true) -> Workpiece {
   history = History.open(home)
   file = history.home().open_file(pages_name)
   pages = PageFile { file, page_size: history.setup.page_size }
+  if not shared { check_owned(history, pages) }
   Workpiece { history, pages, lock }
 }
 
@@ -177,6 +184,9 @@ fn Cutter.commit(edit self, pending: Pending, job: Job) {
 
   if pending.moves.is_empty() { return }
   job.check_unchanged()
+
+  // A copy that was linked during the last batch needs the slots that this one would reuse.
+  check_owned(@history, @pages)
   protected = @history.setup.stock.protected
   outcome = batch.cut(@history.progress.root, pending.moves, protected, @pages, edit @slots)
   @pages.file.sync()
