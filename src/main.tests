@@ -1153,7 +1153,7 @@ test "of two commands that make a workpiece in one folder, one wins" with scenar
 }
 
 // No command in these tests makes this many file operations.
-const max_operations = 120
+const max_operations = 180
 
 // Runs a command, and meddles just before one of its file operations, unless it ends first. Returns
 // its result, and whether there was meddling.
@@ -1422,5 +1422,30 @@ test "whenever a backup of hard links is made during a job, both stay as some mo
         expect result == if moves_done("w") == 5 { totals } else { hard_linked() }
       }
     }
+  })
+}
+
+test "whenever its files are moved to another folder, a job finishes there or can resume" (
+  seed: u64,
+) with scenarios {
+  var rng = random.new(seed)
+  operation = 1 + rng.below(max_operations)
+  with_workpiece(() => {
+    write_file("job", layers_job)
+    _ = run_command("new unharmed stock")
+    (result, meddled) = run_with_meddling("cut w job --batch 2", operation, () => {
+      link_files("w", "moved", workpiece_files)
+      main_host().run_function(() => for name in workpiece_files { io.remove("w/{name}") })
+    })
+
+    folder = if meddled { "moved" } else { "w" }
+    totals = run_command("cut unharmed job --through {moves_done(folder)}")
+    expect state_of(folder) == state_of("unharmed")
+
+    // Files that go while it's still opening them are missing, as far as it can tell.
+    expect (result == totals and moves_done(folder) == 5)
+      or result is CommandResult { exit_code: 2, stdout: "", .. }
+      or (result.stderr.ends_with("is missing\n") and moves_done(folder) == 0)
+    expect run_command("cut {folder} job") == run_command("cut unharmed job")
   })
 }
