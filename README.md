@@ -55,7 +55,7 @@ Every line of a stock or a job has to end in LF or CR LF, even the last, and eve
 - A change is any write to the file, even of a comment, of the same bytes or past `--through`. So is a name that now leads to another file, or to none. `cut` goes by the file's identity, size and times, so `touch`, `chmod` and a new hard link count too.
 - It can't notice a write that keeps the size and doesn't move the times. That can be one within a tick of the disk's clock after the write before it (a few milliseconds, or 2 s on FAT), one that was already under way when `cut` began, one through a memory mapping, or one that a network disk hasn't shown yet. Nor can it notice a change to the file that feeds a pipe, or one that comes after its last look.
 
-A workpiece's folder may be renamed at any time, and a link to it repointed. A command that's running finishes on the workpiece that it began on.
+A workpiece's folder may be renamed at any time, and a link to it repointed. A command that's running finishes on the workpiece that it began on. If its files are moved out of the folder, a `cut` or `protect` stops with exit code 2, and can be run again where they are now. But don't put other files in their place until it has stopped, since it may be just about to save `block.log.end`.
 
 Back up and restore a workpiece's whole folder, while no `cut` or `protect` runs. Its files only make sense together: an older `block.log.end` that's put back alone can take the workpiece back to that earlier state, with no warning.
 

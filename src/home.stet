@@ -57,6 +57,13 @@ pub fn Home.check_owns(self, file: io.File) {
   if file_details.metadata_of(file).links > 1 { fail HardLinked {} }
 }
 
+// Fails unless the name still leads to this file.
+pub fn Home.check_has(self, name: Str, file: io.File) {
+  if @folder.stat(@resolve(name)) is not some(named) or not named.is_same_file(file.stat()) {
+    fail @folder.error(name, :changed)
+  }
+}
+
 // A file may be a symbolic link to another place in the folder. An open folder follows no link, so
 // that place has to be found by the path, while it still leads here.
 fn Home.resolve(self, name: Str) -> Text {

@@ -122,6 +122,10 @@ pub fn LogFile.append(edit self, record: [u8]) {
   end = @end + frame_size(record.size)
   @file.write_at(@end, frame(record, @end))
   @file.sync()
+
+  // If the files have been moved out, an end that's saved here is another log's, or nobody's.
+  @home.check_has(records_name, @file)
   save_end(@home, end)
+  @home.check_has(records_name, @file)
   @end = end
 }
