@@ -1229,8 +1229,9 @@ test "whenever and however a job changes, `cut` says so, and has logged only the
     (result, meddled) =
       run_with_meddling("cut w job {options}", operation, () => saving.save(revision.text()))
 
-    // The first operation opens the job, so a change before that is one between runs.
-    if meddled and operation > 1 {
+    // `cut` begins by opening the job and then noting its version. What's in the file that it has
+    // opened by then is the job that it began with.
+    if meddled and operation > if saving is :in_place | :keeping_time { 2 } else { 1 } {
       expect result == job_changed()
       _ = run_command("cut v original --through {moves_done("w")}")
     } else {
