@@ -130,3 +130,35 @@ test "the most extreme holders don't overflow" {
     }
   }
 }
+
+fn reaches_box(move: Move, box: Bounds) -> Bool {
+  block = model.Block.new(box.x.length(), box.y.length(), box.z.length(), [])
+  not block
+    .cells_where((x, y, z) => model.reaches(move, box.x.low + x, box.y.low + y, box.z.low + z))
+    .is_empty()
+}
+
+// The move, with a tool that has the square around its own inside it, and a cell to spare all
+// round.
+fn roomy(move: Move) -> Move {
+  Move {
+    tool: Tool { diameter: (move.tool.diameter + 2) * 3 / 2 + 1, length: move.tool.length + 2 },
+    from: Point { ..move.from, z: move.from.z - 1 },
+    to: Point { ..move.to, z: move.to.z - 1 },
+  }
+}
+
+test "a box is looked into if the tool reaches it, and only if the tool comes close" (seed: u64) {
+  var rng = random.new(seed)
+  move = model.random_move(edit rng, -20, 60, 6)
+  for _ in 0..200 {
+    (x, y, z) = (rng.below(40), rng.below(40), rng.below(40))
+    (width, depth, height) = (1 + rng.below(6), 1 + rng.below(6), 1 + rng.below(6))
+    box = model.box(x, y, z, x + width, y + depth, z + height)
+    if Sweep.of(move) is some(sweep) and sweep.may_touch(box) {
+      expect reaches_box(roomy(move), box)
+    } else {
+      expect not reaches_box(move, box)
+    }
+  }
+}
