@@ -283,19 +283,43 @@ fn Sweep.heights_on_ramp(self, along: Int, across: Int, run_squared: Int) -> (In
 }
 
 // Returns false only if the tool cuts no cell of `bounds`. Besides comparing boxes, it tests
-// whether all of `bounds` is on one side of the path, so that a long diagonal move doesn't touch
-// every page of its box.
+// whether all of `bounds` is on one side of the path, as seen along each axis, so that a long
+// diagonal or sloping move doesn't touch every page of its box.
 pub fn Sweep.may_touch(self, bounds: Bounds) -> Bool {
   claim if not result {
     every cell: Cell { not (bounds.has(cell) and @move.reaches(cell)) }
   } by {
     reached_is_beside(self)
+    reached_is_on_slope(self)
   }
 
   if not @bounds.overlaps(bounds) { return false }
   (x_of_least, x_of_most) = ends(bounds.x, is_rising: @dy >= 0)
   (y_of_least, y_of_most) = ends(bounds.y, is_rising: @dx <= 0)
-  @across(x_of_least, y_of_least) <= @max_across and @across(x_of_most, y_of_most) >= -@max_across
+  @across(x_of_least, y_of_least) <= @max_across
+    and @across(x_of_most, y_of_most) >= -@max_across
+    and @slope_meets(bounds.x, bounds.z, @start.x, @dx)
+    and @slope_meets(bounds.y, bounds.z, @start.y, @dy)
+}
+
+// Seen from the side, the tool is a rectangle that sweeps out a band. Returns false if all of these
+// cells are on one side of that band. Along their level axis, the move goes `run` from `start`.
+fn Sweep.slope_meets(self, cells: Span, heights: Span, start: Coordinate, run: Offset) -> Bool {
+  claim every at: Int {
+    every z: Int {
+      if cells.has(at) and heights.has(z) and @is_on_slope(at, z, start, run) { result }
+    }
+  }
+
+  (z_of_least, z_of_most) = ends(heights, is_rising: run <= 0)
+  max_off_slope = @rise * @tool.diameter + run.abs() * @tool.length
+  @off_slope(cells.low, z_of_least, start, run) <= max_off_slope
+    and @off_slope(cells.high - 1, z_of_most, start, run) >= -max_off_slope
+}
+
+// Like `across`, but from the middle of that band.
+fn Sweep.off_slope(self, at: Int, z: Int, start: Coordinate, run: Offset) -> Int {
+  half_cells(start, at) * @rise - (half_cells(@start.z, z) - @tool.length) * run
 }
 
 // The first and last cells of a span, in rising or falling order.

@@ -335,3 +335,45 @@ proof fn reached_is_beside(sweep: Sweep) {
     sweep_reaches(sweep, cell)
   }
 }
+
+// Whether a center is in the band that the tool sweeps out, as seen from the side.
+spec fn is_in_band(center: Int, height: Int, run: Int, rise: Int, tool: Tool) -> Bool {
+  opaque
+  (center * rise - (height - tool.length) * run).abs()
+    <= rise * tool.diameter + run.abs() * tool.length
+}
+
+spec fn Sweep.is_on_slope(self, at: Int, z: Int, start: Int, run: Int) -> Bool {
+  is_in_band(2 * (at - start) + 1, 2 * (z - @start.z) + 1, run, @rise, @tool)
+}
+
+// A center is within the radius of the tool's axis, and within half its length of its middle.
+proof fn axis_stays_on_slope(a: Approach, center: Int, run: Int, at: Instant) {
+  require a.dz >= 0, a.is_inside(at), (center, run) == (a.x, a.dx) or (center, run) == (a.y, a.dy)
+  claim is_in_band(center, a.z, run, a.dz, a.tool)
+
+  aside = at.whole * center - 2 * at.done * run
+  above = at.whole * (a.z - a.tool.length) - 2 * at.done * a.dz
+  off = center * a.dz - (a.z - a.tool.length) * run
+  prove square(aside) <= square(at.whole * a.tool.diameter)
+  square_grows(aside, at.whole * a.tool.diameter)
+  mul_monotonic(aside.abs(), at.whole * a.tool.diameter, a.dz)
+  mul_monotonic(above.abs(), at.whole * a.tool.length, run.abs())
+  prove at.whole * off == aside * a.dz - above * run
+  factor_cancels(off.abs(), a.dz * a.tool.diameter + run.abs() * a.tool.length, at.whole)
+}
+
+proof fn reached_is_on_slope(sweep: Sweep) {
+  claim every cell: Cell {
+    if sweep.move.reaches(cell) {
+      sweep.is_on_slope(cell.x, cell.z, sweep.start.x, sweep.dx)
+        and sweep.is_on_slope(cell.y, cell.z, sweep.start.y, sweep.dy)
+    }
+  } by {
+    a = sweep.move.upward().approach(cell)
+    reaches_if_passes(sweep.move, cell)
+    passing_is_inside(a)
+    axis_stays_on_slope(a, a.x, a.dx, a.best())
+    axis_stays_on_slope(a, a.y, a.dy, a.best())
+  }
+}
