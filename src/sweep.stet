@@ -202,6 +202,14 @@ fn square_root(n: i128) -> Int {
 
   if n <= Int.max_value() { return Int(n).isqrt() }
   var low = 0, high = Int.max_value()
+
+  // A float's root is right to about 50 bits, which leaves little to search.
+  if F64(n).sqrt().to_int(1, Int.max_value() / 2) is some(guess) {
+    error = 1 + guess / (1 << 50)
+    (below, above) = (guess - error, guess + error)
+    if i128(below) * below <= n < i128(above) * above { (low, high) = (below, above) }
+  }
+
   while high - low > 1 {
     middle = low + (high - low) / 2
     if i128(middle) * middle <= n { low = middle } else { high = middle }

@@ -162,3 +162,8 @@ test "a box is looked into if the tool reaches it, and only if the tool comes cl
     }
   }
 }
+
+test "a root is rounded down, however large it is" {
+  root = (1 << each(1..63)) + each(-1, 0, 12345)
+  expect square_root(i128(root) * root) == root and square_root(i128(root) * root - 1) == root - 1
+}
