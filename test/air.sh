@@ -22,3 +22,13 @@ expect_quick 0 0
 printf 'tool 20 100\nholder 2000 1000\nplace 0 0 899\nrapid 100000 100000 20000\n' > job
 expect_quick 1 779697
 [ "$("$PROGRAM" crashes part)" = 'move 1 line 4 rapid 779697 holder 790650 box 0 0 899 1003 1003 1000' ]
+
+# A block is faced, and then engraved with a wide chuck that stays well above its new top.
+echo 'block 10000 10000 3000' > stock
+awk 'BEGIN {
+  print "tool 6000 1000\nplace -3000 2500 2500"
+  print "move 13000 2500 2500\nmove 13000 7500 2500\nmove -3000 7500 2500"
+  print "tool 20 300\nholder 8000 2000\nplace 4500 4500 2490"
+  for (i = 0; i < 4000; i++) print "move", 4500 + i % 100 * 10, 4500 + int(i / 100) * 25, 2490
+}' > job
+expect_quick 0 50009591580
