@@ -397,13 +397,12 @@ fn PageTask.run(self, page_size: Int) -> PageCut {
 
   page = @entry.to_page(@stored, @work.protected)
   spec original = page
-  outcome = cut_page(page, @entry.bounds, @work.steps, page_size)
+  outcome = cut_page(page, @work.steps, page_size)
   proof shares_out(self, original, outcome)
   outcome
 }
 
-// `bounds` encloses the page's material.
-fn cut_page(take page: Page, bounds: Bounds, steps: [read Step], page_size: Int) -> PageCut {
+fn cut_page(take page: Page, steps: [read Step], page_size: Int) -> PageCut {
   // What the steps are credited with and what's stored add up to what the page held.
   claim if result.parts is some(parts) {
     result.effects.sum(effect => effect.removed.cells) + parts.sum(part => part.cells)
@@ -419,9 +418,7 @@ fn cut_page(take page: Page, bounds: Bounds, steps: [read Step], page_size: Int)
   }
 
   // Each step meets just the cells that the steps before it have left.
-  claim every at in 0..steps.size {
-    is_blamed_in(old page, bounds, steps, at, result.effects[at])
-  }
+  claim every at in 0..steps.size { is_blamed_in(old page, steps, at, result.effects[at]) }
 
   // The cells that no step reaches are left, and no others.
   claim every cell: Cell {
@@ -435,8 +432,10 @@ fn cut_page(take page: Page, bounds: Bounds, steps: [read Step], page_size: Int)
     }
   }
 
-  var effects = List<Effect>()
+  var effects = List<Effect>(), outline = Outline.of(page)
   for done, step in steps {
+    invariant outline.encloses(page)
+
     // Each step finds the page without the cells that earlier steps reach, so it can't get those.
     invariant is_cut_through(old page, page, steps, done)
     invariant effects.size == done and every at in 0..done {
@@ -445,12 +444,12 @@ fn cut_page(take page: Page, bounds: Bounds, steps: [read Step], page_size: Int)
       }
     }
 
-    invariant every at in 0..done { is_blamed_in(old page, bounds, steps, at, effects[at]) }
+    invariant every at in 0..done { is_blamed_in(old page, steps, at, effects[at]) }
 
     spec before = page
-    effects.push(step.apply(edit page, bounds))
+    effects.push(step.apply(edit page, edit outline))
     proof cuts_one_more(old page, before, page, steps, done)
-    proof blames_one_more(old page, before, bounds, steps, done, effects[done])
+    proof blames_one_more(old page, before, steps, done, effects[done])
   }
 
   proof if every effect in effects { effect.removed.cells == 0 } {
@@ -461,7 +460,38 @@ fn cut_page(take page: Page, bounds: Bounds, steps: [read Step], page_size: Int)
   PageCut { effects, parts: packing.pack(page, page_size) }
 }
 
-fn Step.apply(self, edit page: Page, bounds: Bounds) -> Effect {
+// A box around a page's material, which is none if it has none. It's brought up to date as the page
+// is cut, so that later steps of the batch skip what earlier ones have cleared.
+type Outline { bounds: Bounds?, visits: Int = 0 }
+
+// Measuring a page looks at each column, so it's put off until steps have done that this often.
+const visits_per_measurement = 8
+
+fn Outline.of(page: Page) -> Outline { Outline { bounds: page.bounds() } }
+
+spec fn Outline.encloses(self, page: Page) -> Bool {
+  every cell: Cell {
+    if page.at(cell) is not none { @bounds is some(box) and box.has(cell) }
+  }
+}
+
+// Notes that a step has looked at this many of the page's columns.
+fn Outline.count(edit self, columns: Int, page: Page) {
+  claim if (old self).encloses(page) { @encloses(page) }
+
+  @visits += columns
+  if @visits >= visits_per_measurement * page.area.points() { self = Outline.of(page) }
+}
+
+// About how many columns the cutter and the holder have to look at.
+fn Step.columns_in(self, bounds: Bounds) -> Int {
+  (@cutter.map(sweep => sweep.columns_in(bounds)) else 0)
+    + @holder.sum(cylinder => cylinder.columns_in(bounds))
+}
+
+fn Step.apply(self, edit page: Page, edit outline: Outline) -> Effect {
+  proved require outline.encloses(page)
+  claim outline.encloses(page)
   claim page.area == (old page).area
   claim every cell: Cell {
     page.at(cell) == if @cuts(cell) { none } else { (old page).at(cell) }
@@ -473,7 +503,10 @@ fn Step.apply(self, edit page: Page, bounds: Bounds) -> Effect {
       == all_cells().count(cell => (old page).at(cell) == material and @cuts(cell))
   }
 
-  claim @meets(old page, bounds, result)
+  claim @meets(old page, result)
+
+  bounds = outline.bounds else return Effect {}
+  if not @may_touch(bounds) { return Effect {} }
 
   // The cutter goes ahead on the way down, and the holder on the way up. On a level move, they
   // reach none of the same cells.
@@ -485,6 +518,7 @@ fn Step.apply(self, edit page: Page, bounds: Bounds) -> Effect {
   }
 
   if @is_falling { hit = @hits_in(page, bounds) }
+  outline.count(@columns_in(bounds), page)
   if rapid.cells == 0 and hit.cells == 0 { return Effect { removed } }
   Effect { removed, contact: Box.of(Contact { rapid, holder: hit }) }
 }

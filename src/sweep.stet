@@ -310,6 +310,11 @@ pub fn Sweep.may_touch(self, bounds: Bounds) -> Bool {
     and @slope_meets(bounds.y, bounds.z, @start.y, @dy)
 }
 
+// How many columns of `bounds` are under the move's box, unless it's known to miss them all.
+pub fn Sweep.columns_in(self, bounds: Bounds) -> Int {
+  if @may_touch(bounds) { @bounds.intersection(bounds)?.area().points() else 0 } else { 0 }
+}
+
 // Seen from the side, the tool is a rectangle that sweeps out a band. Returns false if all of these
 // cells are on one side of that band. Along their level axis, the move goes `run` from `start`.
 fn Sweep.slope_meets(self, cells: Span, heights: Span, start: Coordinate, run: Offset) -> Bool {

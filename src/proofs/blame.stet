@@ -32,31 +32,23 @@ spec fn blame_alike(first: [read Step], second: [read Step], cell: Cell) -> Bool
 }
 
 // Whether the effect has what the step crashes into, in a page as the step finds it.
-spec fn Step.meets(self, page: Page, bounds: Bounds, effect: Effect) -> Bool {
+spec fn Step.meets(self, page: Page, effect: Effect) -> Bool {
   every cell: Cell {
-    if bounds.has(cell) or page.at(cell) is none {
-      effect.copies(:rapid, cell) == Int(page.at(cell) is not none and @is_rapid and @cuts(cell))
-        and effect.copies(:holder, cell) == Int(
-          page.at(cell) is not none
-            and any_reaches(@holder, cell)
-            and not (@is_falling and @cuts(cell))
-        )
-    }
+    effect.copies(:rapid, cell) == Int(page.at(cell) is not none and @is_rapid and @cuts(cell))
+      and effect.copies(:holder, cell) == Int(
+        page.at(cell) is not none
+          and any_reaches(@holder, cell)
+          and not (@is_falling and @cuts(cell))
+      )
   }
 }
 
 // The same, of the step at `at` and a page as the first step finds it.
-spec fn is_blamed_in(
-  page: Page,
-  bounds: Bounds,
-  steps: [read Step],
-  at: Int,
-  effect: Effect,
-) -> Bool {
+spec fn is_blamed_in(page: Page, steps: [read Step], at: Int, effect: Effect) -> Bool {
   opaque
   every cause: Cause {
     every cell: Cell {
-      if 0 <= at < steps.size and (bounds.has(cell) or page.at(cell) is none) {
+      if 0 <= at < steps.size {
         effect.copies(cause, cell) == Int(
           page.at(cell) is not none
             and steps[at].is_blamed(cause, cell, at, first_step(steps, cell))
@@ -95,20 +87,18 @@ spec fn holder_misses(move: Move, ceiling: Int) -> Bool {
 proof fn blames_one_more(
   original: Page,
   before: Page,
-  bounds: Bounds,
   steps: [read Step],
   done: Int,
   effect: Effect,
 ) {
   require 0 <= done < steps.size, is_cut_through(original, before, steps, done)
-  require steps[done].meets(before, bounds, effect)
-  claim is_blamed_in(original, bounds, steps, done, effect)
+  require steps[done].meets(before, effect)
+  claim is_blamed_in(original, steps, done, effect)
 }
 
 // Steps that are in order have different numbers, so at most one of them adds to a tally.
 proof fn blame_counts_once(
   page: Page,
-  bounds: Bounds,
   steps: [read Step],
   effects: [Effect],
   done: Int,
@@ -117,8 +107,7 @@ proof fn blame_counts_once(
   cell: Cell,
 ) {
   require 0 <= done <= steps.size, effects.size == steps.size, is_in_order(steps)
-  require bounds.has(cell) or page.at(cell) is none
-  require every at in 0..steps.size { is_blamed_in(page, bounds, steps, at, effects[at]) }
+  require every at in 0..steps.size { is_blamed_in(page, steps, at, effects[at]) }
   decreases done
   claim total_for(steps[..done], effects, number, :crashed(cause, cell)) == Int(
     page.at(cell) is not none and any step in steps[..done] {
@@ -127,7 +116,7 @@ proof fn blame_counts_once(
   )
 
   if done > 0 {
-    blame_counts_once(page, bounds, steps, effects, done - 1, number, cause, cell)
+    blame_counts_once(page, steps, effects, done - 1, number, cause, cell)
 
     // A page compares the steps by their places, and the batch by their numbers, in the same order.
     last = steps[done - 1]
@@ -145,15 +134,15 @@ proof fn blame_is_due(
   cause: Cause,
   cell: Cell,
 ) {
-  spec (steps, bounds) = (task.work.steps, task.entry.bounds)
+  spec steps = task.work.steps
 
   require contents.is_page(task.entry, page), effects.size == steps.size
-  require every at in 0..steps.size { is_blamed_in(page, bounds, steps, at, effects[at]) }
+  require every at in 0..steps.size { is_blamed_in(page, steps, at, effects[at]) }
 
   claim total_for(steps, effects, number, :crashed(cause, cell))
     == task.due(contents, number, :crashed(cause, cell))
 
-  blame_counts_once(page, bounds, steps, effects, steps.size, number, cause, cell)
+  blame_counts_once(page, steps, effects, steps.size, number, cause, cell)
 }
 
 proof fn blame_adds_up(

@@ -216,9 +216,7 @@ proof fn shares_out(task: PageTask, page: Page, outcome: PageCut) {
   }
 
   require outcome.effects.size == steps.size
-  require every at in 0..steps.size {
-    is_blamed_in(page, task.entry.bounds, steps, at, outcome.effects[at])
-  }
+  require every at in 0..steps.size { is_blamed_in(page, steps, at, outcome.effects[at]) }
 
   claim task.is_shared_out(outcome)
 
