@@ -111,7 +111,7 @@ Workpieces from before there were holders still open and resume. But once this b
 
 - **Pages** (`page`, `packing`) hold a rectangle of columns, with equal neighbors stored once. One that overflows is halved. A single column that overflows takes several slots. Uncut parts of the block aren't stored.
 - **The index** (`index`) is a tree whose branches are pages too. Each entry has a box around its material.
-- **A batch** (`batch`) is handed down the tree, and each entry gets the moves that may touch its box, which a sloping move does only where it's at that height. So a page is read and written at most once per batch, and takes its moves in order. Pages are cut on all cores. A holder is checked against each page as the moves before it left that page, and its cylinders that stay above the material are left out.
+- **A batch** (`batch`) is handed down the tree, and each entry gets the moves that may touch its box, which a sloping move does only where it's at that height. So a page is read and written at most once per batch, and takes its moves in order. Pages are cut on all cores. A holder is checked against each page as the moves before it left that page, and a cutter or a cylinder that stays above the material is left out, even if it was cut down earlier in the same batch.
 - **A box that's added later** (`protection`) is written into the stored pages that it overlaps, and committed as a batch is. Uncut parts get it from the list of boxes.
 - **The folder** (`home`) is opened once, and a command reaches the workpiece's files through it.
 - **The log** (`history`, `log_file`) has a record for each batch, with the new root and each move's credit and crash, and one for each box that's added. Changed pages go to free slots of `block.pages`, and the record to `block.log`. Once both are synced, replacing `block.log.end`, which says where the log ends, commits the batch.
@@ -171,7 +171,7 @@ Uncut parts of the block have no stored pages, and are protected only because la
 - That whole jobs give the credits, crashes and columns of a separate model of single cells, in batches of any size, that the credits and crashes are the same across restarts, and that the file of pages stops growing.
 - That the files give back what was written, that damage is reported, that an older `block.log.end` from the same history gives its own state's answers or exit code 3, and that `verify` finds wrong bounds, volumes and totals, and pages that overlap.
 - That a workpiece from before holders opens and resumes, and that a wide holder above the block doesn't double a job's time.
-- That a move skips the boxes that it doesn't come close to, whatever its slope.
+- That a move skips the boxes that it doesn't come close to, whatever its slope, and that a job which faces the block first is about as quick in one run as in two.
 - That `protect` refuses just the boxes that are bad or have lost waste, that the others give the answers of a stock that has them, that it's all or nothing after a kill, a power cut or a failing disk, and that an earlier build's workpiece takes it.
 - That `cut` and `protect` refuse files that have another hard link, and leave both workpieces whole.
 - That `new` writes over nothing. It's proved to look first, but what it finds is only tested.

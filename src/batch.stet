@@ -236,19 +236,26 @@ fn steps_of(moves: [Move], ceiling: Position) -> List<Step> {
   steps
 }
 
-// Returns none if the bounds prove that every step misses.
-fn Work.within(self, bounds: Bounds) -> Work? {
+// Returns false only if the bounds prove that every step misses.
+fn Work.may_touch(self, bounds: Bounds) -> Bool {
+  claim if not result { @agrees_within(none, bounds) }
+
+  @steps.any(step => step.may_touch(bounds))
+}
+
+fn Work.within(self, bounds: Bounds) -> Work {
   // No step that may touch the bounds is dropped, and the steps keep their order.
-  claim (result?.steps else []) == @steps.filter(step => step.may_touch(bounds))
+  claim result.steps == @steps.filter(step => step.may_touch(bounds))
   claim @agrees_within(result, bounds)
 
   steps = @steps.filter(step => step.may_touch(bounds))
-  if steps.is_empty() { return none }
   Work { steps, protected: @protected.filter(box => box.overlaps(bounds)) }
 }
 
-// A page that has been read, and is waiting for a core. `at` is its place among its siblings.
-type PageTask { at: Size, entry: read Entry, stored: List<u8>, work: Work }
+// A page that has been read, and is waiting for a core. `at` is its place among its siblings, whose
+// work it shares. Which steps touch it depends on what the earlier ones cut, so the core finds
+// that.
+type PageTask { at: Size, entry: read Entry, stored: List<u8>, work: read Work }
 
 // Returns what replaces the entries. Those that lose nothing are returned as they are.
 fn cut_entries(
@@ -289,13 +296,14 @@ fn cut_entries(
       }
     }
 
-    local = work.within(entry.bounds) else {
+    if not work.may_touch(entry.bounds) {
       proof skipped_is_left(entry, work)
       proof skips(old credits, credits, entries[..at + 1], work, tasks)
       continue
     }
 
     if entry.children(pages) is some(children) {
+      local = work.within(entry.bounds)
       spec before = credits
       after = cut_entries(children, local, pages, edit slots, edit credits)
       proof narrows(entry, work, local, children)
@@ -303,7 +311,7 @@ fn cut_entries(
       if after != children { replacements[at] = index.store(after, pages, edit slots) }
       proof branch_is_left(entry, work, local, children, after, replacements[at])
     } else {
-      tasks.push(PageTask { at, entry, stored: entry.read(pages), work: local })
+      tasks.push(PageTask { at, entry, stored: entry.read(pages), work })
       proof defers(old credits, credits, entries[..at + 1], work, tasks)
     }
   }
@@ -353,7 +361,7 @@ fn cut_pages(
     }
 
     spec before = credits
-    add_credits(edit credits, task.work.steps, results[number].effects)
+    add_credits(edit credits, results[number].shares)
     if results[number].parts is some(parts) {
       replacements[task.at] = index.store_pages(parts, pages, edit slots)
     }
@@ -363,10 +371,10 @@ fn cut_pages(
   }
 }
 
-fn add_credits(edit credits: [Effect], steps: [read Step], effects: [Effect]) {
-  claim is_added(old credits, credits, steps, effects)
+fn add_credits(edit credits: [Effect], shares: [Share]) {
+  claim is_added(old credits, credits, shares)
 
-  for at, step in steps { credits[step.number].add(effects[at]) }
+  for share in shares { credits[share.number].add(share.effect) }
 }
 
 fn replace_entries(
@@ -389,8 +397,12 @@ fn replace_entries(
   after
 }
 
+// What the move with this number did in one page.
+data Share { number: Size, effect: Effect }
+
 // What each step did in a page, and the pages that are left, which are none if nothing was removed.
-data PageCut { effects: List<Effect>, parts: List<Packed>? }
+// Most steps may have done nothing, so just the others' effects are kept, as `shares`.
+data PageCut { effects: ProofOnly<List<Effect>>, shares: List<Share>, parts: List<Packed>? }
 
 fn PageTask.run(self, page_size: Int) -> PageCut {
   claim if succeeds { @is_shared_out(result) and @leaves(result) }
@@ -432,9 +444,14 @@ fn cut_page(take page: Page, steps: [read Step], page_size: Int) -> PageCut {
     }
   }
 
-  var effects = List<Effect>(), outline = Outline.of(page)
+  // The shares leave nothing out.
+  claim are_shares(result.shares, steps, result.effects)
+
+  spec var effects = List<Effect>()
+  var shares = List<Share>(), outline = Outline.of(page), is_cut = false
   for done, step in steps {
-    invariant outline.encloses(page)
+    invariant outline.encloses(page) and are_shares(shares, steps[..done], effects)
+    invariant is_cut or every earlier in effects { earlier.removed.cells == 0 }
 
     // Each step finds the page without the cells that earlier steps reach, so it can't get those.
     invariant is_cut_through(old page, page, steps, done)
@@ -447,17 +464,21 @@ fn cut_page(take page: Page, steps: [read Step], page_size: Int) -> PageCut {
     invariant every at in 0..done { is_blamed_in(old page, steps, at, effects[at]) }
 
     spec before = page
-    effects.push(step.apply(edit page, edit outline))
+    effect = step.apply(edit page, edit outline)
+    spec effects += [effect]
+    if effect.removed.cells != 0 { is_cut = true }
+    if effect.removed != Volume {} or effect.contact is not none {
+      shares.push(Share { number: step.number, effect })
+    }
+
     proof cuts_one_more(old page, before, page, steps, done)
     proof blames_one_more(old page, before, steps, done, effects[done])
   }
 
-  proof if every effect in effects { effect.removed.cells == 0 } {
-    nothing_is_reached(old page, steps, effects)
-  }
+  proof if not is_cut { nothing_is_reached(old page, steps, effects) }
 
-  if effects.all(effect => effect.removed.cells == 0) { return PageCut { effects, parts: none } }
-  PageCut { effects, parts: packing.pack(page, page_size) }
+  parts = if is_cut { some(packing.pack(page, page_size)) } else { none }
+  PageCut { effects: proof_only(effects), shares, parts }
 }
 
 // A box around a page's material, which is none if it has none. It's brought up to date as the page
@@ -465,7 +486,7 @@ fn cut_page(take page: Page, steps: [read Step], page_size: Int) -> PageCut {
 type Outline { bounds: Bounds?, visits: Int = 0 }
 
 // Measuring a page looks at each column, so it's put off until steps have done that this often.
-const visits_per_measurement = 8
+const visits_per_measurement = 4
 
 fn Outline.of(page: Page) -> Outline { Outline { bounds: page.bounds() } }
 

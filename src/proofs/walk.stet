@@ -111,10 +111,23 @@ spec fn total_for(steps: [read Step], effects: [Effect], number: Int, tally: Tal
     }
 }
 
-spec fn is_added(before: [Effect], after: [Effect], steps: [read Step], effects: [Effect]) -> Bool {
+// The same, from the shares.
+spec fn shared_to(shares: [Share], number: Int, tally: Tally) -> Int {
+  shares.sum(share => if share.number == number { share.effect.of(tally) } else { 0 })
+}
+
+spec fn are_shares(shares: [Share], steps: [read Step], effects: [Effect]) -> Bool {
+  every number: Int {
+    every tally: Tally {
+      shared_to(shares, number, tally) == total_for(steps, effects, number, tally)
+    }
+  }
+}
+
+spec fn is_added(before: [Effect], after: [Effect], shares: [Share]) -> Bool {
   after.size == before.size and every number in 0..after.size {
     every tally: Tally {
-      after[number].of(tally) == before[number].of(tally) + total_for(steps, effects, number, tally)
+      after[number].of(tally) == before[number].of(tally) + shared_to(shares, number, tally)
     }
   }
 }
@@ -125,7 +138,7 @@ spec fn PageTask.is_shared_out(self, outcome: PageCut) -> Bool {
     if @is_sound(contents) {
       every number: Int {
         every tally: Tally {
-          total_for(@work.steps, outcome.effects, number, tally) == @due(contents, number, tally)
+          shared_to(outcome.shares, number, tally) == @due(contents, number, tally)
         }
       }
     }
@@ -215,7 +228,7 @@ proof fn shares_out(task: PageTask, page: Page, outcome: PageCut) {
     }
   }
 
-  require outcome.effects.size == steps.size
+  require outcome.effects.size == steps.size, are_shares(outcome.shares, steps, outcome.effects)
   require every at in 0..steps.size { is_blamed_in(page, steps, at, outcome.effects[at]) }
 
   claim task.is_shared_out(outcome)
@@ -247,7 +260,7 @@ proof fn pays(
   spec (done, task) = (tasks[..tasks.size - 1], tasks[tasks.size - 1])
 
   require tasks.size > 0, task.is_shared_out(outcome)
-  require is_added(before, after, task.work.steps, outcome.effects)
+  require is_added(before, after, outcome.shares)
 
   claim every contents: Contents {
     if task.is_sound(contents) and is_paid(contents, start, before, done) {
