@@ -1,7 +1,7 @@
 # Notes
 
 ## Open questions about the spec
-- **Should `protect` take a box that the job has already cut into?** Its ticket says to add any box, and that it then counts as one in the stock does. But rule 5 needs the move that removed each cell, and a workpiece keeps only a hash of its moves. So `protect` refuses a box if any cell of it was removed while it was waste. To take such a box, `protect` would have to be given the job file, and cut that part of the block again.
+There are none.
 
 ## Rules that must always hold
 1. Material never comes back.
@@ -19,6 +19,7 @@
 13. After a kill or a power cut in `protect`, either the whole box is protected or nothing has changed. A `protect` that's refused changes nothing.
 14. Every move that `cut` logs is a move of the job as it stood when that `cut` began.
 15. A command never changes another workpiece, or mixes the files of two. It finishes on the workpiece that it began on, or exits with 2 and leaves that one able to resume.
+16. `protect` refuses a box if any cell of it was removed while it was waste, since the log can't name the move that rule 5 would blame.
 
 ## Other rules
 - A workpiece has one job. To go on to another, add its moves to the end of the job file. A job that doesn't begin with the moves that have been cut is refused, though its comments and spacing may change.

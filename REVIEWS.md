@@ -1,5 +1,7 @@
 # Reviews
 
+Each review describes the program at its commit. Bugs 1 to 4 have since been fixed, and so have the points about hard links and about moves that are added during a `cut`.
+
 ## 2027-01-09, at 2a19500
 Two bugs were found. `stock.txt` and `job.txt` are those of README.md's first example.
 
