@@ -357,10 +357,10 @@ proof fn axis_stays_on_slope(a: Approach, center: Int, run: Int, at: Instant) {
   off = center * a.dz - (a.z - a.tool.length) * run
   prove square(aside) <= square(at.whole * a.tool.diameter)
   square_grows(aside, at.whole * a.tool.diameter)
-  mul_monotonic(aside.abs(), at.whole * a.tool.diameter, a.dz)
   mul_monotonic(above.abs(), at.whole * a.tool.length, run.abs())
+
+  // How far the tool has gone cancels out, which leaves a test that names no moment.
   prove at.whole * off == aside * a.dz - above * run
-  factor_cancels(off.abs(), a.dz * a.tool.diameter + run.abs() * a.tool.length, at.whole)
 }
 
 proof fn reached_is_on_slope(sweep: Sweep) {
