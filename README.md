@@ -55,7 +55,7 @@ Every line of a stock or a job has to end in LF or CR LF, even the last, and eve
 - A change is any write to the file, even of a comment, of the same bytes or past `--through`. So is a name that now leads to another file, or to none. `cut` goes by the file's identity, size and times, so `touch`, `chmod` and a new hard link count too.
 - It can't notice a write that keeps the size and doesn't move the times. That can be one within a tick of the disk's clock after the write before it (a few milliseconds, or 2 s on FAT), one that was already under way when `cut` began, one through a memory mapping, or one that a network disk hasn't shown yet. Nor can it notice a change to the file that feeds a pipe, or one that comes after its last look.
 
-A workpiece's folder may be renamed at any time, and a link to it repointed. A command that's running finishes on the workpiece that it began on. If its files are moved out of the folder, a `cut` or `protect` stops with exit code 2, and can be run again where they are now. But don't put other files in their place until it has stopped, since it may be just about to save `block.log.end`.
+A workpiece's folder may be renamed at any time, and a link to it repointed. A command that's running finishes on the workpiece that it began on, though a job file that's inside the folder then counts as changed. If its files are moved out of the folder, a `cut` or `protect` stops with exit code 2, and can be run again where they are now. But don't put other files in their place until it has stopped, since it may be just about to save `block.log.end`.
 
 Back up and restore a workpiece's whole folder, while no `cut` or `protect` runs. Its files only make sense together: an older `block.log.end` that's put back alone can take the workpiece back to that earlier state, with no warning.
 
@@ -111,7 +111,7 @@ Workpieces from before there were holders still open and resume. But once this b
 
 - **Pages** (`page`, `packing`) hold a rectangle of columns, with equal neighbors stored once. One that overflows is halved. A single column that overflows takes several slots. Uncut parts of the block aren't stored.
 - **The index** (`index`) is a tree whose branches are pages too. Each entry has a box around its material.
-- **A batch** (`batch`) is handed down the tree, and each entry gets the moves that may touch its box, which a sloping move does only where it's at that height. So a page is read and written at most once per batch, and takes its moves in order. Pages are cut on all cores. A holder is checked against each page as the moves before it left that page, and a cutter or a cylinder that stays above the material is left out, even if it was cut down earlier in the same batch.
+- **A batch** (`batch`) is handed down the tree, and each entry gets the moves that may touch its box, which a sloping move does only where it's at that height. So a page is read and written at most once per batch, and takes its moves in order. Pages are cut on all cores. A holder is checked against each page as the moves before it left that page, and a cutter or a cylinder that stays above the material is left out, even if it's an earlier move of the same batch that has cleared its way.
 - **A box that's added later** (`protection`) is written into the stored pages that it overlaps, and committed as a batch is. Uncut parts get it from the list of boxes.
 - **The folder** (`home`) is opened once, and a command reaches the workpiece's files through it.
 - **The log** (`history`, `log_file`) has a record for each batch, with the new root and each move's credit and crash, and one for each box that's added. Changed pages go to free slots of `block.pages`, and the record to `block.log`. Once both are synced, replacing `block.log.end`, which says where the log ends, commits the batch.
@@ -149,7 +149,7 @@ These proofs assume a sound model: the index describes its pages correctly, and 
 - Writing a page never overwrites a slot that's marked as taken, and shortening the file of pages never cuts one off. Nothing else writes into that file in place. That the marks are on just the slots in use is only tested.
 - The slots that a batch gives up are freed once it's logged, and not before. The lowest free slot is used first.
 
-**Proved of every command:** it opens at most one folder, and changes no file by its path. That it reads a workpiece only through that folder, so that a rename makes no difference, is only tested.
+**Proved of every command:** it opens its workpiece's folder at most once, and no other part of it changes a file by its path. That it also reads the workpiece only through that folder, so that a rename makes no difference, is only tested.
 
 **Proved of `cut`,** whatever its options:
 - It logs nothing and gives no totals until it has read moves that match the log's count and hash. That it then cuts each later move of the job, once and in order, is only tested.
