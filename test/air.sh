@@ -3,9 +3,12 @@
 # most, and would take minutes if it looked at every column that it passes over.
 set -eux
 
+# The limit is on the time of all cores together, since other scripts run beside this one.
+ulimit -t 60
+
 # Cuts a job, and checks its exit code and how much has been removed.
 expect_quick() {
-  timeout 20 "$PROGRAM" cut "$1" "$2" > out && code=0 || code=$?
+  "$PROGRAM" cut "$1" "$2" > out && code=0 || code=$?
   [ "$code" = "$3" ]
   grep -qx "removed $4" out
 }

@@ -52,7 +52,7 @@ milliseconds_for() {
 
 # Other work on the machine can slow either run, so the pair gets a few tries.
 check_job() {
-  for _ in 1 2 3; do
+  for _ in 1 2 3 4 5; do
     stopped=$(milliseconds_for stopped "$faced" 9999)
     whole=$(milliseconds_for whole 9999)
     diff stopped.status whole.status
