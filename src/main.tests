@@ -1057,6 +1057,37 @@ test "boxes that are added at any stops give the answers of a stock that has the
   })
 }
 
+const overlapping_stock = "\u{feff}# two boxes that overlap\nblock 30 20 12\nprotect 5 5 0 20 15 6\nprotect 15 10 2 28 18 8\n"
+
+test "a workpiece is gouged, takes a box again, and goes on with a longer job up to its bad line"
+    with scenarios {
+  job = "tool 3 12\nplace -3 2 9\nmove 33 2 9\nplace 2 12 12\nmove 26 12 3\n"
+  longer = "# revised\n\n{job}tool 2 3\nplace 8 7 14\nmove 8 7 5\nholder 6 2\nmove 10 7 5\n"
+    + "{"holder 1 1\n".repeat(7)}move 10 7 14\nholder 1 1\nmove 10 7 0\n"
+  with_files(() => {
+    expect run_on("new w --page-size 300", overlapping_stock) == CommandResult {}
+    expect run_on("cut w", job) == CommandResult {
+      exit_code: 1,
+      stdout: "moves 2\noriginal 7200\nremoved 834\nremaining 6366\nprotected-removed 150\n",
+    }
+
+    expect run_command("protect w 0 3 0 4 8 10") == box_is_cut()
+    expect run_command("protect w 15 10 2 28 18 8") == CommandResult {}
+    expect run_on("cut w --batch 2", longer)
+      == refusal("line 21: a tool can't have more than 8 holders")
+    expect run_on("new w", overlapping_stock) == refusal("that folder already has a workpiece")
+    expect run_command("status w") == CommandResult {
+      stdout: "moves 5\noriginal 7200\nremoved 890\nremaining 6310\nprotected-removed 158\n"
+        + "crashes 2\n",
+    }
+
+    expect run_command("report w --protected") == CommandResult {
+      stdout: "move 2 line 5 removed 474 protected 150\nmove 3 line 10 removed 28 protected 4\n"
+        + "move 4 line 12 removed 12 protected 4\n",
+    }
+  })
+}
+
 test "a workpiece from an earlier build takes a box" with scenarios {
   with_files(() => {
     write_old_workpiece()
