@@ -3,11 +3,9 @@
 import file_details
 import io
 import ./damage { Damaged }
+import ./refusal { Refusal }
 
 pub type Home { path: Path, folder: io.Folder }
-
-// The failure for a file that has another hard link, as it does after `cp -al`.
-pub data HardLinked {}
 
 // Makes the folder if it's missing.
 pub fn Home.create(path: Path) -> Home { Home { path, folder: io.Folder.open_or_create(path) } }
@@ -54,7 +52,7 @@ pub fn Home.open_file(self, name: Str, to_write: Bool = false) -> io.File {
 
 // Fails unless the file is this folder's alone, so that it's safe to change in place.
 pub fn Home.check_owns(self, file: io.File) {
-  if file_details.metadata_of(file).links > 1 { fail HardLinked {} }
+  if file_details.metadata_of(file).links > 1 { fail Refusal.hard_linked }
 }
 
 // Fails unless the name still leads to this file.

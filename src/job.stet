@@ -4,6 +4,7 @@ import io
 import system { FileTime }
 import unix { Metadata }
 import xxh
+import ./refusal { Refusal }
 import ./space { max_length }
 import ./statement { Statement }
 import ./sweep { Holder, Move, Point, Tool, max_holder_cylinders }
@@ -56,9 +57,6 @@ fn point_of(statement: Statement) -> Point {
   Point { x: statement.numbers[0], y: statement.numbers[1], z: statement.numbers[2] }
 }
 
-// The failure for a job file that isn't as it was when it was opened.
-pub data JobChanged {}
-
 // Which file this is, and when it last changed. Unlike its time of modification, which a program
 // can put back, the system sets `changed` at every write.
 data Version { device: Int, inode: Int, size: Int, modified: FileTime, changed: FileTime }
@@ -95,8 +93,8 @@ pub fn Job.open(path: Path) -> Job {
 // still leads to that job.
 pub fn Job.check_unchanged(self) {
   opened = @version else return
-  now = file_details.metadata(@path, follow: true) else fail JobChanged {}
-  if Version.of(now) != opened { fail JobChanged {} }
+  now = file_details.metadata(@path, follow: true) else fail Refusal.job_changed
+  if Version.of(now) != opened { fail Refusal.job_changed }
 }
 
 // The line of the last move that was read.

@@ -4,14 +4,14 @@ import io
 import system
 import ./damage { Damaged }
 import ./history { History, Setup }
-import ./home { HardLinked }
-import ./job { JobChanged }
+import ./home
 import ./log_file
 import ./page_file { PageSize }
+import ./refusal { Refusal }
 import ./space { Position }
 import ./statement { BadLine }
 import ./stock { BadBox, Stock }
-import ./workpiece { Refusal, Workpiece }
+import ./workpiece { Workpiece }
 
 // Only these functions check a new root's volume, so there's no other way to log one.
 claim never uses log_file.LogFile.append except [History.record, History.record_box]
@@ -161,13 +161,6 @@ fn main() -> u8 {
     return match e {
       BadLine(mistake) => complain(exit_refused, "line {mistake.line}: {mistake.problem}")
       BadBox(mistake) => complain(exit_refused, mistake.problem)
-      JobChanged(_) =>
-        complain(exit_refused, "the job changed while it was being cut, so run it again to resume")
-      HardLinked(_) => complain(
-        exit_refused,
-        "the workpiece shares block.log or block.pages with another hard link, "
-          + "so make a real copy, as with cp -r, and use that",
-      )
       Refusal(refusal) => complain(exit_refused, refusal.message)
       io.Error(error) => complain(exit_refused, "{error}")
       Damaged(damage) => complain(exit_damaged, "the workpiece is damaged: {damage.problem}")

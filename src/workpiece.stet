@@ -11,19 +11,10 @@ import ./job { Job }
 import ./log_file
 import ./page_file { PageFile, Slots }
 import ./protection
+import ./refusal { Refusal }
 import ./space { Bounds, Position }
 import ./stock { Stock }
 import ./sweep { Move }
-
-pub table Refusal | message: Str {
-  missing         | "there's no workpiece in that folder"
-  exists          | "that folder already has a workpiece"
-  in_the_way      | "that folder already has a block.log or a block.pages, which would be lost"
-  busy            | "the workpiece is busy with another command"
-  outside_floor   | "that point is outside the block"
-  other_job       | "the job doesn't begin with the moves that have been cut already"
-  box_is_cut      | "moves have already cut waste from that box, and the log can't say which"
-}
 
 const pages_name = "block.pages"
 
