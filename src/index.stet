@@ -113,6 +113,17 @@ pub fn Entry.to_page(self, stored: [u8], protected: [Bounds]) -> Page {
   packing.unpack(stored, @bounds.area()) else fail address.damaged("isn't a page of columns")
 }
 
+// Returns a page that's stored. Its bytes say which cells are protected, since `protect` writes
+// each new box into them, so only an uncut part needs the stock's boxes.
+pub fn Entry.read_leaf(self, pages: PageFile) -> Page {
+  require @content is :leaf(_)
+  claim every contents: Contents {
+    if succeeds and contents.were_read() { contents.is_page(self, result) }
+  }
+
+  @to_page(@read(pages), protected: [])
+}
+
 // Returns a box around all the entries.
 pub fn enclosing(entries: [Entry]) -> Bounds {
   require not entries.is_empty()
@@ -244,7 +255,7 @@ pub fn Entry.verify(self, pages: PageFile) -> Int {
 
     if not children.is_empty() { bounds = enclosing(children) }
   } else {
-    page = @to_page(@read(pages), [])
+    page = @read_leaf(pages)
     (bounds, volume) = (page.bounds(), page.volume())
   }
 

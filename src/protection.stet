@@ -22,12 +22,14 @@ fn uncut_or_waste(entry: Entry, box: Bounds, pages: PageFile) -> Int {
     return children.sum(child => uncut_or_waste(child, box, pages))
   }
 
-  var scratch = entry.to_page(entry.read(pages), [])
+  // `Page.protect` is proved to return how much of the box was waste, so it does the counting. It
+  // changes only this copy in memory, which is never stored.
+  var scratch = entry.read_leaf(pages)
   scratch.protect(box)
 }
 
 // Whether `after` holds just the cells of `before`: protected in the box, and as they were outside.
-spec fn is_marked(contents: Contents, box: Bounds, before: [Entry], after: [Entry]) -> Bool {
+spec fn gains_box(contents: Contents, box: Bounds, before: [Entry], after: [Entry]) -> Bool {
   every cell: Cell {
     spec waste = contents.copies_in(before, cell, :waste)
     spec gained = if box.has(cell) { waste } else { 0 }
@@ -48,10 +50,10 @@ spec fn listed(root: Entry?) -> [Entry] {
 
 // Stores the pages that change in free slots, and releases the slots that they came from. Returns
 // the new root.
-pub fn mark(root: Entry?, box: Bounds, pages: PageFile, edit slots: Slots) -> Entry? {
+pub fn add_box(root: Entry?, box: Bounds, pages: PageFile, edit slots: Slots) -> Entry? {
   claim every contents: Contents {
     if succeeds and have_box(contents, box) {
-      is_marked(contents, box, listed(root), listed(result))
+      gains_box(contents, box, listed(root), listed(result))
     }
   }
 
@@ -68,14 +70,14 @@ pub fn mark(root: Entry?, box: Bounds, pages: PageFile, edit slots: Slots) -> En
     }
   }
 
-  entries = mark_entry(try root, box, pages, edit slots)
+  entries = add_to_entry(try root, box, pages, edit slots)
   index.store_root(entries, pages, edit slots)
 }
 
 // Returns what replaces the entry, which is itself if none of its stored waste is in the box.
-fn mark_entry(entry: Entry, box: Bounds, pages: PageFile, edit slots: Slots) -> List<Entry> {
+fn add_to_entry(entry: Entry, box: Bounds, pages: PageFile, edit slots: Slots) -> List<Entry> {
   claim every contents: Contents {
-    if succeeds and have_box(contents, box) { is_marked(contents, box, [entry], result) }
+    if succeeds and have_box(contents, box) { gains_box(contents, box, [entry], result) }
   }
 
   address = entry.address() else return [entry]
@@ -84,10 +86,10 @@ fn mark_entry(entry: Entry, box: Bounds, pages: PageFile, edit slots: Slots) -> 
     var after = List<Entry>()
     for done, child in children {
       invariant every contents: Contents {
-        if have_box(contents, box) { is_marked(contents, box, children[..done], after) }
+        if have_box(contents, box) { gains_box(contents, box, children[..done], after) }
       }
 
-      after.append(mark_entry(child, box, pages, edit slots))
+      after.append(add_to_entry(child, box, pages, edit slots))
     }
 
     if after == children { return [entry] }
@@ -95,7 +97,7 @@ fn mark_entry(entry: Entry, box: Bounds, pages: PageFile, edit slots: Slots) -> 
     return index.store(after, pages, edit slots)
   }
 
-  var page = entry.to_page(entry.read(pages), [])
+  var page = entry.read_leaf(pages)
   if page.protect(box) == 0 { return [entry] }
   slots.release(address)
   index.store_pages(packing.pack(page, pages.page_size), pages, edit slots)

@@ -24,7 +24,7 @@ fn Bench.cut(edit self, move: Move) -> Volume {
 }
 
 fn Bench.protect(edit self, box: Bounds) {
-  @root = mark(@root, box, @pages, edit @slots)
+  @root = add_box(@root, box, @pages, edit @slots)
   @stock.protected.push(box)
   @slots.recycle()
 }

@@ -284,25 +284,25 @@ pub fn protect(folder: Path, corners: [Int]) {
 fn Cutter.commit_box(edit self, box: Bounds) {
   // As with a batch, the pages are on the disk before they're logged, and no slot is reused before.
   claim before History.record_box(_, _, _) {
-    after protection.mark(_, _, _, _) returned _ {
+    after protection.add_box(_, _, _, _) returned _ {
       io.File.sync(self: (old @pages).file) returned _
     }
   }
 
   claim before Slots.recycle(_) { History.record_box returned _ }
 
-  // The box is marked in the logged model, and is logged with the outcome.
-  claim before protection.mark(root, marked, _, _) {
-    root == (old @history).progress.root and marked == box
+  // The box is added to the logged model, and is logged with the outcome.
+  claim before protection.add_box(root, added, _, _) {
+    root == (old @history).progress.root and added == box
   }
 
   claim before History.record_box(_, logged, root) {
-    logged == box and last protection.mark returned marked_root and root == marked_root
+    logged == box and last protection.add_box returned new_root and root == new_root
   }
 
   claim if succeeds { History.record_box returned _ }
 
-  root = protection.mark(@history.progress.root, box, @pages, edit @slots)
+  root = protection.add_box(@history.progress.root, box, @pages, edit @slots)
   @pages.file.sync()
   @history.record_box(box, root)
   @slots.recycle()
