@@ -80,7 +80,7 @@ pub fn History.each_credit<E>(self, visit: fn(Int, Credit) fails E) {
   })
 }
 
-pub fn History.check_owned(self) { @log.check_owned() }
+pub fn History.has_other_hard_link(self) -> Bool { @log.has_other_hard_link() }
 
 // Call this before logging anything, and before writing any page.
 pub fn History.recover(edit self) { @log.recover() }

@@ -3,7 +3,6 @@
 import file_details
 import io
 import ./damage { Damaged }
-import ./refusal { Refusal }
 
 pub type Home { path: Path, folder: io.Folder }
 
@@ -50,11 +49,6 @@ pub fn Home.open_file(self, name: Str, to_write: Bool = false) -> io.File {
   }
 }
 
-// Fails unless the file is this folder's alone, so that it's safe to change in place.
-pub fn Home.check_owns(self, file: io.File) {
-  if file_details.metadata_of(file).links > 1 { fail Refusal.hard_linked }
-}
-
 // Fails unless the name still leads to this file.
 pub fn Home.check_has(self, name: Str, file: io.File) {
   if @folder.stat(@resolve(name)) is not some(named) or not named.is_same_file(file.stat()) {
@@ -76,3 +70,6 @@ fn Home.resolve(self, name: Str) -> Text {
 
   fail @folder.error(name, :changed)
 }
+
+// Such a file isn't one folder's alone, as after `cp -al`, so it isn't safe to change in place.
+pub fn has_other_hard_link(file: io.File) -> Bool { file_details.metadata_of(file).links > 1 }

@@ -97,7 +97,7 @@ pub fn LogFile.each_record<E>(self, visit: fn([u8]) fails E) {
 }
 
 // The end needs no such check, since it's replaced and never changed in place.
-pub fn LogFile.check_owned(self) { @home.check_owns(@file) }
+pub fn LogFile.has_other_hard_link(self) -> Bool { home.has_other_hard_link(@file) }
 
 // Readies the log for appending. An unfinished write is cut off and not just written over, since if
 // its sync failed, the space that it gained may lose whatever is written to it.
@@ -126,6 +126,9 @@ pub fn LogFile.append(edit self, record: [u8]) {
   // If the files have been moved out, an end that's saved here is another log's, or nobody's.
   @home.check_has(records_name, @file)
   save_end(@home, end)
+
+  // They may also have gone since that check. Then the log has kept its old end, so the record
+  // doesn't count, and the caller mustn't report it or reuse the slots that it would have freed.
   @home.check_has(records_name, @file)
   @end = end
 }

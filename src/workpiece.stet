@@ -53,9 +53,10 @@ pub fn create(folder: Path, setup: Setup) {
 pub fn read_history(folder: Path) -> History { History.open(find(folder, is_read_only: true)) }
 
 // The lock is on the folder, so it doesn't protect a workpiece that shares these files.
-fn check_owned(history: History, pages: PageFile) {
-  history.check_owned()
-  history.home().check_owns(pages.file)
+fn refuse_hard_links(history: History, pages: PageFile) {
+  if history.has_other_hard_link() or home.has_other_hard_link(pages.file) {
+    fail Refusal.hard_linked
+  }
 }
 
 // A workpiece that's open for reading.
@@ -67,7 +68,7 @@ pub fn Workpiece.open(folder: Path, shared: Bool = true) -> Workpiece {
   history = History.open(home)
   file = history.home().open_file(pages_name)
   pages = PageFile { file, page_size: history.setup.page_size }
-  if not shared { check_owned(history, pages) }
+  if not shared { refuse_hard_links(history, pages) }
   Workpiece { history, pages, lock }
 }
 
@@ -177,7 +178,7 @@ fn Cutter.commit(edit self, pending: Pending, job: Job) {
   job.check_unchanged()
 
   // A copy that was linked during the last batch needs the slots that this one would reuse.
-  check_owned(@history, @pages)
+  refuse_hard_links(@history, @pages)
   protected = @history.setup.stock.protected
   outcome = batch.cut(@history.progress.root, pending.moves, protected, @pages, edit @slots)
   @pages.file.sync()
