@@ -3,6 +3,7 @@
 import file_details
 import io
 import ./damage { Damaged }
+import ./refusal { Refusal }
 
 pub type Home { path: Path, folder: io.Folder }
 
@@ -22,8 +23,10 @@ pub fn Home.open(path: Path, is_read_only: Bool) -> Home? {
   Home { path, folder }
 }
 
-// Fails with :busy in place of waiting.
-pub fn Home.lock(self, shared: Bool) -> io.Lock { @folder.lock(0s, shared) }
+// Refuses the command in place of waiting.
+pub fn Home.lock(self, shared: Bool) -> io.Lock {
+  @folder.lock(0s, shared) catch io.Error { reason: :busy, .. } { fail Refusal.busy }
+}
 
 // Makes the names in the folder durable.
 pub fn Home.sync(self) { @folder.sync() }

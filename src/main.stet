@@ -12,6 +12,7 @@ import ./space { Position }
 import ./statement { BadLine }
 import ./stock { BadBox, Stock }
 import ./workpiece { Workpiece }
+import ./writer
 
 // Only these functions check a new root's volume, so there's no other way to log one.
 claim never uses log_file.LogFile.append except [History.record, History.record_box]
@@ -104,7 +105,7 @@ fn run(command: Command, print: fn([u8]) fails io.Error) -> u8 {
   // Whatever its options, `cut` gives 1 just if some move so far has cut protected material or
   // crashed.
   claim if succeeds and command is :cut(_, _, _) {
-    any workpiece.cut(_, _, _, _) returned history {
+    any writer.cut(_, _, _, _) returned history {
       result
         == if history.progress.removed.protected > 0 or history.progress.crashes > 0 {
           1
@@ -123,13 +124,13 @@ fn run(command: Command, print: fn([u8]) fails io.Error) -> u8 {
       workpiece.create(folder.path(), Setup { stock, page_size: options.page_size })
     }
     :cut(folder, job_file, options) => {
-      history = workpiece.cut(folder.path(), job_file.path(), options.batch, options.through)
+      history = writer.cut(folder.path(), job_file.path(), options.batch, options.through)
       print(status_text(history))
       progress = history.progress
       if progress.removed.protected > 0 or progress.crashes > 0 { return exit_harmful_job }
     }
     :protect(folder, x0, y0, z0, x1, y1, z1) => {
-      workpiece.protect(folder.path(), [x0, y0, z0, x1, y1, z1])
+      writer.protect(folder.path(), [x0, y0, z0, x1, y1, z1])
     }
     :status(folder) => print(status_text(workpiece.read_history(folder.path())))
     :report(folder, options) => print_report(workpiece.read_history(folder.path()), options, print)
