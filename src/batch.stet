@@ -50,7 +50,7 @@ fn Effect.add(edit self, other: Effect) {
 }
 
 // The model after a batch, and what each of its moves did.
-pub data Outcome { root: Entry?, credits: List<Effect> }
+pub data Outcome { root: Entry?, effects: List<Effect> }
 
 // A move, and its place in the batch. Its holder may be in the block while its cutter is outside.
 // `bounds` covers both, so that most pages are ruled out by one test.
@@ -115,7 +115,7 @@ spec fn first_step(steps: [read Step], cell: Cell) -> Int? {
 }
 
 // How many of a page's cells of this material the step at `at` is the first to reach.
-spec fn share_of(page: Page, steps: [read Step], at: Int, material: Material) -> Int {
+spec fn count_first_reached(page: Page, steps: [read Step], at: Int, material: Material) -> Int {
   all_cells().count(cell => page.at(cell) == material and first_step(steps, cell) == at)
 }
 
@@ -132,12 +132,12 @@ pub fn cut(
   edit slots: Slots,
 ) -> Outcome {
   // Each move gets just the cells that it's the first to reach, whichever pages they're in.
-  claim if succeeds { result.credits.size == moves.size }
+  claim if succeeds { result.effects.size == moves.size }
   claim every contents: Contents {
     if succeeds and contents.protected == protected and contents.were_read() {
-      every number, credit in result.credits {
+      every number, effect in result.effects {
         every material: Material {
-          credit.removed.of(material) == all_cells().sum(cell => {
+          effect.removed.of(material) == all_cells().sum(cell => {
             if first_move(moves, cell) == number {
               contents.copies_under(root, cell, material)
             } else {
@@ -152,10 +152,10 @@ pub fn cut(
   // Each move has just the cells that it crashes into, each once, whichever pages they're in.
   claim every contents: Contents {
     if succeeds and contents.protected == protected and contents.were_read() {
-      every number, credit in result.credits {
+      every number, effect in result.effects {
         every cause: Cause {
           every cell: Cell {
-            credit.copies(cause, cell)
+            effect.copies(cause, cell)
               == if crashes_into(moves, number, cause, cell) {
                 contents.copies_under(root, cell, :waste)
                   + contents.copies_under(root, cell, :protected)
@@ -187,18 +187,18 @@ pub fn cut(
     }
   }
 
-  var credits = List.filled(moves.size, Effect {})
-  entry = root else return Outcome { root, credits }
+  var effects = List.filled(moves.size, Effect {})
+  entry = root else return Outcome { root, effects }
   steps = steps_of(moves, ceiling: entry.bounds.z.high)
   var borrowed = List<read Step>()
   for step in steps { borrowed.push(step) }
   prove borrowed == steps
 
   work = Work { steps: borrowed, protected }
-  entries = cut_entries([entry], work, pages, edit slots, edit credits)
+  entries = cut_entries([entry], work, pages, edit slots, edit effects)
   proof due_to_moves(entry, work.steps, moves)
   proof blame_to_moves(entry, work.steps, moves)
-  Outcome { root: index.store_root(entries, pages, edit slots), credits }
+  Outcome { root: index.store_root(entries, pages, edit slots), effects }
 }
 
 // Leaves out the moves that are outside every possible block, and the cylinders of a holder that
@@ -263,12 +263,12 @@ fn cut_entries(
   work: Work,
   pages: PageFile,
   edit slots: Slots,
-  edit credits: [Effect],
+  edit effects: [Effect],
 ) -> List<Entry> {
-  claim credits.size == old credits.size
+  claim effects.size == old effects.size
   claim every contents: Contents {
     if succeeds and contents.were_read() and work.suits(contents, entries) {
-      is_credited(contents, old credits, credits, entries, work.steps, [])
+      is_credited(contents, old effects, effects, entries, work.steps, [])
     }
   }
 
@@ -285,7 +285,7 @@ fn cut_entries(
   for at, entry in entries {
     invariant every contents: Contents {
       if contents.were_read() and work.suits(contents, entries) {
-        is_credited(contents, old credits, credits, entries[..at], work.steps, tasks)
+        is_credited(contents, old effects, effects, entries[..at], work.steps, tasks)
       }
     }
 
@@ -298,26 +298,26 @@ fn cut_entries(
 
     if not work.may_touch(entry.bounds) {
       proof skipped_is_left(entry, work)
-      proof skips(old credits, credits, entries[..at + 1], work, tasks)
+      proof skips(old effects, effects, entries[..at + 1], work, tasks)
       continue
     }
 
     if entry.children(pages) is some(children) {
       local = work.within(entry.bounds)
-      spec before = credits
-      after = cut_entries(children, local, pages, edit slots, edit credits)
+      spec before = effects
+      after = cut_entries(children, local, pages, edit slots, edit effects)
       proof narrows(entry, work, local, children)
-      proof descends(old credits, before, credits, entries[..at + 1], work, local, children, tasks)
+      proof descends(old effects, before, effects, entries[..at + 1], work, local, children, tasks)
       if after != children { replacements[at] = index.store(after, pages, edit slots) }
       proof branch_is_left(entry, work, local, children, after, replacements[at])
     } else {
       tasks.push(PageTask { at, entry, stored: entry.read(pages), work })
-      proof defers(old credits, credits, entries[..at + 1], work, tasks)
+      proof defers(old effects, effects, entries[..at + 1], work, tasks)
     }
   }
 
-  spec (before, planned) = (credits, replacements)
-  cut_pages(tasks, pages, edit slots, edit credits, edit replacements)
+  spec (before, planned) = (effects, replacements)
+  cut_pages(tasks, pages, edit slots, edit effects, edit replacements)
   proof all_are_left(entries, work, tasks, planned, replacements)
   replace_entries(entries, replacements, edit slots)
 }
@@ -327,7 +327,7 @@ fn cut_pages(
   tasks: [PageTask],
   pages: PageFile,
   edit slots: Slots,
-  edit credits: [Effect],
+  edit effects: [Effect],
   edit replacements: [List<Entry>?],
 ) {
   proved require are_pending(tasks, replacements)
@@ -336,20 +336,20 @@ fn cut_pages(
     if succeeds and contents.were_written() { are_done(contents, tasks, replacements) }
   }
 
-  claim credits.size == old credits.size
+  claim effects.size == old effects.size
   claim every contents: Contents {
     if succeeds and tasks.all(task => task.is_sound(contents)) {
-      is_paid(contents, old credits, credits, tasks)
+      is_paid(contents, old effects, effects, tasks)
     }
   }
 
   page_size = pages.page_size
   results = parallel.map(tasks, task => task.run(page_size))
   for number, task in tasks {
-    // The credits have gained the shares of the tasks so far.
+    // The effects have gained the shares of the tasks so far.
     invariant every contents: Contents {
       if tasks.all(each => each.is_sound(contents)) {
-        is_paid(contents, old credits, credits, tasks[..number])
+        is_paid(contents, old effects, effects, tasks[..number])
       }
     }
 
@@ -360,21 +360,21 @@ fn cut_pages(
       if contents.were_written() { are_done(contents, tasks[..number], replacements) }
     }
 
-    spec before = credits
-    add_credits(edit credits, results[number].shares)
+    spec before = effects
+    add_shares(edit effects, results[number].shares)
     if results[number].parts is some(parts) {
       replacements[task.at] = index.store_pages(parts, pages, edit slots)
     }
 
     proof page_is_left(task, results[number], replacements[task.at])
-    proof pays(old credits, before, credits, tasks[..number + 1], results[number])
+    proof pays(old effects, before, effects, tasks[..number + 1], results[number])
   }
 }
 
-fn add_credits(edit credits: [Effect], shares: [Share]) {
-  claim is_added(old credits, credits, shares)
+fn add_shares(edit effects: [Effect], shares: [Share]) {
+  claim is_added(old effects, effects, shares)
 
-  for share in shares { credits[share.number].add(share.effect) }
+  for share in shares { effects[share.number].add(share.effect) }
 }
 
 fn replace_entries(
@@ -425,7 +425,7 @@ fn cut_page(take page: Page, steps: [read Step], page_size: Int) -> PageCut {
   claim result.effects.size == steps.size
   claim every at in 0..steps.size {
     every material: Material {
-      result.effects[at].removed.of(material) == share_of(old page, steps, at, material)
+      result.effects[at].removed.of(material) == count_first_reached(old page, steps, at, material)
     }
   }
 
@@ -457,7 +457,7 @@ fn cut_page(take page: Page, steps: [read Step], page_size: Int) -> PageCut {
     invariant is_cut_through(old page, page, steps, done)
     invariant effects.size == done and every at in 0..done {
       every material: Material {
-        effects[at].removed.of(material) == share_of(old page, steps, at, material)
+        effects[at].removed.of(material) == count_first_reached(old page, steps, at, material)
       }
     }
 
@@ -497,10 +497,11 @@ spec fn Outline.encloses(self, page: Page) -> Bool {
 }
 
 // Notes that a step has looked at this many of the page's columns.
-fn Outline.count(edit self, columns: Int, page: Page) {
+fn Outline.add_visits(edit self, columns: Int) { @visits += columns }
+
+fn Outline.measure_if_due(edit self, page: Page) {
   claim if (old self).encloses(page) { @encloses(page) }
 
-  @visits += columns
   if @visits >= visits_per_measurement * page.area.points() { self = Outline.of(page) }
 }
 
@@ -539,7 +540,8 @@ fn Step.apply(self, edit page: Page, edit outline: Outline) -> Effect {
   }
 
   if @is_falling { hit = @hits_in(page, bounds) }
-  outline.count(@columns_in(bounds), page)
+  outline.add_visits(@columns_in(bounds))
+  outline.measure_if_due(page)
   if rapid.cells == 0 and hit.cells == 0 { return Effect { removed } }
   Effect { removed, contact: Box.of(Contact { rapid, holder: hit }) }
 }

@@ -28,7 +28,7 @@ fn Bench.effects_of(edit self, moves: [Move]) -> List<Effect> {
   outcome = cut(@root, moves, @stock.protected, @pages, edit @slots)
   @root = outcome.root
   @slots.recycle()
-  outcome.credits
+  outcome.effects
 }
 
 fn Bench.column(self, x: Int, y: Int) -> Column {

@@ -217,7 +217,7 @@ test "verifying accepts just the true number of protected cells" (seed: u64) {
   moves = List.filled_by(1 + rng.below(3), _ => model.random_move(edit rng, -4, 20, 40))
   outcome = batch.cut(history.progress.root, moves, protected, pages, edit slots)
 
-  var credits = outcome.credits.map(effect => Credit {
+  var credits = outcome.effects.map(effect => Credit {
     line: 1,
     cells: effect.removed.cells,
     protected: effect.removed.protected,

@@ -20,7 +20,7 @@ fn Bench.cut(edit self, move: Move) -> Volume {
   outcome = batch.cut(@root, [move], @stock.protected, @pages, edit @slots)
   @root = outcome.root
   @slots.recycle()
-  outcome.credits[0].removed
+  outcome.effects[0].removed
 }
 
 fn Bench.protect(edit self, box: Bounds) {

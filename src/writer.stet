@@ -82,10 +82,10 @@ fn Writer.commit(edit self, pending: Pending, job: Job) {
     last batch.cut returned done
       and root == done.root
       and hash == job.hash
-      and logged.size == done.credits.size
+      and logged.size == done.effects.size
       and every at, credit in logged {
-        credit.volume() == done.credits[at].removed
-          and credit.crash?.value == done.credits[at].crash()
+        credit.volume() == done.effects[at].removed
+          and credit.crash?.value == done.effects[at].crash()
           and pending.lines.get(at) == credit.line
       }
   }
@@ -104,9 +104,9 @@ fn Writer.commit(edit self, pending: Pending, job: Job) {
   credits = List.filled_by(pending.moves.size, at => {
     Credit {
       line: pending.lines[at],
-      cells: outcome.credits[at].removed.cells,
-      protected: outcome.credits[at].removed.protected,
-      crash: outcome.credits[at].crash().map(crash => Box.of(crash)),
+      cells: outcome.effects[at].removed.cells,
+      protected: outcome.effects[at].removed.protected,
+      crash: outcome.effects[at].crash().map(crash => Box.of(crash)),
     }
   })
 

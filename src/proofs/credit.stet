@@ -22,7 +22,7 @@ proof fn cuts_one_more(original: Page, before: Page, after: Page, steps: [read S
   claim is_cut_through(original, after, steps, done + 1)
   claim every material: Material {
     all_cells().count(cell => before.at(cell) == material and step.cuts(cell))
-      == share_of(original, steps, done, material)
+      == count_first_reached(original, steps, done, material)
   }
 }
 
@@ -30,12 +30,12 @@ proof fn nothing_is_reached(page: Page, steps: [read Step], effects: [Effect]) {
   require effects.size == steps.size, every effect in effects { effect.removed.cells == 0 }
   require every at in 0..steps.size {
     every material: Material {
-      effects[at].removed.of(material) == share_of(page, steps, at, material)
+      effects[at].removed.of(material) == count_first_reached(page, steps, at, material)
     }
   }
 
   claim every at in 0..steps.size {
-    every material: Material { share_of(page, steps, at, material) == 0 }
+    every material: Material { count_first_reached(page, steps, at, material) == 0 }
   } by {
     prove effects[at].removed.of(:waste) >= 0 and effects[at].removed.of(:protected) >= 0
   }
@@ -43,7 +43,7 @@ proof fn nothing_is_reached(page: Page, steps: [read Step], effects: [Effect]) {
   claim every cell: Cell { page.at(cell) is none or first_step(steps, cell) is none } by {
     if page.at(cell) is some(material) and first_step(steps, cell) is some(at) {
       space.is_listed(cell)
-      prove share_of(page, steps, at, material) == 0
+      prove count_first_reached(page, steps, at, material) == 0
     }
   }
 }

@@ -65,7 +65,7 @@ spec fn Work.agrees_within(self, local: Work?, bounds: Bounds) -> Bool {
   }
 }
 
-// Whether the credits have gained all that's due from the entries, but for the waiting tasks' part.
+// Whether the effects have gained all that's due from the entries, but for the waiting tasks' part.
 spec fn is_credited(
   contents: Contents,
   before: [Effect],
@@ -90,7 +90,7 @@ spec fn is_credited(
     }
 }
 
-// Whether the credits have gained all that's due from the tasks.
+// Whether the effects have gained all that's due from the tasks.
 spec fn is_paid(contents: Contents, before: [Effect], after: [Effect], tasks: [PageTask]) -> Bool {
   after.size == before.size and every number in 0..after.size {
     every tally: Tally {
@@ -167,8 +167,8 @@ proof fn due_to_moves(entry: Entry, steps: [read Step], moves: [Move]) {
   }
 }
 
-// The shares of the first `done` steps, added up for those that have one number.
-proof fn shares_add_up(
+// What the first `done` steps removed, added up for those that have one number.
+proof fn removals_add_up(
   page: Page,
   steps: [read Step],
   effects: [Effect],
@@ -178,7 +178,7 @@ proof fn shares_add_up(
 ) {
   require 0 <= done <= steps.size
   require every at in 0..steps.size {
-    (effects.get(at)?.removed.of(material) else 0) == share_of(page, steps, at, material)
+    (effects.get(at)?.removed.of(material) else 0) == count_first_reached(page, steps, at, material)
   }
 
   decreases done
@@ -190,7 +190,7 @@ proof fn shares_add_up(
   })
 
   if done > 0 {
-    shares_add_up(page, steps, effects, done - 1, number, material)
+    removals_add_up(page, steps, effects, done - 1, number, material)
   }
 }
 
@@ -206,13 +206,13 @@ proof fn page_is_due(
 
   require contents.is_page(task.entry, page)
   require every at in 0..steps.size {
-    (effects.get(at)?.removed.of(material) else 0) == share_of(page, steps, at, material)
+    (effects.get(at)?.removed.of(material) else 0) == count_first_reached(page, steps, at, material)
   }
 
   claim total_for(steps, effects, number, :removed(material))
     == task.due(contents, number, :removed(material))
 
-  shares_add_up(page, steps, effects, steps.size, number, material)
+  removals_add_up(page, steps, effects, steps.size, number, material)
 }
 
 proof fn shares_out(task: PageTask, page: Page, outcome: PageCut) {
@@ -224,7 +224,8 @@ proof fn shares_out(task: PageTask, page: Page, outcome: PageCut) {
 
   require every at in 0..steps.size {
     every material: Material {
-      (outcome.effects.get(at)?.removed.of(material) else 0) == share_of(page, steps, at, material)
+      (outcome.effects.get(at)?.removed.of(material) else 0)
+        == count_first_reached(page, steps, at, material)
     }
   }
 
