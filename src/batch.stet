@@ -1,13 +1,18 @@
-// Cuts a batch of moves. The moves are handed down the index, so that each page is read and written
-// at most once, and gets just the moves that may touch it. A column is in one page, and a page
-// takes its moves in the job's order, so each cell goes to the first move that reaches it, and a
-// holder meets just what the moves before it have left.
+// Cuts a batch of moves, by handing them down the index, so that each page is read and written at
+// most once. A branch gets the moves that may touch it. A page is read only if one of its branch's
+// moves may touch it, and then gets them all, as its siblings do. A column is in one page, and a
+// page takes its moves in the job's order, so each cell goes to the first move that reaches it, and
+// a holder meets just what the moves before it have left.
+//
+// This file walks the index. step.stet turns moves into steps, and page_cut.stet cuts one page.
+part page_cut, step
 part proofs/blame, proofs/credit, proofs/remains, proofs/walk
 
 import parallel
 import ./column { Material, Volume }
 import ./crash { Cause, Contact, Crash }
 import ./index { Contents, Entry }
+import ./outline { Outline }
 import ./packing { Packed }
 import ./page { Page, uncut_at }
 import ./page_file { PageFile, Slots }
@@ -52,34 +57,6 @@ fn Effect.add(edit self, other: Effect) {
 // The model after a batch, and what each of its moves did.
 pub data Outcome { root: Entry?, effects: List<Effect> }
 
-// A move, and its place in the batch. Its holder may be in the block while its cutter is outside.
-// `bounds` covers both, so that most pages are ruled out by one test.
-type Step {
-  number: Size,
-  bounds: Bounds,
-  cutter: Sweep?,
-  holder: List<Sweep>,
-  is_rapid: Bool,
-  is_falling: Bool,
-}
-  claim if @cutter is some(sweep) { @bounds.encloses(sweep.bounds) }
-  claim every cylinder in @holder { @bounds.encloses(cylinder.bounds) }
-
-spec fn Step.cuts(self, cell: Cell) -> Bool { @cutter is some(sweep) and sweep.move.reaches(cell) }
-
-// Returns false only if neither the cutter nor the holder reaches any cell of `bounds`.
-fn Step.may_touch(self, bounds: Bounds) -> Bool {
-  claim if not result {
-    every cell: Cell {
-      if bounds.has(cell) { not @cuts(cell) and not any_reaches(@holder, cell) }
-    }
-  }
-
-  if not @bounds.overlaps(bounds) { return false }
-  (@cutter is some(sweep) and sweep.may_touch(bounds))
-    or @holder.any(cylinder => cylinder.may_touch(bounds))
-}
-
 spec fn first_move(moves: [Move], cell: Cell) -> Int? {
   moves.find_where(move => move.reaches(cell))
 }
@@ -107,16 +84,6 @@ pub proof fn crashes_are_real(moves: [Move], number: Int, cell: Cell) {
   claim if move.holder.is_empty() and not move.is_rapid {
     every cause: Cause { not crashes_into(moves, number, cause, cell) }
   }
-}
-
-// The position of the first step that reaches a cell.
-spec fn first_step(steps: [read Step], cell: Cell) -> Int? {
-  steps.find_where(step => step.cuts(cell))
-}
-
-// How many of a page's cells of this material the step at `at` is the first to reach.
-spec fn count_first_reached(page: Page, steps: [read Step], at: Int, material: Material) -> Int {
-  all_cells().count(cell => page.at(cell) == material and first_step(steps, cell) == at)
 }
 
 // The steps and the protected boxes that matter to one part of the block.
@@ -201,41 +168,6 @@ pub fn cut(
   Outcome { root: index.store_root(entries, pages, edit slots), effects }
 }
 
-// Leaves out the moves that are outside every possible block, and the cylinders of a holder that
-// stay above the material, all of which is below `ceiling`.
-fn steps_of(moves: [Move], ceiling: Position) -> List<Step> {
-  claim every cell: Cell {
-    if cell.is_in_space() { first_number(result, cell) == first_move(moves, cell) }
-  }
-
-  claim is_in_order(result) and stand_for(result, moves, ceiling)
-
-  var steps = List<Step>()
-  for number, move in moves {
-    invariant every cell: Cell {
-      if cell.is_in_space() {
-        first_number(steps, cell) == first_move(moves[..number], cell)
-      }
-    }
-
-    invariant is_in_order(steps) and stand_for(steps, moves[..number], ceiling)
-
-    (cutter, holder) = (Sweep.of(move), move.holder_sweeps(ceiling))
-    var bounds = cutter?.bounds else holder.first()?.bounds else continue
-    for cylinder in holder { bounds = bounds.union(cylinder.bounds) }
-    steps.push(Step {
-      number,
-      bounds,
-      cutter,
-      holder,
-      is_rapid: move.is_rapid,
-      is_falling: move.to.z < move.from.z,
-    })
-  }
-
-  steps
-}
-
 // Returns false only if the bounds prove that every step misses.
 fn Work.may_touch(self, bounds: Bounds) -> Bool {
   claim if not result { @agrees_within(none, bounds) }
@@ -251,11 +183,6 @@ fn Work.within(self, bounds: Bounds) -> Work {
   steps = @steps.filter(step => step.may_touch(bounds))
   Work { steps, protected: @protected.filter(box => box.overlaps(bounds)) }
 }
-
-// A page that has been read, and is waiting for a core. `at` is its place among its siblings, whose
-// work it shares. Which steps touch it depends on what the earlier ones cut, so the core finds
-// that.
-type PageTask { at: Size, entry: read Entry, stored: List<u8>, work: read Work }
 
 // Returns what replaces the entries. Those that lose nothing are returned as they are.
 fn cut_entries(
@@ -395,164 +322,4 @@ fn replace_entries(
   }
 
   after
-}
-
-// What the move with this number did in one page.
-data Share { number: Size, effect: Effect }
-
-// What each step did in a page, and the pages that are left, which are none if nothing was removed.
-// Most steps may have done nothing, so just the others' effects are kept, as `shares`.
-data PageCut { effects: ProofOnly<List<Effect>>, shares: List<Share>, parts: List<Packed>? }
-
-fn PageTask.run(self, page_size: Int) -> PageCut {
-  claim if succeeds { @is_shared_out(result) and @leaves(result) }
-
-  page = @entry.to_page(@stored, @work.protected)
-  spec original = page
-  outcome = cut_page(page, @work.steps, page_size)
-  proof shares_out(self, original, outcome)
-  outcome
-}
-
-fn cut_page(take page: Page, steps: [read Step], page_size: Int) -> PageCut {
-  // What the steps are credited with and what's stored add up to what the page held.
-  claim if result.parts is some(parts) {
-    result.effects.sum(effect => effect.removed.cells) + parts.sum(part => part.cells)
-      == (old page).cells()
-  }
-
-  // Each step gets just the cells that it's the first to reach, of each material.
-  claim result.effects.size == steps.size
-  claim every at in 0..steps.size {
-    every material: Material {
-      result.effects[at].removed.of(material) == count_first_reached(old page, steps, at, material)
-    }
-  }
-
-  // Each step meets just the cells that the steps before it have left.
-  claim every at in 0..steps.size { is_blamed_in(old page, steps, at, result.effects[at]) }
-
-  // The cells that no step reaches are left, and no others.
-  claim every cell: Cell {
-    every material: Material {
-      stays = (old page).at(cell) == material and first_step(steps, cell) is none
-      if result.parts is some(parts) {
-        packing.copies_in(parts, cell, material) == Int(stays)
-      } else {
-        stays == ((old page).at(cell) == material)
-      }
-    }
-  }
-
-  // The shares leave nothing out.
-  claim are_shares(result.shares, steps, result.effects)
-
-  spec var effects = List<Effect>()
-  var shares = List<Share>(), outline = Outline.of(page), is_cut = false
-  for done, step in steps {
-    invariant outline.encloses(page) and are_shares(shares, steps[..done], effects)
-    invariant is_cut or every earlier in effects { earlier.removed.cells == 0 }
-
-    // Each step finds the page without the cells that earlier steps reach, so it can't get those.
-    invariant is_cut_through(old page, page, steps, done)
-    invariant effects.size == done and every at in 0..done {
-      every material: Material {
-        effects[at].removed.of(material) == count_first_reached(old page, steps, at, material)
-      }
-    }
-
-    invariant every at in 0..done { is_blamed_in(old page, steps, at, effects[at]) }
-
-    spec before = page
-    effect = step.apply(edit page, edit outline)
-    spec effects += [effect]
-    if effect.removed.cells != 0 { is_cut = true }
-    if effect.removed != Volume {} or effect.contact is not none {
-      shares.push(Share { number: step.number, effect })
-    }
-
-    proof cuts_one_more(old page, before, page, steps, done)
-    proof blames_one_more(old page, before, steps, done, effects[done])
-  }
-
-  proof if not is_cut { nothing_is_reached(old page, steps, effects) }
-
-  parts = if is_cut { some(packing.pack(page, page_size)) } else { none }
-  PageCut { effects: proof_only(effects), shares, parts }
-}
-
-// A box around a page's material, which is none if it has none. It's brought up to date as the page
-// is cut, so that later steps of the batch skip what earlier ones have cleared.
-type Outline { bounds: Bounds?, visits: Int = 0 }
-
-// Measuring a page looks at each column, so it's put off until steps have done that this often.
-const visits_per_measurement = 4
-
-fn Outline.of(page: Page) -> Outline { Outline { bounds: page.bounds() } }
-
-spec fn Outline.encloses(self, page: Page) -> Bool {
-  every cell: Cell {
-    if page.at(cell) is not none { @bounds is some(box) and box.has(cell) }
-  }
-}
-
-// Notes that a step has looked at this many of the page's columns.
-fn Outline.add_visits(edit self, columns: Int) { @visits += columns }
-
-fn Outline.measure_if_due(edit self, page: Page) {
-  claim if (old self).encloses(page) { @encloses(page) }
-
-  if @visits >= visits_per_measurement * page.area.points() { self = Outline.of(page) }
-}
-
-// About how many columns the cutter and the holder have to look at.
-fn Step.columns_in(self, bounds: Bounds) -> Int {
-  (@cutter.map(sweep => sweep.columns_in(bounds)) else 0)
-    + @holder.sum(cylinder => cylinder.columns_in(bounds))
-}
-
-fn Step.apply(self, edit page: Page, edit outline: Outline) -> Effect {
-  proved require outline.encloses(page)
-  claim outline.encloses(page)
-  claim page.area == (old page).area
-  claim every cell: Cell {
-    page.at(cell) == if @cuts(cell) { none } else { (old page).at(cell) }
-  }
-
-  claim result.removed.cells + page.cells() == (old page).cells()
-  claim every material: Material {
-    result.removed.of(material)
-      == all_cells().count(cell => (old page).at(cell) == material and @cuts(cell))
-  }
-
-  claim @meets(old page, result)
-
-  bounds = outline.bounds else return Effect {}
-  if not @may_touch(bounds) { return Effect {} }
-
-  // The cutter goes ahead on the way down, and the holder on the way up. On a level move, they
-  // reach none of the same cells.
-  var removed = Volume {}, rapid = Patch.new(), hit = Patch.new()
-  if not @is_falling { hit = @hits_in(page, bounds) }
-  if @cutter is some(sweep) {
-    if @is_rapid { rapid = page.reached_by([sweep]) }
-    removed = page.cut(sweep)
-  }
-
-  if @is_falling { hit = @hits_in(page, bounds) }
-  outline.add_visits(@columns_in(bounds))
-  outline.measure_if_due(page)
-  if rapid.cells == 0 and hit.cells == 0 { return Effect { removed } }
-  Effect { removed, contact: Box.of(Contact { rapid, holder: hit }) }
-}
-
-// A wide cylinder that passes over the page is left out, so that its columns aren't visited.
-fn Step.hits_in(self, page: Page, bounds: Bounds) -> Patch {
-  claim every cell: Cell {
-    if bounds.has(cell) or page.at(cell) is none {
-      result.copies(cell) == Int(page.at(cell) is not none and any_reaches(@holder, cell))
-    }
-  }
-
-  page.reached_by(@holder.filter(cylinder => cylinder.may_touch(bounds)))
 }
