@@ -42,6 +42,10 @@ fn refusal(message: Str) -> CommandResult {
   CommandResult { exit_code: 2, stderr: "block: {message}\n" }
 }
 
+fn other_job() -> CommandResult {
+  refusal("the job doesn't begin with the moves that have been cut already")
+}
+
 fn status(moves: Int, removed: Int, protected: Int) -> Text {
   "moves {moves}\noriginal 12000\nremoved {removed}\nremaining {12000 - removed}\n"
     + "protected-removed {protected}\n"
@@ -270,7 +274,7 @@ test "whatever fails, a workpiece is made whole or not at all" with scenarios {
 test "a workpiece that has lost its log's end isn't written over" with scenarios {
   with_workpiece(() => {
     _ = run_command("cut w job")
-    end = read_file_bytes("w/block.log.end") else panic("the file is missing")
+    end = bytes_in("w/block.log.end")
     remove_file("w/block.log.end")
     expect run_command("new w stock")
       == refusal("that folder already has a block.log or a block.pages, which would be lost")
@@ -280,6 +284,8 @@ test "a workpiece that has lost its log's end isn't written over" with scenarios
 }
 
 const workpiece_files: List<Text> = ["block.log", "block.log.end", "block.pages"]
+
+fn bytes_in(path: Str) -> List<u8> { read_file_bytes(path) else panic("{path} is missing") }
 
 // Unlike `read_file_bytes`, this finds a file by any of its links.
 fn files_in(folder: Str) -> List<List<u8>?> {
@@ -299,7 +305,7 @@ test "a workpiece is made just where no file would be lost" (occupants: [Occupan
     for at, name in workpiece_files {
       match occupants[at] {
         :absent => {}
-        :from_a_job => write_file("v/{name}", files_in("w")[at] else panic("the file is missing"))
+        :from_a_job => write_file("v/{name}", bytes_in("w/{name}"))
         :other(first, rest) => write_file("v/{name}", concat([[first], rest]))
       }
     }
@@ -387,8 +393,7 @@ test "only the job that was begun can be resumed, though its comments may change
     _ = run_command("cut w job --through 2")
     for other in [job_file.replace("45", "46"), job_file.replace("6 2", "6 3"), "tool 1 1\n"] {
       write_file("other", other)
-      expect run_command("cut w other")
-        == refusal("the job doesn't begin with the moves that have been cut already")
+      expect run_command("cut w other") == other_job()
     }
 
     write_file("other", "# The same moves\n{job_file}")
@@ -408,8 +413,7 @@ test "a job whose start or depth of cut has changed is refused, and nothing is c
     )
 
     write_file("other", job_file.replace(line, changed))
-    expect run_command("cut w other")
-      == refusal("the job doesn't begin with the moves that have been cut already")
+    expect run_command("cut w other") == other_job()
     expect run_command("status w").stdout == status(2, 976, 0)
   })
 }
@@ -418,7 +422,7 @@ test "a changed job is refused with --through too" with scenarios {
   with_tall_workpiece(() => {
     _ = run_on("cut w --through 1", safe_job)
     expect run_on("cut w --through {each(0..4)}", safe_job.replace("10 15 11", "10 15 12"))
-      == refusal("the job doesn't begin with the moves that have been cut already")
+      == other_job()
     expect run_command("status w").stdout == tall_status(1, 414, 0)
   })
 }
@@ -469,7 +473,7 @@ test "whatever its options, each run is refused or cut just as the model says" (
         == if is_same_job {
           CommandResult { exit_code: if removed.protected > 0 { 1 } else { 0 }, stdout: totals }
         } else {
-          refusal("the job doesn't begin with the moves that have been cut already")
+          other_job()
         }
 
       expect run_command("status w") == CommandResult { stdout: totals }
@@ -540,7 +544,7 @@ test "the file of pages stops growing when batch after batch cuts the same pages
     sizes = [("short", 4), ("long", 40)].map(((folder, moves)) => {
       _ = run_command("new {folder} stock --page-size 256")
       expect run_command("cut {folder} job --batch 1 --through {moves}").exit_code == 0
-      read_file_bytes("{folder}/block.pages")?.size else panic("the file is missing")
+      bytes_in("{folder}/block.pages").size
     })
 
     expect sizes[1] == sizes[0]
@@ -548,7 +552,7 @@ test "the file of pages stops growing when batch after batch cuts the same pages
 }
 
 fn flip_bit(path: Str, at: Int) {
-  var bytes = read_file_bytes(path) else panic("the file is missing")
+  var bytes = bytes_in(path)
   bytes[at] ^= 1
   write_file(path, bytes)
 }
@@ -572,7 +576,7 @@ test "a damaged page is reported, and never cut" with scenarios {
 test "damage to a finished job's last record doesn't bring material back" with scenarios {
   with_workpiece(() => {
     _ = run_command("cut w job")
-    flip_bit("w/block.log", (read_file_bytes("w/block.log") else []).size - 40)
+    flip_bit("w/block.log", bytes_in("w/block.log").size - 40)
     for command in ["status w", "report w", "crashes w", "verify w", "column w 0 0", "cut w job"] {
       expect run_command(command) is CommandResult { exit_code: 3, stdout: "", .. }
     }
@@ -582,9 +586,9 @@ test "damage to a finished job's last record doesn't bring material back" with s
 test "damage to the record of a full batch is reported" with scenarios {
   with_tall_workpiece(() => {
     write_file("job", "tool 4 20\nplace -5 15 11\n{"move 20 15 11\n".repeat(4096)}")
-    start = (read_file_bytes("w/block.log") else []).size
+    start = bytes_in("w/block.log").size
     expect run_command("cut w job") == CommandResult { stdout: tall_status(4096, 774, 0) }
-    flip_bit("w/block.log", (read_file_bytes("w/block.log") else []).size / 2)
+    flip_bit("w/block.log", bytes_in("w/block.log").size / 2)
     for command in reads + ["cut w job"] {
       expect run_command(command) == CommandResult {
         exit_code: 3,
@@ -613,7 +617,7 @@ type Harm = lost | cut_short(Place) | changed(Place) | zeroed_from(Place)
 type Place = Int where 0 <= it < 1000
 
 fn Harm.befall(self, path: Str) {
-  var bytes = read_file_bytes(path) else panic("the file is missing")
+  var bytes = bytes_in(path)
   match self {
     :lost => remove_file(path)
     :cut_short(place) => write_file(path, bytes[..bytes.size * place / 1000])
@@ -629,7 +633,7 @@ test "whatever befalls a file, a command gives the right answer or reports damag
     with scenarios {
   with_workpiece(() => {
     _ = run_command("cut w job --through 1")
-    for name in workpiece_files { copy_file("w/{name}", "v/{name}") }
+    copy_workpiece("w", "v")
     harm.befall("v/{each(workpiece_files)}")
     for command in reads + ["cut w job"] {
       result = run_command(command.replace(" w", " v"))
@@ -687,15 +691,24 @@ test "whatever fails, the model is as some move left it, and the job resumes the
   })
 }
 
-fn copy_file(from: Str, to: Str) {
-  write_file(to, read_file_bytes(from) else panic("the file is missing"))
+fn copy_file(from: Str, to: Str) { write_file(to, bytes_in(from)) }
+
+fn copy_workpiece(from: Str, to: Str) {
+  for name in workpiece_files { copy_file("{from}/{name}", "{to}/{name}") }
+}
+
+// A change to the workpiece would begin by cutting these off.
+fn add_unfinished_writes(folder: Str, size: Int) {
+  for path in ["{folder}/block.log", "{folder}/block.pages"] {
+    write_file(path, concat([bytes_in(path), "x".repeat(size)]))
+  }
 }
 
 test "an older end of the log gives that earlier state's answers, or damage" with scenarios {
   with_workpiece(() => {
     write_file("job", layers_job)
     _ = run_command("cut w job --batch 1 --through {each(0..5)}")
-    for name in workpiece_files { copy_file("w/{name}", "v/{name}") }
+    copy_workpiece("w", "v")
     _ = run_command("cut w job --batch {each(1, 2, 100)}")
     copy_file("v/block.log.end", "w/block.log.end")
     for command in reads + ["cut w job --through 0", "cut w job"] + reads {
@@ -890,8 +903,7 @@ test "a job is refused if a move that's been cut has another holder, or has chan
       ("move 24 6 11", "rapid 24 6 11"),
     )
 
-    expect run_on("cut w", crash_job.replace(line, changed))
-      == refusal("the job doesn't begin with the moves that have been cut already")
+    expect run_on("cut w", crash_job.replace(line, changed)) == other_job()
     expect run_command("status w").stdout == tall_status(6, 420, 0)
   })
 }
@@ -991,11 +1003,7 @@ fn box_is_cut() -> CommandResult {
 test "a box is refused if even one cell of it was removed as waste, and no file changes"
     with scenarios {
   with_boss_job(() => {
-    // A change would begin by cutting these unfinished writes off.
-    for name in ["w/block.log", "w/block.pages"] {
-      write_file(name, concat([read_file_bytes(name) else panic("the file is missing"), "xx"]))
-    }
-
+    add_unfinished_writes("w", 2)
     before = files_in("w")
     expect run_command("protect w 39 6 0 40 30 16") == box_is_cut()
     expect files_in("w") == before
@@ -1392,7 +1400,7 @@ test "a backup of hard links is refused, and so is its original until the links 
     expect run_command("cut backup job --through 1") == hard_linked()
 
     done = CommandResult { stdout: status(3, 976, 0) }
-    for name in workpiece_files { copy_file("w/{name}", "real/{name}") }
+    copy_workpiece("w", "real")
     expect run_command("cut real job") == done
     main_host().run_function(() => io.remove_tree("backup"))
     expect run_command("cut w job") == done
@@ -1406,17 +1414,9 @@ test "whichever files two workpieces share, a command on one leaves the other al
 ) with scenarios {
   with_workpiece(() => {
     _ = run_command("cut w job --through 1")
-
-    // A change would begin by cutting these unfinished writes off.
-    for name in ["w/block.log", "w/block.pages"] {
-      write_file(name, concat([
-        read_file_bytes(name) else panic("the file is missing"),
-        "x".repeat(300),
-      ]))
-    }
-
+    add_unfinished_writes("w", 300)
+    copy_workpiece("w", "real")
     for at, name in workpiece_files {
-      copy_file("w/{name}", "real/{name}")
       if is_linked[at] { link_files("w", "v", [name]) } else { copy_file("w/{name}", "v/{name}") }
     }
 
