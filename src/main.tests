@@ -12,10 +12,8 @@ import ./model
 import ./space { Bounds }
 import ./sweep { Move }
 
-const stock_file = "block 40 30 10\nprotect 10 10 0 30 20 4\n"
-
 // A slot of 4 x 40 x 4 cells, an undercut of 6 x 30 x 2 that crosses it, and a move in the air.
-const job_file = """
+const slots_job = """
   tool 4 20
   place -5 15 6
   move 45 15 6
@@ -26,14 +24,44 @@ const job_file = """
 
   """
 
-fn with_files(scene: fn()) {
-  scenarios.run(main, autostart: false, files: [("stock", stock_file), ("job", job_file)], scene)
+// A stock and a job that tests start from, with `moves_cut` of the job's moves cut already.
+data Sample {
+  stock: Text,
+  cells: Int,
+  job: Text,
+  page_size: Int = 256,
+  moves_cut: Int = 0,
+  cells_cut: Int = 0,
 }
 
-// Starts with an uncut workpiece in the folder w.
-fn with_workpiece(scene: fn()) {
+const plate = Sample {
+  stock: "block 40 30 10\nprotect 10 10 0 30 20 4\n",
+  cells: 12_000,
+  job: slots_job,
+}
+
+// What `status` and `cut` print for a workpiece of this stock.
+fn Sample.status(self, moves: Int, removed: Int, protected: Int, crashes: Int = 0) -> Text {
+  "moves {moves}\noriginal {@cells}\nremoved {removed}\nremaining {@cells - removed}\n"
+    + "protected-removed {protected}\n{if crashes > 0 { "crashes {crashes}\n" } else { "" }}"
+}
+
+// Starts with the plate's stock and job, in the files stock and job.
+fn with_files(scene: fn()) {
+  scenarios.run(main, autostart: false, files: [("stock", plate.stock), ("job", plate.job)], scene)
+}
+
+// Starts with the sample in those files, and its workpiece in the folder w.
+fn with_workpiece(sample: Sample, scene: fn()) {
   with_files(() => {
-    expect run_command("new w stock --page-size 256") == CommandResult {}
+    write_file("stock", sample.stock)
+    write_file("job", sample.job)
+    expect run_command("new w stock --page-size {sample.page_size}") == CommandResult {}
+    if sample.moves_cut > 0 {
+      expect run_command("cut w job --through {sample.moves_cut}")
+        == CommandResult { stdout: sample.status(sample.moves_cut, sample.cells_cut, 0) }
+    }
+
     scene()
   })
 }
@@ -46,21 +74,16 @@ fn other_job() -> CommandResult {
   refusal("the job doesn't begin with the moves that have been cut already")
 }
 
-fn status(moves: Int, removed: Int, protected: Int) -> Text {
-  "moves {moves}\noriginal 12000\nremoved {removed}\nremaining {12000 - removed}\n"
-    + "protected-removed {protected}\n"
-}
-
 test "a new workpiece has all of its material" with scenarios {
-  with_workpiece(() => {
-    expect run_command("status w") == CommandResult { stdout: status(0, 0, 0) }
+  with_workpiece(plate, () => {
+    expect run_command("status w") == CommandResult { stdout: plate.status(0, 0, 0) }
     expect run_command("column w 9 10") == CommandResult { stdout: "0 10 waste\n" }
     expect run_command("column w 10 10") == CommandResult { stdout: "0 4 protected\n4 10 waste\n" }
   })
 }
 
 test "mistakes are refused" with scenarios {
-  with_workpiece(() => {
+  with_workpiece(plate, () => {
     write_file("bad", "block 1 1 1\nprotect 1\n")
     expect run_command("new v bad") == refusal("line 2: expected 'protect X0 Y0 Z0 X1 Y1 Z1'")
     expect run_command("new v nothing") == refusal("\"nothing\": no such file or folder")
@@ -73,7 +96,7 @@ test "mistakes are refused" with scenarios {
 }
 
 test "a comment can't hide the rest of a file whose lines end in CR" with scenarios {
-  with_workpiece(() => {
+  with_workpiece(plate, () => {
     (end, refused) = each(
       ("\n", refusal("line 1: a line has to end in LF or CR LF, and not in CR alone")),
       ("", no_line_end(1)),
@@ -112,29 +135,20 @@ test "however its lines end, a file is read whole or refused" (layouts: [Layout;
     write_file("job", lay_out("\ntool 2 20\nplace 10 10 20\nmove 10 10 3\n", layouts))
     made = run_command("new w stock")
     result = if made.exit_code == 0 { run_command("cut w job") } else { made }
-    expect result == CommandResult { exit_code: 1, stdout: status(1, 28, 1) }
+    expect result == CommandResult { exit_code: 1, stdout: plate.status(1, 28, 1) }
       or (result.exit_code == 2 and layouts.any(layout => layout.end is :cr))
   })
 }
-
-const tall_stock = "block 40 30 20\nprotect 10 10 0 30 20 4\n"
 
 // Two moves that pass well above the protected box, and two more that gouge it.
 const safe_job = "tool 4 20\nplace -5 15 11\nmove 10 15 11\nmove 20 15 11\n"
 const gouging_job = "{safe_job}move 20 15 3\nmove 20 35 3\n"
 
-// Starts with an uncut workpiece of the tall stock in the folder w.
-fn with_tall_workpiece(scene: fn()) {
-  with_files(() => {
-    write_file("stock", tall_stock)
-    expect run_command("new w stock") == CommandResult {}
-    scene()
-  })
-}
-
-fn tall_status(moves: Int, removed: Int, protected: Int) -> Text {
-  "moves {moves}\noriginal 24000\nremoved {removed}\nremaining {24000 - removed}\n"
-    + "protected-removed {protected}\n"
+const tall = Sample {
+  stock: "block 40 30 20\nprotect 10 10 0 30 20 4\n",
+  cells: 24_000,
+  job: safe_job,
+  page_size: 4096,
 }
 
 fn no_line_end(line: Int) -> CommandResult {
@@ -142,12 +156,11 @@ fn no_line_end(line: Int) -> CommandResult {
 }
 
 test "a job that stops in the middle of a move is cut up to that move" with scenarios {
-  with_tall_workpiece(() => {
+  with_workpiece(tall, () => {
     write_file("half", "tool 4 20\nplace -5 15 11\nmove 10 15 11\nmove 20 15 1")
     expect run_command("cut w half") == no_line_end(4)
-    expect run_command("cut w half --through 0") == CommandResult { stdout: tall_status(1, 414, 0) }
-    write_file("job", safe_job)
-    expect run_command("cut w job") == CommandResult { stdout: tall_status(2, 774, 0) }
+    expect run_command("cut w half --through 0") == CommandResult { stdout: tall.status(1, 414, 0) }
+    expect run_command("cut w job") == CommandResult { stdout: tall.status(2, 774, 0) }
   })
 }
 
@@ -160,12 +173,12 @@ test "a stock that stops in the middle of a box makes nothing" with scenarios {
 }
 
 test "white space may follow a job's last line end, but a comment may not" with scenarios {
-  with_tall_workpiece(() => {
+  with_workpiece(tall, () => {
     write_file("comment", "{gouging_job}# finishing pa")
     expect run_command("cut w comment") == no_line_end(7)
     write_file("spaces", gouging_job.replace("\n", "\r\n") + "  ")
     expect run_command("cut w spaces")
-      == CommandResult { exit_code: 1, stdout: tall_status(4, 1779, 26) }
+      == CommandResult { exit_code: 1, stdout: tall.status(4, 1779, 26) }
   })
 }
 
@@ -187,7 +200,7 @@ fn ended_lines(file: [u8]) -> (List<[u8]>, Bool) {
 fn check_job_cut_off(job: [u8], size: Int, batch: Int) {
   (lines, is_mid_line) = ended_lines(job[..size])
   moves = lines.count(line => line.trim().starts_with("move"))
-  with_tall_workpiece(() => {
+  with_workpiece(tall, () => {
     write_file("job", job)
     _ = run_command("new whole stock")
     so_far = run_command("cut whole job --through {moves}")
@@ -250,20 +263,20 @@ type Unended = List<u8> where not it.has('\n') and it.any(byte => not byte.is_sp
 
 test "whatever a last line with no end holds, it gets the one message" (last: Unended)
     with scenarios {
-  with_tall_workpiece(() => {
+  with_workpiece(tall, () => {
     for line in [last, concat(["move 1\r2 ", last]), concat(["#", last])] {
-      expect run_on("new v", concat([tall_stock, line])) == no_line_end(3)
+      expect run_on("new v", concat([tall.stock, line])) == no_line_end(3)
       expect run_on("cut w", concat([safe_job, line])) == no_line_end(5)
     }
   })
 }
 
 test "a move that's been cut needs its line end too, and then the job goes on" with scenarios {
-  with_tall_workpiece(() => {
+  with_workpiece(tall, () => {
     _ = run_on("cut w", safe_job)
     expect run_on("cut w {each("", "--through 1")}", safe_job.trim()) == no_line_end(4)
     expect run_on("cut w", gouging_job)
-      == CommandResult { exit_code: 1, stdout: tall_status(4, 1779, 26) }
+      == CommandResult { exit_code: 1, stdout: tall.status(4, 1779, 26) }
   })
 }
 
@@ -272,14 +285,14 @@ test "whatever fails, a workpiece is made whole or not at all" with scenarios {
 }
 
 test "a workpiece that has lost its log's end isn't written over" with scenarios {
-  with_workpiece(() => {
+  with_workpiece(plate, () => {
     _ = run_command("cut w job")
     end = bytes_in("w/block.log.end")
     remove_file("w/block.log.end")
     expect run_command("new w stock")
       == refusal("that folder already has a block.log or a block.pages, which would be lost")
     write_file("w/block.log.end", end)
-    expect run_command("status w").stdout == status(3, 976, 0)
+    expect run_command("status w").stdout == plate.status(3, 976, 0)
   })
 }
 
@@ -300,7 +313,7 @@ type Occupant = absent | from_a_job | other(first: u8, rest: List<u8>)
 
 test "a workpiece is made just where no file would be lost" (occupants: [Occupant; 3])
     with scenarios {
-  with_workpiece(() => {
+  with_workpiece(plate, () => {
     _ = run_command("cut w job")
     for at, name in workpiece_files {
       match occupants[at] {
@@ -327,13 +340,13 @@ test "a workpiece that was left unfinished can be made again, from any stock" wi
     remove_file("w/block.log.end")
     expect run_command("status w") == refusal("there's no workpiece in that folder")
     expect run_command("new w stock") == CommandResult {}
-    expect run_command("status w").stdout == status(0, 0, 0)
+    expect run_command("status w").stdout == plate.status(0, 0, 0)
   })
 }
 
 test "a job is cut once, however often it's run" with scenarios {
-  with_workpiece(() => {
-    done = CommandResult { stdout: status(3, 976, 0) }
+  with_workpiece(plate, () => {
+    done = CommandResult { stdout: plate.status(3, 976, 0) }
     expect run_command("cut w job --batch {each(1, 2, 100)}") == done
     expect run_command("cut w job") == done
     expect run_command("status w") == done
@@ -342,19 +355,20 @@ test "a job is cut once, however often it's run" with scenarios {
 }
 
 test "a job stops at a chosen move, and goes on from there" with scenarios {
-  with_workpiece(() => {
-    expect run_command("cut w job --through 0").stdout == status(0, 0, 0)
-    expect run_command("cut w job --through 1").stdout == status(1, 640, 0)
-    expect run_command("cut w job --through 0").stdout == status(1, 640, 0)
-    expect run_command("cut w job --through 9").stdout == status(3, 976, 0)
+  with_workpiece(plate, () => {
+    expect run_command("cut w job --through 0").stdout == plate.status(0, 0, 0)
+    expect run_command("cut w job --through 1").stdout == plate.status(1, 640, 0)
+    expect run_command("cut w job --through 0").stdout == plate.status(1, 640, 0)
+    expect run_command("cut w job --through 9").stdout == plate.status(3, 976, 0)
   })
 }
 
 test "a cut into protected material gives exit code 1, from then on" with scenarios {
-  with_workpiece(() => {
+  with_workpiece(plate, () => {
     write_file("job", "tool 2 20\nplace 10 10 20\nmove 10 10 3\n")
     for _ in 0..2 {
-      expect run_command("cut w job") == CommandResult { exit_code: 1, stdout: status(1, 28, 1) }
+      expect run_command("cut w job")
+        == CommandResult { exit_code: 1, stdout: plate.status(1, 28, 1) }
     }
 
     expect run_command("report w --protected").stdout == "move 1 line 3 removed 28 protected 1\n"
@@ -362,47 +376,47 @@ test "a cut into protected material gives exit code 1, from then on" with scenar
 }
 
 test "a script that steps through a job gets 1 from the first gouge on" with scenarios {
-  with_tall_workpiece(() => {
+  with_workpiece(tall, () => {
     write_file("job", gouging_job)
     _ = run_command("cut w job --through {each(0..3)}")
-    gouged = CommandResult { exit_code: 1, stdout: tall_status(3, 870, 12) }
+    gouged = CommandResult { exit_code: 1, stdout: tall.status(3, 870, 12) }
     for through in [3, 3, 0] {
       expect run_command("cut w job --through {through}") == gouged
     }
 
     expect run_command("cut w job --through 4")
-      == CommandResult { exit_code: 1, stdout: tall_status(4, 1779, 26) }
+      == CommandResult { exit_code: 1, stdout: tall.status(4, 1779, 26) }
   })
 }
 
 test "a block can be cut away altogether" with scenarios {
-  with_workpiece(() => {
+  with_workpiece(plate, () => {
     moves = "move 0 30 0\nmove 40 30 0\nmove 40 0 0\nmove 0 0 0\n"
     write_file("job", "tool 40 10\nplace 0 0 0\n{moves}")
     _ = run_command("cut w job --through 1")
     expect run_command("column w 0 0") == CommandResult {}
     _ = run_command("cut w job --through 3")
-    expect run_command("cut w job").stdout == status(4, 12000, 800)
+    expect run_command("cut w job").stdout == plate.status(4, 12000, 800)
     expect run_command("column w 20 15") == CommandResult {}
     expect run_command("verify w").stdout == "ok\n"
   })
 }
 
 test "only the job that was begun can be resumed, though its comments may change" with scenarios {
-  with_workpiece(() => {
+  with_workpiece(plate, () => {
     _ = run_command("cut w job --through 2")
-    for other in [job_file.replace("45", "46"), job_file.replace("6 2", "6 3"), "tool 1 1\n"] {
+    for other in [plate.job.replace("45", "46"), plate.job.replace("6 2", "6 3"), "tool 1 1\n"] {
       write_file("other", other)
       expect run_command("cut w other") == other_job()
     }
 
-    write_file("other", "# The same moves\n{job_file}")
-    expect run_command("cut w other") == CommandResult { stdout: status(3, 976, 0) }
+    write_file("other", "# The same moves\n{plate.job}")
+    expect run_command("cut w other") == CommandResult { stdout: plate.status(3, 976, 0) }
   })
 }
 
 test "a job whose start or depth of cut has changed is refused, and nothing is cut" with scenarios {
-  with_workpiece(() => {
+  with_workpiece(plate, () => {
     _ = run_command("cut w job --through 2")
     (line, changed) = each(
       ("place -5 15 6", "place -4 15 6"),
@@ -412,18 +426,18 @@ test "a job whose start or depth of cut has changed is refused, and nothing is c
       ("move 20 35 5", "move 20 35 4"),
     )
 
-    write_file("other", job_file.replace(line, changed))
+    write_file("other", plate.job.replace(line, changed))
     expect run_command("cut w other") == other_job()
-    expect run_command("status w").stdout == status(2, 976, 0)
+    expect run_command("status w").stdout == plate.status(2, 976, 0)
   })
 }
 
 test "a changed job is refused with --through too" with scenarios {
-  with_tall_workpiece(() => {
+  with_workpiece(tall, () => {
     _ = run_on("cut w --through 1", safe_job)
     expect run_on("cut w --through {each(0..4)}", safe_job.replace("10 15 11", "10 15 12"))
       == other_job()
-    expect run_command("status w").stdout == tall_status(1, 414, 0)
+    expect run_command("status w").stdout == tall.status(1, 414, 0)
   })
 }
 
@@ -482,19 +496,19 @@ test "whatever its options, each run is refused or cut just as the model says" (
 }
 
 test "a job stops just before a bad line, and resumes once it's mended" with scenarios {
-  with_workpiece(() => {
-    write_file("bad", job_file.replace("tool 6 2", "tool 6"))
+  with_workpiece(plate, () => {
+    write_file("bad", plate.job.replace("tool 6 2", "tool 6"))
     expect run_command("cut w bad --batch {each(1, 100)}")
       == refusal("line 4: expected 'tool DIAMETER LENGTH'")
-    expect run_command("status w").stdout == status(1, 640, 0)
-    expect run_command("cut w job").stdout == status(3, 976, 0)
+    expect run_command("status w").stdout == plate.status(1, 640, 0)
+    expect run_command("cut w job").stdout == plate.status(3, 976, 0)
   })
 }
 
 test "the report credits each move, and can list just those that cut protected material"
     with scenarios {
-  with_workpiece(() => {
-    write_file("job", "{job_file}place 11 11 3\nmove 11 11 3\n")
+  with_workpiece(plate, () => {
+    write_file("job", "{plate.job}place 11 11 3\nmove 11 11 3\n")
     _ = run_command("cut w job --batch {each(1, 3, 100)}")
     gouge = "move 4 line 9 removed 64 protected 15\n"
     expect run_command("report w").stdout
@@ -558,10 +572,10 @@ fn flip_bit(path: Str, at: Int) {
 }
 
 test "a damaged page is reported, and never cut" with scenarios {
-  with_workpiece(() => {
+  with_workpiece(plate, () => {
     _ = run_command("cut w job")
     flip_bit("w/block.pages", 1)
-    write_file("job", "{job_file}tool 100 100\nmove 20 15 0\n")
+    write_file("job", "{plate.job}tool 100 100\nmove 20 15 0\n")
     for command in ["verify w", "cut w job"] {
       expect run_command(command) == CommandResult {
         exit_code: 3,
@@ -569,12 +583,12 @@ test "a damaged page is reported, and never cut" with scenarios {
       }
     }
 
-    expect run_command("status w").stdout == status(3, 976, 0)
+    expect run_command("status w").stdout == plate.status(3, 976, 0)
   })
 }
 
 test "damage to a finished job's last record doesn't bring material back" with scenarios {
-  with_workpiece(() => {
+  with_workpiece(plate, () => {
     _ = run_command("cut w job")
     flip_bit("w/block.log", bytes_in("w/block.log").size - 40)
     for command in ["status w", "report w", "crashes w", "verify w", "column w 0 0", "cut w job"] {
@@ -584,10 +598,10 @@ test "damage to a finished job's last record doesn't bring material back" with s
 }
 
 test "damage to the record of a full batch is reported" with scenarios {
-  with_tall_workpiece(() => {
+  with_workpiece(tall, () => {
     write_file("job", "tool 4 20\nplace -5 15 11\n{"move 20 15 11\n".repeat(4096)}")
     start = bytes_in("w/block.log").size
-    expect run_command("cut w job") == CommandResult { stdout: tall_status(4096, 774, 0) }
+    expect run_command("cut w job") == CommandResult { stdout: tall.status(4096, 774, 0) }
     flip_bit("w/block.log", bytes_in("w/block.log").size / 2)
     for command in reads + ["cut w job"] {
       expect run_command(command) == CommandResult {
@@ -599,7 +613,7 @@ test "damage to the record of a full batch is reported" with scenarios {
 }
 
 test "a workpiece that has lost a file is damaged" with scenarios {
-  with_workpiece(() => {
+  with_workpiece(plate, () => {
     _ = run_command("cut w job")
     name = each(workpiece_files)
     remove_file("w/{name}")
@@ -631,7 +645,7 @@ fn Harm.befall(self, path: Str) {
 
 test "whatever befalls a file, a command gives the right answer or reports damage" (harm: Harm)
     with scenarios {
-  with_workpiece(() => {
+  with_workpiece(plate, () => {
     _ = run_command("cut w job --through 1")
     copy_workpiece("w", "v")
     harm.befall("v/{each(workpiece_files)}")
@@ -644,7 +658,7 @@ test "whatever befalls a file, a command gives the right answer or reports damag
 }
 
 test "whatever fails, a batch is cut whole or not at all" with scenarios {
-  with_workpiece(() => {
+  with_workpiece(plate, () => {
     _ = run_command("cut w job --through 1")
     check_all_or_nothing("cut w job", reads: reads)
   })
@@ -675,7 +689,7 @@ fn moves_done(folder: Str) -> Int {
 
 test "whatever fails, the model is as some move left it, and the job resumes there" with scenarios {
   set_time_limit(120s)
-  with_workpiece(() => {
+  with_workpiece(plate, () => {
     write_file("job", layers_job)
     _ = run_command("new unharmed stock")
     simulate(() => { _ = run_command("cut w job --batch 2") })
@@ -705,7 +719,7 @@ fn add_unfinished_writes(folder: Str, size: Int) {
 }
 
 test "an older end of the log gives that earlier state's answers, or damage" with scenarios {
-  with_workpiece(() => {
+  with_workpiece(plate, () => {
     write_file("job", layers_job)
     _ = run_command("cut w job --batch 1 --through {each(0..5)}")
     copy_workpiece("w", "v")
@@ -723,7 +737,7 @@ test "an older end of the log gives that earlier state's answers, or damage" wit
 }
 
 test "an older end that falls inside a later record is damage, and nothing is lost" with scenarios {
-  with_workpiece(() => {
+  with_workpiece(plate, () => {
     copy_file("w/block.log.end", "uncut.end")
     _ = run_command("cut w job --through 1")
     copy_file("w/block.log.end", "one_move.end")
@@ -738,8 +752,6 @@ test "an older end that falls inside a later record is damage, and nothing is lo
     expect files_in("w") == before
   })
 }
-
-const crash_stock = "block 40 30 20\nprotect 0 0 0 40 22 4\nprotect 28 10 0 34 20 20\n"
 
 // Six moves that are safe, five in which the chuck hits the block, and a rapid up through its
 // floor.
@@ -765,19 +777,18 @@ const crash_job = """
 
   """
 
-// Starts with the safe moves of that job cut, in the folder w.
-fn with_crash_job(scene: fn()) {
-  with_files(() => {
-    write_file("job", crash_job)
-    expect run_on("new w --page-size 256", crash_stock) == CommandResult {}
-    expect run_command("cut w job --through 6") == CommandResult { stdout: tall_status(6, 420, 0) }
-    scene()
-  })
+// The safe moves have been cut.
+const crashing = Sample {
+  stock: "block 40 30 20\nprotect 0 0 0 40 22 4\nprotect 28 10 0 34 20 20\n",
+  cells: 24_000,
+  job: crash_job,
+  moves_cut: 6,
+  cells_cut: 420,
 }
 
 test "crashes are counted in the totals, and give exit code 1 from then on" with scenarios {
-  with_crash_job(() => {
-    totals = "{tall_status(12, 718, 0)}crashes 6\n"
+  with_workpiece(crashing, () => {
+    totals = crashing.status(12, 718, 0, crashes: 6)
     for options in ["--batch {each(1, 4, 100)}", "", "--through 0"] {
       expect run_command("cut w job {options}") == CommandResult { exit_code: 1, stdout: totals }
     }
@@ -799,7 +810,7 @@ const crash_list = """
   """
 
 test "each crash is listed with its move, its line, its cells and its box" with scenarios {
-  with_crash_job(() => {
+  with_workpiece(crashing, () => {
     expect run_command("crashes w") == CommandResult {}
     _ = run_command("cut w job --batch {each(1, 4, 100)}")
     expect run_command("crashes w") == CommandResult { stdout: crash_list }
@@ -893,7 +904,7 @@ test "a workpiece from before holders opens, and resumes with holders and rapids
 
 test "a job is refused if a move that's been cut has another holder, or has changed its kind"
     with scenarios {
-  with_crash_job(() => {
+  with_workpiece(crashing, () => {
     (line, changed) = each(
       ("holder 12 10", "holder 12 9"),
       ("holder 12 10", ""),
@@ -903,19 +914,19 @@ test "a job is refused if a move that's been cut has another holder, or has chan
       ("move 24 6 11", "rapid 24 6 11"),
     )
 
-    expect run_on("cut w", crash_job.replace(line, changed)) == other_job()
-    expect run_command("status w").stdout == tall_status(6, 420, 0)
+    expect run_on("cut w", crashing.job.replace(line, changed)) == other_job()
+    expect run_command("status w").stdout == crashing.status(6, 420, 0)
   })
 }
 
 test "a job stops just before a bad holder, and resumes once it's mended" with scenarios {
-  with_crash_job(() => {
+  with_workpiece(crashing, () => {
     expect run_on(
       "cut w --batch 2",
-      crash_job.replace("move 24 10 11", "holder 20 5 1\nmove 24 10 11"),
+      crashing.job.replace("move 24 10 11", "holder 20 5 1\nmove 24 10 11"),
     ) == refusal("line 14: expected 'holder DIAMETER LENGTH'")
     expect moves_done("w") == 9 and run_command("status w").stdout.ends_with("crashes 3\n")
-    expect run_command("cut w job").stdout == "{tall_status(12, 718, 0)}crashes 6\n"
+    expect run_command("cut w job").stdout == crashing.status(12, 718, 0, crashes: 6)
   })
 }
 
@@ -935,24 +946,22 @@ const boss_job = """
 
 const protect_boss = "protect w 10 4 0 30 20 14"
 
-// Starts with the first move of that job cut, in the folder w. It has passed just over the boss.
-fn with_boss_job(scene: fn()) {
-  with_files(() => {
-    write_file("job", boss_job)
-    expect run_on("new w --page-size 256", "block 40 30 20\nprotect 0 0 0 40 30 2\n")
-      == CommandResult {}
-    expect run_command("cut w job --through 1") == CommandResult { stdout: tall_status(1, 800, 0) }
-    scene()
-  })
+// The first move has been cut. It passed just over the boss, which isn't protected yet.
+const boss = Sample {
+  stock: "block 40 30 20\nprotect 0 0 0 40 30 2\n",
+  cells: 24_000,
+  job: boss_job,
+  moves_cut: 1,
+  cells_cut: 800,
 }
 
 test "a box is protected in the middle of a job, which goes on with its next move" with scenarios {
-  with_boss_job(() => {
+  with_workpiece(boss, () => {
     for _ in 0..each(1, 2) { expect run_command(protect_boss) == CommandResult {} }
     expect run_command("protect w 30 20 0 41 30 10") == refusal("the box reaches outside the block")
     expect run_command("column w 20 5") == CommandResult { stdout: "0 14 protected\n14 15 waste\n" }
     expect run_command("cut w job")
-      == CommandResult { exit_code: 1, stdout: "{tall_status(4, 2460, 312)}crashes 1\n" }
+      == CommandResult { exit_code: 1, stdout: boss.status(4, 2460, 312, crashes: 1) }
     expect run_command("report w").stdout
       == "move 1 line 3 removed 800 protected 0\nmove 2 line 5 removed 1280 protected 160\n"
         + "move 3 line 7 removed 168 protected 0\nmove 4 line 9 removed 212 protected 152\n"
@@ -961,7 +970,7 @@ test "a box is protected in the middle of a job, which goes on with its next mov
 }
 
 test "a bad box is refused for the reason that `new` gives, and no file changes" with scenarios {
-  with_boss_job(() => {
+  with_workpiece(boss, () => {
     (corners, reason) = each(
       ("5 5 5 5 6 6", "the box is empty, since 5 isn't below 5"),
       ("5 5 7 6 6 6", "the box is empty, since 7 isn't below 6"),
@@ -979,7 +988,7 @@ test "a bad box is refused for the reason that `new` gives, and no file changes"
 }
 
 test "`protect` needs a workpiece and six whole numbers" with scenarios {
-  with_boss_job(() => {
+  with_workpiece(boss, () => {
     expect run_command("protect v 0 0 0 1 1 1") == refusal("there's no workpiece in that folder")
     before = files_in("w")
     for corners in [
@@ -1002,7 +1011,7 @@ fn box_is_cut() -> CommandResult {
 
 test "a box is refused if even one cell of it was removed as waste, and no file changes"
     with scenarios {
-  with_boss_job(() => {
+  with_workpiece(boss, () => {
     add_unfinished_writes("w", 2)
     before = files_in("w")
     expect run_command("protect w 39 6 0 40 30 16") == box_is_cut()
@@ -1014,7 +1023,7 @@ test "a box is refused if even one cell of it was removed as waste, and no file 
 
 test "a box that has been gouged can be repeated or overlapped, and a cell counts once"
     with scenarios {
-  with_boss_job(() => {
+  with_workpiece(boss, () => {
     _ = run_command(protect_boss)
     (totals, report) = (run_command("cut w job"), run_command("report w"))
     for command in [protect_boss, "protect w 0 0 0 40 30 2", "protect w 0 0 0 33 30 12"] {
@@ -1111,31 +1120,31 @@ test "a workpiece from an earlier build takes a box" with scenarios {
 const boss_columns: List<Text> = ["column w 10 4", "column w 29 4", "column w 10 19"]
 
 test "whatever fails, a box is protected whole or not at all" with scenarios {
-  with_boss_job(() => check_all_or_nothing(protect_boss, reads: reads + boss_columns))
+  with_workpiece(boss, () => check_all_or_nothing(protect_boss, reads: reads + boss_columns))
 }
 
 test "after whatever stops `protect`, it can be run again and the job goes on" with scenarios {
   set_time_limit(120s)
-  with_boss_job(() => {
+  with_workpiece(boss, () => {
     simulate(() => { _ = run_command(protect_boss) })
 
     expect run_command(protect_boss) == CommandResult {}
     power_loss()
-    expect run_command("cut w job").stdout == "{tall_status(4, 2460, 312)}crashes 1\n"
+    expect run_command("cut w job").stdout == boss.status(4, 2460, 312, crashes: 1)
     expect run_command("verify w").stdout == "ok\n"
   })
 }
 
 test "whatever befalls a file, `protect` works or reports damage, as `cut` does" (harm: Harm)
     with scenarios {
-  with_boss_job(() => {
+  with_workpiece(boss, () => {
     harm.befall("w/{each(workpiece_files)}")
     for name in workpiece_files {
       if read_file_bytes("w/{name}") is some(bytes) { write_file("v/{name}", bytes) }
     }
 
     // The box and the move both need every page.
-    write_file("job", boss_job.replace("place -5 15 12", "tool 200 1\nplace -5 15 12"))
+    write_file("job", boss.job.replace("place -5 15 12", "tool 200 1\nplace -5 15 12"))
     cut = run_command("cut v job --through 2")
     expect run_command("protect w 0 0 0 40 30 14") == CommandResult { ..cut, stdout: "" }
   })
@@ -1155,8 +1164,8 @@ test "a command beside a job acts as if it ran before or after it" (
   other: Concurrent,
   is_paused: Bool,
 ) with scenarios {
-  with_workpiece(() => {
-    write_file("job", job_file.replace("move 20 35 5", "rapid 20 35 5"))
+  with_workpiece(plate, () => {
+    write_file("job", plate.job.replace("move 20 35 5", "rapid 20 35 5"))
     _ = run_command("cut w job --through 1")
     (first, second) = if is_paused { (other, Concurrent.cut) } else { (Concurrent.cut, other) }
     check_concurrent(first.arguments, second.arguments, reads: reads, busy: ["is busy"])
@@ -1167,7 +1176,7 @@ test "a command beside `protect` acts as if it ran before or after it" (
   other: Concurrent,
   is_paused: Bool,
 ) with scenarios {
-  with_boss_job(() => {
+  with_workpiece(boss, () => {
     (first, second) = if is_paused {
       (other.arguments, protect_boss)
     } else {
@@ -1179,7 +1188,7 @@ test "a command beside `protect` acts as if it ran before or after it" (
 }
 
 test "those who read just the log are never kept out by `protect`" with scenarios {
-  with_boss_job(() => {
+  with_workpiece(boss, () => {
     check_concurrent(protect_boss, each("status w", "report w", "crashes w"), reads: boss_columns)
   })
 }
@@ -1258,7 +1267,7 @@ test "whenever and however a job changes, `cut` says so, and has logged only the
   (revision, saving) = (Revision.all[rng.below(6)], Saving.all[rng.below(4)])
   (done, operation) = (rng.below(5), 1 + rng.below(1 + rng.below(max_operations)))
   options = "--batch {[1, 2, 100][rng.below(3)]} --through {[4, 9][rng.below(2)]}"
-  with_tall_workpiece(() => {
+  with_workpiece(tall, () => {
     for name in ["first", "original"] { write_file(name, spread_job(17)) }
     remove_file("job")
     main_host().run_function(() => file_details.make_symlink("first", "job"))
@@ -1316,7 +1325,7 @@ test "whenever another workpiece takes its name, a command acts on just one of t
   var rng = random.new(seed)
   operation = 1 + rng.below(1 + rng.below(max_operations))
   with_files(() => {
-    write_file("other", crash_stock)
+    write_file("other", crashing.stock)
     for folder in ["first", "first_twin"] {
       main_host().run_function(() => io.make_folders("./{folder}"))
       if command is :new { continue }
@@ -1349,7 +1358,7 @@ test "whenever another workpiece takes its name, a command acts on just one of t
 }
 
 test "a file may be a symbolic link to another place in its folder" with scenarios {
-  with_workpiece(() => {
+  with_workpiece(plate, () => {
     name = each(workpiece_files)
     main_host().run_function(() => {
       io.make_folders("w/store")
@@ -1358,7 +1367,7 @@ test "a file may be a symbolic link to another place in its folder" with scenari
     })
 
     before = read_file_bytes("w/store/moved")
-    expect run_command("cut w job --batch 1") == CommandResult { stdout: status(3, 976, 0) }
+    expect run_command("cut w job --batch 1") == CommandResult { stdout: plate.status(3, 976, 0) }
     expect run_command("verify w") == CommandResult { stdout: "ok\n" }
     expect read_file_bytes("w/store/moved") != before
   })
@@ -1366,9 +1375,9 @@ test "a file may be a symbolic link to another place in its folder" with scenari
 
 test "a folder that can't be synced can be cut, and one that can't be changed can be read"
     with scenarios {
-  with_workpiece(() => {
+  with_workpiece(plate, () => {
     main_host().edit_disk(disk => { disk.can_sync_folders = false })
-    expect run_command("cut w job") == CommandResult { stdout: status(3, 976, 0) }
+    expect run_command("cut w job") == CommandResult { stdout: plate.status(3, 976, 0) }
     before = state_of("w")
     main_host().run_function(() => file_details.chmod("w", 0o555))
     expect state_of("w") == before and before.all(result => result.exit_code == 0)
@@ -1393,13 +1402,13 @@ fn link_files(from: Str, to: Str, names: [Text]) {
 
 test "a backup of hard links is refused, and so is its original until the links are gone"
     with scenarios {
-  with_workpiece(() => {
+  with_workpiece(plate, () => {
     _ = run_command("cut w job --through 1")
     link_files("w", "backup", workpiece_files)
     expect run_command("cut w job") == hard_linked()
     expect run_command("cut backup job --through 1") == hard_linked()
 
-    done = CommandResult { stdout: status(3, 976, 0) }
+    done = CommandResult { stdout: plate.status(3, 976, 0) }
     copy_workpiece("w", "real")
     expect run_command("cut real job") == done
     main_host().run_function(() => io.remove_tree("backup"))
@@ -1412,7 +1421,7 @@ test "whichever files two workpieces share, a command on one leaves the other al
   is_linked: [Bool; 3],
   on_original: Bool,
 ) with scenarios {
-  with_workpiece(() => {
+  with_workpiece(plate, () => {
     _ = run_command("cut w job --through 1")
     add_unfinished_writes("w", 300)
     copy_workpiece("w", "real")
@@ -1439,7 +1448,7 @@ test "whenever a backup of hard links is made during a job, both stay as some mo
 ) with scenarios {
   var rng = random.new(seed)
   operation = 1 + rng.below(max_operations)
-  with_workpiece(() => {
+  with_workpiece(plate, () => {
     write_file("job", layers_job)
     (result, _) = run_with_meddling("cut w job --batch 2", operation, () => {
       link_files("w", "backup", workpiece_files)
@@ -1462,7 +1471,7 @@ test "whenever its files are moved to another folder, a job finishes there or ca
 ) with scenarios {
   var rng = random.new(seed)
   operation = 1 + rng.below(max_operations)
-  with_workpiece(() => {
+  with_workpiece(plate, () => {
     write_file("job", layers_job)
     _ = run_command("new unharmed stock")
     (result, meddled) = run_with_meddling("cut w job --batch 2", operation, () => {
