@@ -603,7 +603,7 @@ test "damage to the record of a full batch is reported" with scenarios {
     start = bytes_in("w/block.log").size
     expect run_command("cut w job") == CommandResult { stdout: tall.status(4096, 774, 0) }
     flip_bit("w/block.log", bytes_in("w/block.log").size / 2)
-    for command in reads + ["cut w job"] {
+    for command in reads("w") + ["cut w job"] {
       expect run_command(command) == CommandResult {
         exit_code: 3,
         stderr: "block: the workpiece is damaged: the log is unreadable at byte {start}\n",
@@ -624,7 +624,27 @@ test "a workpiece that has lost a file is damaged" with scenarios {
   })
 }
 
-const reads: List<Text> = ["status w", "report w", "crashes w", "verify w", "column w 20 15"]
+table AnyCommand | verb: Str | operands: Str {
+  new            | "new"     | "stock"
+  cut            | "cut"     | "job"
+  cut_in_pairs   | "cut"     | "job --batch 2"
+  cut_part       | "cut"     | "job --through 2"
+  protect        | "protect" | "0 0 0 40 30 6"
+  status         | "status"  | ""
+  report         | "report"  | ""
+  crashes        | "crashes" | ""
+  verify         | "verify"  | ""
+  column         | "column"  | "20 15"
+}
+
+// The command line for the workpiece in this folder.
+fn AnyCommand.on(self, folder: Str) -> Text { "{@verb} {folder} {@operands}" }
+
+fn AnyCommand.run_in(self, folder: Str) -> CommandResult { run_command(@on(folder)) }
+
+const readers: List<AnyCommand> = [:status, :report, :crashes, :verify, :column]
+
+fn reads(folder: Str) -> List<Text> { readers.map(command => command.on(folder)) }
 
 // What can befall a file. A place is in thousandths of the file's size.
 type Harm = lost | cut_short(Place) | changed(Place) | zeroed_from(Place)
@@ -649,9 +669,9 @@ test "whatever befalls a file, a command gives the right answer or reports damag
     _ = run_command("cut w job --through 1")
     copy_workpiece("w", "v")
     harm.befall("v/{each(workpiece_files)}")
-    for command in reads + ["cut w job"] {
-      result = run_command(command.replace(" w", " v"))
-      expect result == run_command(command)
+    for command in readers + [:cut] {
+      result = command.run_in("v")
+      expect result == command.run_in("w")
         or result is CommandResult { exit_code: 3, stdout: "", .. }
     }
   })
@@ -660,7 +680,7 @@ test "whatever befalls a file, a command gives the right answer or reports damag
 test "whatever fails, a batch is cut whole or not at all" with scenarios {
   with_workpiece(plate, () => {
     _ = run_command("cut w job --through 1")
-    check_all_or_nothing("cut w job", reads: reads)
+    check_all_or_nothing("cut w job", reads: reads("w"))
   })
 }
 
@@ -679,9 +699,7 @@ const layers_job = """
 
   """
 
-fn state_of(folder: Str) -> List<CommandResult> {
-  reads.map(command => run_command(command.replace(" w", " {folder}")))
-}
+fn state_of(folder: Str) -> List<CommandResult> { readers.map(command => command.run_in(folder)) }
 
 fn moves_done(folder: Str) -> Int {
   run_command("status {folder}").stdout.words().get(1)?.to_int() else panic("status failed")
@@ -718,6 +736,10 @@ fn add_unfinished_writes(folder: Str, size: Int) {
   }
 }
 
+fn reads_around_cuts(folder: Str) -> List<Text> {
+  reads(folder) + ["cut {folder} job --through 0", "cut {folder} job"] + reads(folder)
+}
+
 test "an older end of the log gives that earlier state's answers, or damage" with scenarios {
   with_workpiece(plate, () => {
     write_file("job", layers_job)
@@ -725,12 +747,12 @@ test "an older end of the log gives that earlier state's answers, or damage" wit
     copy_workpiece("w", "v")
     _ = run_command("cut w job --batch {each(1, 2, 100)}")
     copy_file("v/block.log.end", "w/block.log.end")
-    for command in reads + ["cut w job --through 0", "cut w job"] + reads {
+    for at, command in reads_around_cuts("w") {
       result = run_command(command)
       if result.exit_code == 3 {
         expect result.stdout == ""
       } else {
-        expect result == run_command(command.replace(" w", " v"))
+        expect result == run_command(reads_around_cuts("v")[at])
       }
     }
   })
@@ -745,7 +767,7 @@ test "an older end that falls inside a later record is damage, and nothing is lo
     _ = run_command("cut w job --through 2")
     copy_file("one_move.end", "w/block.log.end")
     before = files_in("w")
-    for command in reads + ["cut w job"] {
+    for command in reads("w") + ["cut w job"] {
       expect run_command(command) is CommandResult { exit_code: 3, stdout: "", .. }
     }
 
@@ -1120,7 +1142,7 @@ test "a workpiece from an earlier build takes a box" with scenarios {
 const boss_columns: List<Text> = ["column w 10 4", "column w 29 4", "column w 10 19"]
 
 test "whatever fails, a box is protected whole or not at all" with scenarios {
-  with_workpiece(boss, () => check_all_or_nothing(protect_boss, reads: reads + boss_columns))
+  with_workpiece(boss, () => check_all_or_nothing(protect_boss, reads: reads("w") + boss_columns))
 }
 
 test "after whatever stops `protect`, it can be run again and the job goes on" with scenarios {
@@ -1150,40 +1172,26 @@ test "whatever befalls a file, `protect` works or reports damage, as `cut` does"
   })
 }
 
-table Concurrent | arguments: Str {
-  cut            | "cut w job"
-  cut_part       | "cut w job --through 2"
-  protect        | "protect w 0 0 0 40 30 6"
-  report         | "report w"
-  crashes        | "crashes w"
-  verify         | "verify w"
-  column         | "column w 20 15"
-}
-
-test "a command beside a job acts as if it ran before or after it" (
-  other: Concurrent,
-  is_paused: Bool,
-) with scenarios {
+test "a command beside a job acts as if it ran before or after it" with scenarios {
+  (other, is_paused) = (each(AnyCommand.all), each(false, true))
   with_workpiece(plate, () => {
     write_file("job", plate.job.replace("move 20 35 5", "rapid 20 35 5"))
     _ = run_command("cut w job --through 1")
-    (first, second) = if is_paused { (other, Concurrent.cut) } else { (Concurrent.cut, other) }
-    check_concurrent(first.arguments, second.arguments, reads: reads, busy: ["is busy"])
+    (first, second) = if is_paused { (other, AnyCommand.cut) } else { (AnyCommand.cut, other) }
+    check_concurrent(first.on("w"), second.on("w"), reads: reads("w"), busy: ["is busy"])
   })
 }
 
-test "a command beside `protect` acts as if it ran before or after it" (
-  other: Concurrent,
-  is_paused: Bool,
-) with scenarios {
+test "a command beside `protect` acts as if it ran before or after it" with scenarios {
+  (other, is_paused) = (each(AnyCommand.all), each(false, true))
   with_workpiece(boss, () => {
     (first, second) = if is_paused {
-      (other.arguments, protect_boss)
+      (other.on("w"), protect_boss)
     } else {
-      (protect_boss, other.arguments)
+      (protect_boss, other.on("w"))
     }
 
-    check_concurrent(first, second, reads: reads + boss_columns, busy: ["is busy"])
+    check_concurrent(first, second, reads: reads("w") + boss_columns, busy: ["is busy"])
   })
 }
 
@@ -1291,21 +1299,6 @@ test "whenever and however a job changes, `cut` says so, and has logged only the
   })
 }
 
-table AnyCommand | arguments: Str {
-  new            | "new w stock"
-  cut            | "cut w job --batch 2"
-  protect        | "protect w 0 0 0 40 30 6"
-  status         | "status w"
-  report         | "report w"
-  crashes        | "crashes w"
-  verify         | "verify w"
-  column         | "column w 20 15"
-}
-
-fn AnyCommand.run_in(self, folder: Str) -> CommandResult {
-  run_command(@arguments.replace(" w", " {folder}"))
-}
-
 // The folder that w names is called first afterwards, and w names the one that was called second.
 fn give_name_away(is_link: Bool) {
   main_host().run_function(() => if is_link {
@@ -1318,10 +1311,10 @@ fn give_name_away(is_link: Bool) {
 }
 
 test "whenever another workpiece takes its name, a command acts on just one of the two" (
-  command: AnyCommand,
   is_link: Bool,
   seed: u64,
 ) with scenarios {
+  command = each(AnyCommand.all)
   var rng = random.new(seed)
   operation = 1 + rng.below(1 + rng.below(max_operations))
   with_files(() => {
@@ -1344,8 +1337,7 @@ test "whenever another workpiece takes its name, a command acts on just one of t
       io.rename("first", "w")
     })
 
-    (result, meddled) =
-      run_with_meddling(command.arguments, operation, () => give_name_away(is_link))
+    (result, meddled) = run_with_meddling(command.on("w"), operation, () => give_name_away(is_link))
     if not meddled { give_name_away(is_link) }
 
     // It has acted as it does on a twin of one, and has left the other as that one's twin was.
@@ -1416,11 +1408,10 @@ test "a backup of hard links is refused, and so is its original until the links 
   })
 }
 
-test "whichever files two workpieces share, a command on one leaves the other alone" (
-  command: AnyCommand,
-  is_linked: [Bool; 3],
-  on_original: Bool,
-) with scenarios {
+test "whichever files two workpieces share, a command on one leaves the other alone"
+    with scenarios {
+  (command, on_original) = (each(AnyCommand.all), each(false, true))
+  is_linked = [each(false, true), each(false, true), each(false, true)]
   with_workpiece(plate, () => {
     _ = run_command("cut w job --through 1")
     add_unfinished_writes("w", 300)
@@ -1435,7 +1426,7 @@ test "whichever files two workpieces share, a command on one leaves the other al
     expect files_in(other) == before
 
     // The log's end is only ever replaced, so it does no harm to share it.
-    if command is :cut | :protect and (is_linked[0] or is_linked[2]) {
+    if command.verb is "cut" | "protect" and (is_linked[0] or is_linked[2]) {
       expect result == hard_linked() and files_in(folder) == before
     } else {
       expect result == command.run_in("real") and files_in(folder) == files_in("real")
