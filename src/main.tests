@@ -1,12 +1,12 @@
-// These tests run the real main on a simulated machine.
+// These tests, and those in end_to_end/, run the real main on a simulated machine.
 import codec
 import file_details
 import random
+import sim
 import server/scenarios {
   CommandResult, check_all_or_nothing, check_concurrent, main_host, power_loss, read_file_bytes,
   remove_file, run_command, write_file,
 }
-import sim
 import ./column { Volume }
 import ./model
 import ./space { Bounds }
@@ -25,7 +25,7 @@ const slots_job = """
   """
 
 // A stock and a job that tests start from, with `moves_cut` of the job's moves cut already.
-data Sample {
+pub data Sample {
   stock: Text,
   cells: Int,
   job: Text,
@@ -34,25 +34,25 @@ data Sample {
   cells_cut: Int = 0,
 }
 
-const plate = Sample {
+pub const plate = Sample {
   stock: "block 40 30 10\nprotect 10 10 0 30 20 4\n",
   cells: 12_000,
   job: slots_job,
 }
 
 // What `status` and `cut` print for a workpiece of this stock.
-fn Sample.status(self, moves: Int, removed: Int, protected: Int, crashes: Int = 0) -> Text {
+pub fn Sample.status(self, moves: Int, removed: Int, protected: Int, crashes: Int = 0) -> Text {
   "moves {moves}\noriginal {@cells}\nremoved {removed}\nremaining {@cells - removed}\n"
     + "protected-removed {protected}\n{if crashes > 0 { "crashes {crashes}\n" } else { "" }}"
 }
 
 // Starts with the plate's stock and job, in the files stock and job.
-fn with_files(scene: fn()) {
+pub fn with_files(scene: fn()) {
   scenarios.run(main, autostart: false, files: [("stock", plate.stock), ("job", plate.job)], scene)
 }
 
 // Starts with the sample in those files, and its workpiece in the folder w.
-fn with_workpiece(sample: Sample, scene: fn()) {
+pub fn with_workpiece(sample: Sample, scene: fn()) {
   with_files(() => {
     write_file("stock", sample.stock)
     write_file("job", sample.job)
@@ -66,7 +66,7 @@ fn with_workpiece(sample: Sample, scene: fn()) {
   })
 }
 
-fn refusal(message: Str) -> CommandResult {
+pub fn refusal(message: Str) -> CommandResult {
   CommandResult { exit_code: 2, stderr: "block: {message}\n" }
 }
 
@@ -74,274 +74,38 @@ fn other_job() -> CommandResult {
   refusal("the job doesn't begin with the moves that have been cut already")
 }
 
-test "a new workpiece has all of its material" with scenarios {
-  with_workpiece(plate, () => {
-    expect run_command("status w") == CommandResult { stdout: plate.status(0, 0, 0) }
-    expect run_command("column w 9 10") == CommandResult { stdout: "0 10 waste\n" }
-    expect run_command("column w 10 10") == CommandResult { stdout: "0 4 protected\n4 10 waste\n" }
-  })
-}
-
-test "mistakes are refused" with scenarios {
-  with_workpiece(plate, () => {
-    write_file("bad", "block 1 1 1\nprotect 1\n")
-    expect run_command("new v bad") == refusal("line 2: expected 'protect X0 Y0 Z0 X1 Y1 Z1'")
-    expect run_command("new v nothing") == refusal("\"nothing\": no such file or folder")
-    expect run_command("status v") == refusal("there's no workpiece in that folder")
-    expect run_command("crashes v") == refusal("there's no workpiece in that folder")
-    expect run_command("new w stock") == refusal("that folder already has a workpiece")
-    expect run_command("column w 40 0") == refusal("that point is outside the block")
-    expect run_command("new v stock --page-size 255").exit_code == 2
-  })
-}
-
-test "a comment can't hide the rest of a file whose lines end in CR" with scenarios {
-  with_workpiece(plate, () => {
-    (end, refused) = each(
-      ("\n", refusal("line 1: a line has to end in LF or CR LF, and not in CR alone")),
-      ("", no_line_end(1)),
-    )
-
-    write_file("old_stock", "block 40 30 10 # A bracket\rprotect 10 10 0 30 20 4\r{end}")
-    expect run_command("new v old_stock") == refused
-    write_file("old_job", "# A gouge\rtool 2 20\rplace 10 10 20\rmove 10 10 3\r{end}")
-    expect run_command("cut w old_job") == refused
-  })
-}
-
-table LineEnd | text: Str {
-  lf          | "\n"
-  cr_lf       | "\r\n"
-  cr_cr_lf    | "\r\r\n"
-  lf_cr       | "\n\r"
-  cr          | "\r"
-}
-
-data Layout { has_comment: Bool, end: LineEnd }
-
-fn lay_out(text: Str, layouts: [Layout]) -> Text {
-  var file = ""
-  for at, line in text.lines() {
-    file.add("{line}{if layouts[at].has_comment { " # note" } else { "" }}{layouts[at].end.text}")
-  }
-
-  file
-}
-
-test "however its lines end, a file is read whole or refused" (layouts: [Layout; 4])
-    with scenarios {
-  with_files(() => {
-    write_file("stock", lay_out("block 40 30 10\n\nprotect 10 10 0 30 20 4\n\n", layouts))
-    write_file("job", lay_out("\ntool 2 20\nplace 10 10 20\nmove 10 10 3\n", layouts))
-    made = run_command("new w stock")
-    result = if made.exit_code == 0 { run_command("cut w job") } else { made }
-    expect result == CommandResult { exit_code: 1, stdout: plate.status(1, 28, 1) }
-      or (result.exit_code == 2 and layouts.any(layout => layout.end is :cr))
-  })
-}
-
 // Two moves that pass well above the protected box, and two more that gouge it.
-const safe_job = "tool 4 20\nplace -5 15 11\nmove 10 15 11\nmove 20 15 11\n"
-const gouging_job = "{safe_job}move 20 15 3\nmove 20 35 3\n"
+pub const safe_job = "tool 4 20\nplace -5 15 11\nmove 10 15 11\nmove 20 15 11\n"
 
-const tall = Sample {
+pub const gouging_job = "{safe_job}move 20 15 3\nmove 20 35 3\n"
+
+pub const tall = Sample {
   stock: "block 40 30 20\nprotect 10 10 0 30 20 4\n",
   cells: 24_000,
   job: safe_job,
   page_size: 4096,
 }
 
-fn no_line_end(line: Int) -> CommandResult {
-  refusal("line {line}: the last line has no line end, so the file may be cut short")
-}
-
-test "a job that stops in the middle of a move is cut up to that move" with scenarios {
-  with_workpiece(tall, () => {
-    write_file("half", "tool 4 20\nplace -5 15 11\nmove 10 15 11\nmove 20 15 1")
-    expect run_command("cut w half") == no_line_end(4)
-    expect run_command("cut w half --through 0") == CommandResult { stdout: tall.status(1, 414, 0) }
-    expect run_command("cut w job") == CommandResult { stdout: tall.status(2, 774, 0) }
-  })
-}
-
-test "a stock that stops in the middle of a box makes nothing" with scenarios {
-  with_files(() => {
-    write_file("short", "block 40 30 20\nprotect 10 10 0 30 20 1")
-    expect run_command("new w short") == no_line_end(2)
-    expect files_in("w").all(file => file is none)
-  })
-}
-
-test "white space may follow a job's last line end, but a comment may not" with scenarios {
-  with_workpiece(tall, () => {
-    write_file("comment", "{gouging_job}# finishing pa")
-    expect run_command("cut w comment") == no_line_end(7)
-    write_file("spaces", gouging_job.replace("\n", "\r\n") + "  ")
-    expect run_command("cut w spaces")
-      == CommandResult { exit_code: 1, stdout: tall.status(4, 1779, 26) }
-  })
-}
-
 // Runs a command on a file that has these bytes.
-fn run_on(command: Str, bytes: [u8]) -> CommandResult {
+pub fn run_on(command: Str, bytes: [u8]) -> CommandResult {
   write_file("input", bytes)
   run_command("{command} input")
-}
-
-// Returns the lines that have an end, and whether there's more than white space after them.
-fn ended_lines(file: [u8]) -> (List<[u8]>, Bool) {
-  var lines = (file.strip_prefix("\u{feff}") else file).split('\n').list()
-  rest = lines.pop() else panic("a split has at least one part")
-  (lines, rest.any(byte => not byte.is_space()))
-}
-
-// Gives a workpiece the first `size` bytes of a job, and then all of it. At each point it has to be
-// just like one that has only ever been given the whole job.
-fn check_job_cut_off(job: [u8], size: Int, batch: Int) {
-  (lines, is_mid_line) = ended_lines(job[..size])
-  moves = lines.count(line => line.trim().starts_with("move"))
-  with_workpiece(tall, () => {
-    write_file("job", job)
-    _ = run_command("new whole stock")
-    so_far = run_command("cut whole job --through {moves}")
-    expect run_on("cut w --batch {batch}", job[..size])
-      == if is_mid_line { no_line_end(lines.size + 1) } else { so_far }
-    expect state_of("w") == state_of("whole")
-    expect run_on("cut w --through {moves}", job[..size]) == so_far
-
-    expect run_command("cut w job") == run_command("cut whole job")
-    expect state_of("w") == state_of("whole")
-  })
-}
-
-test "at whichever byte a job is cut off, just its ended lines are cut" with scenarios {
-  job = "\u{feff}tool 4 20 # é\r\nplace -5 15 11\n\n \tmove 10 15 11 \r\n# deep\nmove 20 15 3\n"
-  check_job_cut_off(job, each(0..job.size + 1), 100)
-}
-
-test "any job that's cut off anywhere goes on to the whole job's report" (seed: u64)
-    with scenarios {
-  var rng = random.new(seed)
-
-  // A long comment moves the other lines across the ends of the reader's chunks.
-  heading = "#{"-".repeat(rng.below(2) * (3950 + rng.below(150)))}\n"
-  var job = "{heading}tool {1 + rng.below(12)} {1 + rng.below(12)}\nplace 20 15 25\n"
-  for _ in 0..1 + rng.below(8) {
-    end = ["\n", "\r\n", " # note\n", "\n\n  "][rng.below(4)]
-    job.add("move {rng.below(40)} {rng.below(30)} {rng.below(20)}{end}")
-  }
-
-  size = heading.size + rng.below(job.size - heading.size + 1)
-  check_job_cut_off(job, size, 1 + rng.below(4))
-}
-
-test "at whichever byte a stock is cut off, a box is whole or absent" with scenarios {
-  stock = "\u{feff}block 40 30 20 # é\r\n\n \tprotect 10 10 0 30 20 14 \r\n"
-  part = stock.bytes[..each(0..stock.size + 1)]
-  (lines, is_mid_line) = ended_lines(part)
-  with_files(() => {
-    expect run_on("new w", part)
-      == if is_mid_line {
-        no_line_end(lines.size + 1)
-      } else if lines.is_empty() {
-        refusal("line 1: expected 'block WIDTH DEPTH HEIGHT'")
-      } else {
-        CommandResult {}
-      }
-
-    if is_mid_line or lines.is_empty() {
-      expect files_in("w").all(file => file is none)
-    } else {
-      expect run_command("column w 10 10").stdout
-        == if lines.size == 3 { "0 14 protected\n14 20 waste\n" } else { "0 20 waste\n" }
-    }
-  })
-}
-
-// Whatever else may be wrong with a last line.
-type Unended = List<u8> where not it.has('\n') and it.any(byte => not byte.is_space())
-
-test "whatever a last line with no end holds, it gets the one message" (last: Unended)
-    with scenarios {
-  with_workpiece(tall, () => {
-    for line in [last, concat(["move 1\r2 ", last]), concat(["#", last])] {
-      expect run_on("new v", concat([tall.stock, line])) == no_line_end(3)
-      expect run_on("cut w", concat([safe_job, line])) == no_line_end(5)
-    }
-  })
-}
-
-test "a move that's been cut needs its line end too, and then the job goes on" with scenarios {
-  with_workpiece(tall, () => {
-    _ = run_on("cut w", safe_job)
-    expect run_on("cut w {each("", "--through 1")}", safe_job.trim()) == no_line_end(4)
-    expect run_on("cut w", gouging_job)
-      == CommandResult { exit_code: 1, stdout: tall.status(4, 1779, 26) }
-  })
 }
 
 test "whatever fails, a workpiece is made whole or not at all" with scenarios {
   with_files(() => check_all_or_nothing("new w stock", reads: ["status w", "column w 10 10"]))
 }
 
-test "a workpiece that has lost its log's end isn't written over" with scenarios {
-  with_workpiece(plate, () => {
-    _ = run_command("cut w job")
-    end = bytes_in("w/block.log.end")
-    remove_file("w/block.log.end")
-    expect run_command("new w stock")
-      == refusal("that folder already has a block.log or a block.pages, which would be lost")
-    write_file("w/block.log.end", end)
-    expect run_command("status w").stdout == plate.status(3, 976, 0)
-  })
-}
+pub const workpiece_files: List<Text> = ["block.log", "block.log.end", "block.pages"]
 
-const workpiece_files: List<Text> = ["block.log", "block.log.end", "block.pages"]
-
-fn bytes_in(path: Str) -> List<u8> { read_file_bytes(path) else panic("{path} is missing") }
+pub fn bytes_in(path: Str) -> List<u8> { read_file_bytes(path) else panic("{path} is missing") }
 
 // Unlike `read_file_bytes`, this finds a file by any of its links.
-fn files_in(folder: Str) -> List<List<u8>?> {
+pub fn files_in(folder: Str) -> List<List<u8>?> {
   main_host().run_function(() => workpiece_files.map(name => {
     path: Path = "./{folder}/{name}"
     if io.exists(path) { some(io.read(path)) } else { none }
   }))
-}
-
-// What a folder has by the name of one of a workpiece's files.
-type Occupant = absent | from_a_job | other(first: u8, rest: List<u8>)
-
-test "a workpiece is made just where no file would be lost" (occupants: [Occupant; 3])
-    with scenarios {
-  with_workpiece(plate, () => {
-    _ = run_command("cut w job")
-    for at, name in workpiece_files {
-      match occupants[at] {
-        :absent => {}
-        :from_a_job => write_file("v/{name}", bytes_in("w/{name}"))
-        :other(first, rest) => write_file("v/{name}", concat([[first], rest]))
-      }
-    }
-
-    before = files_in("v")
-    result = run_command("new v stock")
-    if before.all(file => file is none) {
-      expect result == CommandResult {}
-    } else {
-      expect result.exit_code == 2 and files_in("v") == before
-    }
-  })
-}
-
-test "a workpiece that was left unfinished can be made again, from any stock" with scenarios {
-  with_files(() => {
-    write_file("other", "block 5 5 5\n")
-    _ = run_command("new w other")
-    remove_file("w/block.log.end")
-    expect run_command("status w") == refusal("there's no workpiece in that folder")
-    expect run_command("new w stock") == CommandResult {}
-    expect run_command("status w").stdout == plate.status(0, 0, 0)
-  })
 }
 
 test "a job is cut once, however often it's run" with scenarios {
@@ -648,6 +412,7 @@ fn reads(folder: Str) -> List<Text> { readers.map(command => command.on(folder))
 
 // What can befall a file. A place is in thousandths of the file's size.
 type Harm = lost | cut_short(Place) | changed(Place) | zeroed_from(Place)
+
 type Place = Int where 0 <= it < 1000
 
 fn Harm.befall(self, path: Str) {
@@ -699,7 +464,9 @@ const layers_job = """
 
   """
 
-fn state_of(folder: Str) -> List<CommandResult> { readers.map(command => command.run_in(folder)) }
+pub fn state_of(folder: Str) -> List<CommandResult> {
+  readers.map(command => command.run_in(folder))
+}
 
 fn moves_done(folder: Str) -> Int {
   run_command("status {folder}").stdout.words().get(1)?.to_int() else panic("status failed")
@@ -1231,6 +998,7 @@ fn spread_job(depth: Int) -> Text {
 }
 
 type Revision = same_size | commented | shortened | emptied | added_to | spoiled
+
 type Saving = in_place | keeping_time | by_rename | by_link
 
 fn Revision.text(self) -> Text {
