@@ -7,7 +7,6 @@ import server/scenarios {
   CommandResult, check_all_or_nothing, check_concurrent, main_host, power_loss, read_file_bytes,
   remove_file, run_command, write_file,
 }
-import ./column { Volume }
 import ./model
 import ./space { Bounds }
 import ./sweep { Move }
@@ -70,10 +69,6 @@ pub fn refusal(message: Str) -> CommandResult {
   CommandResult { exit_code: 2, stderr: "block: {message}\n" }
 }
 
-fn other_job() -> CommandResult {
-  refusal("the job doesn't begin with the moves that have been cut already")
-}
-
 // Two moves that pass well above the protected box, and two more that gouge it.
 pub const safe_job = "tool 4 20\nplace -5 15 11\nmove 10 15 11\nmove 20 15 11\n"
 
@@ -108,104 +103,7 @@ pub fn files_in(folder: Str) -> List<List<u8>?> {
   }))
 }
 
-test "a job is cut once, however often it's run" with scenarios {
-  with_workpiece(plate, () => {
-    done = CommandResult { stdout: plate.status(3, 976, 0) }
-    expect run_command("cut w job --batch {each(1, 2, 100)}") == done
-    expect run_command("cut w job") == done
-    expect run_command("status w") == done
-    expect run_command("column w 20 10").stdout == "0 4 protected\n4 5 waste\n7 10 waste\n"
-  })
-}
-
-test "a job stops at a chosen move, and goes on from there" with scenarios {
-  with_workpiece(plate, () => {
-    expect run_command("cut w job --through 0").stdout == plate.status(0, 0, 0)
-    expect run_command("cut w job --through 1").stdout == plate.status(1, 640, 0)
-    expect run_command("cut w job --through 0").stdout == plate.status(1, 640, 0)
-    expect run_command("cut w job --through 9").stdout == plate.status(3, 976, 0)
-  })
-}
-
-test "a cut into protected material gives exit code 1, from then on" with scenarios {
-  with_workpiece(plate, () => {
-    write_file("job", "tool 2 20\nplace 10 10 20\nmove 10 10 3\n")
-    for _ in 0..2 {
-      expect run_command("cut w job")
-        == CommandResult { exit_code: 1, stdout: plate.status(1, 28, 1) }
-    }
-
-    expect run_command("report w --protected").stdout == "move 1 line 3 removed 28 protected 1\n"
-  })
-}
-
-test "a script that steps through a job gets 1 from the first gouge on" with scenarios {
-  with_workpiece(tall, () => {
-    write_file("job", gouging_job)
-    _ = run_command("cut w job --through {each(0..3)}")
-    gouged = CommandResult { exit_code: 1, stdout: tall.status(3, 870, 12) }
-    for through in [3, 3, 0] {
-      expect run_command("cut w job --through {through}") == gouged
-    }
-
-    expect run_command("cut w job --through 4")
-      == CommandResult { exit_code: 1, stdout: tall.status(4, 1779, 26) }
-  })
-}
-
-test "a block can be cut away altogether" with scenarios {
-  with_workpiece(plate, () => {
-    moves = "move 0 30 0\nmove 40 30 0\nmove 40 0 0\nmove 0 0 0\n"
-    write_file("job", "tool 40 10\nplace 0 0 0\n{moves}")
-    _ = run_command("cut w job --through 1")
-    expect run_command("column w 0 0") == CommandResult {}
-    _ = run_command("cut w job --through 3")
-    expect run_command("cut w job").stdout == plate.status(4, 12000, 800)
-    expect run_command("column w 20 15") == CommandResult {}
-    expect run_command("verify w").stdout == "ok\n"
-  })
-}
-
-test "only the job that was begun can be resumed, though its comments may change" with scenarios {
-  with_workpiece(plate, () => {
-    _ = run_command("cut w job --through 2")
-    for other in [plate.job.replace("45", "46"), plate.job.replace("6 2", "6 3"), "tool 1 1\n"] {
-      write_file("other", other)
-      expect run_command("cut w other") == other_job()
-    }
-
-    write_file("other", "# The same moves\n{plate.job}")
-    expect run_command("cut w other") == CommandResult { stdout: plate.status(3, 976, 0) }
-  })
-}
-
-test "a job whose start or depth of cut has changed is refused, and nothing is cut" with scenarios {
-  with_workpiece(plate, () => {
-    _ = run_command("cut w job --through 2")
-    (line, changed) = each(
-      ("place -5 15 6", "place -4 15 6"),
-      ("place -5 15 6", "place -5 14 6"),
-      ("place 20 -5 5", "place 20 -5 4"),
-      ("move 45 15 6", "move 45 15 5"),
-      ("move 20 35 5", "move 20 35 4"),
-    )
-
-    write_file("other", plate.job.replace(line, changed))
-    expect run_command("cut w other") == other_job()
-    expect run_command("status w").stdout == plate.status(2, 976, 0)
-  })
-}
-
-test "a changed job is refused with --through too" with scenarios {
-  with_workpiece(tall, () => {
-    _ = run_on("cut w --through 1", safe_job)
-    expect run_on("cut w --through {each(0..4)}", safe_job.replace("10 15 11", "10 15 12"))
-      == other_job()
-    expect run_command("status w").stdout == tall.status(1, 414, 0)
-  })
-}
-
-fn job_of(moves: [Move]) -> Text {
+pub fn job_of(moves: [Move]) -> Text {
   var job = ""
   for move in moves {
     (tool, from, to) = (move.tool, move.from, move.to)
@@ -218,115 +116,8 @@ fn job_of(moves: [Move]) -> Text {
   job
 }
 
-fn corners_of(box: Bounds) -> Text {
+pub fn corners_of(box: Bounds) -> Text {
   "{box.x.low} {box.y.low} {box.z.low} {box.x.high} {box.y.high} {box.z.high}"
-}
-
-// Each run's job has a few of the same six moves, and now and then one of them is changed.
-test "whatever its options, each run is refused or cut just as the model says" (seed: u64)
-    with scenarios {
-  var rng = random.new(seed)
-  planned = List.filled_by(6, _ => model.random_move(edit rng, -2, 12, 6))
-  var block = model.Block.new(10, 10, 6, [model.box(2, 2, 0, 8, 8, 3)])
-  var done = List<Move>(), removed = Volume {}
-  with_files(() => {
-    _ = run_on("new w --page-size 256", "block 10 10 6\nprotect 2 2 0 8 8 3\n")
-    for _ in 0..8 {
-      var moves = copy planned, command = "cut w"
-      if rng.below(3) == 0 { moves[rng.below(6)] = model.random_move(edit rng, -2, 12, 6) }
-      moves.truncate(rng.below(10))
-      through = if rng.below(3) == 0 { none } else { some(rng.below(8)) }
-      if through is some(last) { command.add(" --through {last}") }
-      if rng.below(2) == 0 { command.add(" --batch {1 + rng.below(3)}") }
-
-      is_same_job = moves.starts_with(done)
-      while is_same_job and done.size < min(moves.size, through else moves.size) {
-        removed.add(block.cut(moves[done.size]))
-        done.push(moves[done.size])
-      }
-
-      totals = "moves {done.size}\noriginal 600\nremoved {removed.cells}\n"
-        + "remaining {block.remaining()}\nprotected-removed {removed.protected}\n"
-      expect run_on(command, job_of(moves))
-        == if is_same_job {
-          CommandResult { exit_code: if removed.protected > 0 { 1 } else { 0 }, stdout: totals }
-        } else {
-          other_job()
-        }
-
-      expect run_command("status w") == CommandResult { stdout: totals }
-    }
-  })
-}
-
-test "a job stops just before a bad line, and resumes once it's mended" with scenarios {
-  with_workpiece(plate, () => {
-    write_file("bad", plate.job.replace("tool 6 2", "tool 6"))
-    expect run_command("cut w bad --batch {each(1, 100)}")
-      == refusal("line 4: expected 'tool DIAMETER LENGTH'")
-    expect run_command("status w").stdout == plate.status(1, 640, 0)
-    expect run_command("cut w job").stdout == plate.status(3, 976, 0)
-  })
-}
-
-test "the report credits each move, and can list just those that cut protected material"
-    with scenarios {
-  with_workpiece(plate, () => {
-    write_file("job", "{plate.job}place 11 11 3\nmove 11 11 3\n")
-    _ = run_command("cut w job --batch {each(1, 3, 100)}")
-    gouge = "move 4 line 9 removed 64 protected 15\n"
-    expect run_command("report w").stdout
-      == "move 1 line 3 removed 640 protected 0\nmove 2 line 6 removed 336 protected 0\n"
-        + "move 3 line 7 removed 0 protected 0\n{gouge}"
-    expect run_command("report w --protected") == CommandResult { stdout: gouge }
-    expect run_command("verify w") == CommandResult { stdout: "ok\n" }
-  })
-}
-
-test "a job that's stopped and resumed anywhere gives the model's report" (seed: u64)
-    with scenarios {
-  var rng = random.new(seed)
-  (width, depth, height) = (1 + rng.below(24), 1 + rng.below(24), 1 + rng.below(8))
-  bounds = model.box(0, 0, 0, width, depth, height)
-  boxes = List.filled_by(rng.below(4), _ => model.random_box(edit rng, bounds))
-  var stock = "block {width} {depth} {height}\n"
-  for box in boxes { stock.add("protect {corners_of(box)}\n") }
-
-  var block = model.Block.new(width, depth, height, boxes), job = "", report = ""
-  for number in 1..=8 {
-    move = model.random_move(edit rng, -2, 16, 12)
-    job.add(job_of([move]))
-    cut = block.cut(move)
-    report.add("move {number} line {3 * number} removed {cut.cells} protected {cut.protected}\n")
-  }
-
-  stops = [rng.below(9), rng.below(9), 8]
-  batch = 1 + rng.below(4)
-  scenarios.run(main, autostart: false, files: [("stock", stock), ("job", job)], () => {
-    _ = run_command("new w stock --page-size 256")
-    for stop in stops {
-      _ = run_command("cut w job --batch {batch} --through {stop}")
-    }
-
-    expect run_command("report w") == CommandResult { stdout: report }
-    expect run_command("status w").stdout.contains("remaining {block.remaining()}\n")
-    expect run_command("verify w") == CommandResult { stdout: "ok\n" }
-  })
-}
-
-test "the file of pages stops growing when batch after batch cuts the same pages" with scenarios {
-  with_files(() => {
-    write_file("stock", "block 64 64 100\n")
-    layers = List.filled_by(40, depth => "move 32 32 {99 - depth}\n")
-    write_file("job", "tool 200 200\nplace 32 32 100\n{layers.join("")}")
-    sizes = [("short", 4), ("long", 40)].map(((folder, moves)) => {
-      _ = run_command("new {folder} stock --page-size 256")
-      expect run_command("cut {folder} job --batch 1 --through {moves}").exit_code == 0
-      bytes_in("{folder}/block.pages").size
-    })
-
-    expect sizes[1] == sizes[0]
-  })
 }
 
 fn flip_bit(path: Str, at: Int) {
@@ -468,7 +259,7 @@ pub fn state_of(folder: Str) -> List<CommandResult> {
   readers.map(command => command.run_in(folder))
 }
 
-fn moves_done(folder: Str) -> Int {
+pub fn moves_done(folder: Str) -> Int {
   run_command("status {folder}").stdout.words().get(1)?.to_int() else panic("status failed")
 }
 
@@ -567,7 +358,7 @@ const crash_job = """
   """
 
 // The safe moves have been cut.
-const crashing = Sample {
+pub const crashing = Sample {
   stock: "block 40 30 20\nprotect 0 0 0 40 22 4\nprotect 28 10 0 34 20 20\n",
   cells: 24_000,
   job: crash_job,
@@ -688,34 +479,6 @@ test "a workpiece from before holders opens, and resumes with holders and rapids
       == "move 1 line 3 removed 8 protected 0\nmove 2 line 5 removed 4 protected 0\n"
     expect run_command("crashes w").stdout == "move 2 line 5 rapid 4 holder 4 box 0 0 7 4 2 10\n"
     expect run_command("verify w").stdout == "ok\n"
-  })
-}
-
-test "a job is refused if a move that's been cut has another holder, or has changed its kind"
-    with scenarios {
-  with_workpiece(crashing, () => {
-    (line, changed) = each(
-      ("holder 12 10", "holder 12 9"),
-      ("holder 12 10", ""),
-      ("move 20 15 14", "holder 1 1\nmove 20 15 14"),
-      ("move 20 15 14", "tool 4 6\nmove 20 15 14"),
-      ("rapid 24 6 20", "move 24 6 20"),
-      ("move 24 6 11", "rapid 24 6 11"),
-    )
-
-    expect run_on("cut w", crashing.job.replace(line, changed)) == other_job()
-    expect run_command("status w").stdout == crashing.status(6, 420, 0)
-  })
-}
-
-test "a job stops just before a bad holder, and resumes once it's mended" with scenarios {
-  with_workpiece(crashing, () => {
-    expect run_on(
-      "cut w --batch 2",
-      crashing.job.replace("move 24 10 11", "holder 20 5 1\nmove 24 10 11"),
-    ) == refusal("line 14: expected 'holder DIAMETER LENGTH'")
-    expect moves_done("w") == 9 and run_command("status w").stdout.ends_with("crashes 3\n")
-    expect run_command("cut w job").stdout == crashing.status(12, 718, 0, crashes: 6)
   })
 }
 
@@ -976,11 +739,11 @@ test "of two commands that make a workpiece in one folder, one wins" with scenar
 }
 
 // No command in these tests makes this many file operations.
-const max_operations = 180
+pub const max_operations = 180
 
 // Runs a command, and meddles just before one of its file operations, unless it ends first. Returns
 // its result, and whether there was meddling.
-fn run_with_meddling(
+pub fn run_with_meddling(
   command: Str,
   operation: Int,
   meddle: concurrent fn(),
@@ -989,82 +752,6 @@ fn run_with_meddling(
     sim.pause_at_file_operation(operation, 1m, () => run_command(command), _ => meddle())
   if operation == max_operations { expect meddled is none }
   (result, meddled is not none)
-}
-
-// Six moves, whose comments spread them over several of the reader's chunks.
-fn spread_job(depth: Int) -> Text {
-  moves = List.filled_by(6, at => "move {5 * at} 15 {depth - at} #{"-".repeat(1500)}\n")
-  "tool 4 20\nplace -5 15 11\n{moves.join("")}"
-}
-
-type Revision = same_size | commented | shortened | emptied | added_to | spoiled
-
-type Saving = in_place | keeping_time | by_rename | by_link
-
-fn Revision.text(self) -> Text {
-  match self {
-    :same_size => spread_job(18)
-    :commented => "# checked\n{spread_job(17)}"
-    :shortened => spread_job(17)[..5000]
-    :emptied => ""
-    :added_to => "{spread_job(17)}move 20 15 3\n"
-    :spoiled => spread_job(17).replace("move 20", "mode 20")
-  }
-}
-
-// The file job is a link to the file first.
-fn Saving.save(self, text: Str) {
-  scenarios.wait(1s)  // A change within one tick of the disk's clock needn't be noticed.
-  main_host().run_function(() => match self {
-    :in_place | :keeping_time => {
-      file = io.open_to_write("first")
-      before = file_details.metadata_of(file)
-      file.write_at(0, text)
-      file.resize(text.size)
-      if self is :keeping_time { file_details.set_metadata(file, modified: before.modified) }
-    }
-    :by_rename => io.save("first", text)
-    :by_link => {
-      io.save("second", text)
-      io.remove("job")
-      file_details.make_symlink("second", "job")
-    }
-  })
-}
-
-fn job_changed() -> CommandResult {
-  refusal("the job changed while it was being cut, so run it again to resume")
-}
-
-test "whenever and however a job changes, `cut` says so, and has logged only the job it began with" (
-  seed: u64,
-) with scenarios {
-  var rng = random.new(seed)
-  (revision, saving) = (Revision.all[rng.below(6)], Saving.all[rng.below(4)])
-  (done, operation) = (rng.below(5), 1 + rng.below(1 + rng.below(max_operations)))
-  options = "--batch {[1, 2, 100][rng.below(3)]} --through {[4, 9][rng.below(2)]}"
-  with_workpiece(tall, () => {
-    for name in ["first", "original"] { write_file(name, spread_job(17)) }
-    remove_file("job")
-    main_host().run_function(() => file_details.make_symlink("first", "job"))
-    _ = run_command("new v stock")
-    for folder in ["w", "v"] { _ = run_command("cut {folder} job --through {done}") }
-
-    (result, meddled) =
-      run_with_meddling("cut w job {options}", operation, () => saving.save(revision.text()))
-
-    // `cut` begins by opening the job and then noting its version. What's in the file that it has
-    // opened by then is the job that it began with.
-    if meddled and operation > if saving is :in_place | :keeping_time { 2 } else { 1 } {
-      expect result == job_changed()
-      _ = run_command("cut v original --through {moves_done("w")}")
-    } else {
-      expect result == run_command("cut v job {options}")
-    }
-
-    expect state_of("w") == state_of("v")
-    expect run_command("cut w job") == run_command("cut v job")
-  })
 }
 
 // The folder that w names is called first afterwards, and w names the one that was called second.
