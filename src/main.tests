@@ -1,11 +1,9 @@
 // These tests, and those in end_to_end/, run the real main on a simulated machine.
-import codec
 import file_details
 import random
 import sim
 import server/scenarios {
-  CommandResult, check_all_or_nothing, check_concurrent, main_host, power_loss, read_file_bytes,
-  remove_file, run_command, write_file,
+  CommandResult, check_concurrent, main_host, read_file_bytes, run_command, write_file,
 }
 import ./model
 import ./space { Bounds }
@@ -87,10 +85,6 @@ pub fn run_on(command: Str, bytes: [u8]) -> CommandResult {
   run_command("{command} input")
 }
 
-test "whatever fails, a workpiece is made whole or not at all" with scenarios {
-  with_files(() => check_all_or_nothing("new w stock", reads: ["status w", "column w 10 10"]))
-}
-
 pub const workpiece_files: List<Text> = ["block.log", "block.log.end", "block.pages"]
 
 pub fn bytes_in(path: Str) -> List<u8> { read_file_bytes(path) else panic("{path} is missing") }
@@ -120,129 +114,31 @@ pub fn corners_of(box: Bounds) -> Text {
   "{box.x.low} {box.y.low} {box.z.low} {box.x.high} {box.y.high} {box.z.high}"
 }
 
-fn flip_bit(path: Str, at: Int) {
-  var bytes = bytes_in(path)
-  bytes[at] ^= 1
-  write_file(path, bytes)
-}
-
-test "a damaged page is reported, and never cut" with scenarios {
-  with_workpiece(plate, () => {
-    _ = run_command("cut w job")
-    flip_bit("w/block.pages", 1)
-    write_file("job", "{plate.job}tool 100 100\nmove 20 15 0\n")
-    for command in ["verify w", "cut w job"] {
-      expect run_command(command) == CommandResult {
-        exit_code: 3,
-        stderr: "block: the workpiece is damaged: the page at slot 0 has the wrong checksum\n",
-      }
-    }
-
-    expect run_command("status w").stdout == plate.status(3, 976, 0)
-  })
-}
-
-test "damage to a finished job's last record doesn't bring material back" with scenarios {
-  with_workpiece(plate, () => {
-    _ = run_command("cut w job")
-    flip_bit("w/block.log", bytes_in("w/block.log").size - 40)
-    for command in ["status w", "report w", "crashes w", "verify w", "column w 0 0", "cut w job"] {
-      expect run_command(command) is CommandResult { exit_code: 3, stdout: "", .. }
-    }
-  })
-}
-
-test "damage to the record of a full batch is reported" with scenarios {
-  with_workpiece(tall, () => {
-    write_file("job", "tool 4 20\nplace -5 15 11\n{"move 20 15 11\n".repeat(4096)}")
-    start = bytes_in("w/block.log").size
-    expect run_command("cut w job") == CommandResult { stdout: tall.status(4096, 774, 0) }
-    flip_bit("w/block.log", bytes_in("w/block.log").size / 2)
-    for command in reads("w") + ["cut w job"] {
-      expect run_command(command) == CommandResult {
-        exit_code: 3,
-        stderr: "block: the workpiece is damaged: the log is unreadable at byte {start}\n",
-      }
-    }
-  })
-}
-
-test "a workpiece that has lost a file is damaged" with scenarios {
-  with_workpiece(plate, () => {
-    _ = run_command("cut w job")
-    name = each(workpiece_files)
-    remove_file("w/{name}")
-    expect run_command("verify w") == CommandResult {
-      exit_code: 3,
-      stderr: "block: the workpiece is damaged: {name} is missing\n",
-    }
-  })
-}
-
-table AnyCommand | verb: Str | operands: Str {
-  new            | "new"     | "stock"
-  cut            | "cut"     | "job"
-  cut_in_pairs   | "cut"     | "job --batch 2"
-  cut_part       | "cut"     | "job --through 2"
-  protect        | "protect" | "0 0 0 40 30 6"
-  status         | "status"  | ""
-  report         | "report"  | ""
-  crashes        | "crashes" | ""
-  verify         | "verify"  | ""
-  column         | "column"  | "20 15"
+pub table AnyCommand | verb: Str | operands: Str {
+  new                | "new"     | "stock"
+  cut                | "cut"     | "job"
+  cut_in_pairs       | "cut"     | "job --batch 2"
+  cut_part           | "cut"     | "job --through 2"
+  protect            | "protect" | "0 0 0 40 30 6"
+  status             | "status"  | ""
+  report             | "report"  | ""
+  crashes            | "crashes" | ""
+  verify             | "verify"  | ""
+  column             | "column"  | "20 15"
 }
 
 // The command line for the workpiece in this folder.
-fn AnyCommand.on(self, folder: Str) -> Text { "{@verb} {folder} {@operands}" }
+pub fn AnyCommand.on(self, folder: Str) -> Text { "{@verb} {folder} {@operands}" }
 
-fn AnyCommand.run_in(self, folder: Str) -> CommandResult { run_command(@on(folder)) }
+pub fn AnyCommand.run_in(self, folder: Str) -> CommandResult { run_command(@on(folder)) }
 
-const readers: List<AnyCommand> = [:status, :report, :crashes, :verify, :column]
+pub const readers: List<AnyCommand> = [:status, :report, :crashes, :verify, :column]
 
-fn reads(folder: Str) -> List<Text> { readers.map(command => command.on(folder)) }
-
-// What can befall a file. A place is in thousandths of the file's size.
-type Harm = lost | cut_short(Place) | changed(Place) | zeroed_from(Place)
-
-type Place = Int where 0 <= it < 1000
-
-fn Harm.befall(self, path: Str) {
-  var bytes = bytes_in(path)
-  match self {
-    :lost => remove_file(path)
-    :cut_short(place) => write_file(path, bytes[..bytes.size * place / 1000])
-    :changed(place) => flip_bit(path, bytes.size * place / 1000)
-    :zeroed_from(place) => {
-      bytes[bytes.size * place / 1000..].fill(0)
-      write_file(path, bytes)
-    }
-  }
-}
-
-test "whatever befalls a file, a command gives the right answer or reports damage" (harm: Harm)
-    with scenarios {
-  with_workpiece(plate, () => {
-    _ = run_command("cut w job --through 1")
-    copy_workpiece("w", "v")
-    harm.befall("v/{each(workpiece_files)}")
-    for command in readers + [:cut] {
-      result = command.run_in("v")
-      expect result == command.run_in("w")
-        or result is CommandResult { exit_code: 3, stdout: "", .. }
-    }
-  })
-}
-
-test "whatever fails, a batch is cut whole or not at all" with scenarios {
-  with_workpiece(plate, () => {
-    _ = run_command("cut w job --through 1")
-    check_all_or_nothing("cut w job", reads: reads("w"))
-  })
-}
+pub fn reads(folder: Str) -> List<Text> { readers.map(command => command.on(folder)) }
 
 // Each move cuts the same pages again, so later batches reuse the slots of earlier ones. The second
 // and the last two crash.
-const layers_job = """
+pub const layers_job = """
   tool 30 20
   place 20 15 10
   move 20 15 9
@@ -263,27 +159,9 @@ pub fn moves_done(folder: Str) -> Int {
   run_command("status {folder}").stdout.words().get(1)?.to_int() else panic("status failed")
 }
 
-test "whatever fails, the model is as some move left it, and the job resumes there" with scenarios {
-  set_time_limit(120s)
-  with_workpiece(plate, () => {
-    write_file("job", layers_job)
-    _ = run_command("new unharmed stock")
-    simulate(() => { _ = run_command("cut w job --batch 2") })
+pub fn copy_file(from: Str, to: Str) { write_file(to, bytes_in(from)) }
 
-    _ = run_command("cut unharmed job --through {moves_done("w")}")
-    expect state_of("w") == state_of("unharmed")
-
-    expect run_command("cut w job --batch 1") == run_command("cut unharmed job")
-    power_loss()
-    expect state_of("w") == state_of("unharmed")
-    expect moves_done("w") == 5 and run_command("verify w").stdout == "ok\n"
-    expect run_command("crashes w").stdout.lines().size == 3
-  })
-}
-
-fn copy_file(from: Str, to: Str) { write_file(to, bytes_in(from)) }
-
-fn copy_workpiece(from: Str, to: Str) {
+pub fn copy_workpiece(from: Str, to: Str) {
   for name in workpiece_files { copy_file("{from}/{name}", "{to}/{name}") }
 }
 
@@ -292,45 +170,6 @@ fn add_unfinished_writes(folder: Str, size: Int) {
   for path in ["{folder}/block.log", "{folder}/block.pages"] {
     write_file(path, concat([bytes_in(path), "x".repeat(size)]))
   }
-}
-
-fn reads_around_cuts(folder: Str) -> List<Text> {
-  reads(folder) + ["cut {folder} job --through 0", "cut {folder} job"] + reads(folder)
-}
-
-test "an older end of the log gives that earlier state's answers, or damage" with scenarios {
-  with_workpiece(plate, () => {
-    write_file("job", layers_job)
-    _ = run_command("cut w job --batch 1 --through {each(0..5)}")
-    copy_workpiece("w", "v")
-    _ = run_command("cut w job --batch {each(1, 2, 100)}")
-    copy_file("v/block.log.end", "w/block.log.end")
-    for at, command in reads_around_cuts("w") {
-      result = run_command(command)
-      if result.exit_code == 3 {
-        expect result.stdout == ""
-      } else {
-        expect result == run_command(reads_around_cuts("v")[at])
-      }
-    }
-  })
-}
-
-test "an older end that falls inside a later record is damage, and nothing is lost" with scenarios {
-  with_workpiece(plate, () => {
-    copy_file("w/block.log.end", "uncut.end")
-    _ = run_command("cut w job --through 1")
-    copy_file("w/block.log.end", "one_move.end")
-    copy_file("uncut.end", "w/block.log.end")
-    _ = run_command("cut w job --through 2")
-    copy_file("one_move.end", "w/block.log.end")
-    before = files_in("w")
-    for command in reads("w") + ["cut w job"] {
-      expect run_command(command) is CommandResult { exit_code: 3, stdout: "", .. }
-    }
-
-    expect files_in("w") == before
-  })
 }
 
 // Six moves that are safe, five in which the chuck hits the block, and a rapid up through its
@@ -442,46 +281,6 @@ test "a job that's stopped anywhere lists the model's crashes, and cuts as it do
   })
 }
 
-// The log that the last build before holders left, for a plunge into a block of 4 x 2 x 10 cells.
-const old_log = """
-  4900000000000000c1564582994165e9826e56296c83a1ac8badf8b282d0252084000a82d0252084000482d025208400
-  02a103a1ac8badf8b282d0252084000182d0252084000482d0252084000219000101a81445b2bcbbc164000000000000
-  00c2f8c5843407b82e5fbc2cc00183f8127c535e971848c11deb8387abd8f4fcfa1f6a0591038e84a8564100181883a1
-  ac8badf8b282d0252084000a82d0252084000482d025208400021f983f6fe3d1612cbe82f812296c0800a103fc01f812
-  296c030800dbd55681384ae2fe
-  """
-
-fn from_hex(digits: Str) -> List<u8> {
-  codec.from_hex(digits.replace("\n", "")) else panic("the digits are hex")
-}
-
-fn write_old_workpiece() {
-  write_file("w/block.log", from_hex(old_log))
-  write_file("w/block.log.end", from_hex("0800000000000000cd0000000000000034b9cf520b3a72fa"))
-  page = from_hex("02020003000e02020003001202020003000e020200030012")
-  write_file("w/block.pages", page + List.filled(256 - page.size, u8(0)))
-}
-
-test "a workpiece from before holders opens, and resumes with holders and rapids" with scenarios {
-  with_files(() => {
-    write_old_workpiece()
-    expect run_command("status w") == CommandResult {
-      stdout: "moves 1\noriginal 80\nremoved 8\nremaining 72\nprotected-removed 0\n",
-    }
-
-    expect run_command("crashes w") == CommandResult {}
-
-    expect run_on(
-      "cut w",
-      "tool 2 2\nplace 1 1 12\nmove 1 1 8\nholder 6 9\nrapid 1 1 7\n",
-    ).exit_code == 1
-    expect run_command("report w").stdout
-      == "move 1 line 3 removed 8 protected 0\nmove 2 line 5 removed 4 protected 0\n"
-    expect run_command("crashes w").stdout == "move 2 line 5 rapid 4 holder 4 box 0 0 7 4 2 10\n"
-    expect run_command("verify w").stdout == "ok\n"
-  })
-}
-
 // A shallow slot, a deeper one, and a plunge and a rapid that are deeper still.
 const boss_job = """
   tool 4 20
@@ -496,10 +295,10 @@ const boss_job = """
 
   """
 
-const protect_boss = "protect w 10 4 0 30 20 14"
+pub const protect_boss = "protect w 10 4 0 30 20 14"
 
 // The first move has been cut. It passed just over the boss, which isn't protected yet.
-const boss = Sample {
+pub const boss = Sample {
   stock: "block 40 30 20\nprotect 0 0 0 40 30 2\n",
   cells: 24_000,
   job: boss_job,
@@ -557,7 +356,7 @@ test "`protect` needs a workpiece and six whole numbers" with scenarios {
   })
 }
 
-fn box_is_cut() -> CommandResult {
+pub fn box_is_cut() -> CommandResult {
   refusal("moves have already cut waste from that box, and the log can't say which")
 }
 
@@ -657,50 +456,8 @@ test "a workpiece is gouged, takes a box again, and goes on with a longer job up
   })
 }
 
-test "a workpiece from an earlier build takes a box" with scenarios {
-  with_files(() => {
-    write_old_workpiece()
-    expect run_command("protect w 0 0 0 4 2 9") == box_is_cut()
-    expect run_command("protect w 0 0 0 4 2 8") == CommandResult {}
-    expect run_on("cut w", "tool 2 2\nplace 1 1 12\nmove 1 1 8\nmove 1 1 7\n").exit_code == 1
-    expect run_command("report w --protected").stdout == "move 2 line 4 removed 4 protected 4\n"
-    expect run_command("verify w").stdout == "ok\n"
-  })
-}
-
 // These columns are in different stored pages, and in an uncut part.
-const boss_columns: List<Text> = ["column w 10 4", "column w 29 4", "column w 10 19"]
-
-test "whatever fails, a box is protected whole or not at all" with scenarios {
-  with_workpiece(boss, () => check_all_or_nothing(protect_boss, reads: reads("w") + boss_columns))
-}
-
-test "after whatever stops `protect`, it can be run again and the job goes on" with scenarios {
-  set_time_limit(120s)
-  with_workpiece(boss, () => {
-    simulate(() => { _ = run_command(protect_boss) })
-
-    expect run_command(protect_boss) == CommandResult {}
-    power_loss()
-    expect run_command("cut w job").stdout == boss.status(4, 2460, 312, crashes: 1)
-    expect run_command("verify w").stdout == "ok\n"
-  })
-}
-
-test "whatever befalls a file, `protect` works or reports damage, as `cut` does" (harm: Harm)
-    with scenarios {
-  with_workpiece(boss, () => {
-    harm.befall("w/{each(workpiece_files)}")
-    for name in workpiece_files {
-      if read_file_bytes("w/{name}") is some(bytes) { write_file("v/{name}", bytes) }
-    }
-
-    // The box and the move both need every page.
-    write_file("job", boss.job.replace("place -5 15 12", "tool 200 1\nplace -5 15 12"))
-    cut = run_command("cut v job --through 2")
-    expect run_command("protect w 0 0 0 40 30 14") == CommandResult { ..cut, stdout: "" }
-  })
-}
+pub const boss_columns: List<Text> = ["column w 10 4", "column w 29 4", "column w 10 19"]
 
 test "a command beside a job acts as if it ran before or after it" with scenarios {
   (other, is_paused) = (each(AnyCommand.all), each(false, true))
