@@ -5,11 +5,12 @@ import random
 import server/scenarios { CommandResult, main_host, remove_file, run_command, write_file }
 import ../column { Volume }
 import ../main {
-  crashing, job_of, max_operations, moves_done, plate, refusal, run_on, run_with_meddling, safe_job,
-  state_of, tall, with_files, with_workpiece,
+  max_operations, moves_done, refusal, run_on, run_with_meddling, state_of, with_files,
+  with_workpiece,
 }
 import ../model
 import ../sweep { Move }
+import ./samples { crashing, job_of, plate, safe_job, tall }
 
 fn other_job() -> CommandResult {
   refusal("the job doesn't begin with the moves that have been cut already")

@@ -1,8 +1,7 @@
 // Commands that run on one workpiece at the same time.
 import server/scenarios { check_concurrent, run_command, write_file }
-import ../main {
-  AnyCommand, boss, boss_columns, plate, protect_boss, reads, with_files, with_workpiece,
-}
+import ../main { AnyCommand, reads, with_files, with_workpiece }
+import ./samples { boss, boss_columns, plate, protect_boss }
 
 test "a command beside a job acts as if it ran before or after it" with scenarios {
   (other, is_paused) = (each(AnyCommand.all), each(false, true))

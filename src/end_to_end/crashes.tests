@@ -1,8 +1,9 @@
 // The crashes of holders and rapids.
 import random
 import server/scenarios { CommandResult, run_command, write_file }
-import ../main { crashing, job_of, with_files, with_workpiece }
+import ../main { with_files, with_workpiece }
 import ../model
+import ./samples { crashing, job_of }
 
 test "crashes are counted in the totals, and give exit code 1 from then on" with scenarios {
   with_workpiece(crashing, () => {

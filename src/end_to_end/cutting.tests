@@ -1,11 +1,9 @@
 // Cutting a job, stopping it and resuming it: the totals, the report and the exit code.
 import random
 import server/scenarios { CommandResult, run_command, write_file }
-import ../main {
-  bytes_in, corners_of, crashing, gouging_job, job_of, moves_done, plate, refusal, run_on, tall,
-  with_files, with_workpiece,
-}
+import ../main { bytes_in, moves_done, refusal, run_on, with_files, with_workpiece }
 import ../model
+import ./samples { corners_of, crashing, gouging_job, job_of, plate, tall }
 
 test "a job is cut once, however often it's run" with scenarios {
   with_workpiece(plate, () => {

@@ -1,9 +1,9 @@
 // A file that's damaged, lost or out of date never gives a wrong answer.
 import server/scenarios { CommandResult, read_file_bytes, remove_file, run_command, write_file }
 import ../main {
-  boss, bytes_in, copy_file, copy_workpiece, files_in, layers_job, plate, readers, reads, tall,
-  with_workpiece, workpiece_files,
+  bytes_in, copy_file, copy_workpiece, files_in, readers, reads, with_workpiece, workpiece_files,
 }
+import ./samples { boss, layers_job, plate, tall }
 
 fn flip_bit(path: Str, at: Int) {
   var bytes = bytes_in(path)

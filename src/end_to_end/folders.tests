@@ -4,10 +4,10 @@ import io
 import random
 import server/scenarios { CommandResult, main_host, read_file_bytes, run_command, write_file }
 import ../main {
-  AnyCommand, add_unfinished_writes, copy_file, copy_workpiece, crashing, files_in, layers_job,
-  max_operations, moves_done, plate, refusal, run_with_meddling, state_of, with_files,
-  with_workpiece, workpiece_files,
+  AnyCommand, add_unfinished_writes, copy_file, copy_workpiece, files_in, max_operations,
+  moves_done, refusal, run_with_meddling, state_of, with_files, with_workpiece, workpiece_files,
 }
+import ./samples { crashing, layers_job, plate }
 
 // The folder that w names is called first afterwards, and w names the one that was called second.
 fn give_name_away(is_link: Bool) {

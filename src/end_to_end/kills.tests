@@ -1,9 +1,7 @@
 // A kill, a power cut or a failing disk leaves a whole state, from which the command can go on.
 import server/scenarios { CommandResult, check_all_or_nothing, power_loss, run_command, write_file }
-import ../main {
-  boss, boss_columns, layers_job, moves_done, plate, protect_boss, reads, state_of, with_files,
-  with_workpiece,
-}
+import ../main { moves_done, reads, state_of, with_files, with_workpiece }
+import ./samples { boss, boss_columns, layers_job, plate, protect_boss }
 
 test "whatever fails, a workpiece is made whole or not at all" with scenarios {
   with_files(() => check_all_or_nothing("new w stock", reads: ["status w", "column w 10 10"]))

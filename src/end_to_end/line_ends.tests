@@ -1,10 +1,8 @@
 // Stock files and job files, however their lines end and wherever they're cut off.
 import random
 import server/scenarios { CommandResult, run_command, write_file }
-import ../main {
-  files_in, gouging_job, plate, refusal, run_on, safe_job, state_of, tall, with_files,
-  with_workpiece,
-}
+import ../main { files_in, refusal, run_on, state_of, with_files, with_workpiece }
+import ./samples { gouging_job, plate, safe_job, tall }
 
 fn no_line_end(line: Int) -> CommandResult {
   refusal("line {line}: the last line has no line end, so the file may be cut short")

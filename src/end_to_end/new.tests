@@ -1,6 +1,7 @@
 // Making a workpiece, which never writes over another, and the mistakes that commands refuse.
 import server/scenarios { CommandResult, remove_file, run_command, write_file }
-import ../main { bytes_in, files_in, plate, refusal, with_files, with_workpiece, workpiece_files }
+import ../main { bytes_in, files_in, refusal, with_files, with_workpiece, workpiece_files }
+import ./samples { plate }
 
 test "a new workpiece has all of its material" with scenarios {
   with_workpiece(plate, () => {

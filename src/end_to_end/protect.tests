@@ -2,10 +2,11 @@
 import random
 import server/scenarios { CommandResult, run_command, write_file }
 import ../main {
-  add_unfinished_writes, boss, box_is_cut, corners_of, files_in, job_of, protect_boss, refusal,
-  run_on, state_of, with_files, with_workpiece,
+  add_unfinished_writes, box_is_cut, files_in, refusal, run_on, state_of, with_files,
+  with_workpiece,
 }
 import ../model
+import ./samples { boss, corners_of, job_of, protect_boss }
 
 test "a box is protected in the middle of a job, which goes on with its next move" with scenarios {
   with_workpiece(boss, () => {
