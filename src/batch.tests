@@ -1,20 +1,10 @@
-import io
 import random
 import system { Disk, FakeDisk }
-import ./column { Column }
+import ./bench { Bench }
 import ./model
-import ./stock { Stock }
 import ./sweep { Point, Tool }
 
 with Fs, Disk, FileInfo, FileControl = FakeDisk.new()
-
-// A model with small pages, so that they overflow often.
-type Bench { stock: Stock, root: Entry?, pages: PageFile, slots: Slots }
-
-fn Bench.new(block: Bounds, protected: [Bounds] = []) -> Bench {
-  pages = PageFile { file: io.open_to_write("pages"), page_size: 256 }
-  Bench { stock: Stock { block, protected }, root: Entry.uncut(block), pages, slots: Slots.new() }
-}
 
 fn Bench.run(edit self, moves: [Move]) -> List<Volume> {
   @effects_of(moves).map(effect => effect.removed)
@@ -22,18 +12,6 @@ fn Bench.run(edit self, moves: [Move]) -> List<Volume> {
 
 fn Bench.crashes(edit self, moves: [Move]) -> List<Crash?> {
   @effects_of(moves).map(effect => effect.crash())
-}
-
-fn Bench.effects_of(edit self, moves: [Move]) -> List<Effect> {
-  outcome = cut(@root, moves, @stock.protected, @pages, edit @slots)
-  @root = outcome.root
-  @slots.recycle()
-  outcome.effects
-}
-
-fn Bench.column(self, x: Int, y: Int) -> Column {
-  root = @root else return Column.new()
-  root.find_column(x, y, @pages, @stock) else Column.new()
 }
 
 fn level(diameter: Int, length: Int, x0: Int, y0: Int, x1: Int, y1: Int, z: Int) -> Move {
@@ -65,22 +43,13 @@ test "batches of any size give each move the model's credit" (seed: u64) {
   }
 }
 
-// The slots that the next pages would go to.
-fn free_slots(take slots: Slots, count: Int) -> List<u32> {
-  scratch = PageFile { file: io.open_to_write("scratch"), page_size: 256 }
-  scratch.write(List.filled(256 * count, u8(0)), edit slots).slots
-}
-
 test "after each batch, the slots that are taken are just those that the index reaches" (
   seed: u64,
 ) {
   var rng = random.new(seed), bench = Bench.new(model.box(0, 0, 0, 30, 30, 8))
   for _ in 0..5 {
     _ = bench.run(List.filled_by(3, _ => model.random_move(edit rng, -2, 24, 20)))
-    var reached = Slots.new()
-    if bench.root is some(root) { root.reserve_slots(bench.pages, edit reached) }
-    count = bench.pages.file.size() / 256 + 1
-    expect free_slots(bench.slots, count) == free_slots(reached, count)
+    bench.check_slots()
   }
 }
 

@@ -1,27 +1,13 @@
-import io
 import random
 import system { Disk, FakeDisk }
-import ./batch
-import ./column { Column, Volume }
+import ./bench { Bench }
+import ./column { Volume }
 import ./model
 import ./sweep { Move, Point, Tool }
 
 with Fs, Disk, FileInfo, FileControl = FakeDisk.new()
 
-// A model with small pages, so that they overflow often.
-type Bench { stock: Stock, root: Entry?, pages: PageFile, slots: Slots }
-
-fn Bench.new(block: Bounds, protected: [Bounds] = []) -> Bench {
-  pages = PageFile { file: io.open_to_write("pages"), page_size: 256 }
-  Bench { stock: Stock { block, protected }, root: Entry.uncut(block), pages, slots: Slots.new() }
-}
-
-fn Bench.cut(edit self, move: Move) -> Volume {
-  outcome = batch.cut(@root, [move], @stock.protected, @pages, edit @slots)
-  @root = outcome.root
-  @slots.recycle()
-  outcome.effects[0].removed
-}
+fn Bench.cut(edit self, move: Move) -> Volume { @effects_of([move])[0].removed }
 
 fn Bench.protect(edit self, box: Bounds) {
   @root = add_box(@root, box, @pages, edit @slots)
@@ -29,21 +15,12 @@ fn Bench.protect(edit self, box: Bounds) {
   @slots.recycle()
 }
 
-fn Bench.column(self, x: Int, y: Int) -> Column {
-  root = @root else return Column.new()
-  root.find_column(x, y, @pages, @stock) else Column.new()
-}
+fn Bench.removed_waste(self, box: Bounds) -> Int { removed_waste(@root, box, @stock, @pages) }
 
 // Removes all that's above this height.
 fn facing(z: Int) -> Move {
   at = Point { x: 0, y: 0, z }
   Move { tool: Tool { diameter: 1000, length: 1000 }, from: at, to: at }
-}
-
-// The slots that the next pages would go to.
-fn free_slots(take slots: Slots, count: Int) -> List<u32> {
-  scratch = PageFile { file: io.open_to_write("scratch"), page_size: 256 }
-  scratch.write(List.filled(256 * count, u8(0)), edit slots).slots
 }
 
 test "boxes that are added between moves give the model's credits and columns" (seed: u64) {
@@ -60,15 +37,9 @@ test "boxes that are added between moves give the model's credits and columns" (
     _ = block.protect(box)
     expect (bench.root?.cells else 0) == block.remaining()
 
-    // The index is still true, and the slots that are taken are just those that it reaches.
-    var reached = Slots.new()
-    if bench.root is some(root) {
-      expect root.verify(bench.pages) succeeds
-      root.reserve_slots(bench.pages, edit reached)
-    }
-
-    count = bench.pages.file.size() / 256 + 1
-    expect free_slots(bench.slots, count) == free_slots(reached, count)
+    // The index is still true.
+    if bench.root is some(root) { expect root.verify(bench.pages) succeeds }
+    bench.check_slots()
   }
 
   for _ in 0..40 {
@@ -97,8 +68,6 @@ test "a box reads just the pages that it overlaps, and writes none if it has bee
   bench.protect(model.box(0, 0, 0, 16, 16, 5))
   expect (Disk.read_at.calls.size, Disk.write_at.calls.size) == (reads + 4, writes + 2)
 }
-
-fn Bench.removed_waste(self, box: Bounds) -> Int { removed_waste(@root, box, @stock, @pages) }
 
 test "the waste that a box has lost is counted as in the model" (seed: u64) {
   var rng = random.new(seed)
