@@ -2,6 +2,7 @@
 # Kills a real job again and again, and compares what it ends with to a job that was left alone,
 # which has other sizes of batch and page.
 set -eu
+. "$(dirname "$0")/helpers.sh"
 
 printf 'block 1500 1500 200\nprotect 100 100 0 1400 1400 20\n' > stock
 awk 'BEGIN {
@@ -15,9 +16,8 @@ awk 'BEGIN {
 
 # The job cuts protected material, so it ends with exit code 1.
 finish() {
-  code=0
-  "$PROGRAM" cut "$1" job > "$1.status" || code=$?
-  [ "$code" = 1 ]
+  expect_exit 1 "$PROGRAM" cut "$1" job
+  mv out "$1.status"
   "$PROGRAM" report "$1" > "$1.report"
   "$PROGRAM" crashes "$1" > "$1.crashes"
   [ -s "$1.crashes" ]

@@ -1,10 +1,7 @@
 #!/bin/sh
 # Runs the largest block, the tallest column and a long job through the built program.
 set -eu
-
-expect_line() {
-  grep -qxF -- "$2" "$1" || { echo "expected '$2' in $1, but got: $(tail "$1")"; exit 1; }
-}
+. "$(dirname "$0")/helpers.sh"
 
 # A cut along the diagonal of the largest block takes the top two cells of each column on it.
 echo 'block 1000000 1000000 1000000' > stock
@@ -16,10 +13,8 @@ expect_line out 'remaining 999999999998000000'
 expect_line out '0 999998 waste'
 
 # All that's below that cut can still be protected, and no more.
-code=0
-"$PROGRAM" protect wide 0 0 0 1000000 1000000 999999 2> out || code=$?
-[ "$code" = 2 ]
-expect_line out "block: moves have already cut waste from that box, and the log can't say which"
+expect_exit 2 "$PROGRAM" protect wide 0 0 0 1000000 1000000 999999
+expect_line err "block: moves have already cut waste from that box, and the log can't say which"
 "$PROGRAM" protect wide 0 0 0 1000000 1000000 999998
 "$PROGRAM" column wide 999999 999999 > out
 expect_line out '0 999998 protected'
@@ -32,9 +27,7 @@ awk 'BEGIN {
 }' > stock
 printf 'tool 2 1\nplace 0 0 0\nmove 0 0 0\n' > job
 "$PROGRAM" new pyramid stock
-code=0
-"$PROGRAM" cut pyramid job > out || code=$?
-[ "$code" = 1 ]
+expect_exit 1 "$PROGRAM" cut pyramid job
 expect_line out 'protected-removed 1'
 
 # So does protecting, and the one cell that has gone was protected already.
@@ -64,9 +57,7 @@ awk 'BEGIN {
 }' > stock
 printf 'tool 1000000 1000000\nplace 0 0 90\nmove 0 0 90\n' > job
 "$PROGRAM" new posts stock --page-size 65536
-code=0
-"$PROGRAM" cut posts job > out || code=$?
-[ "$code" = 1 ]
+expect_exit 1 "$PROGRAM" cut posts job
 expect_line out 'removed 160000000'
 expect_line out 'protected-removed 160000'
 "$PROGRAM" protect posts 0 0 0 4000 4000 90
@@ -81,9 +72,7 @@ awk 'BEGIN {
 }' > job
 echo 'block 1 1 1000000' > stock
 "$PROGRAM" new crashed stock
-code=0
-"$PROGRAM" cut crashed job > out || code=$?
-[ "$code" = 1 ]
+expect_exit 1 "$PROGRAM" cut crashed job
 expect_line out 'crashes 500000'
 "$PROGRAM" crashes crashed > out
 [ "$(wc -l < out)" -eq 500000 ]
@@ -98,8 +87,6 @@ awk 'BEGIN {
   print "place -1000 -1000 -1000000\nrapid -999 -1000 1000000"
 }' > job
 "$PROGRAM" new rammed stock
-code=0
-"$PROGRAM" cut rammed job > out || code=$?
-[ "$code" = 1 ]
+expect_exit 1 "$PROGRAM" cut rammed job
 "$PROGRAM" crashes rammed > out
 expect_line out 'move 1 line 11 rapid 0 holder 1000000000000 box 0 0 0 1000 1000 1000000'
