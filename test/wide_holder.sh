@@ -2,6 +2,7 @@
 # A holder that's twenty times as wide as the cutter, and stays above the block, mustn't double the
 # time of a long job.
 set -eu
+. "$(dirname "$0")/helpers.sh"
 
 echo 'block 2000 2000 100' > stock
 
@@ -16,21 +17,7 @@ awk 'BEGIN {
 }' > held
 grep -v holder held > bare
 
-nanoseconds_for() {
-  rm -rf part
-  "$PROGRAM" new part stock
-  start=$(date +%s%N)
-  "$PROGRAM" cut part "$1" > "$1.status"
-  echo $(($(date +%s%N) - start))
-}
+cut_held() { expect_exit 0 "$PROGRAM" cut part held; }
+cut_bare() { expect_exit 0 "$PROGRAM" cut part bare; }
 
-# Other work on the machine can slow either run, so the pair gets a few tries.
-for _ in 1 2 3 4 5; do
-  bare=$(nanoseconds_for bare)
-  held=$(nanoseconds_for held)
-  diff bare.status held.status
-  [ "$held" -ge $((2 * bare)) ] || exit 0
-done
-
-echo "the job took $held ns with its holder, and $bare ns without"
-exit 1
+expect_about_as_quick cut_held cut_bare 2 0 4096

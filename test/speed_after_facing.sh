@@ -2,6 +2,7 @@
 # A job is about as quick in one run as it is with a stop after its facing, since a move takes no
 # time for material that has gone, even in the same batch. The jobs are drawn from seeds.
 set -eu
+. "$(dirname "$0")/helpers.sh"
 
 echo 'block 2000 2000 300' > stock
 
@@ -37,35 +38,19 @@ draw_job() {
     }'
 }
 
-# Cuts the job on a new workpiece, in a run for each of the stops.
-milliseconds_for() {
-  folder=$1
-  shift
-  rm -rf "$folder"
-  "$PROGRAM" new "$folder" stock --page-size "$page_size"
-  start=$(date +%s%N)
-  for stop in "$@"; do
-    "$PROGRAM" cut "$folder" job --batch "$batch" --through "$stop" > "$folder.status" || [ $? = 1 ]
-  done
-  echo $((($(date +%s%N) - start) / 1000000))
-}
+# Exit code 0 shows that no move has crashed.
+cut_through() { expect_exit 0 "$PROGRAM" cut part job --batch "$batch" --through "$1"; }
 
-# Other work on the machine can slow either run, so the pair gets a few tries.
-check_job() {
-  for _ in 1 2 3 4 5; do
-    stopped=$(milliseconds_for stopped "$faced" 9999)
-    whole=$(milliseconds_for whole 9999)
-    diff stopped.status whole.status
-    if grep crashes whole.status; then exit 1; fi
-    [ "$whole" -gt $((3 * stopped + 200)) ] || return 0
-  done
+cut_in_one_run() { cut_through 9999; }
 
-  echo "the job of seed $seed took $whole ms in one run, and $stopped ms with a stop"
-  exit 1
+cut_with_a_stop() {
+  cut_through "$faced"
+  cut_through 9999
 }
 
 for seed in $(seq 12); do
+  echo "seed $seed"
   set -- $(draw_job "$seed")
   page_size=$1 batch=$2 faced=$3
-  check_job
+  expect_about_as_quick cut_in_one_run cut_with_a_stop 3 200 "$page_size"
 done

@@ -1,5 +1,5 @@
 #!/bin/sh
-# Tests the output and exit codes of the built program, $PROGRAM. It runs in an empty folder.
+# Output that can't be written is a failure, and input from a pipe is read just as a file is.
 set -eu
 . "$(dirname "$0")/helpers.sh"
 
