@@ -1,9 +1,10 @@
-// A file that's damaged, lost or out of date never gives a wrong answer.
+// Workpieces with a file that's damaged, lost or out of date.
 import server/scenarios { CommandResult, read_file_bytes, remove_file, run_command, write_file }
 import ../main {
-  bytes_in, copy_file, copy_workpiece, files_in, readers, reads, with_workpiece, workpiece_files,
+  AnyCommand, bytes_in, copy_file, copy_workpiece, files_in, readers, reads, with_workpiece,
+  workpiece_files,
 }
-import ./samples { boss, layers_job, plate, tall }
+import ./samples { boss, crashing, layers_job, plate, tall }
 
 fn flip_bit(path: Str, at: Int) {
   var bytes = bytes_in(path)
@@ -60,6 +61,25 @@ test "a workpiece that has lost a file is damaged" with scenarios {
     expect run_command("verify w") == CommandResult {
       exit_code: 3,
       stderr: "block: the workpiece is damaged: {name} is missing\n",
+    }
+  })
+}
+
+test "with its pages lost, a workpiece still answers from its log, and is damaged otherwise"
+    with scenarios {
+  with_workpiece(crashing, () => {
+    _ = run_command("cut w job")
+    copy_workpiece("w", "v")
+    remove_file("v/block.pages")
+    for command in [AnyCommand.status, :report, :crashes] {
+      expect command.run_in("v") == CommandResult { stdout: command.run_in("w").stdout }
+    }
+
+    for command in [AnyCommand.cut, :protect, :verify, :column] {
+      expect command.run_in("v") == CommandResult {
+        exit_code: 3,
+        stderr: "block: the workpiece is damaged: block.pages is missing\n",
+      }
     }
   })
 }

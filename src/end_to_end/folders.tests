@@ -109,6 +109,20 @@ test "a file may be a symbolic link to another place in its folder" with scenari
   })
 }
 
+test "a file can't be a symbolic link to a place outside its folder" with scenarios {
+  with_workpiece(plate, () => {
+    name = each(workpiece_files)
+    main_host().run_function(() => {
+      io.rename("w/{name}", "moved")
+      file_details.make_symlink("../moved", "w/{name}")
+    })
+
+    before = read_file_bytes("moved")
+    expect run_command("cut w job") is CommandResult { exit_code: 2, stdout: "", .. }
+    expect read_file_bytes("moved") == before
+  })
+}
+
 fn hard_linked() -> CommandResult {
   refusal(
     "the workpiece shares block.log or block.pages with another hard link, "
